@@ -1,6 +1,17 @@
 // The names and numbers that every other module speaks in.
+import json { Json }
 
 // An item's or a dish's. Records refer to them by name, as a till's export does.
 pub type Name = Text
   where 1 <= it.char_count() <= 100 and it == it.trim(),
     "must have 1 to 100 characters, with no space at either end"
+
+// So much of an item, in that item's unit.
+pub type Amount = Decimal(3)
+
+// An amount that someone may enter.
+pub type Quantity = Amount where 0 <= it <= 1_000_000
+pub type Yield = Amount where 0 < it <= 1_000_000
+
+pub data Line { item: Name, quantity: Quantity }
+pub Line is Json
