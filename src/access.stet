@@ -1,5 +1,5 @@
 // Who is calling, and which tables they may reach. A statement takes each table from one of these
-// functions, and has to show it a caller in the right role.
+// functions, which asks for a caller in the right role unless every role may do it.
 
 import json { Json }
 import keys
@@ -59,4 +59,11 @@ Items is tables.Shared {
   fixed = ["name", "unit"]
 }
 
+pub fn items() -> sql.Rows<Items> { Items.rows().read_only() }
 pub fn editable_items(_: Manager) -> sql.Writable<Items, sql.Everyone> { Items.rows() }
+
+pub type PrepLines {}
+PrepLines is tables.Shared { name = "prep_line" }
+
+pub fn prep_lines() -> sql.Rows<PrepLines> { PrepLines.rows().read_only() }
+pub fn editable_prep_lines(_: Manager) -> sql.Writable<PrepLines, sql.Everyone> { PrepLines.rows() }

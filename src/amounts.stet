@@ -1,5 +1,6 @@
 // The names and numbers that every other module speaks in.
 import json { Json }
+import sql { Row }
 
 // An item's or a dish's. Records refer to them by name, as a till's export does.
 pub type Name = Text
@@ -15,3 +16,4 @@ pub type Yield = Amount where 0 < it <= 1_000_000
 
 pub data Line { item: Name, quantity: Quantity }
 pub Line is Json
+pub Line is Row

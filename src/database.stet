@@ -31,5 +31,16 @@ pub Migrations is db.Schema {
         create unique index item_in_any_case on item (lower(name))
         """,
     ),
+    db.step(
+      "create_prep_line",
+      """
+        alter table item add column makes numeric(10, 3) check (makes > 0);
+        create table prep_line (
+          prep text not null references item on delete cascade,
+          item text not null references item,
+          quantity numeric(10, 3) not null check (quantity > 0),
+          primary key (prep, item))
+        """,
+    ),
   ]
 }

@@ -1,18 +1,91 @@
-// The routes for what the kitchen keeps on its shelves.
+// The routes for the catalog of items.
 import error
 import json { Json }
+import sql { Row }
 import server/db { Tx }
-import server/http
+import server/http { WithSlashes }
 import server/verbs { Verbs }
-import ./access { Manager }
-import ./amounts { Name }
+import ./access { Cook, Manager }
+import ./amounts { Line, Name, Yield }
+import ./catalog { Catalog, Item }
+import ./recipes { Flaw, Recipe }
+import ./refusals
 
-pub fn add_routes(edit router: http.Router<Text>) { router.change("POST /items", add_item) }
+pub fn add_routes(edit router: http.Router<Text>) {
+  router.query("GET /items", list_items)
+  router.change("POST /items", add_item)
+  router.change("PUT /items/:name*/recipe", correct_recipe)
+  router.change("DELETE /items/:name*", remove_item)
+}
+
+const max_items = 2_000
+const max_recipe_lines = 50
+
+data ItemRow is Row { name: Text, unit: Text, makes: Yield? }
+data PrepLine is Row { prep: Text, line: Line }
+
+pub fn load(edit tx: Tx) -> Catalog {
+  var items = Map<Text, Item>()
+  for row in tx.all<ItemRow>("select * from {access.items()} order by name") {
+    recipe = row.makes.map(makes => Recipe { makes, lines: [] })
+    items[row.name] = Item { name: row.name, unit: row.unit, recipe }
+  }
+
+  for row in tx.all<PrepLine>("select * from {access.prep_lines()} order by prep, item") {
+    edit item = items.get(row.prep) else panic("a foreign key keeps a line's item")
+    edit recipe = item.recipe else panic("only a prepared item is given lines")
+    recipe.lines.push(row.line)
+  }
+
+  Catalog { items }
+}
+
+// Finds an item that a request's body names.
+pub fn named(known: Catalog, name: Str) -> read Item {
+  known.items.get(name) else fail refusals.about(name, "there's no such item", "unknown_item")
+}
+
+pub fn check_lines(known: Catalog, lines: [Line]) {
+  for line in lines { _ = named(known, line.item) }
+  refusals.check_listed_once(lines.map(line => line.item))
+}
+
+// For a dish's recipe as well as a prepared item's.
+pub fn check_recipe_lines(known: Catalog, lines: [Line]) {
+  error.check(1 <= lines.size <= max_recipe_lines, "a recipe has 1 to 50 lines")
+  error.check(lines.all(line => line.quantity > 0), "a recipe's quantities have to be above 0")
+  check_lines(known, lines)
+}
+
+table explain(flaw: Flaw) -> Literal {
+  :made_from_itself     => "it would be made from itself"
+  :too_concentrated     => "one unit of an item would hold over a million of an ingredient's"
+  :too_many_ingredients => "an item would have over 200 raw ingredients"
+}
+
+// Checks the whole catalog, since other recipes may be made from this one.
+fn save_recipe(manager: Manager, edit tx: Tx, take known: Catalog, name: Str, recipe: Recipe) {
+  check_recipe_lines(known, recipe.lines)
+  edit item = known.items.get(name) else panic("the caller has found or added it")
+  item.recipe = recipe
+  _ = known.holders() catch Flaw(flaw) { fail refusals.about(name, explain(flaw), "bad_recipe") }
+
+  lines = access.editable_prep_lines(manager)
+  tx.execute(
+    "update {access.editable_items(manager)} set makes = {recipe.makes} where name = {name}"
+  )
+  tx.execute("delete from {lines} where prep = {name}")
+  _ = tx.insert_all(lines, recipe.lines.map(line => PrepLine { prep: name, line }))
+}
+
+data ItemList is Json { items: List<Item> }
+
+fn list_items(_: Cook, edit tx: Tx) -> ItemList { ItemList { items: load(edit tx).items.values() } }
 
 // Every quantity of an item is in its one unit, so this is only a label.
 type Unit = Text where 1 <= it.char_count() <= 20
 
-data NewItem is Json { name: Name, unit: Unit }
+data NewItem is Json { name: Name, unit: Unit, recipe: Recipe? }
 
 fn add_item(manager: Manager, edit tx: Tx, new: NewItem) -> http.Response {
   added = tx.execute_and_count("""
@@ -23,5 +96,27 @@ fn add_item(manager: Manager, edit tx: Tx, new: NewItem) -> http.Response {
     fail error.conflict("an item already has that name", code: "name_taken")
   }
 
+  known = load(edit tx)
+  if known.items.size > max_items {
+    fail error.conflict("there are 2,000 items already", code: "full")
+  }
+
+  if new.recipe is some(recipe) { save_recipe(manager, edit tx, known, new.name, recipe) }
   http.empty(201)
+}
+
+// This applies to the past too, since a count can't tell an old tub from a new one.
+fn correct_recipe(manager: Manager, edit tx: Tx, name: WithSlashes, recipe: Recipe) {
+  known = load(edit tx)
+  item = known.items.get(name.text) else fail error.not_found()
+  if item.recipe is none {
+    fail refusals.about(name.text, "it's a raw ingredient", "not_prepared")
+  }
+
+  save_recipe(manager, edit tx, known, name.text, recipe)
+}
+
+// A foreign key refuses this while any recipe or record names the item.
+fn remove_item(manager: Manager, edit tx: Tx, name: WithSlashes) {
+  tx.must_change("delete from {access.editable_items(manager)} where name = {name.text}")
 }

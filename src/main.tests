@@ -1,7 +1,8 @@
+import tasks
 import server/db { Schema }
 import server/scenarios { anonymous }
 import server/test_db
-import ./scenes { hire, owner }
+import ./scenes { add, add_items, hire, owner, refusal }
 
 with scenarios
 with Keys, KeyChecks = scenes.test_keys()
@@ -29,5 +30,50 @@ test "a manager adds an item once, however it's capitalized" {
     expect mia.post("/items", `{"name":"tomato","unit":"kg"}`).status() == 201
     expect mia.post("/items", `{"name":"Tomato","unit":"g"}`).status() == 409
     expect mia.post("/items", `{"name":"tomato ","unit":"g"}`).status() == 400
+  })
+}
+
+test "a sauce's recipe can be corrected, but only to one that can be made" {
+  with_server(() => {
+    add_items()
+    path = "/items/sauce/recipe"
+    expect refusal(owner().put(path, `{"makes":1,"lines":[{"item":"sauce","quantity":1}]}`))
+      == "bad_recipe: sauce"
+    expect refusal(owner().put(path, `{"makes":1,"lines":[{"item":"basil","quantity":1}]}`))
+      == "unknown_item: basil"
+    expect owner().put(path, `{"makes":0,"lines":[{"item":"tomato","quantity":1}]}`).status() == 400
+    expect owner().put(path, `{"makes":1,"lines":[]}`).status() == 400
+
+    corrected = `{"makes":4.000,"lines":[{"item":"tomato","quantity":5.000}]}`
+    expect refusal(owner().put("/items/cheese/recipe", corrected)) == "not_prepared: cheese"
+    expect owner().put(path, corrected).status() == 204
+    expect hire("cy", "cook").get("/items").json_at("items.1.recipe") == corrected
+  })
+}
+
+test "an item can be removed only while nothing names it" {
+  with_server(() => {
+    add_items()
+    _ = add("/items", `{"name":"half/half","unit":"l"}`)
+    expect owner().delete("/items/half%2Fhalf").status() == 204
+    expect owner().delete("/items/tomato").status() == 409
+    expect owner().delete("/items/sauce").status() == 204
+    expect owner().delete("/items/tomato").status() == 204
+  })
+}
+
+test "two corrections at once can't make two sauces out of each other" {
+  with_server(() => {
+    add_items()
+    _ = add(
+      "/items",
+      `{"name":"dip","unit":"l","recipe":{"makes":1,"lines":[{"item":"cheese","quantity":1}]}}`,
+    )
+    changes = [
+      ("/items/sauce/recipe", `{"makes":1,"lines":[{"item":"dip","quantity":1}]}`),
+      ("/items/dip/recipe", `{"makes":1,"lines":[{"item":"sauce","quantity":1}]}`),
+    ]
+    statuses = tasks.map_index(2, at => owner().put(changes[at].0, changes[at].1).status())
+    expect statuses.sorted() == [204, 422]
   })
 }

@@ -2,7 +2,7 @@
 // and a clock that starts on 2027-03-01.
 import json
 import keys { FakeKeys }
-import server/scenarios { TestClient, as_user }
+import server/scenarios { Reply, TestClient, as_user }
 
 const admin_token: Str = "the admin's token for tests"
 
@@ -21,4 +21,27 @@ pub fn hire(name: Str, role: Str) -> TestClient {
   body = json.object().text("name", name).text("role", role).finish()
   id = owner().post("/accounts", body).int_at("id")
   with_token(name, owner().post("/accounts/{id}/token", "").text_at("token"))
+}
+
+// Sends what a scene's set-up needs, as the owner.
+pub fn add(path: Str, body: Str) -> Reply {
+  reply = owner().post(path, body)
+  expect reply.status() == 201
+  reply
+}
+
+// A 422's code and the name that it's about.
+pub fn refusal(reply: Reply) -> Text {
+  expect reply.status() == 422
+  "{reply.text_at("code")}: {reply.text_at("name")}"
+}
+
+// A liter of sauce holds 2 kg of tomato.
+pub fn add_items() {
+  _ = add("/items", `{"name":"tomato","unit":"kg"}`)
+  _ = add("/items", `{"name":"cheese","unit":"kg"}`)
+  _ = add(
+    "/items",
+    `{"name":"sauce","unit":"l","recipe":{"makes":3,"lines":[{"item":"tomato","quantity":6}]}}`,
+  )
 }

@@ -1,0 +1,25 @@
+// Refusals that say which item or dish is at fault, without putting its name in the log.
+import error
+import json
+import server/http
+
+pub fn about(name: Str, reason: Literal, code: Literal) -> error.Error {
+  error.with_sentence(error.new(422, "{reason}", code: "{code}"), reason, [("name", name)])
+}
+
+pub fn check_listed_once(names: [Text]) {
+  var seen = Set<Text>()
+  for name in names {
+    if seen.has(name) { fail about(name, "it's listed twice", "listed_twice") }
+    seen.add(name)
+  }
+}
+
+pub fn respond(request: http.Request, failure: error.Error) -> http.Response {
+  if failure.sentence() is some((reason, [("name", name)])) {
+    body = json.object().put("error", reason).put("code", failure.client_code()).put("name", name)
+    return http.json(failure.status, body.finish())
+  }
+
+  http.json_errors(request, failure)
+}
