@@ -67,3 +67,14 @@ PrepLines is tables.Shared { name = "prep_line" }
 
 pub fn prep_lines() -> sql.Rows<PrepLines> { PrepLines.rows().read_only() }
 pub fn editable_prep_lines(_: Manager) -> sql.Writable<PrepLines, sql.Everyone> { PrepLines.rows() }
+
+pub type Dishes {}
+Dishes is tables.Shared { name = "dish" }
+
+pub fn editable_dishes(_: Manager) -> sql.Writable<Dishes, sql.Everyone> { Dishes.rows() }
+
+pub type DishLines {}
+DishLines is tables.Shared { name = "dish_line" }
+
+pub fn dish_lines() -> sql.Rows<DishLines> { DishLines.rows().read_only() }
+pub fn editable_dish_lines(_: Manager) -> sql.Writable<DishLines, sql.Everyone> { DishLines.rows() }

@@ -42,5 +42,18 @@ pub Migrations is db.Schema {
           primary key (prep, item))
         """,
     ),
+    db.step(
+      "create_dish",
+      """
+        create table dish (name text primary key);
+        create unique index dish_in_any_case on dish (lower(name));
+        create table dish_line (
+          dish text not null references dish on delete cascade,
+          starts_at timestamptz not null,
+          item text not null references item,
+          quantity numeric(10, 3) not null check (quantity > 0),
+          primary key (dish, starts_at, item))
+        """,
+    ),
   ]
 }

@@ -11,12 +11,14 @@ import server/http
 import ./access { Role }
 import ./accounts
 import ./database
+import ./dishes
 import ./items
 import ./refusals
 
 fn add_routes(edit router: http.Router<Text>) {
   accounts.add_routes(edit router)
   items.add_routes(edit router)
+  dishes.add_routes(edit router)
   router.health("/healthz", () => true)
 }
 

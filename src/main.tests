@@ -2,7 +2,7 @@ import tasks
 import server/db { Schema }
 import server/scenarios { anonymous }
 import server/test_db
-import ./scenes { add, add_items, hire, owner, refusal }
+import ./scenes { add, add_items, add_menu, hire, owner, refusal }
 
 with scenarios
 with Keys, KeyChecks = scenes.test_keys()
@@ -75,5 +75,37 @@ test "two corrections at once can't make two sauces out of each other" {
     ]
     statuses = tasks.map_index(2, at => owner().put(changes[at].0, changes[at].1).status())
     expect statuses.sorted() == [204, 422]
+  })
+}
+
+// ## Dishes
+
+test "a dish's new recipe keeps the earlier ones, and replaces the later ones" {
+  with_server(() => {
+    add_menu()
+    for from in ["2027-02-20", "2027-02-10"] {
+      body =
+        `{"from":"DAYT00:00:00Z","lines":[{"item":"tomato","quantity":0.4}]}`.replace("DAY", from)
+      expect owner().put("/dishes/salad/recipe", body).status() == 204
+      expect owner().put("/dishes/soup/recipe", body).status() == 404
+    }
+
+    listed = owner().get("/dishes")
+    expect listed.int_at("dishes.2.recipes.size") == 2
+    expect listed.json_at("dishes.2.recipes.0.lines.0.quantity") == "0.300"
+    expect listed.text_at("dishes.2.recipes.1.from").starts_with("2027-02-10T00:00:00")
+  })
+}
+
+test "a dish needs a new name, and each of its items once" {
+  with_server(() => {
+    add_menu()
+    twice =
+      `{"name":"soup","lines":[{"item":"tomato","quantity":1},{"item":"tomato","quantity":1}]}`
+    expect refusal(owner().post("/dishes", twice)) == "listed_twice: tomato"
+    salad = `{"name":"Salad","lines":[{"item":"tomato","quantity":1}]}`
+    expect owner().post("/dishes", salad).status() == 409
+    expect owner().delete("/dishes/salad").status() == 204
+    expect owner().post("/dishes", salad).status() == 201
   })
 }

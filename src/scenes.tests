@@ -45,3 +45,13 @@ pub fn add_items() {
     `{"name":"sauce","unit":"l","recipe":{"makes":3,"lines":[{"item":"tomato","quantity":6}]}}`,
   )
 }
+
+pub fn add_menu() {
+  add_items()
+  _ = add(
+    "/dishes",
+    `{"name":"pizza","lines":[{"item":"sauce","quantity":0.1},{"item":"cheese","quantity":0.2}]}`,
+  )
+  _ = add("/dishes", `{"name":"salad","lines":[{"item":"tomato","quantity":0.3}]}`)
+  _ = add("/dishes", `{"name":"extra cheese","lines":[{"item":"cheese","quantity":0.05}]}`)
+}

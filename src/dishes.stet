@@ -1,0 +1,85 @@
+// The routes for the menu.
+import error
+import json { Json }
+import sql { Row }
+import server/db { Tx }
+import server/http { WithSlashes }
+import server/verbs { Verbs }
+import ./access { Cook, Manager }
+import ./amounts { Line, Name }
+import ./items
+import ./menu { Dish, Menu, Version }
+
+pub fn add_routes(edit router: http.Router<Text>) {
+  router.query("GET /dishes", list_dishes)
+  router.change("POST /dishes", add_dish)
+  router.change("PUT /dishes/:name*/recipe", change_recipe)
+  router.change("DELETE /dishes/:name*", remove_dish)
+}
+
+const max_dishes = 1_000
+
+data DishLine is Row { dish: Text, starts_at: Moment, line: Line }
+
+pub fn load(edit tx: Tx) -> Menu {
+  var found = Menu()
+  for row in tx.all<DishLine>(
+    "select * from {access.dish_lines()} order by dish, starts_at, item"
+  ) {
+    edit versions = found.get_or_insert(row.dish, Dish { name: row.dish, recipes: [] }).recipes
+    if versions.last()?.from != row.starts_at {
+      versions.push(Version { from: row.starts_at, lines: [] })
+    }
+
+    versions[versions.size - 1].lines.push(row.line)
+  }
+
+  found
+}
+
+// Replaces whatever recipes the dish had from the version's time on.
+fn save_version(manager: Manager, edit tx: Tx, dish: Str, version: Version) {
+  items.check_recipe_lines(items.load(edit tx), version.lines)
+  lines = access.editable_dish_lines(manager)
+  tx.execute("delete from {lines} where dish = {dish} and starts_at >= {version.from}")
+  _ = tx.insert_all(lines, version.lines.map(line => DishLine {
+    dish,
+    starts_at: version.from,
+    line,
+  }))
+}
+
+data DishList is Json { dishes: List<Dish> }
+
+fn list_dishes(_: Cook, edit tx: Tx) -> DishList { DishList { dishes: load(edit tx).values() } }
+
+data NewDish is Json { name: Name, lines: List<Line> }
+
+fn add_dish(manager: Manager, edit tx: Tx, new: NewDish) -> http.Response {
+  rows = access.editable_dishes(manager)
+  if tx.execute_and_count("insert into {rows} (name) values ({new.name}) on conflict do nothing")
+      == 0 {
+    fail error.conflict("a dish already has that name", code: "name_taken")
+  }
+
+  if tx.one<Int>("select count(*) from {rows}") is some(count) and count > max_dishes {
+    fail error.conflict("there are 1,000 dishes already", code: "full")
+  }
+
+  save_version(manager, edit tx, new.name, Version { from: Moment.epoch(), lines: new.lines })
+  http.empty(201)
+}
+
+// Sales from before the change keep the recipe that they were made by.
+fn change_recipe(manager: Manager, edit tx: Tx, name: WithSlashes, version: Version) {
+  dish = error.found(
+    tx.one<Text>("select name from {access.editable_dishes(manager)} where name = {name.text}")
+  )
+  error.check(version.from >= Moment.epoch(), "a time can't be before 1970")
+  save_version(manager, edit tx, dish, version)
+}
+
+// A foreign key refuses this once the dish has been sold.
+fn remove_dish(manager: Manager, edit tx: Tx, name: WithSlashes) {
+  tx.must_change("delete from {access.editable_dishes(manager)} where name = {name.text}")
+}

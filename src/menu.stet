@@ -1,0 +1,19 @@
+// What's sold. An extra, such as "extra cheese", is a dish too.
+import json { Json }
+import ./amounts { Line }
+
+// What one serving takes, from this time until the next version's.
+pub data Version { from: Moment, lines: List<Line> }
+pub Version is Json
+
+// The recipes are in order of time, and the first dates from before any time that's accepted.
+pub data Dish { name: Text, recipes: List<Version> }
+pub Dish is Json
+
+pub type Menu = Map<Text, Dish>
+
+pub fn Dish.lines_at(self, at: Moment) -> [Line] {
+  current = @recipes.find_last_where(version => version.from <= at)
+    else panic("a dish's first recipe is older than any sale")
+  @recipes[current].lines
+}
