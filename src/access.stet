@@ -44,6 +44,10 @@ pub fn sign_in(request: http.SignInRequest, admin_token: keys.Key) -> auth.SignI
   })
 }
 
+pub fn account_id(cook: Cook) -> Int {
+  cook.id.to_int() else panic("sign_in gives an account's id")
+}
+
 // ## Tables
 // A database holds one restaurant, so no row has an owner.
 
@@ -78,3 +82,13 @@ DishLines is tables.Shared { name = "dish_line" }
 
 pub fn dish_lines() -> sql.Rows<DishLines> { DishLines.rows().read_only() }
 pub fn editable_dish_lines(_: Manager) -> sql.Writable<DishLines, sql.Everyone> { DishLines.rows() }
+
+pub type Records {}
+Records is tables.Shared { name = "record" }
+
+pub fn new_records(_: Cook) -> sql.Writable<Records, sql.Everyone> { Records.rows() }
+
+pub type RecordLines {}
+RecordLines is tables.Shared { name = "record_line" }
+
+pub fn new_record_lines(_: Cook) -> sql.Writable<RecordLines, sql.Everyone> { RecordLines.rows() }

@@ -14,6 +14,9 @@ pub type Amount = Decimal(3)
 pub type Quantity = Amount where 0 <= it <= 1_000_000
 pub type Yield = Amount where 0 < it <= 1_000_000
 
+pub type Money = Decimal(2)
+pub type Price = Money where 0 <= it <= 1_000_000_000
+
 pub data Line { item: Name, quantity: Quantity }
 pub Line is Json
 pub Line is Row

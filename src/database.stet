@@ -55,5 +55,26 @@ pub Migrations is db.Schema {
           primary key (dish, starts_at, item))
         """,
     ),
+    db.step(
+      "create_record",
+      """
+        create table record (
+          id bigserial primary key,
+          kind text not null check (kind in ('delivery', 'batch', 'waste', 'count')),
+          at timestamptz not null,
+          item text references item check ((item is not null) = (kind = 'batch')),
+          made numeric(10, 3) check (made >= 0) check ((made is not null) = (kind = 'batch')),
+          reason text,
+          recorded_by bigint not null references account);
+        create index record_by_time on record (kind, at, id);
+        create unique index one_count_at_a_time on record (at) where kind = 'count';
+        create table record_line (
+          record_id bigint not null references record on delete cascade,
+          item text not null references item,
+          quantity numeric(10, 3) not null check (quantity >= 0),
+          cost numeric(12, 2) check (cost >= 0),
+          primary key (record_id, item))
+        """,
+    ),
   ]
 }

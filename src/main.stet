@@ -11,6 +11,7 @@ import server/http
 import ./access { Role }
 import ./accounts
 import ./database
+import ./records
 import ./dishes
 import ./items
 import ./refusals
@@ -19,6 +20,7 @@ fn add_routes(edit router: http.Router<Text>) {
   accounts.add_routes(edit router)
   items.add_routes(edit router)
   dishes.add_routes(edit router)
+  records.add_routes(edit router)
   router.health("/healthz", () => true)
 }
 
@@ -32,7 +34,7 @@ fn main() {
     fail config.invalid("ADMIN_TOKEN", "it's under 16 bytes, so it could be guessed")
   }
 
-  http_config = http.Config { max_body: 65_536, staff_role: Int(Role.manager) }
+  http_config = http.Config { max_body: 1 << 20, staff_role: Int(Role.manager) }
 
   // Check the settings first, since a migration can't be undone.
   http_config.validate(host)

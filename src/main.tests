@@ -109,3 +109,55 @@ test "a dish needs a new name, and each of its items once" {
     expect owner().post("/dishes", salad).status() == 201
   })
 }
+
+// ## Records
+
+const delivery: Str =
+  `{"at":"2027-02-02T08:00:00Z","lines":[{"item":"tomato","quantity":20,"cost":50}]}`
+
+test "a record that makes no sense is refused" {
+  with_server(() => {
+    add_items()
+    cy = hire("cy", "cook")
+    expect cy.post("/deliveries", delivery).status() == 201
+    expect refusal(cy.post("/deliveries", delivery.replace("tomato", "sauce"))) == "not_raw: sauce"
+    expect refusal(cy.post("/deliveries", delivery.replace("tomato", "kale")))
+      == "unknown_item: kale"
+    for (right, wrong) in [
+      (":20,", ":0,"),
+      (":20,", ":0.0001,"),
+      (":50", ":-1"),
+      ("2027", "2072"),
+    ] {
+      expect cy.post("/deliveries", delivery.replace(right, wrong)).status() == 400
+    }
+
+    expect cy.post("/waste", `{"at":"2027-02-02T08:00:00Z","lines":[]}`).status() == 400
+    count = `{"at":"2027-02-02T08:00:00Z","lines":[{"item":"tomato","quantity":5}]}`
+    expect cy.post("/counts", count.replace(":5", ":null")).status() == 400
+    expect cy.post("/counts", count).status() == 201
+    expect cy.post("/counts", count).status() == 409
+  })
+}
+
+test "a batch that says what it used has to cover its recipe" {
+  with_server(() => {
+    add_items()
+    batch = `{"at":"2027-02-02T08:00:00Z","item":"sauce","made":3,"used":[{"item":"tomato","quantity":7}]}`
+    expect owner().post("/batches", batch).status() == 201
+    expect refusal(owner().post("/batches", batch.replace("tomato", "cheese")))
+      == "not_listed: tomato"
+    expect refusal(owner().post("/batches", batch.replace("sauce", "cheese")))
+      == "not_prepared: cheese"
+  })
+}
+
+test "a retry doesn't deliver twice, even if a reply is lost" {
+  with_server(() => {
+    add_items()
+    cy = hire("cy", "cook").with_header("idempotency-key", "k")
+    _ = simulate(only: [:lost_reply], () => cy.post("/deliveries", delivery))
+    expect cy.post("/deliveries", delivery).status() == 201
+    expect test_db.rows("select item from record_line").size == 1
+  })
+}

@@ -15,6 +15,14 @@ pub fn check_listed_once(names: [Text]) {
   }
 }
 
+// A day's grace allows for a wrong clock, and for a day's sales that are stamped with its end.
+pub fn check_has_happened(at: Moment, now: Moment) {
+  error.check(
+    Moment.epoch() <= at <= now + 24h,
+    "a time can't be before 1970, or over a day from now",
+  )
+}
+
 pub fn respond(request: http.Request, failure: error.Error) -> http.Response {
   if failure.sentence() is some((reason, [("name", name)])) {
     body = json.object().put("error", reason).put("code", failure.client_code()).put("name", name)
