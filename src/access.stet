@@ -86,9 +86,12 @@ pub fn editable_dish_lines(_: Manager) -> sql.Writable<DishLines, sql.Everyone> 
 pub type Records {}
 Records is tables.Shared { name = "record" }
 
+pub fn records() -> sql.Rows<Records> { Records.rows().read_only() }
+pub fn editable_records(_: Manager) -> sql.Writable<Records, sql.Everyone> { Records.rows() }
 pub fn new_records(_: Cook) -> sql.Writable<Records, sql.Everyone> { Records.rows() }
 
 pub type RecordLines {}
 RecordLines is tables.Shared { name = "record_line" }
 
+pub fn record_lines() -> sql.Rows<RecordLines> { RecordLines.rows().read_only() }
 pub fn new_record_lines(_: Cook) -> sql.Writable<RecordLines, sql.Everyone> { RecordLines.rows() }

@@ -161,3 +161,41 @@ test "a retry doesn't deliver twice, even if a reply is lost" {
     expect test_db.rows("select item from record_line").size == 1
   })
 }
+
+test "a count says what's missing, and cooks can finish it together" {
+  with_server(() => {
+    add_items()
+    cooks = [hire("cy", "cook"), hire("di", "cook"), hire("ed", "cook")]
+    begun = add("/counts", `{"at":"2027-02-01T22:00:00Z","lines":[{"item":"tomato","quantity":0}]}`)
+    expect begun.json_at("missing") == `["cheese","sauce"]`
+
+    id = begun.int_at("id")
+    shelves = ["sauce", "sauce", "cheese"]
+    statuses = tasks.map_index(3, at => {
+      body = `{"lines":[{"item":"ITEM","quantity":2}]}`.replace("ITEM", shelves[at])
+      cooks[at].post("/counts/{id}/lines", body).status()
+    })
+
+    expect statuses.sorted() == [200, 200, 422]
+    expect cooks[0].get("/records/{id}").int_at("lines.size") == 3
+  })
+}
+
+test "anyone on the staff reads the records, and only a manager removes one" {
+  with_server(() => {
+    add_items()
+    (mia, cy) = (hire("mia", "manager"), hire("cy", "cook"))
+    id = cy.post("/deliveries", delivery).int_at("id")
+    _ = add("/batches", `{"at":"2027-02-03T08:00:00Z","item":"sauce","made":3}`)
+
+    expect cy.get("/records").text_at("items.0.kind") == "batch"
+    expect cy.get("/records?kind=delivery").int_at("items.0.recorded_by") == 3
+    expect cy.get("/records/{id}").json_at("lines")
+      == `[{"item":"tomato","quantity":20.000,"cost":50.00}]`
+    expect cy.post("/counts/{id}/lines", `{"lines":[{"item":"sauce","quantity":2}]}`).status()
+      == 404
+    expect cy.delete("/records/{id}").status() == 403
+    expect mia.delete("/records/{id}").status() == 204
+    expect cy.get("/records/{id}").status() == 404
+  })
+}

@@ -2,11 +2,13 @@
 import error
 import json { Json }
 import sql { Row }
-import server/db { Tx }
+import server/db { Page, Tx }
 import server/http { Created }
+import server/owned
 import server/row
+import server/row_ids
 import server/verbs { Verbs }
-import ./access { Cook }
+import ./access { Cook, Manager }
 import ./amounts { Line, Price, Quantity }
 import ./catalog { Catalog }
 import ./items
@@ -18,6 +20,10 @@ pub fn add_routes(edit router: http.Router<Text>) {
   router.change("POST /batches", add_batch)
   router.change("POST /waste", add_waste)
   router.change("POST /counts", add_count)
+  router.change("POST /counts/:id/lines", extend_count)
+  router.query("GET /records", list_records)
+  router.query("GET /records/:id", show_record)
+  router.change("DELETE /records/:id", remove_record)
 }
 
 type Kind = delivery | batch | waste | count
@@ -25,7 +31,7 @@ Kind is Json
 Kind is Row
 
 // Only a batch has `item` and `made`, and only waste has a `reason`.
-data Heading is Json, Row {
+data Heading {
   kind: Kind,
   at: Moment,
   item: Text? = none,
@@ -105,9 +111,73 @@ fn add_waste(cook: Cook, edit tx: Tx, waste: Waste) -> Created<Added> {
   Created(Added { id })
 }
 
-fn add_count(cook: Cook, edit tx: Tx, count: Count) -> Created<Added> {
-  check_lines(items.load(edit tx), count.lines)
-  id = save_heading(cook, edit tx, Heading { kind: :count, at: count.at })
+// `missing` tells the cook what's left to count, while they're still at the shelves.
+data Counted is Json { id: Int, missing: List<Text> }
+Counted is row_ids.Searchable { skip missing }
+
+fn save_counted(cook: Cook, edit tx: Tx, id: Int, count: Count) -> Counted {
+  known = items.load(edit tx)
+  check_lines(known, count.lines)
+  counted = lines_of(edit tx, id).map(line => line.item) + count.lines.map(line => Text(line.item))
+  refusals.check_listed_once(counted)
   save_lines(cook, edit tx, id, count.lines)
-  Created(Added { id })
+
+  done = Set.of(counted)
+  Counted { id, missing: known.items.keys().filter(name => not done.has(name)) }
+}
+
+fn add_count(cook: Cook, edit tx: Tx, count: Count) -> Created<Counted> {
+  id = save_heading(cook, edit tx, Heading { kind: :count, at: count.at })
+  Created(save_counted(cook, edit tx, id, count))
+}
+
+// Fails with 404 unless the record is a count.
+pub fn time_of_count(edit tx: Tx, id: Int) -> Moment {
+  error.found(
+    tx.one<Moment>("select at from {access.records()} where id = {id} and kind = 'count'")
+  )
+}
+
+data MoreLines is Json { lines: List<Line> }
+
+// For cooks who share a count, or find a shelf that they missed. It can't change a line.
+fn extend_count(cook: Cook, edit tx: Tx, id: Int, more: MoreLines) -> Counted {
+  at = time_of_count(edit tx, id)
+  save_counted(cook, edit tx, id, Count { at, lines: more.lines })
+}
+
+// ## Looking back
+
+data Listed is Json, Row {
+  id: Int,
+  kind: Kind,
+  at: Moment,
+  recorded_by: Int,
+  item: Text?,
+  made: Quantity?,
+  reason: Text?,
+}
+
+data Filter is http.Query { kind: Kind? = none }
+
+fn list_records(_: Cook, edit tx: Tx, filter: Filter, paging: owned.Wanted<100>) -> Page<Listed> {
+  var rows = access.records()
+  if filter.kind is some(kind) { rows = rows.where("kind = {kind}") }
+  tx.page<Listed>(rows, "at desc, id desc", paging.page())
+}
+
+data ShownLine is Row { item: Text, quantity: Quantity, cost: Price? }
+data InFull is Json { record: Listed, lines: List<ShownLine> }
+
+fn lines_of(edit tx: Tx, id: Int) -> List<ShownLine> {
+  tx.all<ShownLine>("select * from {access.record_lines()} where record_id = {id} order by item")
+}
+
+fn show_record(_: Cook, edit tx: Tx, id: Int) -> InFull {
+  record = error.found(tx.find<Listed>(access.records(), id))
+  InFull { record, lines: lines_of(edit tx, id) }
+}
+
+fn remove_record(manager: Manager, edit tx: Tx, id: Int) {
+  tx.must_change("delete from {access.editable_records(manager)} where id = {id}")
 }
