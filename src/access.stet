@@ -95,3 +95,13 @@ RecordLines is tables.Shared { name = "record_line" }
 
 pub fn record_lines() -> sql.Rows<RecordLines> { RecordLines.rows().read_only() }
 pub fn new_record_lines(_: Cook) -> sql.Writable<RecordLines, sql.Everyone> { RecordLines.rows() }
+
+pub type Uploads {}
+Uploads is tables.Shared { name = "upload" }
+
+pub fn uploads(_: Manager) -> sql.Writable<Uploads, sql.Everyone> { Uploads.rows() }
+
+pub type Sales {}
+Sales is tables.Shared { name = "sale" }
+
+pub fn sales(_: Manager) -> sql.Writable<Sales, sql.Everyone> { Sales.rows() }

@@ -76,5 +76,23 @@ pub Migrations is db.Schema {
           primary key (record_id, item))
         """,
     ),
+    db.step(
+      "create_sale",
+      """
+        create table upload (
+          name text primary key,
+          sales bigint not null,
+          first_at timestamptz not null,
+          last_at timestamptz not null);
+        create table sale (
+          upload text not null references upload on delete cascade,
+          at timestamptz not null,
+          dish text not null references dish,
+          servings integer not null check (servings > 0),
+          omitted jsonb not null);
+        create index sale_by_upload on sale (upload);
+        create index sale_by_time on sale (at)
+        """,
+    ),
   ]
 }

@@ -11,6 +11,7 @@ import server/http
 import ./access { Role }
 import ./accounts
 import ./database
+import ./sales
 import ./records
 import ./dishes
 import ./items
@@ -21,6 +22,7 @@ fn add_routes(edit router: http.Router<Text>) {
   items.add_routes(edit router)
   dishes.add_routes(edit router)
   records.add_routes(edit router)
+  sales.add_routes(edit router)
   router.health("/healthz", () => true)
 }
 

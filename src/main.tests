@@ -199,3 +199,38 @@ test "anyone on the staff reads the records, and only a manager removes one" {
     expect cy.get("/records/{id}").status() == 404
   })
 }
+
+// ## Sales
+
+const pizzas: Str = `{"sales":[{"at":"2027-02-03T19:00:00Z","dish":"pizza","servings":4,"extras":["extra cheese"],"without":["sauce"]}]}`
+
+test "sales that are uploaded again, even at the same time, are kept once" {
+  with_server(() => {
+    add_menu()
+    expect tasks.map_index(3, _ => owner().put("/sales/feb-3", pizzas).status()) == [204, 204, 204]
+    expect test_db.rows("select dish from sale").size == 2  // the pizza and its extra
+    expect owner().get("/sales").int_at("items.size") == 1
+    expect owner().delete("/dishes/pizza").status() == 409
+
+    expect owner().delete("/sales/feb-3").status() == 204
+    expect test_db.rows("select dish from sale").size == 0
+  })
+}
+
+test "an upload with a bad sale is refused, and the earlier one stays" {
+  with_server(() => {
+    add_menu()
+    expect owner().put("/sales/feb-3", pizzas).status() == 204
+    for (right, wrong, why) in [
+      ("pizza", "pie", "unknown_dish: pie"),
+      ("extra cheese", "ham", "unknown_dish: ham"),
+      ("sauce", "tomato", "not_in_recipe: tomato"),
+      (`"sauce"`, `"sauce","sauce"`, "listed_twice: sauce"),
+    ] {
+      expect refusal(owner().put("/sales/feb-3", pizzas.replace(right, wrong))) == why
+    }
+
+    expect owner().put("/sales/feb-3", pizzas.replace("2027", "1969")).status() == 400
+    expect test_db.rows("select dish from sale").size == 2
+  })
+}

@@ -17,3 +17,6 @@ pub fn Dish.lines_at(self, at: Moment) -> [Line] {
     else panic("a dish's first recipe is older than any sale")
   @recipes[current].lines
 }
+
+// Servings of one dish, all with the same lines of its recipe left out.
+pub data Served { at: Moment, dish: Text, servings: Size, without: List<Text> = [] }

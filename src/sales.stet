@@ -1,0 +1,111 @@
+// The routes for what was sold. Each upload has a name, such as its day, and replaces any earlier
+// upload of that name, so sending a file again never sells its dishes twice.
+import error
+import json { Json }
+import sql { Row }
+import server/db { Page, Tx }
+import server/http
+import server/owned
+import server/verbs { Verbs }
+import ./access { Manager }
+import ./amounts { Name }
+import ./dishes
+import ./menu { Dish, Menu, Served }
+import ./refusals
+
+pub fn add_routes(edit router: http.Router<Text>) {
+  router.with(
+    http.Options { max_body: 4 << 20 },
+    group => group.change("PUT /sales/:upload", save_upload),
+  )
+  router.query("GET /sales", list_uploads)
+  router.change("DELETE /sales/:upload", remove_upload)
+}
+
+type Servings = Int where 1 <= it <= 100_000
+
+// Each of the servings had all of these extras and omissions. An extra that's listed twice is a
+// double portion.
+data Sale {
+  at: Moment,
+  dish: Name,
+  servings: Servings,
+  extras: List<Name> = [],
+  without: List<Name> = [],
+}
+
+data Upload is Json { sales: List<Sale> }
+
+const max_extras = 20
+
+fn named(known: Menu, name: Str) -> read Dish {
+  known.get(name) else fail refusals.about(name, "there's no such dish", "unknown_dish")
+}
+
+// Returns the dish, and each of its extras as a dish of its own.
+fn Sale.served(self, known: Menu, now: Moment) -> List<Served> {
+  refusals.check_has_happened(@at, now)
+  error.check(@extras.size <= max_extras, "a sale has at most 20 extras")
+
+  without = @without.map(item => Text(item)).sorted()
+  refusals.check_listed_once(without)
+  lines = named(known, @dish).lines_at(@at)
+  for item in without {
+    if not lines.any(line => line.item == item) {
+      fail refusals.about(
+        item,
+        "only a line of the dish's own recipe can be left out",
+        "not_in_recipe",
+      )
+    }
+  }
+
+  var served: List<Served> = [Served { at: @at, dish: @dish, servings: @servings, without }]
+  for extra in @extras {
+    served.push(Served { at: @at, dish: named(known, extra).name, servings: @servings })
+  }
+
+  served
+}
+
+data SaleRow is Row {
+  upload: Text,
+  at: Moment,
+  dish: Text,
+  servings: Int,
+  omitted: json.AsText<List<Text>>,
+}
+
+fn save_upload(manager: Manager, edit tx: Tx, upload: Name, body: Upload) {
+  error.check(not body.sales.is_empty(), "there has to be at least one sale")
+  (known, now) = (dishes.load(edit tx), Clock.now())
+  rows = body.sales.flat_map(sale => sale.served(known, now)).map(served => {
+    SaleRow {
+      upload,
+      at: served.at,
+      dish: served.dish,
+      servings: served.servings,
+      omitted: json.AsText(served.without),
+    }
+  })
+
+  times = body.sales.map(sale => sale.at)
+  tx.execute("""
+    insert into {access.uploads(manager)} (name, sales, first_at, last_at)
+    values ({upload}, {times.size}, {times.min()}, {times.max()})
+    on conflict (name) do update
+    set sales = excluded.sales, first_at = excluded.first_at, last_at = excluded.last_at
+    """)
+  tx.execute("delete from {access.sales(manager)} where upload = {upload}")
+  _ = tx.insert_all(access.sales(manager), rows)
+}
+
+data Uploaded is Json, Row { name: Text, sales: Int, first_at: Moment, last_at: Moment }
+
+fn list_uploads(manager: Manager, edit tx: Tx, paging: owned.Wanted<100>) -> Page<Uploaded> {
+  tx.page<Uploaded>(access.uploads(manager), "last_at desc, name desc", paging.page())
+}
+
+fn remove_upload(manager: Manager, edit tx: Tx, upload: Name) {
+  tx.must_change("delete from {access.uploads(manager)} where name = {upload}")
+}
