@@ -52,6 +52,11 @@ spec fn is_counted(holders: [Holder], count: Tally) -> Bool {
   every holder in holders { count.has(holder.item) }
 }
 
+spec fn exact_gap(holders: [Holder], first: Tally, flows: Flows, last: Tally) -> Int {
+  used = held(holders, first) + held(holders, flows.delivered) - held(holders, last)
+  used - held(holders, flows.sold) - held(holders, flows.wasted)
+}
+
 spec fn is_nearest(amount: Amount, exact: Int) -> Bool {
   -whole < 2 * (amount.units * whole - exact) <= whole
 }
@@ -126,14 +131,7 @@ pub fn balance(holders: [Holder], first: Tally, flows: Flows, last: Tally) -> Ba
   }
 
   claim if succeeds and result.gap is some(gap) {
-    is_nearest(
-      gap,
-      held(holders, first)
-        + held(holders, flows.delivered)
-        - held(holders, last)
-        - held(holders, flows.sold)
-        - held(holders, flows.wasted),
-    )
+    is_nearest(gap, exact_gap(holders, first, flows, last))
   }
 
   var shown = Balance {
@@ -163,4 +161,52 @@ pub fn balance(holders: [Holder], first: Tally, flows: Flows, last: Tally) -> Ba
   }
 
   shown
+}
+
+// ## What must never happen to an honest kitchen
+
+// Whether a sauce is still in the tub, or was served or thrown out on the record, its ingredients
+// have the same gap.
+pub proof fn tub_or_plate(
+  holders: [Holder],
+  first: Tally,
+  a: Flows,
+  last_a: Tally,
+  b: Flows,
+  last_b: Tally,
+) {
+  require every holder in holders {
+    lost(holder.item, first, a, last_a) == lost(holder.item, first, b, last_b)
+  }
+
+  claim exact_gap(holders, first, a, last_a) == exact_gap(holders, first, b, last_b)
+
+  gap_by_item(holders, first, a, last_a)
+  gap_by_item(holders, first, b, last_b)
+}
+
+// There's no gap if all that's gone from some items, as raw tomato, has turned up in others, as
+// sauce.
+pub proof fn moved_is_not_lost(holders: [Holder], first: Tally, flows: Flows, last: Tally) {
+  require holders.sum(holder => holder.share * lost(holder.item, first, flows, last)) == 0
+
+  claim exact_gap(holders, first, flows, last) == 0
+
+  gap_by_item(holders, first, flows, last)
+}
+
+// How much of one item is gone, beyond what was sold or wasted.
+spec fn lost(item: Text, first: Tally, flows: Flows, last: Tally) -> Int {
+  units_of(first, item)
+    + units_of(flows.delivered, item)
+    - units_of(last, item)
+    - units_of(flows.sold, item)
+    - units_of(flows.wasted, item)
+}
+
+proof fn gap_by_item(holders: [Holder], first: Tally, flows: Flows, last: Tally) {
+  claim exact_gap(holders, first, flows, last)
+    == holders.sum(holder => holder.share * lost(holder.item, first, flows, last))
+
+  if not holders.is_empty() { gap_by_item(holders[..holders.size - 1], first, flows, last) }
 }
