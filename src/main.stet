@@ -11,6 +11,7 @@ import server/http
 import ./access { Role }
 import ./accounts
 import ./database
+import ./reports
 import ./sales
 import ./records
 import ./dishes
@@ -23,6 +24,7 @@ fn add_routes(edit router: http.Router<Text>) {
   dishes.add_routes(edit router)
   records.add_routes(edit router)
   sales.add_routes(edit router)
+  reports.add_routes(edit router)
   router.health("/healthz", () => true)
 }
 

@@ -1,8 +1,8 @@
 import tasks
 import server/db { Schema }
-import server/scenarios { anonymous }
+import server/scenarios { anonymous, kill, start }
 import server/test_db
-import ./scenes { add, add_items, add_menu, hire, owner, refusal }
+import ./scenes { add, add_items, add_menu, count, hire, owner, refusal }
 
 with scenarios
 with Keys, KeyChecks = scenes.test_keys()
@@ -133,10 +133,10 @@ test "a record that makes no sense is refused" {
     }
 
     expect cy.post("/waste", `{"at":"2027-02-02T08:00:00Z","lines":[]}`).status() == 400
-    count = `{"at":"2027-02-02T08:00:00Z","lines":[{"item":"tomato","quantity":5}]}`
-    expect cy.post("/counts", count.replace(":5", ":null")).status() == 400
-    expect cy.post("/counts", count).status() == 201
-    expect cy.post("/counts", count).status() == 409
+    counted = `{"at":"2027-02-02T08:00:00Z","lines":[{"item":"tomato","quantity":5}]}`
+    expect cy.post("/counts", counted.replace(":5", ":null")).status() == 400
+    expect cy.post("/counts", counted).status() == 201
+    expect cy.post("/counts", counted).status() == 409
   })
 }
 
@@ -232,5 +232,98 @@ test "an upload with a bad sale is refused, and the earlier one stays" {
 
     expect owner().put("/sales/feb-3", pizzas.replace("2027", "1969")).status() == 400
     expect test_db.rows("select dish from sale").size == 2
+  })
+}
+
+// ## The report
+
+fn upload(name: Str, sales: [Text]) {
+  expect owner().put("/sales/{name}", `{"sales":[` + sales.join(",") + "]}").status() == 204
+}
+
+test "a week's records become a ranked report, which outlasts a restart" {
+  with_server(() => {
+    add_menu()
+    _ = add(
+      "/deliveries",
+      `{"at":"2026-01-20T08:00:00Z","lines":[{"item":"cheese","quantity":5,"cost":40}]}`,
+    )
+    _ = add(
+      "/deliveries",
+      `{"at":"2026-01-10T08:00:00Z","lines":[{"item":"cheese","quantity":5,"cost":10}]}`,
+    )
+    _ = count(1, [("tomato", 10), ("sauce", 1), ("cheese", 20)])
+    _ = add("/deliveries", delivery)
+    _ = add(
+      "/batches",
+      `{"at":"2027-02-02T09:00:00Z","item":"sauce","made":6,"used":[{"item":"tomato","quantity":13}]}`,
+    )
+    _ = add(
+      "/waste",
+      `{"at":"2027-02-04T09:00:00Z","reason":"burnt","lines":[{"item":"sauce","quantity":0.5}]}`,
+    )
+    upload("week-5", [
+      `{"at":"2027-02-03T19:00:00Z","dish":"pizza","servings":30}`,
+      `{"at":"2027-02-03T19:00:00Z","dish":"pizza","servings":10,"extras":["extra cheese","extra cheese"]}`,
+      `{"at":"2027-02-04T19:00:00Z","dish":"pizza","servings":5,"without":["cheese"]}`,
+      `{"at":"2027-02-05T19:00:00Z","dish":"salad","servings":10}`,
+    ])
+    _ = count(8, [("tomato", 12), ("sauce", 2), ("cheese", 9.5)])
+    kill()
+    start([])
+
+    found = owner().get("/report")
+    expect found.text_at("gaps.0.ingredient") == "cheese"
+      and found.json_at("gaps.0.gap_cost") == "12.00"
+    expect found.json_at("gaps.0.amounts.expected") == "9.000"
+    expect found.json_at("gaps.1.gap_cost") == "7.50"
+      and found.json_at("gaps.1.waste_cost") == "2.50"
+    expect found.json_at("gaps.1.amounts")
+      == `{"opening":12.000,"delivered":20.000,"closing":16.000,"used":16.000,`
+        + `"expected":12.000,"wasted":1.000,"gap":3.000,"rounding":0.000,"batch_excess":1.000}`
+    expect found.int_at("unknown.size") == 0
+  })
+}
+
+test "a tub that nobody counted makes its ingredients unknown, until someone does" {
+  with_server(() => {
+    add_items()
+    _ = count(1, [("tomato", 10), ("sauce", 0), ("cheese", 2)])
+    id = count(8, [("tomato", 4), ("cheese", 0)])
+
+    before = owner().get("/report")
+    expect before.text_at("unknown.0.ingredient") == "tomato"
+    expect before.json_at("unknown.0.missing") == `{"opening":[],"closing":["sauce"]}`
+    expect before.json_at("unknown.0.amounts.closing") == "null"
+    expect before.json_at("gaps.0.amounts.gap") == "2.000"
+      and before.json_at("gaps.0.gap_cost") == "null"
+
+    expect owner().post("/counts/{id}/lines", `{"lines":[{"item":"sauce","quantity":3}]}`).status()
+      == 200
+    after = owner().get("/report")
+    expect after.int_at("unknown.size") == 0 and after.json_at("gaps.1.amounts.used") == "0.000"
+  })
+}
+
+test "each sale is in one period, under the recipe of its time" {
+  with_server(() => {
+    add_menu()
+    expect owner().get("/report").status() == 409
+    ids = [1, 8, 15].map(day => count(day, [("tomato", 0), ("sauce", 0)]))
+    upload("all", [
+      `{"at":"2027-02-01T22:00:00Z","dish":"salad","servings":5000}`,
+      `{"at":"2027-02-08T22:00:00Z","dish":"salad","servings":1}`,
+      `{"at":"2027-02-09T12:00:00Z","dish":"salad","servings":10}`,
+      `{"at":"2027-02-10T12:00:00Z","dish":"salad","servings":100}`,
+    ])
+    bigger = `{"from":"2027-02-10T12:00:00Z","lines":[{"item":"tomato","quantity":1}]}`
+    expect owner().put("/dishes/salad/recipe", bigger).status() == 204
+
+    expected = "gaps.0.amounts.expected"
+    expect owner().get("/report?closing={ids[1]}").json_at(expected) == "0.300"
+    expect owner().get("/report").json_at(expected) == "103.000"
+    expect owner().get("/report?opening={ids[0]}").json_at(expected) == "103.300"
+    expect owner().get("/report?opening={ids[2]}").status() == 400
+    expect owner().get("/report?opening=99").status() == 404
   })
 }

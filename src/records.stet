@@ -12,7 +12,8 @@ import ./access { Cook, Manager }
 import ./amounts { Line, Price, Quantity }
 import ./catalog { Catalog }
 import ./items
-import ./journal { Batch, Count, Delivery, Waste }
+import ./journal { Batch, Count, Delivery, Purchase, Waste }
+import ./periods { History }
 import ./refusals
 
 pub fn add_routes(edit router: http.Router<Text>) {
@@ -180,4 +181,63 @@ fn show_record(_: Cook, edit tx: Tx, id: Int) -> InFull {
 
 fn remove_record(manager: Manager, edit tx: Tx, id: Int) {
   tx.must_change("delete from {access.editable_records(manager)} where id = {id}")
+}
+
+// ## Loading them for a report
+
+pub fn last_count_before(edit tx: Tx, before: Moment?) -> Moment? {
+  var counts = access.records().where("kind = 'count'")
+  if before is some(time) { counts = counts.where("at < {time}") }
+  tx.one<Moment>("select at from {counts} order by at desc limit 1")
+}
+
+fn SavedLine.purchase(self) -> Purchase {
+  Purchase {
+    item: @item,
+    quantity: @quantity,
+    cost: @cost else panic("a delivery's line has a cost"),
+  }
+}
+
+fn add_to(edit history: History, record: Listed, saved: [SavedLine]) {
+  (at, lines) = (record.at, saved.map(line => Line { item: line.item, quantity: line.quantity }))
+  match record.kind {
+    :delivery => history.deliveries.push(Delivery { at, lines: saved.map(line => line.purchase()) })
+    :waste => history.waste.push(Waste { at, lines })
+    :count => history.counts.push(Count { at, lines })
+    :batch => {
+      (some(item), some(made)) = (record.item, record.made) else panic("a constraint requires both")
+      history.batches.push(Batch { at, item, made, used: lines })
+    }
+  }
+}
+
+// Loads the counts at these times, which are in order, and the other records between them. For
+// prices, it adds each ingredient's last paid delivery before those.
+pub fn load(edit tx: Tx, count_times: [Moment]) -> History {
+  (from, to) = (count_times[0], count_times[count_times.size - 1])
+  found = tx.all<Listed>("""
+    select * from {access.records()}
+    where (kind = 'count' and at = any({count_times}))
+      or (kind <> 'count' and at > {from} and at <= {to})
+      or id in (
+        select distinct on (line.item) earlier.id
+        from {access.records()} earlier
+        join {access.record_lines()} line on line.record_id = earlier.id
+        where earlier.kind = 'delivery' and earlier.at <= {from} and line.cost > 0
+        order by line.item, earlier.at desc, earlier.id desc)
+    order by at, id
+    """)
+
+  // A few at a time, since each count may have thousands of lines.
+  var history = History {}
+  for chunk in found.chunks(50) {
+    ids = chunk.map(record => record.id)
+    lines = tx.all<SavedLine>("select * from {access.record_lines()} where record_id = any({ids})")
+    for record in chunk {
+      add_to(edit history, record, lines.filter(line => line.record_id == record.id))
+    }
+  }
+
+  history
 }

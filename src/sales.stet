@@ -109,3 +109,29 @@ fn list_uploads(manager: Manager, edit tx: Tx, paging: owned.Wanted<100>) -> Pag
 fn remove_upload(manager: Manager, edit tx: Tx, upload: Name) {
   tx.must_change("delete from {access.uploads(manager)} where name = {upload}")
 }
+
+data SaleTotal is Row { at: Moment, dish: Text, servings: Size, omitted: json.AsText<List<Text>> }
+
+// Loads the sales between the counts at these times, which are in order. Like sales are added up if
+// no count or change of recipe comes between them, and take the time of the first.
+pub fn load(manager: Manager, edit tx: Tx, count_times: [Moment]) -> List<Served> {
+  (from, to) = (count_times[0], count_times[count_times.size - 1])
+
+  // A bucket includes its start, and a period its end, hence the microsecond.
+  totals = tx.all<SaleTotal>("""
+    select min(at) as at, dish, sum(servings) as servings, omitted
+    from {access.sales(manager)}
+    where at > {from} and at <= {to}
+    group by dish, omitted,
+      width_bucket(at - interval '1 microsecond', {count_times}::timestamptz[]),
+      (select max(line.starts_at) from {access.dish_lines()} line
+        where line.dish = sale.dish and line.starts_at <= sale.at)
+    order by dish, 1
+    """)
+  totals.map(total => Served {
+    at: total.at,
+    dish: total.dish,
+    servings: total.servings,
+    without: total.omitted.value,
+  })
+}

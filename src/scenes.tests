@@ -3,6 +3,7 @@
 import json
 import keys { FakeKeys }
 import server/scenarios { Reply, TestClient, as_user }
+import ./amounts { Line, Quantity }
 
 const admin_token: Str = "the admin's token for tests"
 
@@ -54,4 +55,11 @@ pub fn add_menu() {
   )
   _ = add("/dishes", `{"name":"salad","lines":[{"item":"tomato","quantity":0.3}]}`)
   _ = add("/dishes", `{"name":"extra cheese","lines":[{"item":"cheese","quantity":0.05}]}`)
+}
+
+// Counts the shelves at 22:00 on a day of February, and returns the count's id.
+pub fn count(day: Int, shelves: [(Str, Quantity)]) -> Int {
+  lines = shelves.map(((item, quantity)) => Line { item, quantity })
+  body = json.object().put("at", "2027-02-{day.zero_pad(2)}T22:00:00Z").put("lines", lines)
+  add("/counts", body.finish()).int_at("id")
 }

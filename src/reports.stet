@@ -1,0 +1,59 @@
+// The route for the report.
+import error
+import server/db { Tx }
+import server/http
+import server/verbs { Verbs }
+import ./access { Manager }
+import ./catalog { Catalog }
+import ./dishes
+import ./items
+import ./menu { Menu }
+import ./periods { History }
+import ./records
+import ./report { Report }
+import ./sales
+import ./usage { TooLarge }
+
+pub fn add_routes(edit router: http.Router<Text>) { router.read("GET /report", show_report) }
+
+// The ids of two counts. The closing one is the latest unless it's given, and the opening one is
+// the count before it.
+data Wanted is http.Query { opening: Int? = none, closing: Int? = none }
+
+// The history's last count is the closing one.
+data Facts { known: Catalog, dishes: Menu, history: History, from: Moment }
+
+fn choose_count(edit tx: Tx, id: Int?, before: Moment?) -> Moment {
+  if id is some(given) { return records.time_of_count(edit tx, given) }
+  records.last_count_before(edit tx, before)
+    else fail error.conflict("a report needs two counts", code: "too_few_counts")
+}
+
+fn gather(manager: Manager, edit tx: Tx, wanted: Wanted) -> Facts {
+  to = choose_count(edit tx, wanted.closing, none)
+  from = choose_count(edit tx, wanted.opening, to)
+  error.check(from < to, "the opening count has to be before the closing one")
+
+  times = [from, to]
+  var history = records.load(edit tx, times)
+  history.sales = sales.load(manager, edit tx, times)
+  Facts { known: items.load(edit tx), dishes: dishes.load(edit tx), history, from }
+}
+
+fn Facts.report(self) -> Report {
+  counts = @history.counts
+  opening = counts.first_where(count => count.at == @from) else panic("both counts were loaded")
+  report.build(@known, @dishes, @history, opening, counts[counts.size - 1]) catch TooLarge(_) {
+    fail error.new(
+      422,
+      "a total is too large to show, so look for a mistyped record or recipe",
+      code: "too_large",
+    )
+  }
+}
+
+// The database's connection is given back before the arithmetic starts.
+fn show_report(manager: Manager, request: http.Request, wanted: Wanted) -> Report {
+  facts = db.snapshot(tx => gather(manager, edit tx, wanted))
+  request.compute(() => facts.report())
+}
