@@ -18,5 +18,16 @@ pub fn Dish.lines_at(self, at: Moment) -> [Line] {
   @recipes[current].lines
 }
 
+// The items in any of the recipes that it had between these times.
+pub fn Dish.items_between(self, from: Moment, to: Moment) -> List<Text> {
+  var found = @lines_at(from).map(line => Text(line.item))
+  for version in @recipes {
+    if not from < version.from <= to { continue }
+    for line in version.lines { found.push_unique(line.item) }
+  }
+
+  found
+}
+
 // Servings of one dish, all with the same lines of its recipe left out.
 pub data Served { at: Moment, dish: Text, servings: Size, without: List<Text> = [] }

@@ -52,7 +52,7 @@ fn Period.add_served(edit self, dishes: Menu, served: Served) {
 
 // Returns a period for each two times in a row. What's outside all of them is left out.
 pub fn History.split(self, dishes: Menu, count_times: [Moment]) -> List<Period> {
-  require count_times.size >= 2
+  require not count_times.is_empty()
 
   var found = List.filled(count_times.size - 1, Period {})
   for delivery in @deliveries {

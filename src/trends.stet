@@ -1,0 +1,143 @@
+// Finds the dishes whose sales rise and fall with an ingredient's gap, over several periods.
+import json { Json }
+import ./amounts { Amount }
+import ./menu { Menu }
+import ./periods { History }
+import ./recipes { Holder }
+import ./usage { Flows, Tally, TooLarge }
+
+pub type Ratio = Decimal(3)
+
+pub data Suspect {
+  dish: Text,
+  in_recipe: Bool,  // whether it's meant to have the ingredient, even by way of a sauce
+  correlation: Ratio,
+  gap_per_serving: Ratio,  // how much the gap grows with each serving, in the ingredient's unit
+}
+
+// `dishes` is none if there are too few periods to tell.
+pub data Trend { periods: Int, dishes: List<Suspect>? }
+pub Trend is Json { writes_null = true }
+
+const min_periods = 3   // Any two points are on a line.
+const max_suspects = 5  // of each sort
+
+// Most of a menu doesn't have a given ingredient, so some of it will match by chance.
+fn min_correlation(in_recipe: Bool) -> F64 {
+  if in_recipe { 0.5 } else { 0.8 }
+}
+
+// How far each period's figure is from what a steady rate would give. Without this, everything
+// would rise and fall together, since a longer period has more of both sales and gaps.
+// Returns none if no figure is a whole unit off, as rounding alone could explain that.
+fn swings(figures: [Int], lengths: [F64]) -> List<F64>? {
+  rate = F64(figures.sum()) / lengths.sum()
+  found = List.filled_by(figures.size, at => F64(figures[at]) - rate * lengths[at])
+  if found.any(swing => swing.abs() >= 1.0) { found } else { none }
+}
+
+data Fit { correlation: F64, slope: F64 }
+
+fn fit(sales: [F64], gaps: [F64]) -> Fit {
+  var together = 0.0, of_sales = 0.0, of_gaps = 0.0
+  for at, sold in sales {
+    together += sold * gaps[at]
+    of_sales += sold * sold
+    of_gaps += gaps[at] * gaps[at]
+  }
+
+  Fit { correlation: together / (of_sales * of_gaps).sqrt(), slope: together / of_sales }
+}
+
+fn ratio(value: F64) -> Ratio { Ratio.from_float(value, :half_even) else fail TooLarge {} }
+
+// `sold_by` has the servings from the first count up to each count.
+type DishSales { name: Text, items: List<Text>, sold_by: List<Int> }
+
+// A run of counts, with the flows from each to the next.
+pub type Timeline {
+  times: List<Moment>,
+  shelves: List<Tally>,
+  flows: List<Flows>,
+  dishes: List<DishSales>,
+}
+
+pub fn Timeline.new(history: History, on_menu: Menu, take shelves: List<Tally>) -> Timeline {
+  require shelves.size == history.counts.size and not shelves.is_empty()
+
+  times = history.counts.map(count => count.at)
+  split = history.split(on_menu, times)
+
+  var dishes = List<DishSales>()
+  for name, dish in on_menu {
+    var sold_by: List<Int> = [0]
+    for at, period in split {
+      sold_by.push(sold_by[at] + (period.servings.get(name) else 0))
+    }
+
+    dishes.push(DishSales {
+      name,
+      items: dish.items_between(times[0], times[times.size - 1]),
+      sold_by,
+    })
+  }
+
+  var flows = List<Flows>()
+  for period in take split { flows.push(period.flows) }
+
+  Timeline { times, shelves, flows, dishes }
+}
+
+// From one count that knows an ingredient's stock to the next that does.
+data Span { first: Int, last: Int, gap: Amount }
+
+// A count that leaves the ingredient unknown is passed over, so its two periods become one.
+fn Timeline.spans(self, holders: [Holder]) -> List<Span> {
+  var found = List<Span>(), last_known: Int? = none, expected: i128 = 0
+  for at, shelves in @shelves {
+    if at > 0 { expected += usage.expected_change(holders, @flows[at - 1]) }
+    counted = usage.stock(holders, shelves) else continue
+    if last_known is some(first) {
+      found.push(Span { first, last: at, gap: usage.rounded(expected - counted) })
+    }
+
+    last_known = at
+    expected = counted
+  }
+
+  found
+}
+
+pub fn Timeline.trend(self, holders: [Holder]) -> Trend {
+  spans = @spans(holders)
+  if spans.size < min_periods { return Trend { periods: spans.size, dishes: none } }
+
+  lengths = spans.map(span => (@times[span.last] - @times[span.first]).float_seconds())
+  gaps = swings(spans.map(span => span.gap.units), lengths)
+    else return Trend { periods: spans.size, dishes: List<Suspect>() }
+
+  holding = Set.of(holders.map(holder => holder.item))
+  var found = List<Suspect>()
+  for dish in @dishes {
+    servings = spans.map(span => dish.sold_by[span.last] - dish.sold_by[span.first])
+    Fit { correlation, slope } = fit(swings(servings, lengths) else continue, gaps)
+    in_recipe = dish.items.any(item => holding.has(item))
+    if correlation < min_correlation(in_recipe) { continue }
+
+    // The gaps are in thousandths.
+    found.push(Suspect {
+      dish: dish.name,
+      in_recipe,
+      correlation: ratio(correlation),
+      gap_per_serving: ratio(slope / 1000.0),
+    })
+  }
+
+  found.sort_by(suspect => -suspect.correlation)
+  meant = found.filter(suspect => suspect.in_recipe)
+  others = found.filter(suspect => not suspect.in_recipe)
+  Trend {
+    periods: spans.size,
+    dishes: meant.first_items(max_suspects) + others.first_items(max_suspects),
+  }
+}

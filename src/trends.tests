@@ -1,0 +1,103 @@
+import ./amounts { Line }
+import ./journal { Count }
+import ./menu { Dish, Served, Version }
+import ./recipes { whole }
+
+// Pizza and toast take a unit of cheese each, and soup takes none.
+data Stretch {
+  days: Int = 7,
+  pizza: Size,
+  toast: Size = 0,
+  soup: Size = 0,
+  lost: Int,
+  is_counted: Bool = true,
+}
+
+fn dish(name: Str, item: Str) -> (Text, Dish) {
+  (
+    name,
+    Dish { name, recipes: [Version { from: Moment.epoch(), lines: [Line { item, quantity: 1 }] }] },
+  )
+}
+
+fn cheese_trend(stretches: [Stretch]) -> Trend {
+  var at = Moment.epoch(), cheese = 1_000_000
+  var history = History { counts: [Count { at, lines: [] }] }
+  var shelves: List<Tally> = [Map.of_pairs([("cheese", 1_000_000)])]
+  for stretch in stretches {
+    at += 24h * stretch.days
+    for (name, servings) in [
+      ("pizza", stretch.pizza),
+      ("toast", stretch.toast),
+      ("soup", stretch.soup),
+    ] {
+      history.sales.push(Served { at, dish: name, servings })
+    }
+
+    cheese -= stretch.pizza + stretch.toast + stretch.lost
+    var counted = Tally()
+    if stretch.is_counted { counted["cheese"] = Amount(cheese) }
+    shelves.push(counted)
+    history.counts.push(Count { at, lines: [] })
+  }
+
+  on_menu = Map.of_pairs([dish("soup", "leek"), dish("toast", "cheese"), dish("pizza", "cheese")])
+  Timeline(history, on_menu, shelves).trend([Holder { item: "cheese", share: whole }])
+}
+
+fn names(trend: Trend) -> Text? {
+  trend.dishes.map(found => found.map(suspect => suspect.dish).join(" "))
+}
+
+test "the dish that's overfilled is named, with how much extra it gets" {
+  trend = cheese_trend([
+    Stretch { pizza: 10, toast: 50, lost: 25 },
+    Stretch { pizza: 30, toast: 40, lost: 65 },
+    Stretch { pizza: 20, toast: 90, lost: 45 },
+  ])
+  expect trend == Trend {
+    periods: 3,
+    dishes: [Suspect { dish: "pizza", in_recipe: true, correlation: 1, gap_per_serving: 2 }],
+  }
+}
+
+test "with periods of one length, it's the textbook's correlation and slope" {
+  trend = cheese_trend([(1, 2), (2, 4), (3, 5), (4, 4), (5, 5)].map(((pizza, lost)) => Stretch {
+    pizza,
+    lost,
+  }))
+
+  expect trend.dishes is some([only]) and only.correlation == 0.775 and only.gap_per_serving == 0.6
+}
+
+test "a steady daily loss blames no dish, though long periods have more of both" (
+  weeks: [(u8, u8)],
+) {
+  trend = cheese_trend(weeks.map(((extra_days, busy)) => {
+    days = Int(extra_days) + 1
+    Stretch { days, pizza: days * 20 + busy, lost: days * 3 }
+  }))
+
+  expect names(trend) == if weeks.size < 3 { none } else { "" }
+}
+
+test "a dish whose recipe lacks the ingredient is named after those that have it" {
+  trend = cheese_trend([
+    Stretch { pizza: 10, soup: 10, lost: 10 },
+    Stretch { pizza: 30, soup: 20, lost: 20 },
+    Stretch { pizza: 30, soup: 30, lost: 30 },
+  ])
+  expect names(trend) == "pizza soup"
+  expect trend.dishes is some([_, soup]) and not soup.in_recipe and soup.correlation == 1
+}
+
+test "a count that skips the ingredient joins two periods, and isn't an empty shelf" {
+  trend = cheese_trend([
+    Stretch { pizza: 10, lost: 20 },
+    Stretch { pizza: 30, lost: 60, is_counted: false },
+    Stretch { pizza: 20, lost: 40 },
+    Stretch { pizza: 50, lost: 100 },
+  ])
+  expect trend.periods == 3
+  expect trend.dishes is some([only]) and only.correlation == 1 and only.gap_per_serving == 2
+}
