@@ -1,7 +1,9 @@
+import json
 import tasks
 import server/db { Schema }
 import server/scenarios { anonymous, kill, start }
 import server/test_db
+import ./amounts { Amount }
 import ./scenes { add, add_items, add_menu, count, hire, owner, refusal }
 
 with scenarios
@@ -325,5 +327,46 @@ test "each sale is in one period, under the recipe of its time" {
     expect owner().get("/report?opening={ids[0]}").json_at(expected) == "103.300"
     expect owner().get("/report?opening={ids[2]}").status() == 400
     expect owner().get("/report?opening=99").status() == 404
+  })
+}
+
+test "the report points to the extra that's overfilled, and to the dish behind a sauce" {
+  with_server(() => {
+    add_menu()
+    var cheese: Amount = 100, sauce: Amount = 100, tomato: Amount = 100
+    _ = count(1, [("tomato", tomato), ("sauce", sauce), ("cheese", cheese)])
+    for (day, pizza, extra, salad) in [
+      (2, 40, 5, 30),
+      (3, 80, 5, 10),
+      (4, 40, 25, 10),
+      (5, 80, 25, 30),
+    ] {
+      // They're sold at the very time of the count.
+      upload(
+        "feb-{day}",
+        [("pizza", pizza), ("extra cheese", extra), ("salad", salad)].map(((dish, servings)) => {
+          json.object()
+            .put("at", "2027-02-0{day}T22:00:00Z")
+            .put("dish", dish)
+            .put("servings", servings)
+            .finish()
+        }),
+      )
+
+      // An extra gets 80 g of cheese and not 50, and a pizza 120 ml of sauce and not 100.
+      cheese -= Amount.units(200 * pizza + 80 * extra)
+      sauce -= Amount.units(120 * pizza)
+      tomato -= Amount.units(300 * salad)
+      _ = count(day, [("tomato", tomato), ("sauce", sauce), ("cheese", cheese)])
+      if day == 3 {
+        expect owner().get("/report").json_at("gaps.0.trend") == `{"periods":2,"dishes":null}`
+      }
+    }
+
+    found = owner().get("/report")
+    expect found.json_at("gaps.0.trend.dishes")
+      == `[{"dish":"extra cheese","in_recipe":true,"correlation":1.000,"gap_per_serving":0.030}]`
+    expect found.json_at("gaps.1.trend.dishes")
+      == `[{"dish":"pizza","in_recipe":true,"correlation":1.000,"gap_per_serving":0.040}]`
   })
 }

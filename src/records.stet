@@ -191,6 +191,13 @@ pub fn last_count_before(edit tx: Tx, before: Moment?) -> Moment? {
   tx.one<Moment>("select at from {counts} order by at desc limit 1")
 }
 
+pub fn latest_counts(edit tx: Tx, from: Moment, to: Moment, most: Int) -> List<Moment> {
+  tx.all<Moment>("""
+    select at from {access.records()} where kind = 'count' and at between {from} and {to}
+    order by at desc limit {most}
+    """)
+}
+
 fn SavedLine.purchase(self) -> Purchase {
   Purchase {
     item: @item,

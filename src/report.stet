@@ -7,6 +7,7 @@ import ./menu { Menu }
 import ./periods { History }
 import ./prices { Paid, UnitCost }
 import ./recipes { Holder }
+import ./trends { Timeline, Trend }
 import ./usage { Balance, Tally }
 
 // The items that each count would need, for an ingredient to be known.
@@ -20,6 +21,7 @@ pub data Entry {
   unit_cost: UnitCost?,
   amounts: Balance,
   missing: Missing,
+  trend: Trend,
 }
 
 pub Entry is Json { writes_null = true }
@@ -54,6 +56,7 @@ fn not_counted(holders: [Holder], count: Tally) -> List<Text> {
 fn cost_of(paid: Paid?, amount: Amount?) -> Money? { (try paid).cost_of(try amount) }
 
 // `history` has to cover the time between the counts, and each ingredient's last price before it.
+// The trends are over all of its counts.
 pub fn build(
   known: Catalog,
   dishes: Menu,
@@ -67,6 +70,7 @@ pub fn build(
   (first, last) = (known.on_shelves(opening), known.on_shelves(closing))
   flows = history.split(dishes, [opening.at, closing.at])[0].flows
   all_paid = prices.between(history.deliveries, opening.at, closing.at)
+  timeline = Timeline(history, dishes, history.counts.map(count => known.on_shelves(count)))
 
   var gaps = List<Entry>(), unknown = List<Entry>()
   for name, item in known.items {
@@ -86,6 +90,7 @@ pub fn build(
         opening: not_counted(holders, first),
         closing: not_counted(holders, last),
       },
+      trend: timeline.trend(holders),
     }
 
     if balance.gap is none { unknown.push(entry) } else { gaps.push(entry) }

@@ -101,7 +101,9 @@ fn Kitchen.work_and_count(edit self, steps: [Step]) -> Count {
   @stolen = 0
   @spilled = 0
   for step in steps { @work(step) }
-  Count { at: @now, lines: Food.all.map(food => line(food, @shelves[Int(food)])) }
+  count = Count { at: @now, lines: Food.all.map(food => line(food, @shelves[Int(food)])) }
+  @history.counts.push(count)
+  count
 }
 
 fn Kitchen.report(self, opening: Count, closing: Count) -> Report {

@@ -16,6 +16,10 @@ import ./usage { TooLarge }
 
 pub fn add_routes(edit router: http.Router<Text>) { router.read("GET /report", show_report) }
 
+// Trends go back this far from the closing count, or to the opening one if that's earlier.
+const trend_length = 24h * 7 * 26
+const max_trend_counts = 200
+
 // The ids of two counts. The closing one is the latest unless it's given, and the opening one is
 // the count before it.
 data Wanted is http.Query { opening: Int? = none, closing: Int? = none }
@@ -34,7 +38,10 @@ fn gather(manager: Manager, edit tx: Tx, wanted: Wanted) -> Facts {
   from = choose_count(edit tx, wanted.opening, to)
   error.check(from < to, "the opening count has to be before the closing one")
 
-  times = [from, to]
+  var times = records.latest_counts(edit tx, min(from, to - trend_length), to, max_trend_counts)
+  times.push_unique(from)
+  times.sort()
+
   var history = records.load(edit tx, times)
   history.sales = sales.load(manager, edit tx, times)
   Facts { known: items.load(edit tx), dishes: dishes.load(edit tx), history, from }
