@@ -4,8 +4,18 @@ import ./journal { Count }
 import ./recipes { Holder, Recipe }
 import ./usage { Tally }
 
+// A manager's word that the kitchen had none of an item before one time, or after another.
+pub data Stocked { from: Moment? = none, until: Moment? = none }
+pub Stocked is Json
+
+pub fn Stocked.covers(self, at: Moment) -> Bool {
+  claim if @from is none and @until is none { result }
+
+  (@from else at) <= at <= (@until else at)
+}
+
 // It's raw if it has no recipe.
-pub data Item { name: Text, unit: Text, recipe: Recipe? = none }
+pub data Item { name: Text, unit: Text, recipe: Recipe? = none, stocked: Stocked = Stocked {} }
 pub Item is Json
 
 pub data Catalog { items: Map<Text, Item> }
@@ -21,7 +31,20 @@ pub fn Catalog.holders(self) -> Map<Text, List<Holder>> {
 
 // What's known to be on the shelves at a count.
 pub fn Catalog.on_shelves(self, count: Count) -> Tally {
+  // Nothing is known that wasn't counted, unless a manager has said that it wasn't stocked.
+  claim every name, total in result {
+    count.lines.any(line => line.item == name and line.quantity == total)
+      or (total == 0 and @items.get(name) is some(item) and not item.stocked.covers(count.at))
+  }
+
+  claim every line in count.lines { result.has(line.item) }
+
   var found = Tally()
+  for name, item in @items {
+    if not item.stocked.covers(count.at) { found[name] = 0 }
+  }
+
   for line in count.lines { found[line.item] = line.quantity }
+
   found
 }

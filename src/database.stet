@@ -94,5 +94,11 @@ pub Migrations is db.Schema {
         create index sale_by_time on sale (at)
         """,
     ),
+    db.step(
+      "add_item_stocked",
+      """
+        alter table item add column stocked_from timestamptz, add column stocked_until timestamptz
+        """,
+    ),
   ]
 }

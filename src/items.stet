@@ -7,7 +7,7 @@ import server/http { WithSlashes }
 import server/verbs { Verbs }
 import ./access { Cook, Manager }
 import ./amounts { Line, Name, Yield }
-import ./catalog { Catalog, Item }
+import ./catalog { Catalog, Item, Stocked }
 import ./recipes { Flaw, Recipe }
 import ./refusals
 
@@ -15,20 +15,29 @@ pub fn add_routes(edit router: http.Router<Text>) {
   router.query("GET /items", list_items)
   router.change("POST /items", add_item)
   router.change("PUT /items/:name*/recipe", correct_recipe)
+  router.change("PUT /items/:name*/stocked", set_stocked)
   router.change("DELETE /items/:name*", remove_item)
 }
 
 const max_items = 2_000
 const max_recipe_lines = 50
 
-data ItemRow is Row { name: Text, unit: Text, makes: Yield? }
+data ItemRow is Row {
+  name: Text,
+  unit: Text,
+  makes: Yield?,
+  stocked_from: Moment?,
+  stocked_until: Moment?,
+}
+
 data PrepLine is Row { prep: Text, line: Line }
 
 pub fn load(edit tx: Tx) -> Catalog {
   var items = Map<Text, Item>()
   for row in tx.all<ItemRow>("select * from {access.items()} order by name") {
     recipe = row.makes.map(makes => Recipe { makes, lines: [] })
-    items[row.name] = Item { name: row.name, unit: row.unit, recipe }
+    stocked = Stocked { from: row.stocked_from, until: row.stocked_until }
+    items[row.name] = Item { name: row.name, unit: row.unit, recipe, stocked }
   }
 
   for row in tx.all<PrepLine>("select * from {access.prep_lines()} order by prep, item") {
@@ -114,6 +123,32 @@ fn correct_recipe(manager: Manager, edit tx: Tx, name: WithSlashes, recipe: Reci
   }
 
   save_recipe(manager, edit tx, known, name.text, recipe)
+}
+
+// Without this, a new sauce would be missing from every old count, and an old one from every new.
+fn set_stocked(manager: Manager, edit tx: Tx, name: WithSlashes, stocked: Stocked) {
+  if stocked.from is some(from) {
+    error.check(stocked.covers(from), "`from` can't be after `until`")
+  }
+
+  contradiction = tx.one<Int>("""
+    select record.id
+    from {access.records()} join {access.record_lines()} line on line.record_id = record.id
+    where line.item = {name.text} and line.quantity > 0
+      and (record.at < {stocked.from} or record.at > {stocked.until})
+    union all
+    select id from {access.records()}
+    where item = {name.text} and made > 0 and (at < {stocked.from} or at > {stocked.until})
+    limit 1
+    """)
+  if contradiction is not none {
+    fail refusals.about(name.text, "a record has some of it outside those times", "was_stocked")
+  }
+
+  tx.must_change("""
+    update {access.editable_items(manager)}
+    set stocked_from = {stocked.from}, stocked_until = {stocked.until} where name = {name.text}
+    """)
 }
 
 // A foreign key refuses this while any recipe or record names the item.

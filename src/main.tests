@@ -370,3 +370,30 @@ test "the report points to the extra that's overfilled, and to the dish behind a
       == `[{"dish":"pizza","in_recipe":true,"correlation":1.000,"gap_per_serving":0.040}]`
   })
 }
+
+test "a sauce needs no count while a manager says that it wasn't stocked" {
+  with_server(() => {
+    add_items()
+    _ = count(1, [("tomato", 10), ("cheese", 2)])
+    _ = add("/batches", `{"at":"2027-02-03T08:00:00Z","item":"sauce","made":3}`)
+    _ = count(8, [("tomato", 4), ("sauce", 3), ("cheese", 2)])
+    expect owner().get("/report").int_at("unknown.size") == 1
+
+    // The batch and the count each show that there was some.
+    path = "/items/sauce/stocked"
+    expect refusal(owner().put(path, `{"from":"2027-02-04T00:00:00Z"}`)) == "was_stocked: sauce"
+    expect refusal(owner().put(path, `{"until":"2027-02-04T00:00:00Z"}`)) == "was_stocked: sauce"
+
+    expect owner()
+        .put(path, `{"from":"2027-02-03T08:00:00Z","until":"2027-02-10T00:00:00Z"}`)
+        .status()
+      == 204
+    expect owner().get("/report").json_at("gaps.1.amounts.gap") == "0.000"
+
+    later = `{"at":"2027-02-15T22:00:00Z","lines":[{"item":"tomato","quantity":1}]}`
+    expect refusal(owner().post("/counts", later.replace("tomato", "sauce")))
+      == "not_stocked: sauce"
+    expect add("/counts", later).json_at("missing") == `["cheese"]`
+    expect add("/counts", later.replace("15T", "09T")).json_at("missing") == `["cheese","sauce"]`
+  })
+}

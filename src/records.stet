@@ -60,14 +60,27 @@ fn save_lines(cook: Cook, edit tx: Tx, record_id: Int, lines: [Line]) {
   _ = tx.insert_all(access.new_record_lines(cook), saved)
 }
 
-fn check_lines(known: Catalog, lines: [Line]) {
+fn check_lines(known: Catalog, at: Moment, lines: [Line]) {
   error.check(not lines.is_empty(), "there has to be at least one line")
   items.check_lines(known, lines)
+  for line in lines {
+    if line.quantity > 0 and not items.named(known, line.item).stocked.covers(at) {
+      fail refusals.about(
+        line.item,
+        "a manager has said that it wasn't stocked then",
+        "not_stocked",
+      )
+    }
+  }
 }
 
 fn add_delivery(cook: Cook, edit tx: Tx, delivery: Delivery) -> Created<Added> {
   known = items.load(edit tx)
-  check_lines(known, delivery.lines.map(line => Line { item: line.item, quantity: line.quantity }))
+  check_lines(known, delivery.at, delivery.lines.map(line => Line {
+    item: line.item,
+    quantity: line.quantity,
+  }))
+
   for line in delivery.lines {
     if items.named(known, line.item).recipe is not none {
       fail refusals.about(line.item, "only raw ingredients are delivered", "not_raw")
@@ -87,9 +100,10 @@ fn add_batch(cook: Cook, edit tx: Tx, batch: Batch) -> Created<Added> {
   known = items.load(edit tx)
   recipe = items.named(known, batch.item).recipe
     else fail refusals.about(batch.item, "it's a raw ingredient", "not_prepared")
+  check_lines(known, batch.at, [Line { item: batch.item, quantity: batch.made }])
 
   if not batch.used.is_empty() {
-    check_lines(known, batch.used)
+    check_lines(known, batch.at, batch.used)
 
     // A line that was only forgotten would look like a saving.
     for needed in recipe.lines {
@@ -106,7 +120,7 @@ fn add_batch(cook: Cook, edit tx: Tx, batch: Batch) -> Created<Added> {
 }
 
 fn add_waste(cook: Cook, edit tx: Tx, waste: Waste) -> Created<Added> {
-  check_lines(items.load(edit tx), waste.lines)
+  check_lines(items.load(edit tx), waste.at, waste.lines)
   id = save_heading(cook, edit tx, Heading { kind: :waste, at: waste.at, reason: waste.reason })
   save_lines(cook, edit tx, id, waste.lines)
   Created(Added { id })
@@ -118,13 +132,14 @@ Counted is row_ids.Searchable { skip missing }
 
 fn save_counted(cook: Cook, edit tx: Tx, id: Int, count: Count) -> Counted {
   known = items.load(edit tx)
-  check_lines(known, count.lines)
-  counted = lines_of(edit tx, id).map(line => line.item) + count.lines.map(line => Text(line.item))
-  refusals.check_listed_once(counted)
+  check_lines(known, count.at, count.lines)
+  earlier = lines_of(edit tx, id).map(line => Line { item: line.item, quantity: line.quantity })
+  lines = earlier + count.lines
+  refusals.check_listed_once(lines.map(line => line.item))
   save_lines(cook, edit tx, id, count.lines)
 
-  done = Set.of(counted)
-  Counted { id, missing: known.items.keys().filter(name => not done.has(name)) }
+  shelves = known.on_shelves(Count { at: count.at, lines })
+  Counted { id, missing: known.items.keys().filter(name => not shelves.has(name)) }
 }
 
 fn add_count(cook: Cook, edit tx: Tx, count: Count) -> Created<Counted> {
