@@ -2,14 +2,17 @@
 import json { Json }
 import sql { Row }
 import server/auth
-import server/db { Tx }
+import server/db { Page, Tx }
 import server/http { Created }
+import server/owned
 import server/row
 import server/verbs { Verbs }
 import ./access { Owner, Role }
 
 pub fn add_routes(edit router: http.Router<Text>) {
+  router.read("GET /accounts", list_accounts)
   router.change("POST /accounts", add_account)
+  router.change("DELETE /accounts/:id/token", revoke_token)
 
   // A token is never stored, so a retry can't be sent the same one. It gets a new one.
   router.change("POST /accounts/:id/token", replace_token, key: :ignored)
@@ -32,4 +35,15 @@ fn replace_token(owner: Owner, edit tx: Tx, id: Int) -> http.Response {
   token = auth.new_token()
   tx.must_change("update {access.accounts(owner)} set token_hash = {token.hash} where id = {id}")
   http.json_with_token(201, "token", token)
+}
+
+// For someone who has left. Their account stays, since their records name it.
+fn revoke_token(owner: Owner, edit tx: Tx, id: Int) {
+  tx.must_change("update {access.accounts(owner)} set token_hash = null where id = {id}")
+}
+
+data Account is Json, Row { id: Int, name: Text, role: Role }
+
+fn list_accounts(owner: Owner, paging: owned.Wanted<100>) -> Page<Account> {
+  db.page<Account>(access.accounts(owner), "id", paging.page())
 }

@@ -1,5 +1,6 @@
 import json
 import tasks
+import server/access_test { Customer }
 import server/db { Schema }
 import server/scenarios { anonymous, kill, start }
 import server/test_db
@@ -20,6 +21,16 @@ test "only an owner hands out tokens, and a new token ends the last one" {
     expect mia.post("/accounts/2/token", "").status() == 403
     expect owner().post("/accounts/2/token", "").status() == 201
     expect mia.post("/accounts/2/token", "").status() == 401
+  })
+}
+
+test "someone who has left is shut out, and stays on the list" {
+  with_server(() => {
+    cy = hire("cy", "cook")
+    expect cy.get("/items").status() == 200
+    expect owner().delete("/accounts/2/token").status() == 204
+    expect cy.get("/items").status() == 401
+    expect owner().get("/accounts").json_at("items.1") == `{"id":2,"name":"cy","role":"cook"}`
   })
 }
 
@@ -396,4 +407,57 @@ test "a sauce needs no count while a manager says that it wasn't stocked" {
     expect add("/counts", later).json_at("missing") == `["cheese"]`
     expect add("/counts", later.replace("15T", "09T")).json_at("missing") == `["cheese","sauce"]`
   })
+}
+
+// ## Roles
+
+// Gives each route a request that works, for the access test to copy.
+fn set_up_staff(name: Str) -> Customer {
+  (manager, cook) = (hire("{name} the manager", "manager"), hire("{name} the cook", "cook"))
+  month = if name == access_test.names[0] { "01" } else { "02" }
+  for (method, path, body) in [
+    ("POST", "/items", `{"name":"NAME-raw","unit":"kg"}`),
+    ("POST", "/items", `{"name":"NAME-sauce","unit":"l","recipe":{"makes":1,LINES}}`),
+    ("PUT", "/items/NAME-sauce/recipe", `{"makes":2,LINES}`),
+    ("PUT", "/items/NAME-sauce/stocked", `{"from":"2026-01-01T00:00:00Z"}`),
+    ("POST", "/items", `{"name":"NAME-spare","unit":"kg"}`),
+    ("DELETE", "/items/NAME-spare", ""),
+    ("POST", "/dishes", `{"name":"NAME-dish",LINES}`),
+    ("PUT", "/dishes/NAME-dish/recipe", `{"from":"2026-01-01T00:00:00Z",LINES}`),
+    ("POST", "/dishes", `{"name":"NAME-spare",LINES}`),
+    ("DELETE", "/dishes/NAME-spare", ""),
+    ("POST", "/deliveries", `{AT,"lines":[{"item":"NAME-raw","quantity":1,"cost":1}]}`),
+    ("POST", "/batches", `{AT,"item":"NAME-sauce","made":1}`),
+    ("POST", "/waste", `{AT,LINES}`),
+    ("PUT", "/sales/NAME", `{"sales":[{AT,"dish":"NAME-dish","servings":1}]}`),
+    ("POST", "/counts", `{"at":"2027-MONTH-01T00:00:00Z",LINES}`),
+    ("POST", "/counts", `{AT,LINES}`),
+  ] {
+    filled = body
+      .replace("AT", `"at":"2027-MONTH-02T00:00:00Z"`)
+      .replace("LINES", `"lines":[{"item":"NAME-raw","quantity":1}]`)
+      .replace("MONTH", month)
+      .replace("NAME", name)
+    expect manager.call(method, path.replace("NAME", name), filled).status() is 201 | 204
+  }
+
+  id = cook.get("/records?kind=count").int_at("items.0.id")
+  more = `{"lines":[{"item":"NAME-sauce","quantity":1}]}`.replace("NAME", name)
+  expect cook.post("/counts/{id}/lines", more).status() == 200
+
+  Customer {
+    people: [hire("{name} the owner", "owner"), manager, cook],
+    refused: [
+      (manager, "/accounts/*"),
+      (cook, "PUT DELETE /*"),
+      (cook, "POST /* except /deliveries /batches /waste /counts/*"),
+      (cook, "GET /* except /items /dishes /records/* /healthz"),
+    ],
+  }
+}
+
+// This finds each route by itself, so it covers those that are added later.
+test "each route refuses the roles that it isn't for" {
+  set_time_limit(5m)
+  access_test.run(with_server, set_up_staff, [:shared("/*")])
 }
