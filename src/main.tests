@@ -411,6 +411,12 @@ test "a sauce needs no count while a manager says that it wasn't stocked" {
 
 // ## Roles
 
+table status_for(method: Str) -> Int {
+  "GET"  => 200
+  "POST" => 201
+  else   => 204
+}
+
 // Gives each route a request that works, for the access test to copy.
 fn set_up_staff(name: Str) -> Customer {
   (manager, cook) = (hire("{name} the manager", "manager"), hire("{name} the cook", "cook"))
@@ -426,19 +432,22 @@ fn set_up_staff(name: Str) -> Customer {
     ("PUT", "/dishes/NAME-dish/recipe", `{"from":"2026-01-01T00:00:00Z",LINES}`),
     ("POST", "/dishes", `{"name":"NAME-spare",LINES}`),
     ("DELETE", "/dishes/NAME-spare", ""),
+    ("POST", "/dishes", `{"name":"NAME-spare",LINES}`),
     ("POST", "/deliveries", `{AT,"lines":[{"item":"NAME-raw","quantity":1,"cost":1}]}`),
     ("POST", "/batches", `{AT,"item":"NAME-sauce","made":1}`),
     ("POST", "/waste", `{AT,LINES}`),
-    ("PUT", "/sales/NAME", `{"sales":[{AT,"dish":"NAME-dish","servings":1}]}`),
+    ("PUT", "/sales/NAME", `{"sales":[{AT,"dish":"NAME-dish","servings":1,CHANGES}]}`),
     ("POST", "/counts", `{"at":"2027-MONTH-01T00:00:00Z",LINES}`),
     ("POST", "/counts", `{AT,LINES}`),
+    ("GET", "/report", ""),
   ] {
     filled = body
       .replace("AT", `"at":"2027-MONTH-02T00:00:00Z"`)
+      .replace("CHANGES", `"extras":["NAME-dish"],"without":["NAME-raw"]`)
       .replace("LINES", `"lines":[{"item":"NAME-raw","quantity":1}]`)
       .replace("MONTH", month)
       .replace("NAME", name)
-    expect manager.call(method, path.replace("NAME", name), filled).status() is 201 | 204
+    expect manager.call(method, path.replace("NAME", name), filled).status() == status_for(method)
   }
 
   id = cook.get("/records?kind=count").int_at("items.0.id")
