@@ -1,0 +1,68 @@
+#!/usr/bin/env python3
+"""Fills the catalog and the menu, sends each route its largest request, and reports on 200 counts.
+
+It takes about five minutes. Set PROGRAM, PORT, URL and the DATABASE_URL of an empty database.
+"""
+import pathlib
+import random
+import sys
+import time
+
+sys.path.insert(0, str(pathlib.Path(__file__).parent.parent / "test"))
+from support.service import at, call, lines, running
+
+rng = random.Random(1)
+RAW = [f"raw {n}" for n in range(1000)]
+PREPARED = [f"sauce {n}" for n in range(1000)]
+ITEMS = RAW + PREPARED
+DISHES = [f"d{n}" for n in range(1000)]
+
+
+def timed(method, path, body=None):
+    began = time.monotonic()
+    reply = call(method, path, body)
+    print(f"{method} {path}: {time.monotonic() - began:.2f} s", flush=True)
+    return reply
+
+
+def some_of(names):
+    return lines({name: rng.randint(1, 1000) for name in names})
+
+
+def is_full(path, body):
+    try:
+        call("POST", path, body)
+    except AssertionError as refusal:
+        return '"code":"full"' in str(refusal)
+    return False
+
+
+with running():
+    for name in RAW:
+        call("POST", "/items", {"name": name, "unit": "g"})
+    for n, name in enumerate(PREPARED):
+        recipe = {"makes": 25_000, "lines": some_of(rng.sample(RAW[:200] + PREPARED[:n], 50))}
+        (timed if name == PREPARED[-1] else call)("POST", "/items", {"name": name, "unit": "g", "recipe": recipe})
+    for name in DISHES:
+        (timed if name == DISHES[-1] else call)("POST", "/dishes", {"name": name, "lines": some_of(rng.sample(ITEMS, 50))})
+    assert is_full("/items", {"name": "one more", "unit": "g"})
+    assert is_full("/dishes", {"name": "one more", "lines": some_of(RAW[:1])})
+    assert len(timed("GET", "/items")["items"]) == 2000
+    assert len(timed("GET", "/dishes")["dishes"]) == 1000
+
+    for n in range(200):
+        send, hour = (timed if n == 199 else call), n * 12
+        bought = [{**line, "cost": 10} for line in some_of(RAW)]
+        sales = [{"at": at(0, hour), "dish": dish, "servings": rng.randint(1, 99)} for dish in DISHES]
+        send("POST", "/deliveries", {"at": at(0, hour), "lines": bought})
+        send("PUT", f"/sales/{n}", {"sales": sales})
+        send("POST", "/counts", {"at": at(0, hour), "lines": some_of(ITEMS)})
+
+    timed("POST", "/waste", {"at": at(99, 1), "lines": some_of(ITEMS)})
+    timed("POST", "/batches", {"at": at(99, 1), "item": PREPARED[0], "made": 1, "used": some_of(ITEMS)})
+    sales = [{"at": at(99, 1), "dish": "d0", "servings": 1, "extras": rng.sample(DISHES, 20)} for _ in range(17_500)]
+    timed("PUT", "/sales/largest", {"sales": sales})
+    timed("PUT", "/sales/largest", {"sales": sales})
+
+    report = timed("GET", "/report")
+    assert len(report["gaps"]) == 1000 and report["gaps"][0]["trend"]["periods"] == 199
