@@ -411,6 +411,17 @@ test "a sauce needs no count while a manager says that it wasn't stocked" {
 
 // ## Roles
 
+test "managers read the report, and cooks don't" {
+  with_server(() => {
+    add_items()
+    ids = [1, 8].map(day => count(day, [("cheese", 1)]))
+    path = "/report?opening={ids[0]}&closing={ids[1]}"
+    expect hire("mia", "manager").get(path).status() == 200
+    expect hire("cy", "cook").get(path).status() == 403
+    expect anonymous().get(path).status() == 401
+  })
+}
+
 table status_for(method: Str) -> Int {
   "GET"  => 200
   "POST" => 201
