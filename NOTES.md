@@ -17,5 +17,33 @@
    ingredient of a missing sauce.
 4. A kitchen that follows its recipes and records everything is shown no gap.
 5. The gap that cost the most comes first.
-6. No delivery or sale is counted twice: not by a retry, a second upload, or two periods that meet.
+6. No delivery or sale is counted twice: not by a retry under the same key, an upload sent again
+   under the same name, or two periods that meet.
 7. Cooks can't change recipes or sales, erase a record, or read the report.
+
+## Other rules
+- What happens at the very time of a count belongs to the period that the count ends. Two counts
+  can't have the same time.
+- A record or a sale can't be dated before 1970, or over a day ahead.
+- A day's sales that are sent as one line all count at that line's time. Uploads with different names
+  add up, even if their times overlap, and days with no upload are taken to have had no sales.
+- An upload with one bad sale is refused whole.
+- A sale can leave out a whole sauce, but not an ingredient inside it. Omissions don't apply to its
+  extras. If the recipe is later changed to lack that line, the omission takes nothing off.
+- A dish's new recipe replaces any that were to start later.
+- A batch moves no stock by itself, since only counts say what's on the shelves. One that lists what
+  it used has to list every line of its recipe, and may have made 0.
+- Only raw ingredients are delivered, so a sauce that's bought in is a raw ingredient.
+- A delivery that cost nothing adds stock, but doesn't affect the price.
+- An item is listed once in a record or a recipe.
+- An item has one stocked span. A record that has some of it outside that span is refused, and so is
+  a span that a record contradicts.
+- Names have to be spelled exactly, and two can't differ only in case. Names and units can't be changed.
+- A trend covers the 26 weeks up to the closing count, or the report's whole span if that's longer,
+  split at its latest 200 counts. It passes over counts that leave the ingredient unknown, and allows
+  for periods of unequal length.
+- A trend names up to 5 dishes that have the ingredient, at a correlation of 0.5 or more, and up to 5
+  that don't, at 0.8 or more.
+- The limits are 2,000 items, 1,000 dishes, 50 lines in a recipe, 200 raw ingredients in a prepared
+  item, 1,000,000 units in a line (to 3 places), a cost of 1,000,000,000 (to 2 places), 100,000 servings
+  and 20 extras in a sale, and 1 MiB in a request, or 4 MiB in an upload.
