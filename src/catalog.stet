@@ -9,7 +9,8 @@ pub data Stocked { from: Moment? = none, until: Moment? = none }
 pub Stocked is Json
 
 pub fn Stocked.covers(self, at: Moment) -> Bool {
-  claim if @from is none and @until is none { result }
+  claim result
+    == not ((@from is some(first) and at < first) or (@until is some(last) and at > last))
 
   (@from else at) <= at <= (@until else at)
 }

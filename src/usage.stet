@@ -57,6 +57,11 @@ spec fn exact_gap(holders: [Holder], first: Tally, flows: Flows, last: Tally) ->
   used - held(holders, flows.sold) - held(holders, flows.wasted)
 }
 
+// At most a hundred billion units.
+spec fn is_modest(holders: [Holder], tally: Tally) -> Bool {
+  0 <= held(holders, tally) <= 100_000_000_000_000 * whole
+}
+
 spec fn is_nearest(amount: Amount, exact: Int) -> Bool {
   -whole < 2 * (amount.units * whole - exact) <= whole
 }
@@ -132,6 +137,17 @@ pub fn balance(holders: [Holder], first: Tally, flows: Flows, last: Tally) -> Ba
 
   claim if succeeds and result.gap is some(gap) {
     is_nearest(gap, exact_gap(holders, first, flows, last))
+  }
+
+  // It's only refused for totals that no kitchen has.
+  claim if is_modest(holders, first)
+      and is_modest(holders, last)
+      and is_modest(holders, flows.delivered)
+      and is_modest(holders, flows.sold)
+      and is_modest(holders, flows.wasted)
+      and is_modest(holders, flows.batch_inputs)
+      and is_modest(holders, flows.batch_yields) {
+    succeeds
   }
 
   var shown = Balance {
