@@ -9,7 +9,7 @@ import server/row
 import server/row_ids
 import server/verbs { Verbs }
 import ./access { Cook, Manager }
-import ./amounts { Line, Price, Quantity }
+import ./amounts { Line, Name, Price, Quantity }
 import ./catalog { Catalog }
 import ./items
 import ./journal { Batch, Count, Delivery, Purchase, Waste }
@@ -41,7 +41,7 @@ data Heading {
 }
 
 // Only a delivery's lines have a cost.
-data SavedLine is Row { record_id: Int, item: Text, quantity: Quantity, cost: Price? = none }
+data SavedLine is Row { record_id: Int, item: Name, quantity: Quantity, cost: Price? = none }
 
 data Added is Json { id: Int }
 
