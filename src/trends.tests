@@ -21,9 +21,10 @@ fn dish(name: Str, item: Str) -> (Text, Dish) {
 }
 
 fn cheese_trend(stretches: [Stretch]) -> Trend {
-  var at = Moment.epoch(), cheese = 1_000_000
+  var at = Moment.epoch()
+  var cheese = stretches.sum(stretch => stretch.pizza + stretch.toast + stretch.lost)
   var history = History { counts: [Count { at, lines: [] }] }
-  var shelves: List<Tally> = [Map.of_pairs([("cheese", 1_000_000)])]
+  var shelves: List<Tally> = [Map.of_pairs([("cheese", Amount(cheese))])]
   for stretch in stretches {
     at += 24h * stretch.days
     for (name, servings) in [
