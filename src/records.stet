@@ -169,7 +169,7 @@ data Listed is Json, Row {
   kind: Kind,
   at: Moment,
   recorded_by: Int,
-  item: Text?,
+  item: Name?,
   made: Quantity?,
   reason: Text?,
 }
