@@ -36,8 +36,8 @@
 - Only raw ingredients are delivered, so a sauce that's bought in is a raw ingredient.
 - A delivery that cost nothing adds stock, but doesn't affect the price.
 - An item is listed once in a record or a recipe.
-- An item has one stocked span. A record that has some of it outside that span is refused, and so is
-  a span that a record contradicts.
+- An item has one stocked span. A record or a sale that has some of it outside that span is refused.
+  So is a span that one of them contradicts, and a dish's new recipe that would make a past sale do so.
 - Names have to be spelled exactly, and two can't differ only in case. Names and units can't be changed.
 - A trend covers the 26 weeks up to the closing count, or the report's whole span if that's longer,
   split at its latest 200 counts. It passes over counts that leave the ingredient unknown, and allows

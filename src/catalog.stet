@@ -1,5 +1,6 @@
 // What the kitchen keeps on its shelves: raw ingredients, and items that it prepares from them.
 import json { Json }
+import sql { Row }
 import ./journal { Count }
 import ./recipes { Holder, Recipe }
 import ./usage { Tally }
@@ -14,6 +15,8 @@ pub fn Stocked.covers(self, at: Moment) -> Bool {
 
   (@from else at) <= at <= (@until else at)
 }
+
+pub fn Stocked.is_limited(self) -> Bool { @from is not none or @until is not none }
 
 // It's raw if it has no recipe.
 pub data Item { name: Text, unit: Text, recipe: Recipe? = none, stocked: Stocked = Stocked {} }
@@ -46,6 +49,23 @@ pub fn Catalog.on_shelves(self, count: Count) -> Tally {
   }
 
   for line in count.lines { found[line.item] = line.quantity }
+
+  found
+}
+
+// The first and last times that some records or sales had any of an item.
+pub data Sighting { item: Text, first: Moment, last: Moment }
+pub Sighting is Row
+
+// The items that were there at a time when their spans say that there was none.
+pub fn Catalog.contradicted(self, seen: [Sighting]) -> List<Text> {
+  var found = List<Text>()
+  for sighting in seen {
+    item = @items.get(sighting.item) else panic("an item that's named can't be removed")
+    if not (item.stocked.covers(sighting.first) and item.stocked.covers(sighting.last)) {
+      found.push(sighting.item)
+    }
+  }
 
   found
 }

@@ -9,6 +9,7 @@ import ./access { Cook, Manager }
 import ./amounts { Line, Name }
 import ./items
 import ./menu { Dish, Menu, Version }
+import ./stocking
 
 pub fn add_routes(edit router: http.Router<Text>) {
   router.query("GET /dishes", list_dishes)
@@ -77,6 +78,8 @@ fn change_recipe(manager: Manager, edit tx: Tx, name: WithSlashes, version: Vers
   )
   error.check(version.from >= Moment.epoch(), "a time can't be before 1970")
   save_version(manager, edit tx, dish, version)
+  sales = access.sales(manager).read_only()
+  stocking.check_sales(edit tx, sales.where("dish = {dish} and at >= {version.from}"))
 }
 
 // A foreign key refuses this once the dish has been sold.

@@ -10,6 +10,7 @@ import ./amounts { Line, Name, Yield }
 import ./catalog { Catalog, Item, Stocked }
 import ./recipes { Flaw, Recipe }
 import ./refusals
+import ./stocking
 
 pub fn add_routes(edit router: http.Router<Text>) {
   router.query("GET /items", list_items)
@@ -131,24 +132,11 @@ fn set_stocked(manager: Manager, edit tx: Tx, name: WithSlashes, stocked: Stocke
     error.check(stocked.covers(from), "`from` can't be after `until`")
   }
 
-  contradiction = tx.one<Int>("""
-    select record.id
-    from {access.records()} join {access.record_lines()} line on line.record_id = record.id
-    where line.item = {name.text} and line.quantity > 0
-      and (record.at < {stocked.from} or record.at > {stocked.until})
-    union all
-    select id from {access.records()}
-    where item = {name.text} and made > 0 and (at < {stocked.from} or at > {stocked.until})
-    limit 1
-    """)
-  if contradiction is not none {
-    fail refusals.about(name.text, "a record has some of it outside those times", "was_stocked")
-  }
-
   tx.must_change("""
     update {access.editable_items(manager)}
     set stocked_from = {stocked.from}, stocked_until = {stocked.until} where name = {name.text}
     """)
+  stocking.check_span(manager, edit tx, name.text)
 }
 
 // A foreign key refuses this while any recipe or record names the item.

@@ -2,10 +2,11 @@ import json
 import tasks
 import server/access_test { Customer }
 import server/db { Schema }
-import server/scenarios { anonymous, kill, start }
+import server/scenarios { Reply, anonymous, kill, start }
 import server/test_db
 import ./amounts { Amount }
-import ./scenes { add, add_items, add_menu, count, hire, owner, refusal }
+import ./catalog { Stocked }
+import ./scenes { add, add_items, add_menu, count, evening, hire, owner, refusal }
 
 with scenarios
 with Keys, KeyChecks = scenes.test_keys()
@@ -406,6 +407,58 @@ test "a sauce needs no count while a manager says that it wasn't stocked" {
       == "not_stocked: sauce"
     expect add("/counts", later).json_at("missing") == `["cheese"]`
     expect add("/counts", later.replace("15T", "09T")).json_at("missing") == `["cheese","sauce"]`
+  })
+}
+
+// Says when an item was stocked, by days of February.
+fn stock(item: Str, from: Int? = none, until: Int? = none) -> Reply {
+  stocked = Stocked { from: from.map(day => evening(day)), until: until.map(day => evening(day)) }
+  owner().put("/items/{item}/stocked", json.encode(stocked))
+}
+
+fn sell(day: Int, dish: Str, extras: [Text] = [], without: [Text] = []) -> Reply {
+  sale = json.object().put("at", evening(day)).put("dish", dish).put("servings", 1)
+  body = sale.put("extras", extras).put("without", without).finish()
+  owner().put("/sales/feb-{day}", `{"sales":[` + body + "]}")
+}
+
+test "a sauce that was being sold can't be said to have come later, and so stays unknown" {
+  with_server(() => {
+    add_menu()
+    for day in [1, 8] { _ = count(day, [("tomato", 10), ("cheese", 2)]) }
+    expect sell(3, "pizza").status() == 204
+
+    expect refusal(stock("sauce", from: 20)) == "was_stocked: sauce"
+    expect refusal(stock("sauce", until: 2)) == "was_stocked: sauce"
+    expect owner().get("/report").text_at("unknown.0.ingredient") == "tomato"
+    expect stock("sauce", from: 3, until: 3).status() == 204
+  })
+}
+
+test "a sale can't have an item that wasn't stocked, by an extra or a new recipe either" {
+  with_server(() => {
+    add_menu()
+    expect stock("cheese", from: 10, until: 20).status() == 204
+    expect refusal(sell(9, "pizza")) == "not_stocked: cheese"
+    expect refusal(sell(21, "salad", extras: ["extra cheese"])) == "not_stocked: cheese"
+    expect owner().get("/sales").int_at("items.size") == 0
+    expect sell(9, "pizza", without: ["cheese"]).status() == 204
+
+    expect sell(5, "salad").status() == 204
+    cheesy = `{"from":"2027-02-05T22:00:00Z","lines":[{"item":"cheese","quantity":1}]}`
+    expect refusal(owner().put("/dishes/salad/recipe", cheesy)) == "not_stocked: cheese"
+    expect owner().put("/dishes/salad/recipe", cheesy.replace("05T", "06T")).status() == 204
+  })
+}
+
+test "of a span and a sale that are at odds and sent at once, just one is kept" {
+  with_server(() => {
+    add_menu()
+    statuses = simulate(only: [], () => tasks.map_index(2, at => {
+      if at == 0 { stock("sauce", from: 20).status() } else { sell(3, "pizza").status() }
+    }))
+
+    expect statuses.sorted() == [204, 422]
   })
 }
 

@@ -10,11 +10,12 @@ import server/row_ids
 import server/verbs { Verbs }
 import ./access { Cook, Manager }
 import ./amounts { Line, Name, Price, Quantity }
-import ./catalog { Catalog }
+import ./catalog { Catalog, Sighting }
 import ./items
 import ./journal { Batch, Count, Delivery, Purchase, Waste }
 import ./periods { History }
 import ./refusals
+import ./stocking
 
 pub fn add_routes(edit router: http.Router<Text>) {
   router.change("POST /deliveries", add_delivery)
@@ -63,15 +64,8 @@ fn save_lines(cook: Cook, edit tx: Tx, record_id: Int, lines: [Line]) {
 fn check_lines(known: Catalog, at: Moment, lines: [Line]) {
   error.check(not lines.is_empty(), "there has to be at least one line")
   items.check_lines(known, lines)
-  for line in lines {
-    if line.quantity > 0 and not items.named(known, line.item).stocked.covers(at) {
-      fail refusals.about(
-        line.item,
-        "a manager has said that it wasn't stocked then",
-        "not_stocked",
-      )
-    }
-  }
+  present = lines.filter(line => line.quantity > 0)
+  stocking.check(known, present.map(line => Sighting { item: line.item, first: at, last: at }))
 }
 
 fn add_delivery(cook: Cook, edit tx: Tx, delivery: Delivery) -> Created<Added> {

@@ -12,6 +12,7 @@ import ./amounts { Name }
 import ./dishes
 import ./menu { Dish, Menu, Served }
 import ./refusals
+import ./stocking
 
 pub fn add_routes(edit router: http.Router<Text>) {
   router.with(
@@ -98,6 +99,7 @@ fn save_upload(manager: Manager, edit tx: Tx, upload: Name, body: Upload) {
     """)
   tx.execute("delete from {access.sales(manager)} where upload = {upload}")
   _ = tx.insert_all(access.sales(manager), rows)
+  stocking.check_sales(edit tx, access.sales(manager).read_only().where("upload = {upload}"))
 }
 
 data Uploaded is Json, Row { name: Text, sales: Int, first_at: Moment, last_at: Moment }

@@ -57,9 +57,14 @@ pub fn add_menu() {
   _ = add("/dishes", `{"name":"extra cheese","lines":[{"item":"cheese","quantity":0.05}]}`)
 }
 
-// Counts the shelves at 22:00 on a day of February, and returns the count's id.
+// 22:00 on a day of February.
+pub fn evening(day: Int) -> Moment { Moment.from_seconds(1_801_519_200) + 24h * (day - 1) }
+
+expect "{evening(1)}".starts_with("2027-02-01T22:00:00")
+
+// Counts the shelves that evening, and returns the count's id.
 pub fn count(day: Int, shelves: [(Str, Quantity)]) -> Int {
   lines = shelves.map(((item, quantity)) => Line { item, quantity })
-  body = json.object().put("at", "2027-02-{day.zero_pad(2)}T22:00:00Z").put("lines", lines)
+  body = json.object().put("at", evening(day)).put("lines", lines)
   add("/counts", body.finish()).int_at("id")
 }
