@@ -37,7 +37,9 @@
 - A delivery that cost nothing adds stock, but doesn't affect the price.
 - An item is listed once in a record or a recipe.
 - An item has one stocked span. A record or a sale that has some of it outside that span is refused.
-  So is a span that one of them contradicts, and a dish's new recipe that would make a past sale do so.
+  So is a span that one of them contradicts, and a change of recipe that would make one do so.
+- For that purpose, a batch that doesn't say what it used has the lines of its recipe. A sauce may
+  outlast what it's made from, but can't be recorded or sold before all of that was first stocked.
 - Names have to be spelled exactly, and two can't differ only in case. Names and units can't be changed.
 - A trend covers the 26 weeks up to the closing count, or the report's whole span if that's longer,
   split at its latest 200 counts. It passes over counts that leave the ingredient unknown, and allows

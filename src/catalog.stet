@@ -57,13 +57,23 @@ pub fn Catalog.on_shelves(self, count: Count) -> Tally {
 pub data Sighting { item: Text, first: Moment, last: Moment }
 pub Sighting is Row
 
-// The items that were there at a time when their spans say that there was none.
+// The items that were there at a time when their spans say that there was none. A sauce can outlast
+// what it's made from, but it can't come before that.
 pub fn Catalog.contradicted(self, seen: [Sighting]) -> List<Text> {
-  var found = List<Text>()
-  for sighting in seen {
-    item = @items.get(sighting.item) else panic("an item that's named can't be removed")
-    if not (item.stocked.covers(sighting.first) and item.stocked.covers(sighting.last)) {
-      found.push(sighting.item)
+  var found = List<Text>(), visited = Set<Text>()
+
+  // The earliest go first, so that no item has to be visited twice.
+  for sighting in seen.sorted_by(sighting => sighting.first) {
+    if not @items[sighting.item].stocked.covers(sighting.last) { found.push(sighting.item) }
+
+    var waiting: List<Text> = [sighting.item]
+    while waiting.pop() is some(name) {
+      if visited.has(name) { continue }
+      visited.add(name)
+      if @items[name].stocked.from is some(from) and sighting.first < from { found.push(name) }
+      if @items[name].recipe is some(recipe) {
+        for line in recipe.lines { waiting.push(line.item) }
+      }
     }
   }
 

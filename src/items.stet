@@ -124,6 +124,7 @@ fn correct_recipe(manager: Manager, edit tx: Tx, name: WithSlashes, recipe: Reci
   }
 
   save_recipe(manager, edit tx, known, name.text, recipe)
+  stocking.check_all(manager, edit tx)
 }
 
 // Without this, a new sauce would be missing from every old count, and an old one from every new.

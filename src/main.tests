@@ -451,6 +451,32 @@ test "a sale can't have an item that wasn't stocked, by an extra or a new recipe
   })
 }
 
+test "a batch that follows its recipe has the recipe's items" {
+  with_server(() => {
+    add_items()
+    batch = `{"at":"2027-02-05T22:00:00Z","item":"sauce","made":3}`
+    expect stock("tomato", until: 4).status() == 204
+    expect refusal(owner().post("/batches", batch)) == "not_stocked: tomato"
+    expect owner().post("/batches", batch.replace("05T", "04T")).status() == 201
+    expect refusal(stock("tomato", until: 3)) == "was_stocked: tomato"
+
+    expect stock("cheese", until: 3).status() == 204
+    cheesy = `{"makes":1,"lines":[{"item":"cheese","quantity":1}]}`
+    expect refusal(owner().put("/items/sauce/recipe", cheesy)) == "not_stocked: cheese"
+  })
+}
+
+test "a sauce can outlast what it's made from, but can't come before it" {
+  with_server(() => {
+    add_menu()
+    expect sell(5, "pizza").status() == 204
+    expect refusal(stock("tomato", from: 6)) == "was_stocked: tomato"
+    expect stock("tomato", from: 3, until: 4).status() == 204
+    expect refusal(sell(2, "pizza")) == "not_stocked: tomato"
+    expect sell(9, "pizza").status() == 204
+  })
+}
+
 test "of a span and a sale that are at odds and sent at once, just one is kept" {
   with_server(() => {
     add_menu()

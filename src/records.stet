@@ -105,6 +105,8 @@ fn add_batch(cook: Cook, edit tx: Tx, batch: Batch) -> Created<Added> {
         fail refusals.about(needed.item, "say how much was used, even if it's 0", "not_listed")
       }
     }
+  } else if batch.made > 0 {
+    check_lines(known, batch.at, recipe.lines)
   }
 
   heading = Heading { kind: :batch, at: batch.at, item: batch.item, made: batch.made }

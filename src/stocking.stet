@@ -7,6 +7,7 @@ import ./catalog { Catalog, Sighting }
 import ./items
 import ./refusals
 
+// A batch that doesn't say what it used has the lines of its recipe.
 fn in_records(edit tx: Tx) -> List<Sighting> {
   tx.all<Sighting>("""
     select item, min(at) as first, max(at) as last
@@ -15,7 +16,13 @@ fn in_records(edit tx: Tx) -> List<Sighting> {
       from {access.records()} join {access.record_lines()} line on line.record_id = record.id
       where line.quantity > 0
       union all
-      select item, at from {access.records()} where made > 0) seen
+      select item, at from {access.records()} where made > 0
+      union all
+      select line.item, record.at
+      from {access.records()} join {access.prep_lines()} line on line.prep = record.item
+      where record.made > 0
+        and not exists (select 1 from {access.record_lines()} used where used.record_id = record.id)
+      ) seen
     where item is not null
     group by item order by item
     """)
@@ -37,6 +44,12 @@ fn in_sales(edit tx: Tx, sales: sql.Rows<access.Sales>) -> List<Sighting> {
     """)
 }
 
+fn everywhere(manager: Manager, edit tx: Tx) -> List<Sighting> {
+  in_records(edit tx) + in_sales(edit tx, access.sales(manager).read_only())
+}
+
+fn has_spans(known: Catalog) -> Bool { known.items.any((_, item) => item.stocked.is_limited()) }
+
 pub fn check(known: Catalog, seen: [Sighting]) {
   if known.contradicted(seen).first() is some(name) {
     fail refusals.about(name, "a manager has said that it wasn't stocked then", "not_stocked")
@@ -46,14 +59,18 @@ pub fn check(known: Catalog, seen: [Sighting]) {
 // Call this after saving these sales, or a recipe for their dish.
 pub fn check_sales(edit tx: Tx, sales: sql.Rows<access.Sales>) {
   known = items.load(edit tx)
-  if known.items.any((_, item) => item.stocked.is_limited()) {
-    check(known, in_sales(edit tx, sales))
-  }
+  if has_spans(known) { check(known, in_sales(edit tx, sales)) }
+}
+
+// Call this after correcting a prepared item's recipe.
+pub fn check_all(manager: Manager, edit tx: Tx) {
+  known = items.load(edit tx)
+  if has_spans(known) { check(known, everywhere(manager, edit tx)) }
 }
 
 // Call this after saving the item's span.
 pub fn check_span(manager: Manager, edit tx: Tx, name: Str) {
-  seen = in_records(edit tx) + in_sales(edit tx, access.sales(manager).read_only())
+  seen = everywhere(manager, edit tx)
   if items.load(edit tx).contradicted(seen).has(name) {
     fail refusals.about(
       name,
