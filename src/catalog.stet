@@ -24,13 +24,63 @@ pub Item is Json
 
 pub data Catalog { items: Map<Text, Item> }
 
+pub spec fn Catalog.is_raw(self, name: Text) -> Bool {
+  @items.get(name) is some(item) and item.recipe is none
+}
+
+// These are all of an ingredient's holders and no others, each once and with its recipe's share.
+pub spec fn Catalog.traces(self, ingredient: Text, holders: [Holder]) -> Bool {
+  recipes.starts_from(holders, ingredient)
+    and (every name, item in @items {
+      if item.recipe is some(recipe) { recipes.follows(holders, name, recipe) }
+    })
+    and every name: Text {
+      if recipes.holds(holders, name) {
+        name == ingredient or (@items.get(name) is some(item) and item.recipe is not none)
+      }
+    }
+}
+
 pub fn Catalog.holders(self) -> Map<Text, List<Holder>> {
+  claim if succeeds {
+    every name, item in @items {
+      if item.recipe is none { @traces(name, recipes.listed(result, name)) }
+    }
+  }
+
   var raw = List<Text>(), prepared = Map<Text, Recipe>()
   for name, item in @items {
+    invariant every other, found in @items {
+      _rest.has(other) or found.recipe is not none or raw.has(other)
+    }
+    invariant every other: Text {
+      prepared.get(other) == if _rest.has(other) { none } else { @items.get(other)?.recipe }
+    }
+
     if item.recipe is some(recipe) { prepared[name] = recipe } else { raw.push(name) }
   }
 
   recipes.holders(raw, prepared)
+}
+
+// Each item is a line in the recipe of the next, as with tomato, passata and ragu.
+pub spec fn Catalog.is_chain(self, chain: [Text]) -> Bool {
+  every at in 1..chain.size {
+    @items.get(chain[at]) is some(item)
+      and item.recipe is some(recipe)
+      and any line in recipe.lines { line.item == chain[at - 1] }
+  }
+}
+
+// However deep in a sauce an ingredient is, and however little there is of it, the sauce holds it.
+pub proof fn is_held_at_any_depth(known: Catalog, chain: [Text], holders: [Holder]) {
+  require not chain.is_empty() and known.is_chain(chain) and known.traces(chain[0], holders)
+
+  claim recipes.holds(holders, chain[chain.size - 1])
+
+  if chain.size > 1 {
+    is_held_at_any_depth(known, chain[..chain.size - 1], holders)
+  }
 }
 
 // What's known to be on the shelves at a count.
@@ -42,6 +92,13 @@ pub fn Catalog.on_shelves(self, count: Count) -> Tally {
   }
 
   claim every line in count.lines { result.has(line.item) }
+
+  // What was counted stands, and an item that wasn't stocked needs no count.
+  claim every line in count.lines {
+    count.lines.any(same => same.item == line.item and result.get(line.item) == same.quantity)
+  }
+
+  claim every name, item in @items { item.stocked.covers(count.at) or result.has(name) }
 
   var found = Tally()
   for name, item in @items {

@@ -45,3 +45,68 @@ test "a sauce can't have over 200 raw ingredients" {
   blend = Recipe { makes: 1, lines: raw.map(item => Line { item, quantity: 1 }) }
   expect holders(raw, Map.of_pairs([("blend", blend)])) fails :too_many_ingredients
 }
+
+// ## Recipes of any shape
+
+// Tomato and beef are 0 and 1, and the sauces come after them.
+type Sauce = Int where 2 <= it <= 6
+type AnyItem = Int where 0 <= it <= 6
+type Portions = Int where 1 <= it <= 2
+
+// Five of these in a row still divide a Share exactly.
+table BatchSize | makes: Int {
+  one           | 1
+  two           | 2
+  four          | 4
+  five          | 5
+}
+
+type Cookbook { sizes: [BatchSize; 7], lines: Map<(Int, Int), Portions> }
+
+// The names aren't in the order of the recipes.
+const names: List<Text> = ["tomato", "beef", "c", "e", "a", "d", "b"]
+
+fn Cookbook.lines_of(self, sauce: Int) -> List<(Int, Int)> {
+  @lines.filter_map((key, portions) => if key.0 == sauce { (key.1, Int(portions)) } else { none })
+}
+
+fn Cookbook.has_loop(self, path: [Int]) -> Bool {
+  @lines_of(path[path.size - 1]).any(((item, _)) => path.has(item) or @has_loop(path + [item]))
+}
+
+// Follows every path down to the ingredient.
+fn Cookbook.share(self, item: Int, ingredient: Int) -> Int {
+  if item == ingredient { return whole }
+  put_in = @lines_of(item).sum(((inner, portions)) => portions * @share(inner, ingredient))
+  put_in / @sizes[item].makes
+}
+
+test "recipes of any shape give the shares that each path adds up to, unless they loop" (
+  sizes: [BatchSize; 7],
+  lines: List<(Sauce, AnyItem, Portions)>,
+  may_loop: Bool,
+) {
+  var book = Cookbook { sizes, lines: Map() }
+  for (sauce, item, portions) in lines {
+    book.lines[(sauce, if may_loop { item } else { item % sauce })] = portions
+  }
+
+  var prepared = Map<Text, Recipe>()
+  for sauce in reverse 2..7 {
+    used = book.lines_of(sauce)
+      .map(((item, portions)) => Line { item: names[item], quantity: Quantity(portions) })
+    prepared[names[sauce]] = Recipe { makes: Yield(sizes[sauce].makes), lines: used }
+  }
+
+  if [2, 3, 4, 5, 6].any(sauce => book.has_loop([sauce])) {
+    expect holders(names[..2], prepared) fails :made_from_itself
+    return
+  }
+
+  found = holders(names[..2], prepared)
+  for ingredient in 0..2 {
+    expected = List.filled_by(7, item => (names[item], book.share(item, ingredient)))
+    expect found[names[ingredient]].map(holder => (holder.item, Int(holder.share))).sorted()
+      == expected.filter(((_, share)) => share > 0).sorted()
+  }
+}
