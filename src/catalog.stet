@@ -53,6 +53,7 @@ pub fn Catalog.holders(self) -> Map<Text, List<Holder>> {
     invariant every other, found in @items {
       _rest.has(other) or found.recipe is not none or raw.has(other)
     }
+
     invariant every other: Text {
       prepared.get(other) == if _rest.has(other) { none } else { @items.get(other)?.recipe }
     }

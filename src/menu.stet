@@ -12,7 +12,21 @@ pub Dish is Json
 
 pub type Menu = Map<Text, Dish>
 
+pub spec fn Dish.recipe_at(self, at: Moment) -> [Line] {
+  current = @recipes.find_last_where(version => version.from <= at) else return []
+  @recipes[current].lines
+}
+
 pub fn Dish.lines_at(self, at: Moment) -> [Line] {
+  claim result == @recipe_at(at)
+
+  // A recipe applies from its very start, and a later one never reaches back.
+  claim every i, version in @recipes {
+    if version.from <= at and (every j in i + 1..@recipes.size { at < @recipes[j].from }) {
+      result == version.lines
+    }
+  }
+
   current = @recipes.find_last_where(version => version.from <= at)
     else panic("a dish's first recipe is older than any sale")
   @recipes[current].lines

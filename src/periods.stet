@@ -1,8 +1,8 @@
 // Sorts what was recorded and sold into the periods between counts.
 import ./amounts { Amount, Line }
-import ./journal { Batch, Count, Delivery, Waste }
+import ./journal { Batch, Count, Delivery, Purchase, Waste }
 import ./menu { Menu, Served }
-import ./usage { Flows, Tally, TooLarge, Total }
+import ./usage { Flows, Tally, TooLarge, Total, units_of }
 
 // The counts and the deliveries are in order of time.
 pub data History {
@@ -15,6 +15,115 @@ pub data History {
 
 pub data Period { flows: Flows = Flows {}, servings: Map<Text, Int> = Map() }
 
+// ## What a period's totals mean
+
+spec fn in_lines(lines: [Line], item: Text) -> Int {
+  lines.sum(line => if line.item == item { line.quantity.units } else { 0 })
+}
+
+spec fn in_purchases(lines: [Purchase], item: Text) -> Int {
+  lines.sum(line => if line.item == item { line.quantity.units } else { 0 })
+}
+
+spec fn in_servings(served: Served, dishes: Menu, item: Text) -> Int {
+  dish = dishes.get(served.dish) else return 0
+  if served.without.has(item) {
+    0
+  } else {
+    served.servings * in_lines(dish.recipe_at(served.at), item)
+  }
+}
+
+pub spec fn delivered(deliveries: [Delivery], item: Text, from: Moment, to: Moment) -> Int {
+  deliveries.sum(one => if from < one.at <= to { in_purchases(one.lines, item) } else { 0 })
+}
+
+pub spec fn wasted(waste: [Waste], item: Text, from: Moment, to: Moment) -> Int {
+  waste.sum(one => if from < one.at <= to { in_lines(one.lines, item) } else { 0 })
+}
+
+pub spec fn used_by_sales(
+  sales: [Served],
+  dishes: Menu,
+  item: Text,
+  from: Moment,
+  to: Moment,
+) -> Int {
+  sales.sum(one => if from < one.at <= to { in_servings(one, dishes, item) } else { 0 })
+}
+
+spec fn servings_of(sales: [Served], dish: Text, from: Moment, to: Moment) -> Int {
+  sales.sum(one => if from < one.at <= to and one.dish == dish { one.servings } else { 0 })
+}
+
+spec fn put_in(batches: [Batch], item: Text, from: Moment, to: Moment) -> Int {
+  batches.sum(one => if from < one.at <= to { in_lines(one.used, item) } else { 0 })
+}
+
+spec fn yielded(batches: [Batch], item: Text, from: Moment, to: Moment) -> Int {
+  batches.sum(one => {
+    if from < one.at <= to and one.item == item and not one.used.is_empty() {
+      one.made.units
+    } else {
+      0
+    }
+  })
+}
+
+spec fn Period.has_totals_of(
+  self,
+  deliveries: [Delivery],
+  batches: [Batch],
+  waste: [Waste],
+  sales: [Served],
+  dishes: Menu,
+  from: Moment,
+  to: Moment,
+) -> Bool {
+  every name: Text {
+    units_of(@flows.delivered, name) == delivered(deliveries, name, from, to)
+      and units_of(@flows.batch_inputs, name) == put_in(batches, name, from, to)
+      and units_of(@flows.batch_yields, name) == yielded(batches, name, from, to)
+      and units_of(@flows.wasted, name) == wasted(waste, name, from, to)
+      and units_of(@flows.sold, name) == used_by_sales(sales, dishes, name, from, to)
+      and (@servings.get(name) else 0) == servings_of(sales, name, from, to)
+  }
+}
+
+// The period takes each record and sale after `from`, up to and including `to`, exactly once.
+pub spec fn History.adds_up_to(
+  self,
+  period: Period,
+  dishes: Menu,
+  from: Moment,
+  to: Moment,
+) -> Bool {
+  period.has_totals_of(@deliveries, @batches, @waste, @sales, dishes, from, to)
+}
+
+// Counting the shelves once more, at any time, neither loses anything nor takes it twice.
+pub proof fn periods_meet(
+  history: History,
+  dishes: Menu,
+  item: Text,
+  from: Moment,
+  between: Moment,
+  to: Moment,
+) {
+  require from <= between <= to
+
+  claim delivered(history.deliveries, item, from, to)
+    == delivered(history.deliveries, item, from, between)
+      + delivered(history.deliveries, item, between, to)
+  claim wasted(history.waste, item, from, to)
+    == wasted(history.waste, item, from, between) + wasted(history.waste, item, between, to)
+  claim used_by_sales(history.sales, dishes, item, from, to)
+    == used_by_sales(history.sales, dishes, item, from, between)
+      + used_by_sales(history.sales, dishes, item, between, to)
+}
+
+// ## Adding them up
+
 // What happens at the very time of a count is already on the shelves, or off them.
 pub fn period_of(count_times: [Moment], at: Moment) -> Size? {
   claim if result is some(period) {
@@ -26,41 +135,127 @@ pub fn period_of(count_times: [Moment], at: Moment) -> Size? {
     result is not none
   }
 
+  // Nor is anything in two.
+  claim if count_times.is_sorted() {
+    every period in 0..count_times.size - 1 {
+      (count_times[period] < at <= count_times[period + 1]) == (result == period)
+    }
+  }
+
   next_count = try count_times.find_where(time => at <= time)
   Size.of(next_count - 1)
 }
 
 fn add(edit tally: Tally, item: Str, amount: Amount) {
+  claim if succeeds {
+    every name: Text {
+      units_of(tally, name)
+        == units_of(old tally, name) + if name == item { amount.units } else { 0 }
+    }
+  }
+
   edit total = tally.get_or_insert(item, 0)
   total = Total.of(total + amount) else fail TooLarge {}
 }
 
 fn add_lines(edit tally: Tally, lines: [Line]) {
-  for line in lines { add(edit tally, line.item, line.quantity) }
+  claim if succeeds {
+    every name: Text {
+      units_of(tally, name) == units_of(old tally, name) + in_lines(lines, name)
+    }
+  }
+
+  for at, line in lines {
+    invariant every name: Text {
+      units_of(tally, name) == units_of(old tally, name) + in_lines(lines[..at], name)
+    }
+
+    add(edit tally, line.item, line.quantity)
+  }
 }
 
-fn Period.add_served(edit self, dishes: Menu, served: Served) {
-  @servings.get_or_insert(served.dish, 0) += served.servings
+fn add_purchases(edit tally: Tally, lines: [Purchase]) {
+  claim if succeeds {
+    every name: Text {
+      units_of(tally, name) == units_of(old tally, name) + in_purchases(lines, name)
+    }
+  }
+
+  for at, line in lines {
+    invariant every name: Text {
+      units_of(tally, name) == units_of(old tally, name) + in_purchases(lines[..at], name)
+    }
+
+    add(edit tally, line.item, line.quantity)
+  }
+}
+
+fn add_served(edit tally: Tally, dishes: Menu, served: Served) {
+  claim if succeeds {
+    every name: Text {
+      units_of(tally, name) == units_of(old tally, name) + in_servings(served, dishes, name)
+    }
+  }
 
   dish = dishes.get(served.dish) else panic("a dish that has been sold can't be removed")
-  for line in dish.lines_at(served.at) {
+  lines = dish.lines_at(served.at)
+  for at, line in lines {
+    invariant every name: Text {
+      units_of(tally, name)
+        == units_of(old tally, name)
+          + if served.without.has(name) { 0 } else { served.servings * in_lines(lines[..at], name) }
+    }
+
     if served.without.has(line.item) { continue }
     units = line.quantity.units.checked_mul(served.servings) else fail TooLarge {}
-    add(edit @flows.sold, line.item, Total.of(Amount.units(units)) else fail TooLarge {})
+    add(edit tally, line.item, Total.of(Amount.units(units)) else fail TooLarge {})
   }
 }
 
 // Returns a period for each two times in a row. What's outside all of them is left out.
 pub fn History.split(self, dishes: Menu, count_times: [Moment]) -> List<Period> {
-  require not count_times.is_empty()
+  require not count_times.is_empty() and count_times.is_sorted()
 
-  var found = List.filled(count_times.size - 1, Period {})
-  for delivery in @deliveries {
-    edit flows = found[period_of(count_times, delivery.at) else continue].flows
-    for line in delivery.lines { add(edit flows.delivered, line.item, line.quantity) }
+  claim if succeeds { result.size == count_times.size - 1 }
+  claim if succeeds {
+    every i, period in result {
+      @adds_up_to(period, dishes, count_times[i], count_times[i + 1])
+    }
   }
 
-  for batch in @batches {
+  var found = List.filled(count_times.size - 1, Period {})
+  for at, delivery in @deliveries {
+    invariant found.size == count_times.size - 1
+    invariant every i, period in found {
+      period.has_totals_of(
+        @deliveries[..at],
+        [],
+        [],
+        [],
+        dishes,
+        count_times[i],
+        count_times[i + 1],
+      )
+    }
+
+    edit flows = found[period_of(count_times, delivery.at) else continue].flows
+    add_purchases(edit flows.delivered, delivery.lines)
+  }
+
+  for at, batch in @batches {
+    invariant found.size == count_times.size - 1
+    invariant every i, period in found {
+      period.has_totals_of(
+        @deliveries,
+        @batches[..at],
+        [],
+        [],
+        dishes,
+        count_times[i],
+        count_times[i + 1],
+      )
+    }
+
     // One that followed its recipe holds just what went into it.
     if batch.used.is_empty() { continue }
     edit flows = found[period_of(count_times, batch.at) else continue].flows
@@ -68,13 +263,41 @@ pub fn History.split(self, dishes: Menu, count_times: [Moment]) -> List<Period> 
     add(edit flows.batch_yields, batch.item, batch.made)
   }
 
-  for waste in @waste {
+  for at, waste in @waste {
+    invariant found.size == count_times.size - 1
+    invariant every i, period in found {
+      period.has_totals_of(
+        @deliveries,
+        @batches,
+        @waste[..at],
+        [],
+        dishes,
+        count_times[i],
+        count_times[i + 1],
+      )
+    }
+
     edit flows = found[period_of(count_times, waste.at) else continue].flows
     add_lines(edit flows.wasted, waste.lines)
   }
 
-  for served in @sales {
-    found[period_of(count_times, served.at) else continue].add_served(dishes, served)
+  for at, served in @sales {
+    invariant found.size == count_times.size - 1
+    invariant every i, period in found {
+      period.has_totals_of(
+        @deliveries,
+        @batches,
+        @waste,
+        @sales[..at],
+        dishes,
+        count_times[i],
+        count_times[i + 1],
+      )
+    }
+
+    edit period = found[period_of(count_times, served.at) else continue]
+    period.servings.get_or_insert(served.dish, 0) += served.servings
+    add_served(edit period.flows.sold, dishes, served)
   }
 
   found

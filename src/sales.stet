@@ -45,6 +45,23 @@ fn named(known: Menu, name: Str) -> read Dish {
 
 // Returns the dish, and each of its extras as a dish of its own.
 fn Sale.served(self, known: Menu, now: Moment) -> List<Served> {
+  claim if succeeds {
+    result.size == 1 + @extras.size
+      and every served in result { served.at == @at and served.servings == @servings }
+  }
+
+  claim if succeeds {
+    result[0].dish == @dish and every item: Text {
+      result[0].without.has(item) == @without.any(name => name == item)
+    }
+  }
+
+  claim if succeeds {
+    every i, extra in @extras {
+      result[i + 1].dish == extra and result[i + 1].without.is_empty()
+    }
+  }
+
   refusals.check_has_happened(@at, now)
   error.check(@extras.size <= max_extras, "a sale has at most 20 extras")
 
@@ -63,7 +80,8 @@ fn Sale.served(self, known: Menu, now: Moment) -> List<Served> {
 
   var served: List<Served> = [Served { at: @at, dish: @dish, servings: @servings, without }]
   for extra in @extras {
-    served.push(Served { at: @at, dish: named(known, extra).name, servings: @servings })
+    _ = named(known, extra)
+    served.push(Served { at: @at, dish: extra, servings: @servings })
   }
 
   served

@@ -40,7 +40,7 @@ pub data Balance {
 
 pub Balance is Json { writes_null = true }
 
-spec fn units_of(tally: Tally, item: Text) -> Int {
+pub spec fn units_of(tally: Tally, item: Text) -> Int {
   if tally.get(item) is some(total) { total.units } else { 0 }
 }
 
