@@ -84,6 +84,13 @@ pub proof fn is_held_at_any_depth(known: Catalog, chain: [Text], holders: [Holde
   }
 }
 
+// The count has no line for it, and nobody has said that it wasn't stocked then.
+pub spec fn Catalog.is_missing(self, name: Text, count: Count) -> Bool {
+  @items.get(name) is some(item)
+    and item.stocked.covers(count.at)
+    and every line in count.lines { line.item != name }
+}
+
 // What's known to be on the shelves at a count.
 pub fn Catalog.on_shelves(self, count: Count) -> Tally {
   // Nothing is known that wasn't counted, unless a manager has said that it wasn't stocked.
@@ -99,14 +106,23 @@ pub fn Catalog.on_shelves(self, count: Count) -> Tally {
     count.lines.any(same => same.item == line.item and result.get(line.item) == same.quantity)
   }
 
-  claim every name, item in @items { item.stocked.covers(count.at) or result.has(name) }
+  claim every name, _ in @items { result.has(name) != @is_missing(name, count) }
 
   var found = Tally()
   for name, item in @items {
     if not item.stocked.covers(count.at) { found[name] = 0 }
   }
 
-  for line in count.lines { found[line.item] = line.quantity }
+  prove every name, item in @items { found.has(name) != item.stocked.covers(count.at) }
+  spec unstocked = found
+  for at, line in count.lines {
+    invariant every name: Text {
+      found.has(name)
+        == (unstocked.has(name) or any done in count.lines[..at] { done.item == name })
+    }
+
+    found[line.item] = line.quantity
+  }
 
   found
 }

@@ -101,6 +101,16 @@ pub spec fn History.adds_up_to(
   period.has_totals_of(@deliveries, @batches, @waste, @sales, dishes, from, to)
 }
 
+pub spec fn History.flows_are(self, flows: Flows, dishes: Menu, from: Moment, to: Moment) -> Bool {
+  every item: Text {
+    units_of(flows.delivered, item) == delivered(@deliveries, item, from, to)
+      and units_of(flows.batch_inputs, item) == put_in(@batches, item, from, to)
+      and units_of(flows.batch_yields, item) == yielded(@batches, item, from, to)
+      and units_of(flows.wasted, item) == wasted(@waste, item, from, to)
+      and units_of(flows.sold, item) == used_by_sales(@sales, dishes, item, from, to)
+  }
+}
+
 // Counting the shelves once more, at any time, neither loses anything nor takes it twice.
 pub proof fn periods_meet(
   history: History,

@@ -8,7 +8,7 @@ import ./periods { History }
 import ./prices { Paid, UnitCost }
 import ./recipes { Holder }
 import ./trends { Timeline, Trend }
-import ./usage { Balance, Tally }
+import ./usage { Balance, Flows, Tally }
 
 // The items that each count would need, for an ingredient to be known.
 pub data Missing { opening: List<Text>, closing: List<Text> }
@@ -31,15 +31,19 @@ pub data Report { from: Moment, to: Moment, gaps: List<Entry>, unknown: List<Ent
 pub Report is Json
 
 // Losses come before surpluses, and gaps that have no price come last.
-fn rank(take entries: List<Entry>) -> List<Entry> {
-  claim is_permutation(result, old entries)
-  claim every i in 0..result.size {
-    every j in i + 1..result.size {
-      if result[j].gap_cost is some(later) {
-        result[i].gap_cost is some(earlier) and earlier >= later
+spec fn is_ranked(entries: [Entry]) -> Bool {
+  every i in 0..entries.size {
+    every j in i + 1..entries.size {
+      if entries[j].gap_cost is some(later) {
+        entries[i].gap_cost is some(earlier) and earlier >= later
       }
     }
   }
+}
+
+fn rank(take entries: List<Entry>) -> List<Entry> {
+  claim is_permutation(result, old entries)
+  claim is_ranked(result)
 
   entries.sort_by(entry => match entry.gap_cost {
     some(cost) => (0, -i128(cost.units))
@@ -50,10 +54,157 @@ fn rank(take entries: List<Entry>) -> List<Entry> {
 }
 
 fn not_counted(holders: [Holder], count: Tally) -> List<Text> {
+  claim every item: Text {
+    result.has(item) == (recipes.holds(holders, item) and not count.has(item))
+  }
+
   holders.map(holder => holder.item).filter(item => not count.has(item)).sorted()
 }
 
 fn cost_of(paid: Paid?, amount: Amount?) -> Money? { (try paid).cost_of(try amount) }
+
+// What every ingredient's figures are worked out from.
+data Basis {
+  holders: Map<Text, List<Holder>>,
+  first: Tally,
+  flows: Flows,
+  last: Tally,
+  paid: Map<Text, Paid>,
+}
+
+fn Basis.new(
+  known: Catalog,
+  dishes: Menu,
+  history: History,
+  opening: Count,
+  closing: Count,
+) -> Basis {
+  require opening.at < closing.at
+
+  claim if succeeds {
+    every name, item in known.items {
+      if item.recipe is none { known.traces(name, recipes.listed(result.holders, name)) }
+    }
+  }
+
+  claim if succeeds {
+    result.first == known.on_shelves(opening) and result.last == known.on_shelves(closing)
+  }
+
+  claim if succeeds {
+    history.flows_are(result.flows, dishes, opening.at, closing.at)
+  }
+
+  claim if succeeds {
+    result.paid == prices.between(history.deliveries, opening.at, closing.at)
+  }
+
+  claim if succeeds {
+    every name, _ in known.items {
+      result.first.has(name) != known.is_missing(name, opening)
+        and result.last.has(name) != known.is_missing(name, closing)
+    }
+  }
+
+  Basis {
+    holders: known.holders() catch _ { panic("a recipe with a flaw is never saved") },
+    first: known.on_shelves(opening),
+    flows: history.split(dishes, [opening.at, closing.at])[0].flows,
+    last: known.on_shelves(closing),
+    paid: prices.between(history.deliveries, opening.at, closing.at),
+  }
+}
+
+// The entry has its own ingredient's balance, costs and missing items.
+spec fn Basis.backs(self, entry: Entry) -> Bool {
+  opaque
+  holders = recipes.listed(@holders, entry.ingredient)
+  paid: Paid? = @paid.get(entry.ingredient)
+  usage.balance(holders, @first, @flows, @last) returns balance
+    and entry.amounts == balance
+    and cost_of(paid, balance.gap) returns gap_cost
+    and entry.gap_cost == gap_cost
+    and cost_of(paid, balance.wasted) returns waste_cost
+    and entry.waste_cost == waste_cost
+    and every item: Text {
+      entry.missing.opening.has(item) == (recipes.holds(holders, item) and not @first.has(item))
+        and entry.missing.closing.has(item)
+          == (recipes.holds(holders, item) and not @last.has(item))
+    }
+}
+
+fn Basis.entry(self, name: Text, unit: Text, timeline: Timeline) -> Entry {
+  claim if succeeds { result.ingredient == name and @backs(result) }
+  claim if succeeds { result.amounts.gap is none or adds_up(result.amounts) }
+  claim if succeeds {
+    (result.amounts.gap is not none)
+      == (usage.is_counted(recipes.listed(@holders, name), @first)
+        and usage.is_counted(recipes.listed(@holders, name), @last))
+  }
+
+  holders = @holders.get(name) else panic("a raw ingredient holds itself")
+  balance = usage.balance(holders, @first, @flows, @last)
+  paid: Paid? = @paid.get(name)
+  Entry {
+    ingredient: name,
+    unit,
+    gap_cost: cost_of(paid, balance.gap),
+    waste_cost: cost_of(paid, balance.wasted),
+    unit_cost: paid.map(total => total.unit_cost()),
+    amounts: balance,
+    missing: Missing {
+      opening: not_counted(holders, @first),
+      closing: not_counted(holders, @last),
+    },
+    trend: timeline.trend(holders),
+  }
+}
+
+spec fn times_listed(entries: [Entry], name: Text) -> Int {
+  entries.count(entry => entry.ingredient == name)
+}
+
+spec fn adds_up(amounts: Balance) -> Bool {
+  amounts.opening is some(opening)
+    and amounts.closing is some(closing)
+    and amounts.used is some(used)
+    and opening + amounts.delivered - closing == used
+}
+
+spec fn is_all_counted(known: Catalog, ingredient: Text, count: Count) -> Bool {
+  opaque
+  every chain: List<Text> {
+    if not chain.is_empty() and chain[0] == ingredient and known.is_chain(chain) {
+      not known.is_missing(chain[chain.size - 1], count)
+    }
+  }
+}
+
+spec fn is_complete(known: Catalog, count: Count) -> Bool {
+  every name, _ in known.items { not known.is_missing(name, count) }
+}
+
+proof fn counted_just_if_nothing_is_missing(
+  known: Catalog,
+  ingredient: Text,
+  holders: [Holder],
+  count: Count,
+  shelves: Tally,
+) {
+  require known.is_raw(ingredient) and known.traces(ingredient, holders)
+  require every name, _ in known.items { shelves.has(name) != known.is_missing(name, count) }
+
+  claim if usage.is_counted(holders, shelves) { is_all_counted(known, ingredient, count) }
+  claim if is_complete(known, count) { usage.is_counted(holders, shelves) }
+
+  prove every chain: List<Text> {
+    if not chain.is_empty() and chain[0] == ingredient and known.is_chain(chain) {
+      recipes.holds(holders, chain[chain.size - 1])
+    }
+  } by {
+    catalog.is_held_at_any_depth(known, chain, holders)
+  }
+}
 
 // `history` has to cover the time between the counts, and each ingredient's last price before it.
 // The trends are over all of its counts.
@@ -66,34 +217,71 @@ pub fn build(
 ) -> Report {
   require opening.at < closing.at
 
-  all_holders = known.holders() catch _ { panic("a recipe with a flaw is never saved") }
-  (first, last) = (known.on_shelves(opening), known.on_shelves(closing))
-  flows = history.split(dishes, [opening.at, closing.at])[0].flows
-  all_paid = prices.between(history.deliveries, opening.at, closing.at)
+  claim if succeeds { result.from == opening.at and result.to == closing.at }
+
+  // Each raw ingredient is listed once, and nothing else is.
+  claim if succeeds {
+    every name: Text {
+      times_listed(result.gaps, name) + times_listed(result.unknown, name)
+        == if known.is_raw(name) { 1 } else { 0 }
+    }
+  }
+
+  claim if succeeds {
+    Basis(known, dishes, history, opening, closing) returns basis
+      and (every entry in result.gaps { basis.backs(entry) and entry.amounts.gap is not none })
+      and (every entry in result.unknown { basis.backs(entry) and entry.amounts.gap is none })
+  }
+
+  claim if succeeds { is_ranked(result.gaps) }
+
+  // Whoever adds up a gap's figures gets its use.
+  claim if succeeds {
+    every entry in result.gaps { adds_up(entry.amounts) }
+  }
+
+  // No gap is shown for an ingredient if a count missed it, or a sauce that has it at any depth.
+  claim if succeeds {
+    every entry in result.gaps {
+      is_all_counted(known, entry.ingredient, opening)
+        and is_all_counted(known, entry.ingredient, closing)
+    }
+  }
+
+  // Counts that miss nothing leave nothing unknown.
+  claim if succeeds and is_complete(known, opening) and is_complete(known, closing) {
+    result.unknown.is_empty()
+  }
+
+  basis = Basis(known, dishes, history, opening, closing)
   timeline = Timeline(history, dishes, history.counts.map(count => known.on_shelves(count)))
 
   var gaps = List<Entry>(), unknown = List<Entry>()
   for name, item in known.items {
-    if item.recipe is not none { continue }
-
-    holders = all_holders.get(name) else panic("a raw ingredient holds itself")
-    balance = usage.balance(holders, first, flows, last)
-    paid: Paid? = all_paid.get(name)
-    entry = Entry {
-      ingredient: name,
-      unit: item.unit,
-      gap_cost: cost_of(paid, balance.gap),
-      waste_cost: cost_of(paid, balance.wasted),
-      unit_cost: paid.map(total => total.unit_cost()),
-      amounts: balance,
-      missing: Missing {
-        opening: not_counted(holders, first),
-        closing: not_counted(holders, last),
-      },
-      trend: timeline.trend(holders),
+    invariant every other: Text {
+      times_listed(gaps, other) + times_listed(unknown, other)
+        == if known.is_raw(other) and not _rest.has(other) { 1 } else { 0 }
     }
 
-    if balance.gap is none { unknown.push(entry) } else { gaps.push(entry) }
+    invariant every entry in gaps { basis.backs(entry) and entry.amounts.gap is not none }
+    invariant every entry in unknown { basis.backs(entry) and entry.amounts.gap is none }
+
+    invariant every entry in gaps { adds_up(entry.amounts) }
+    invariant every entry in gaps {
+      is_all_counted(known, entry.ingredient, opening)
+        and is_all_counted(known, entry.ingredient, closing)
+    }
+
+    invariant if is_complete(known, opening) and is_complete(known, closing) { unknown.is_empty() }
+
+    if item.recipe is not none { continue }
+
+    spec holders = recipes.listed(basis.holders, name)
+    proof counted_just_if_nothing_is_missing(known, name, holders, opening, basis.first)
+    proof counted_just_if_nothing_is_missing(known, name, holders, closing, basis.last)
+
+    entry = basis.entry(name, item.unit, timeline)
+    if entry.amounts.gap is none { unknown.push(entry) } else { gaps.push(entry) }
   }
 
   Report { from: opening.at, to: closing.at, gaps: rank(gaps), unknown }

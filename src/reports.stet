@@ -48,6 +48,15 @@ fn gather(manager: Manager, edit tx: Tx, wanted: Wanted) -> Facts {
 }
 
 fn Facts.report(self) -> Report {
+  claim if succeeds {
+    any first in @history.counts {
+      first.at == @from
+        and @history.counts.last() is some(last)
+        and report.build(@known, @dishes, @history, first, last) returns built
+        and identical(result, built)
+    }
+  }
+
   counts = @history.counts
   opening = counts.first_where(count => count.at == @from) else panic("both counts were loaded")
   report.build(@known, @dishes, @history, opening, counts[counts.size - 1]) catch TooLarge(_) {

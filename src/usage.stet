@@ -48,7 +48,7 @@ spec fn held(holders: [Holder], tally: Tally) -> Int {
   holders.sum(holder => holder.share * units_of(tally, holder.item))
 }
 
-spec fn is_counted(holders: [Holder], count: Tally) -> Bool {
+pub spec fn is_counted(holders: [Holder], count: Tally) -> Bool {
   every holder in holders { count.has(holder.item) }
 }
 
