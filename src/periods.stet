@@ -17,7 +17,7 @@ pub data Period { flows: Flows = Flows {}, servings: Map<Text, Int> = Map() }
 
 // ## What a period's totals mean
 
-spec fn in_lines(lines: [Line], item: Text) -> Int {
+pub spec fn in_lines(lines: [Line], item: Text) -> Int {
   lines.sum(line => if line.item == item { line.quantity.units } else { 0 })
 }
 

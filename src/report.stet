@@ -1,14 +1,16 @@
 // Puts together the report on two counts.
 import json { Json }
-import ./amounts { Amount, Money }
+import ./amounts { Amount, Line, Money }
 import ./catalog { Catalog }
-import ./journal { Count }
+import ./journal { Batch, Count }
 import ./menu { Menu }
 import ./periods { History }
 import ./prices { Paid, UnitCost }
-import ./recipes { Holder }
+import ./recipes { Holder, Recipe }
 import ./trends { Timeline, Trend }
 import ./usage { Balance, Flows, Tally }
+
+part proofs/report
 
 // The items that each count would need, for an ingredient to be known.
 pub data Missing { opening: List<Text>, closing: List<Text> }
@@ -184,28 +186,6 @@ spec fn is_complete(known: Catalog, count: Count) -> Bool {
   every name, _ in known.items { not known.is_missing(name, count) }
 }
 
-proof fn counted_just_if_nothing_is_missing(
-  known: Catalog,
-  ingredient: Text,
-  holders: [Holder],
-  count: Count,
-  shelves: Tally,
-) {
-  require known.is_raw(ingredient) and known.traces(ingredient, holders)
-  require every name, _ in known.items { shelves.has(name) != known.is_missing(name, count) }
-
-  claim if usage.is_counted(holders, shelves) { is_all_counted(known, ingredient, count) }
-  claim if is_complete(known, count) { usage.is_counted(holders, shelves) }
-
-  prove every chain: List<Text> {
-    if not chain.is_empty() and chain[0] == ingredient and known.is_chain(chain) {
-      recipes.holds(holders, chain[chain.size - 1])
-    }
-  } by {
-    catalog.is_held_at_any_depth(known, chain, holders)
-  }
-}
-
 // `history` has to cover the time between the counts, and each ingredient's last price before it.
 // The trends are over all of its counts.
 pub fn build(
@@ -285,4 +265,58 @@ pub fn build(
   }
 
   Report { from: opening.at, to: closing.at, gaps: rank(gaps), unknown }
+}
+
+// ## A kitchen that follows its recipes
+
+// The batch took each line of its recipe, in proportion to how much it made.
+spec fn is_by_recipe(batch: Batch, recipe: Recipe) -> Bool {
+  batch.used.size == recipe.lines.size and every at, line in recipe.lines {
+    batch.used[at].item == line.item
+      and batch.used[at].quantity.units * recipe.makes.units
+        == line.quantity.units * batch.made.units
+  }
+}
+
+spec fn taken_by(batch: Batch, item: Text) -> Int {
+  periods.in_lines(batch.used, item) - if batch.item == item { batch.made.units } else { 0 }
+}
+
+// If batches that were made by their recipes explain all that sales and waste don't, there's no
+// gap, however the sauces are nested. `batches` is what really happened, recorded or not.
+pub proof fn no_gap_if_recipes_are_followed(
+  known: Catalog,
+  ingredient: Text,
+  holders: [Holder],
+  batches: [Batch],
+  first: Tally,
+  flows: Flows,
+  last: Tally,
+) {
+  require known.traces(ingredient, holders)
+  require every batch in batches {
+    known.items.get(batch.item) is some(item)
+      and item.recipe is some(recipe)
+      and is_by_recipe(batch, recipe)
+  }
+
+  require every holder in holders {
+    usage.lost(holder.item, first, flows, last)
+      == batches.sum(batch => taken_by(batch, holder.item))
+  }
+
+  // Past a billion units, the rounding of the shares could add up to a thousandth.
+  require batches.sum(batch => batch.made.units) < 1_000_000_000 * 1_000
+
+  claim if usage.balance(holders, first, flows, last) returns shown {
+    shown.gap is none or shown.gap == 0
+  }
+
+  usage.gap_by_item(holders, first, flows, last)
+  sum_same(
+    holders,
+    holder => holder.share * usage.lost(holder.item, first, flows, last),
+    holder => holder.share * batches.sum(batch => taken_by(batch, holder.item)),
+  )
+  batches_only_round(known, ingredient, holders, batches)
 }

@@ -44,7 +44,7 @@ pub spec fn units_of(tally: Tally, item: Text) -> Int {
   if tally.get(item) is some(total) { total.units } else { 0 }
 }
 
-spec fn held(holders: [Holder], tally: Tally) -> Int {
+pub spec fn held(holders: [Holder], tally: Tally) -> Int {
   holders.sum(holder => holder.share * units_of(tally, holder.item))
 }
 
@@ -52,7 +52,7 @@ pub spec fn is_counted(holders: [Holder], count: Tally) -> Bool {
   every holder in holders { count.has(holder.item) }
 }
 
-spec fn exact_gap(holders: [Holder], first: Tally, flows: Flows, last: Tally) -> Int {
+pub spec fn exact_gap(holders: [Holder], first: Tally, flows: Flows, last: Tally) -> Int {
   used = held(holders, first) + held(holders, flows.delivered) - held(holders, last)
   used - held(holders, flows.sold) - held(holders, flows.wasted)
 }
@@ -62,7 +62,7 @@ spec fn is_modest(holders: [Holder], tally: Tally) -> Bool {
   0 <= held(holders, tally) <= 100_000_000_000_000 * whole
 }
 
-spec fn is_nearest(amount: Amount, exact: Int) -> Bool {
+pub spec fn is_nearest(amount: Amount, exact: Int) -> Bool {
   -whole < 2 * (amount.units * whole - exact) <= whole
 }
 
@@ -212,7 +212,7 @@ pub proof fn moved_is_not_lost(holders: [Holder], first: Tally, flows: Flows, la
 }
 
 // How much of one item is gone, beyond what was sold or wasted.
-spec fn lost(item: Text, first: Tally, flows: Flows, last: Tally) -> Int {
+pub spec fn lost(item: Text, first: Tally, flows: Flows, last: Tally) -> Int {
   units_of(first, item)
     + units_of(flows.delivered, item)
     - units_of(last, item)
@@ -220,7 +220,7 @@ spec fn lost(item: Text, first: Tally, flows: Flows, last: Tally) -> Int {
     - units_of(flows.wasted, item)
 }
 
-proof fn gap_by_item(holders: [Holder], first: Tally, flows: Flows, last: Tally) {
+pub proof fn gap_by_item(holders: [Holder], first: Tally, flows: Flows, last: Tally) {
   claim exact_gap(holders, first, flows, last)
     == holders.sum(holder => holder.share * lost(holder.item, first, flows, last))
 
