@@ -4,7 +4,7 @@ import ./amounts { Amount }
 import ./menu { Menu }
 import ./periods { History }
 import ./recipes { Holder }
-import ./usage { Flows, Tally, TooLarge }
+import ./usage { Flows, Tally, TooLarge, held, is_counted }
 
 pub type Ratio = Decimal(3)
 
@@ -91,10 +91,54 @@ pub fn Timeline.new(history: History, on_menu: Menu, take shelves: List<Tally>) 
 // From one count that knows an ingredient's stock to the next that does.
 data Span { first: Int, last: Int, gap: Amount }
 
+// How much the stock should have grown from the first count to this one.
+spec fn Timeline.growth(self, holders: [Holder], count: Int) -> Int {
+  @flows[..count.clamp(0, @flows.size)].sum(flows => {
+    held(holders, flows.delivered) - held(holders, flows.sold) - held(holders, flows.wasted)
+  })
+}
+
+spec fn Timeline.is_span(self, holders: [Holder], span: Span) -> Bool {
+  0 <= span.first < span.last < @shelves.size
+    and is_counted(holders, @shelves[span.first])
+    and is_counted(holders, @shelves[span.last])
+    and usage.is_nearest(
+      span.gap,
+      held(holders, @shelves[span.first])
+        - held(holders, @shelves[span.last])
+        + @growth(holders, span.last)
+        - @growth(holders, span.first),
+    )
+}
+
 // A count that leaves the ingredient unknown is passed over, so its two periods become one.
 fn Timeline.spans(self, holders: [Holder]) -> List<Span> {
+  claim if succeeds {
+    every span in result { @is_span(holders, span) }
+  }
+
+  claim if succeeds {
+    every i in 1..result.size { result[i].first == result[i - 1].last }
+  }
+
+  claim if succeeds {
+    result.size == max(@shelves.count(shelves => is_counted(holders, shelves)) - 1, 0)
+  }
+
   var found = List<Span>(), last_known: Int? = none, expected: i128 = 0
   for at, shelves in @shelves {
+    invariant every span in found { @is_span(holders, span) }
+    invariant every i in 1..found.size { found[i].first == found[i - 1].last }
+    invariant if found.last() is some(span) { last_known == span.last }
+    invariant @shelves[..at].count(done => is_counted(holders, done))
+      == found.size + if last_known is none { 0 } else { 1 }
+    invariant if last_known is some(first) {
+      0 <= first < at
+        and is_counted(holders, @shelves[first])
+        and expected
+          == held(holders, @shelves[first]) + @growth(holders, at - 1) - @growth(holders, first)
+    }
+
     if at > 0 { expected += usage.expected_change(holders, @flows[at - 1]) }
     counted = usage.stock(holders, shelves) else continue
     if last_known is some(first) {
