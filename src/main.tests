@@ -6,6 +6,7 @@ import server/scenarios { Reply, anonymous, kill, start }
 import server/test_db
 import ./amounts { Amount }
 import ./catalog { Stocked }
+import ./model { Action, Model, When }
 import ./scenes { add, add_items, add_menu, count, evening, hire, owner, refusal }
 
 with scenarios
@@ -485,6 +486,23 @@ test "of a span and a sale that are at odds and sent at once, just one is kept" 
     }))
 
     expect statuses.sorted() == [204, 422]
+  })
+}
+
+// ## The SQL against a plain model
+
+test "the report on any two counts takes just the records and sales between them" (
+  actions: [Action; 30],
+) {
+  set_time_limit(120s)
+  with_server(() => {
+    var model = Model()
+    for day in [1, 3, 5] {
+      model.act(:count(When { day, nudge: :exactly }, [9, 8, 7, 6], none))
+    }
+
+    for action in actions { model.act(action) }
+    model.check_every_report()
   })
 }
 
