@@ -6,7 +6,7 @@ import server/scenarios { Reply, anonymous, kill, start }
 import server/test_db
 import ./amounts { Amount }
 import ./catalog { Stocked }
-import ./model { Action, Model, When }
+import ./model { Action, Model, Nudge, When }
 import ./scenes { add, add_items, add_menu, count, evening, hire, owner, refusal }
 
 with scenarios
@@ -503,6 +503,40 @@ test "the report on any two counts takes just the records and sales between them
 
     for action in actions { model.act(action) }
     model.check_every_report()
+  })
+}
+
+type Weeks = Int where 1 <= it <= 30
+
+test "a trend goes back 26 weeks, to the microsecond, or to the opening count" (
+  nudges: [Nudge; 33],
+  span: Weeks,
+) {
+  set_time_limit(120s)
+  with_server(() => {
+    var model = Model()
+    model.trade(
+      List.filled_by(
+        33,
+        week => When { day: 1, nudge: nudges[week] }.time() - 24h * 7 * (32 - week),
+      )
+    )
+    for last in 30..33 {
+      for weeks in [1, 26, 27, span] { model.check_report(last - weeks, last) }
+    }
+  })
+}
+
+test "a trend is split at the latest 200 counts, and a longer report still takes everything" {
+  set_time_limit(120s)
+  with_server(() => {
+    var model = Model()
+    model.trade(List.filled_by(204, at => evening(1) - 12h * (203 - at)))
+    for last in [198, 199, 200, 203] {
+      for first in [0, 1, 3, 4, 5, last - 1] { model.check_report(first, last) }
+    }
+
+    expect owner().get("/report").int_at("gaps.0.trend.periods") == 199
   })
 }
 

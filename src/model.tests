@@ -259,3 +259,24 @@ pub fn Model.check_every_report(self) {
     for first in 0..last { @check_report(first, last) }
   }
 }
+
+// ## Long runs of counts
+
+// Counts the shelves at each of these times, with a delivery and sales at that very moment. The
+// amounts vary, so that a period that's left out changes the trends.
+pub fn Model.trade(edit self, times: [Moment]) {
+  var sales = List<Sale>(), tomato = 100_000
+  for index, at in times {
+    servings = 1 + index * index % 17
+    sales.push(Sale { at, dish: "salad", servings })
+    tomato -= 3 * servings + index % 5
+    if index % 50 < 3 {
+      @record(:delivery(Delivery { at, lines: [purchase("tomato", 9, 1 + index % 7)] }))
+    }
+
+    lines = Food.all.map(food => line(food.name, if food is :tomato { tomato } else { 0 }))
+    @record(:count(Count { at, lines }))
+  }
+
+  @upload("all", sales)
+}
