@@ -6,7 +6,7 @@ import server/scenarios { Reply, anonymous, kill, start }
 import server/test_db
 import ./amounts { Amount }
 import ./catalog { Stocked }
-import ./model { Action, Model, Nudge, When }
+import ./model { Action, Food, Model, Nudge, When }
 import ./scenes { add, add_items, add_menu, count, evening, hire, owner, refusal }
 
 with scenarios
@@ -502,6 +502,21 @@ test "the report on any two counts takes just the records and sales between them
     }
 
     for action in actions { model.act(action) }
+    model.check_every_report()
+  })
+}
+
+test "a change is refused just if it would contradict a stocked span" (
+  steps: [(Action, Food, When, Bool); 12],
+) {
+  set_time_limit(120s)
+  with_server(() => {
+    var model = Model()
+    for (action, food, when, is_start) in steps {
+      model.act(action)
+      model.act(if is_start { :stock(food, when, none) } else { :stock(food, none, when) })
+    }
+
     model.check_every_report()
   })
 }

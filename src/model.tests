@@ -2,6 +2,7 @@
 // what a report needs, with like sales added up. The model gives the proved report.build every
 // record and sale as it was sent, so the two have to agree to the byte.
 import json
+import server/scenarios { Reply }
 import ./amounts { Line, Price, Quantity, Yield }
 import ./catalog { Catalog, Item, Stocked }
 import ./journal { Batch, Count, Delivery, Purchase, Waste }
@@ -46,6 +47,7 @@ pub type Action =
   | remove_upload(Slot)
   | change_dish(Meal, When, Food, Food, Some)
   | correct_dip(has_sauce: Bool, Some)
+  | stock(Food, from: When?, until: When?)
 
 type Record = count(Count) | delivery(Delivery) | batch(Batch) | waste(Waste)
 
@@ -112,6 +114,61 @@ fn Model.recipe_at(self, dish: Str, at: Moment) -> List<Line> {
   (started.max_by(version => version.from) else panic("the first is from 1970")).lines
 }
 
+// ## Stocked spans
+
+// Each time that the kitchen had some of an item.
+fn Model.had(self) -> List<(Text, Moment)> {
+  var found = List<(Text, Moment)>()
+  for _, record in @records {
+    lines = match record {
+      :count(count) => count.lines
+      :waste(waste) => waste.lines
+      :delivery(delivery) => delivery.lines.map(one => line(one.item, 1))
+      :batch(batch) => {
+        by_recipe = batch.used.is_empty() and batch.made > 0
+        [Line { item: batch.item, quantity: batch.made }]
+          + if by_recipe { @made_from(batch.item) } else { batch.used }
+      }
+    }
+
+    for one in lines.filter(one => one.quantity > 0) { found.push((one.item, record.at())) }
+  }
+
+  for served in @served() {
+    for one in @recipe_at(served.dish, served.at) {
+      if not served.without.has(one.item) { found.push((one.item, served.at)) }
+    }
+  }
+
+  found
+}
+
+fn Model.made_from(self, item: Str) -> List<Line> {
+  if @known.items[item].recipe is some(recipe) { recipe.lines } else { [] }
+}
+
+fn Model.is_too_early(self, item: Str, at: Moment) -> Bool {
+  at < (@known.items[item].stocked.from else at)
+    or @made_from(item).any(one => @is_too_early(one.item, at))
+}
+
+fn Model.contradicts_a_span(self) -> Bool {
+  @had()
+    .any(((item, at)) => @is_too_early(item, at) or at > (@known.items[item].stocked.until else at))
+}
+
+// The server has to refuse a change if it would contradict a span, and otherwise accept it.
+fn Model.settle(edit self, reply: Reply, status: Int, change: fn(edit Model)) {
+  var changed = copy self
+  change(edit changed)
+  if changed.contradicts_a_span() {
+    expect reply.status() == 422 and reply.text_at("code").ends_with("_stocked")
+  } else {
+    expect reply.status() == status
+    self = changed
+  }
+}
+
 // ## Telling the server
 
 fn Model.record(edit self, record: Record) {
@@ -127,13 +184,13 @@ fn Model.record(edit self, record: Record) {
     return
   }
 
-  expect reply.status() == 201
-  @records[reply.int_at("id")] = record
+  id = if reply.status() == 201 { reply.int_at("id") } else { 0 }
+  @settle(reply, 201, model => model.records[id] = record)
 }
 
 fn Model.upload(edit self, name: Str, sales: List<Sale>) {
-  expect owner().put("/sales/{name}", json.object().put("sales", sales).finish()).status() == 204
-  @uploads[name] = sales
+  reply = owner().put("/sales/{name}", json.object().put("sales", sales).finish())
+  @settle(reply, 204, model => model.uploads[name] = sales)
 }
 
 fn Model.sale(self, order: Order) -> Sale {
@@ -191,9 +248,10 @@ pub fn Model.act(edit self, action: Action) {
     :change_dish(meal, when, food, other, quantity) => {
       var version = Version { from: when.time(), lines: [line(food.name, quantity)] }
       if other != food { version.lines.push(line(other.name, 1)) }
-      expect owner().put("/dishes/{meal.name}/recipe", json.encode(version)).status() == 204
-      edit versions = @dishes[meal.name].recipes
-      versions = versions.filter(earlier => earlier.from < version.from) + [version]
+      @settle(owner().put("/dishes/{meal.name}/recipe", json.encode(version)), 204, model => {
+        edit versions = model.dishes[meal.name].recipes
+        versions = versions.filter(earlier => earlier.from < version.from) + [version]
+      })
     }
     :correct_dip(has_sauce, makes) => {
       recipe = Recipe {
@@ -201,8 +259,21 @@ pub fn Model.act(edit self, action: Action) {
         lines: [line(if has_sauce { "sauce" } else { "cheese" }, 5)],
       }
 
-      expect owner().put("/items/dip/recipe", json.encode(recipe)).status() == 204
-      @known.items["dip"].recipe = recipe
+      reply = owner().put("/items/dip/recipe", json.encode(recipe))
+      @settle(reply, 204, model => model.known.items["dip"].recipe = recipe)
+    }
+    :stock(food, from, until) => {
+      stocked = Stocked {
+        from: from.map(when => when.time()),
+        until: until.map(when => when.time()),
+      }
+
+      reply = owner().put("/items/{food.name}/stocked", json.encode(stocked))
+      if stocked.from is some(first) and stocked.until is some(last) and last < first {
+        expect reply.status() == 400
+      } else {
+        @settle(reply, 204, model => model.known.items[food.name].stocked = stocked)
+      }
     }
   }
 }
