@@ -4,6 +4,7 @@ import server/access_test { Customer }
 import server/db { Schema }
 import server/scenarios { Reply, anonymous, kill, start }
 import server/test_db
+import server/two_worlds
 import ./amounts { Amount }
 import ./catalog { Stocked }
 import ./model { Action, Food, Model, Nudge, When }
@@ -174,6 +175,20 @@ test "a retry doesn't deliver twice, even if a reply is lost" {
     _ = simulate(only: [:lost_reply], () => cy.post("/deliveries", delivery))
     expect cy.post("/deliveries", delivery).status() == 201
     expect test_db.rows("select item from record_line").size == 1
+  })
+}
+
+test "a record that's sent three times at once under one key is saved once" {
+  (path, body) = each(
+    ("/deliveries", delivery),
+    ("/waste", delivery.replace(`,"cost":50`, "")),
+    ("/batches", `{"at":"2027-02-02T08:00:00Z","item":"sauce","made":3}`),
+  )
+  with_server(() => {
+    add_items()
+    cy = hire("cy", "cook").with_header("idempotency-key", "k")
+    ids = simulate(only: [], () => tasks.map_index(3, _ => cy.post(path, body).int_at("id")))
+    expect ids == [1, 1, 1] and test_db.rows("select id from record").size == 1
   })
 }
 
@@ -568,6 +583,28 @@ test "managers read the report, and cooks don't" {
   })
 }
 
+// With the sales, a cook could work the report out from the records.
+test "a cook can't tell what was sold" {
+  set_time_limit(5m)
+  two_worlds.run(with_server, worlds => {
+    add_menu()
+    (mia, cy) = (hire("mia", "manager"), hire("cy", "cook"))
+    expect stock("sauce", from: 1).status() == 204
+    for day in [1, 8] {
+      _ = count(day, [("tomato", 10), ("sauce", 1), ("cheese", 2)])
+    }
+
+    _ = worlds.secretly(
+      owner: mia,
+      outsiders: [cy, anonymous()],
+      () => mia.put("/sales/feb-3", pizzas),
+    )
+    expect cy.post("/deliveries", delivery).status() == 201
+    expect cy.delete("/items/cheese").status() == 403
+    expect anonymous().delete("/items/cheese").status() == 401
+  })
+}
+
 table status_for(method: Str) -> Int {
   "GET"  => 200
   "POST" => 201
@@ -586,12 +623,16 @@ fn set_up_staff(name: Str) -> Customer {
     ("POST", "/items", `{"name":"NAME-spare","unit":"kg"}`),
     ("DELETE", "/items/NAME-spare", ""),
     ("POST", "/dishes", `{"name":"NAME-dish",LINES}`),
-    ("PUT", "/dishes/NAME-dish/recipe", `{"from":"2026-01-01T00:00:00Z",LINES}`),
+    ("PUT", "/dishes/NAME-dish/recipe", `{"from":"2026-01-01T00:00:00Z",BOTH}`),
     ("POST", "/dishes", `{"name":"NAME-spare",LINES}`),
     ("DELETE", "/dishes/NAME-spare", ""),
     ("POST", "/dishes", `{"name":"NAME-spare",LINES}`),
     ("POST", "/deliveries", `{AT,"lines":[{"item":"NAME-raw","quantity":1,"cost":1}]}`),
-    ("POST", "/batches", `{AT,"item":"NAME-sauce","made":1}`),
+    (
+      "POST",
+      "/batches",
+      `{AT,"item":"NAME-sauce","made":1,"used":[{"item":"NAME-raw","quantity":1},{"item":"NAME-sauce","quantity":1}]}`,
+    ),
     ("POST", "/waste", `{AT,LINES}`),
     ("PUT", "/sales/NAME", `{"sales":[{AT,"dish":"NAME-dish","servings":1,CHANGES}]}`),
     ("POST", "/counts", `{"at":"2027-MONTH-01T00:00:00Z",LINES}`),
@@ -600,7 +641,11 @@ fn set_up_staff(name: Str) -> Customer {
   ] {
     filled = body
       .replace("AT", `"at":"2027-MONTH-02T00:00:00Z"`)
-      .replace("CHANGES", `"extras":["NAME-dish"],"without":["NAME-raw"]`)
+      .replace("CHANGES", `"extras":["NAME-dish","NAME-dish"],"without":["NAME-raw","NAME-sauce"]`)
+      .replace(
+        "BOTH",
+        `"lines":[{"item":"NAME-raw","quantity":1},{"item":"NAME-sauce","quantity":1}]`,
+      )
       .replace("LINES", `"lines":[{"item":"NAME-raw","quantity":1}]`)
       .replace("MONTH", month)
       .replace("NAME", name)
@@ -611,8 +656,21 @@ fn set_up_staff(name: Str) -> Customer {
   more = `{"lines":[{"item":"NAME-sauce","quantity":1}]}`.replace("NAME", name)
   expect cook.post("/counts/{id}/lines", more).status() == 200
 
+  raw = "{name}-raw"
   Customer {
     people: [hire("{name} the owner", "owner"), manager, cook],
+    never_changes: [
+      ([cook], "select * from item"),
+      ([cook], "select * from prep_line"),
+      ([cook], "select * from dish"),
+      ([cook], "select * from dish_line"),
+      ([cook], "select * from upload"),
+      ([cook], "select * from sale"),
+      ([cook], "select * from record where id <= {id}"),
+      // They may add to a count, but each of these has this item already.
+      ([cook], "select * from record_line where record_id <= {id} and item = {raw}"),
+      ([manager, cook], "select id, role, token_hash::text from account"),
+    ],
     refused: [
       (manager, "/accounts/*"),
       (cook, "PUT DELETE /*"),
@@ -625,5 +683,5 @@ fn set_up_staff(name: Str) -> Customer {
 // This finds each route by itself, so it covers those that are added later.
 test "each route refuses the roles that it isn't for" {
   set_time_limit(5m)
-  access_test.run(with_server, set_up_staff, [:shared("/*")])
+  access_test.run(with_server, set_up_staff, [:shared("/*")], read_rows: test_db.rows)
 }
