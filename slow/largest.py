@@ -64,5 +64,12 @@ with running():
     timed("PUT", "/sales/largest", {"sales": sales})
     timed("PUT", "/sales/largest", {"sales": sales})
 
+    # Once an item has a stocked span, each of these is checked against it.
+    timed("PUT", "/items/raw%200/stocked", {"from": at(0, 0)})
+    timed("PUT", "/sales/largest", {"sales": sales})
+    timed("PUT", "/dishes/d0/recipe", {"from": at(50, 0), "lines": some_of(rng.sample(ITEMS, 50))})
+    timed("PUT", "/items/sauce%200/recipe", {"makes": 25_000, "lines": some_of(RAW[:50])})
+    timed("POST", "/waste", {"at": at(99, 2), "lines": some_of(ITEMS)})
+
     report = timed("GET", "/report")
     assert len(report["gaps"]) == 1000 and report["gaps"][0]["trend"]["periods"] == 199
