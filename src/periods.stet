@@ -175,13 +175,7 @@ fn add_lines(edit tally: Tally, lines: [Line]) {
     }
   }
 
-  for at, line in lines {
-    invariant every name: Text {
-      units_of(tally, name) == units_of(old tally, name) + in_lines(lines[..at], name)
-    }
-
-    add(edit tally, line.item, line.quantity)
-  }
+  for line in lines { add(edit tally, line.item, line.quantity) }
 }
 
 fn add_purchases(edit tally: Tally, lines: [Purchase]) {
@@ -191,13 +185,7 @@ fn add_purchases(edit tally: Tally, lines: [Purchase]) {
     }
   }
 
-  for at, line in lines {
-    invariant every name: Text {
-      units_of(tally, name) == units_of(old tally, name) + in_purchases(lines[..at], name)
-    }
-
-    add(edit tally, line.item, line.quantity)
-  }
+  for line in lines { add(edit tally, line.item, line.quantity) }
 }
 
 fn add_served(edit tally: Tally, dishes: Menu, served: Served) {
