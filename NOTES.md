@@ -4,6 +4,9 @@
 - **Is a sauce that wasn't on the menu yet "missing" from old counts?** Taken strictly, adding one
   would turn its ingredients unknown in every earlier report. It does, until a manager states when
   the kitchen stocked it. Outside those dates it counts as none. The service never guesses that.
+- **What if a sale contradicts those dates?** Whichever comes second is refused, even a whole upload,
+  until a manager widens the dates. A sauce also can't come before what it's made from. So an
+  ingredient that a correction adds to an old sauce can't be dated from today, and is unknown in old reports.
 - **Is recorded waste part of a gap?** Not here: it's shown beside the gap, with its own cost. What a
   batch took beyond its recipe is part of the gap, and is named as such.
 - **Can a sauce's recipe change?** A count can't tell an old tub from a new one, so a sauce has one
@@ -20,6 +23,7 @@
 6. No delivery or sale is counted twice: not by a retry under the same key, an upload sent again
    under the same name, or two periods that meet.
 7. Cooks can't change recipes or sales, erase a record, or read the report.
+8. An item's stocked span covers every time that a record or a sale has some of it.
 
 ## Other rules
 - What happens at the very time of a count belongs to the period that the count ends. Two counts

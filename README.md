@@ -62,7 +62,7 @@ Each role may also do what those above it in this table may. Bodies are JSON, an
 | | `GET /sales`, `DELETE /sales/:upload` | |
 | | `POST /items` | `name`, `unit`, and for a prepared item `recipe`: `{makes, lines}` |
 | | `PUT /items/:name/recipe` | `makes`, `lines`. It corrects past reports too |
-| | `PUT /items/:name/stocked` | `from?`, `until?`: there was none outside these times, so it needs no count then |
+| | `PUT /items/:name/stocked` | `from?`, `until?`: there was none outside these times, so it needs no count then. Records and sales have to agree |
 | | `POST /dishes` | `name`, `lines` for one serving. An extra is a dish too |
 | | `PUT /dishes/:name/recipe` | `from`, `lines`: the recipe from that time on |
 | | `DELETE /items/:name`, `DELETE /dishes/:name` | Only while nothing names it |
@@ -74,11 +74,27 @@ Each role may also do what those above it in this table may. Bodies are JSON, an
 
 ## What's proved and what's tested
 
-Proved, for each ingredient's figures, given its share of each item and the period's totals:
-- Opening stock plus deliveries minus closing stock equals use, exactly as they're shown. Use equals expected use plus waste, gap and a rounding of at most 0.003.
-- Stock, expected use and waste take the ingredient once from each item that holds it. Its gap is the same whether a sauce is in the tub, served or recorded as waste, and is zero if it only moved between items.
-- Use and gap are unknown just when a count lacks the ingredient or something that holds it. No quantity is filled in for a count, apart from a zero outside the times that a manager said the item was stocked.
+The proofs start from the catalog, menu, records and sales as they've been loaded, and end at the report before it's written as JSON. They're about the reports that are made.
 
-Also proved: the ranking loses no gap and puts none above a dearer one, and any time between two counts is given a period that contains it.
+**Proved**
+- **Sauces, at any depth.** An item holds an ingredient just if a line of its recipe does, and is counted once. A batch by the recipe holds what went into it, to half a trillionth for each unit made.
+- **Periods.** A period's totals take each delivery, batch, waste and sale after one count, up to and including the next, exactly once. Two periods that meet add up to the one that spans both. A sale takes its recipe of that time less its omissions, and each of its extras becomes one more dish with the same time and servings.
+- **The stock equation.** Opening stock plus deliveries minus closing stock equals use, exactly as they're shown. Use equals expected use plus waste, gap and a rounding of at most 0.003.
+- **Counted once.** Stock, expected use and waste take an ingredient once from each item that holds it. Its gap is the same whether a sauce is in the tub, served or recorded as waste. It's zero if batches by the recipe explain all that sales and waste don't, while they make under a billion units in all.
+- **Unknown, never zero.** Use and gap are unknown just when a count lacks the ingredient or something that holds it, and `missing` names just those items. No quantity is filled in for a count, apart from a zero outside the times that a manager said the item was stocked. Counts that miss nothing leave nothing unknown.
+- **The report.** Each raw ingredient is listed once, with its own figures: in `gaps` if its gap is known, and otherwise in `unknown`. No gap is above a dearer one.
+- **Costs.** Given deliveries in order of time, a price is from the period's paid lines, or else the last one before it. The costs of a gap and of waste are at that price, to the nearest cent.
+- **A trend's gaps** run from each count that knows the ingredient to the next that does, and are the stock's shortfall between the two.
 
-Only tested: working out those shares from nested recipes (just the rounding of each is proved), adding up records and sales with their extras and omissions, prices, trends, putting the report together, and all of the SQL, roles and retries. The tests include a model kitchen with generated recipes and losses, half a year with planted faults through the built program, and slow/largest.py at the limits. A total of over a trillion units is checked for as each report is made, and gets a 422.
+**Checked at run time**
+- The order that recipes are broken down in comes from a library, and is checked on every call.
+- A total of over a trillion units gets a 422.
+- Each record, upload, change of recipe and stocked span is checked against the others, so that no span denies an item that was recorded or sold. That check is only tested, and doesn't go back over spans that are already saved until something touches them.
+
+**Only tested**
+- All of the SQL, including which counts a report and its trends are on, and the order of deliveries and of a dish's recipes. A model takes drawn records, sales and changes of recipe at the very time of a count and a microsecond either side. The server has to give its report on every pair of counts, and refuse just what contradicts a span. Longer runs try the 26 weeks and the 200 counts.
+- That valid recipes and requests are accepted and a report is made for them, and that recipes which loop are refused.
+- Which dishes a trend names, and their figures. The values of `unit_cost` and `batch_excess`, and the JSON.
+- Roles, that a cook can't tell what was sold, retries, and requests at the same time.
+
+The tests also include a model kitchen with drawn recipes and losses, half a year with planted faults through the built program, and slow/largest.py at the limits.
