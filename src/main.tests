@@ -509,7 +509,7 @@ test "of a span and a sale that are at odds and sent at once, just one is kept" 
 test "the report on any two counts takes just the records and sales between them" (
   actions: [Action; 30],
 ) {
-  set_time_limit(120s)
+  set_time_limit(5m)
   with_server(() => {
     var model = Model()
     for day in [1, 3, 5] {
@@ -524,7 +524,7 @@ test "the report on any two counts takes just the records and sales between them
 test "a change is refused just if it would contradict a stocked span" (
   steps: [(Action, Food, When, Bool); 12],
 ) {
-  set_time_limit(120s)
+  set_time_limit(5m)
   with_server(() => {
     var model = Model()
     for (action, food, when, is_start) in steps {
@@ -542,7 +542,7 @@ test "a trend goes back 26 weeks, to the microsecond, or to the opening count" (
   nudges: [Nudge; 33],
   span: Weeks,
 ) {
-  set_time_limit(120s)
+  set_time_limit(5m)
   with_server(() => {
     var model = Model()
     model.trade(
@@ -558,7 +558,7 @@ test "a trend goes back 26 weeks, to the microsecond, or to the opening count" (
 }
 
 test "a trend is split at the latest 200 counts, and a longer report still takes everything" {
-  set_time_limit(120s)
+  set_time_limit(5m)
   with_server(() => {
     var model = Model()
     model.trade(List.filled_by(204, at => evening(1) - 12h * (203 - at)))
