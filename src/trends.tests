@@ -102,3 +102,13 @@ test "a count that skips the ingredient joins two periods, and isn't an empty sh
   expect trend.periods == 3
   expect trend.dishes is some([only]) and only.correlation == 1 and only.gap_per_serving == 2
 }
+
+test "a day when the restaurant is shut doesn't pin a steady loss on its dishes" {
+  trend = cheese_trend([
+    Stretch { days: 1, pizza: 42, soup: 30, lost: 2 },
+    Stretch { days: 1, pizza: 37, soup: 33, lost: 2 },
+    Stretch { days: 2, pizza: 40, soup: 31, lost: 2 },
+    Stretch { days: 1, pizza: 44, soup: 28, lost: 2 },
+  ])
+  expect names(trend) == ""
+}
