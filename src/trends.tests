@@ -112,3 +112,25 @@ test "a day when the restaurant is shut doesn't pin a steady loss on its dishes"
   ])
   expect names(trend) == ""
 }
+
+type Days = Int where 1 <= it <= 3
+
+// The textbook's covariance, times the square of the number of periods.
+fn together(a: [Int], b: [Int]) -> i128 {
+  a.size * List.filled_by(a.size, at => a[at] * b[at]).sum() - a.sum() * b.sum()
+}
+
+test "a dish that's named did sell more when the gap was larger, however long the periods" (
+  drawn: [(Days, u8, u8); 6],
+) {
+  stretches = drawn.map(((days, busy, careless)) => {
+    Stretch { days, pizza: 200 + Int(busy), lost: 200 + Int(careless) }
+  })
+
+  (sold, lost) = (stretches.map(one => Int(one.pizza)), stretches.map(one => one.lost))
+  if names(cheese_trend(stretches)) == "pizza" {
+    // That's a correlation of 0.5 or more, in whole numbers.
+    both = together(sold, lost)
+    expect both > 0 and 4 * both * both >= together(sold, sold) * together(lost, lost)
+  }
+}
