@@ -49,7 +49,8 @@
   split at its latest 200 counts. It passes over counts that leave the ingredient unknown, and allows
   for periods of unequal length.
 - A trend names up to 5 dishes that have the ingredient, at a correlation of 0.5 or more, and up to 5
-  that don't, at 0.8 or more.
+  that don't, at 0.8 or more. A dish has to reach that both with the allowance for length and without
+  it. The figures that are shown are with it.
 - The limits are 2,000 items, 1,000 dishes, 50 lines in a recipe, 200 raw ingredients in a prepared
   item, 1,000,000 units in a line (to 3 places), a cost of 1,000,000,000 (to 2 places), 100,000 servings
   and 20 extras in a sale, and 1 MiB in a request, or 4 MiB in an upload.

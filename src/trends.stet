@@ -49,6 +49,12 @@ fn fit(sales: [F64], gaps: [F64]) -> Fit {
   Fit { correlation: together / (of_sales * of_gaps).sqrt(), slope: together / of_sales }
 }
 
+// The correlation of the figures as they stand, whatever the periods' lengths.
+fn plain_correlation(servings: [Int], gaps: [Int]) -> F64? {
+  alike = List.filled(gaps.size, 1.0)
+  fit(try swings(servings, alike), try swings(gaps, alike)).correlation
+}
+
 fn ratio(value: F64) -> Ratio { Ratio.from_float(value, :half_even) else fail TooLarge {} }
 
 // `sold_by` has the servings from the first count up to each count.
@@ -157,16 +163,20 @@ pub fn Timeline.trend(self, holders: [Holder]) -> Trend {
   if spans.size < min_periods { return Trend { periods: spans.size, dishes: none } }
 
   lengths = spans.map(span => (@times[span.last] - @times[span.first]).float_seconds())
-  gaps = swings(spans.map(span => span.gap.units), lengths)
+  gaps = spans.map(span => span.gap.units)
+  gap_swings = swings(gaps, lengths)
     else return Trend { periods: spans.size, dishes: List<Suspect>() }
 
   holding = Set.of(holders.map(holder => holder.item))
   var found = List<Suspect>()
   for dish in @dishes {
     servings = spans.map(span => dish.sold_by[span.last] - dish.sold_by[span.first])
-    Fit { correlation, slope } = fit(swings(servings, lengths) else continue, gaps)
+    Fit { correlation, slope } = fit(swings(servings, lengths) else continue, gap_swings)
     in_recipe = dish.items.any(item => holding.has(item))
     if correlation < min_correlation(in_recipe) { continue }
+
+    // A period that's long only because the restaurant was shut makes both look low for its length.
+    if (plain_correlation(servings, gaps) else continue) < min_correlation(in_recipe) { continue }
 
     // The gaps are in thousandths.
     found.push(Suspect {
