@@ -134,3 +134,8 @@ test "a dish that's named did sell more when the gap was larger, however long th
     expect both > 0 and 4 * both * both >= together(sold, sold) * together(lost, lost)
   }
 }
+
+test "a dish that's sold only now and then is named, if the gap comes just when it is" {
+  trend = cheese_trend([0, 1, 0, 0, 1, 1].map(pizza => Stretch { pizza, lost: 4 * pizza }))
+  expect names(trend) == "pizza"
+}
