@@ -139,3 +139,30 @@ test "a dish that's sold only now and then is named, if the gap comes just when 
   trend = cheese_trend([0, 1, 0, 0, 1, 1].map(pizza => Stretch { pizza, lost: 4 * pizza }))
   expect names(trend) == "pizza"
 }
+
+type Few = Int where 0 <= it <= 3
+
+test "a dish that makes all of a gap is named with its excess, however few or many are sold" (
+  drawn: [(Days, Few); 4],
+  excess: u8,
+) {
+  (usual, each_serving) = (each(0, 1_000), 1 + Int(excess))
+  stretches = drawn.map(((days, more)) => {
+    Stretch { days, pizza: usual + more, lost: (usual + more) * each_serving }
+  })
+
+  // Sales that are the same in each period, or on each day, can't be told from a steady loss.
+  first = stretches[0]
+  is_steady = stretches.all(one => one.pizza == first.pizza)
+    or stretches.all(one => one.pizza * first.days == first.pizza * one.days)
+
+  found = cheese_trend(stretches).dishes
+  if is_steady {
+    expect found is some([])
+  } else {
+    expect found is some([only])
+      and only.dish == "pizza"
+      and only.correlation == 1
+      and only.gap_per_serving == Ratio(each_serving)
+  }
+}
