@@ -29,10 +29,10 @@ fn min_correlation(in_recipe: Bool) -> F64 {
 
 // How far each period's figure is from what a steady rate would give. Without this, everything
 // would rise and fall together, since a longer period has more of both sales and gaps.
-// Returns none if no figure is a whole unit off, as rounding alone could explain that.
-fn swings(figures: [Int], lengths: [F64]) -> List<F64>? {
-  rate = F64(figures.sum()) / lengths.sum()
-  found = List.filled_by(figures.size, at => F64(figures[at]) - rate * lengths[at])
+// Returns none if no figure is a thousandth off, as rounding alone could explain that.
+fn swings(figures: [Amount], lengths: [F64]) -> List<F64>? {
+  rate = F64(figures.sum(figure => figure.units)) / lengths.sum()
+  found = List.filled_by(figures.size, at => F64(figures[at].units) - rate * lengths[at])
   if found.any(swing => swing.abs() >= 1.0) { found } else { none }
 }
 
@@ -50,7 +50,7 @@ fn fit(sales: [F64], gaps: [F64]) -> Fit {
 }
 
 // The correlation of the figures as they stand, whatever the periods' lengths.
-fn plain_correlation(servings: [Int], gaps: [Int]) -> F64? {
+fn plain_correlation(servings: [Amount], gaps: [Amount]) -> F64? {
   alike = List.filled(gaps.size, 1.0)
   fit(try swings(servings, alike), try swings(gaps, alike)).correlation
 }
@@ -163,14 +163,14 @@ pub fn Timeline.trend(self, holders: [Holder]) -> Trend {
   if spans.size < min_periods { return Trend { periods: spans.size, dishes: none } }
 
   lengths = spans.map(span => (@times[span.last] - @times[span.first]).float_seconds())
-  gaps = spans.map(span => span.gap.units)
+  gaps = spans.map(span => span.gap)
   gap_swings = swings(gaps, lengths)
     else return Trend { periods: spans.size, dishes: List<Suspect>() }
 
   holding = Set.of(holders.map(holder => holder.item))
   var found = List<Suspect>()
   for dish in @dishes {
-    servings = spans.map(span => dish.sold_by[span.last] - dish.sold_by[span.first])
+    servings = spans.map(span => Amount(dish.sold_by[span.last] - dish.sold_by[span.first]))
     Fit { correlation, slope } = fit(swings(servings, lengths) else continue, gap_swings)
     in_recipe = dish.items.any(item => holding.has(item))
     if correlation < min_correlation(in_recipe) { continue }
@@ -178,12 +178,11 @@ pub fn Timeline.trend(self, holders: [Holder]) -> Trend {
     // A period that's long only because the restaurant was shut makes both look low for its length.
     if (plain_correlation(servings, gaps) else continue) < min_correlation(in_recipe) { continue }
 
-    // The gaps are in thousandths.
     found.push(Suspect {
       dish: dish.name,
       in_recipe,
       correlation: ratio(correlation),
-      gap_per_serving: ratio(slope / 1000.0),
+      gap_per_serving: ratio(slope),
     })
   }
 
