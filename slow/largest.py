@@ -12,10 +12,11 @@ sys.path.insert(0, str(pathlib.Path(__file__).parent.parent / "test"))
 from support.service import at, call, lines, running
 
 rng = random.Random(1)
-RAW = [f"raw {n}" for n in range(1000)]
-PREPARED = [f"sauce {n}" for n in range(1000)]
+RAW = [f"raw-{n}".ljust(100, "x") for n in range(1000)]
+PREPARED = [f"sauce-{n}".ljust(100, "x") for n in range(1000)]
 ITEMS = RAW + PREPARED
-DISHES = [f"d{n}" for n in range(1000)]
+DISHES = [f"d{n}" for n in range(1000)]  # They're short, so that the most fit in an upload.
+MENU = {dish: rng.sample(ITEMS, 50) for dish in DISHES}
 
 
 def timed(method, path, body=None):
@@ -44,7 +45,7 @@ with running():
         recipe = {"makes": 25_000, "lines": some_of(rng.sample(RAW[:200] + PREPARED[:n], 50))}
         (timed if name == PREPARED[-1] else call)("POST", "/items", {"name": name, "unit": "g", "recipe": recipe})
     for name in DISHES:
-        (timed if name == DISHES[-1] else call)("POST", "/dishes", {"name": name, "lines": some_of(rng.sample(ITEMS, 50))})
+        (timed if name == DISHES[-1] else call)("POST", "/dishes", {"name": name, "lines": some_of(MENU[name])})
     assert is_full("/items", {"name": "one more", "unit": "g"})
     assert is_full("/dishes", {"name": "one more", "lines": some_of(RAW[:1])})
     assert len(timed("GET", "/items")["items"]) == 2000
@@ -53,7 +54,11 @@ with running():
     for n in range(200):
         send, hour = (timed if n == 199 else call), n * 12
         bought = [{**line, "cost": 10} for line in some_of(RAW)]
-        sales = [{"at": at(0, hour), "dish": dish, "servings": rng.randint(1, 99)} for dish in DISHES]
+        sales = [
+            {"at": at(0, hour), "dish": dish, "servings": rng.randint(1, 99), "without": rng.sample(MENU[dish], left_out)}
+            for dish in DISHES
+            for left_out in range(3)
+        ]
         send("POST", "/deliveries", {"at": at(0, hour), "lines": bought})
         send("PUT", f"/sales/{n}", {"sales": sales})
         send("POST", "/counts", {"at": at(0, hour), "lines": some_of(ITEMS)})
@@ -65,10 +70,10 @@ with running():
     timed("PUT", "/sales/largest", {"sales": sales})
 
     # Once an item has a stocked span, each of these is checked against it.
-    timed("PUT", "/items/raw%200/stocked", {"from": at(0, 0)})
+    timed("PUT", f"/items/{RAW[0]}/stocked", {"from": at(0, 0)})
     timed("PUT", "/sales/largest", {"sales": sales})
     timed("PUT", "/dishes/d0/recipe", {"from": at(50, 0), "lines": some_of(rng.sample(ITEMS, 50))})
-    timed("PUT", "/items/sauce%200/recipe", {"makes": 25_000, "lines": some_of(RAW[:50])})
+    timed("PUT", f"/items/{PREPARED[0]}/recipe", {"makes": 25_000, "lines": some_of(RAW[:50])})
     timed("POST", "/waste", {"at": at(99, 2), "lines": some_of(ITEMS)})
 
     report = timed("GET", "/report")
