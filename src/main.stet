@@ -38,7 +38,14 @@ fn main() {
     fail config.invalid("ADMIN_TOKEN", "it's under 16 bytes, so it could be guessed")
   }
 
-  http_config = http.Config { max_body: 1 << 20, staff_role: Int(Role.manager) }
+  // The default CPU and time limits are too short to check a full catalog, or to go through a busy
+  // restaurant's sales. The scripts in slow/ try these.
+  http_config = http.Config {
+    max_body: 1 << 20,
+    cpu: 2s,
+    time_limit: 3m,
+    staff_role: Int(Role.manager),
+  }
 
   // Check the settings first, since a migration can't be undone.
   http_config.validate(host)

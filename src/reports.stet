@@ -14,7 +14,10 @@ import ./report { Report }
 import ./sales
 import ./usage { TooLarge }
 
-pub fn add_routes(edit router: http.Router<Text>) { router.read("GET /report", show_report) }
+pub fn add_routes(edit router: http.Router<Text>) {
+  // However short its period is, a report holds all of the history that its trends cover.
+  router.with(http.Options { memory: 1 << 30 }, group => group.read("GET /report", show_report))
+}
 
 // Trends go back this far from the closing count, or to the opening one if that's earlier.
 const trend_length = 24h * 7 * 26
