@@ -78,6 +78,13 @@ test "an item can be removed only while nothing names it" {
   })
 }
 
+test "a name with a line break is refused, since no path could name it" {
+  with_server(() => {
+    expect owner().delete("/items/olive%0Aoil").status() == 400
+    expect owner().post("/items", `{"name":"olive\noil","unit":"l"}`).status() == 400
+  })
+}
+
 test "two corrections at once can't make two sauces out of each other" {
   with_server(() => {
     add_items()
