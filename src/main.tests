@@ -133,6 +133,36 @@ test "a dish needs a new name, and each of its items once" {
   })
 }
 
+// Each ASCII character, alone and beside dots, which a path may give a meaning to.
+fn awkward_names() -> List<Text> {
+  var found: List<Text> = ["crème fraîche", "豆腐", "%2e%2e", "%00"]
+  for code in 0..128 {
+    mark = Char(u8(code))
+    found.append(["{mark}", "a{mark}.", "..{mark}a"])
+  }
+
+  found.filter(name => name == name.trim())
+}
+
+test "an item or a dish is added just if its name could be used to remove it" {
+  set_time_limit(5m)
+  with_server(() => {
+    add_items()
+    for (path, rest) in [
+      ("/items", `"unit":"kg"`),
+      ("/dishes", `"lines":[{"item":"tomato","quantity":1}]`),
+    ] {
+      for name in awkward_names() {
+        own_path = "{path}/{name.percent_encode()}"
+        is_reachable = owner().delete(own_path).status() == 404
+        added = owner().post(path, `{"name":` + "{json.quote(name)},{rest}" + "}")
+        expect added.status() == if is_reachable { 201 } else { 400 }
+        if is_reachable { expect owner().delete(own_path).status() == 204 }
+      }
+    }
+  })
+}
+
 // ## Records
 
 const delivery: Str =
