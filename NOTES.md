@@ -44,7 +44,10 @@
   So is a span that one of them contradicts, and a change of recipe that would make one do so.
 - For that purpose, a batch that doesn't say what it used has the lines of its recipe. A sauce may
   outlast what it's made from, but can't be recorded or sold before all of that was first stocked.
-- Names have to be spelled exactly, and two can't differ only in case. Names and units can't be changed.
+- Names have to be spelled exactly, and two items' or two dishes' can't differ only in case. Names and
+  units can't be changed.
+- A new name has to work in a URL's path. So it has no control character, and no part that's just `.`
+  or `..`, where `/`, `\` and `;` separate the parts.
 - A trend covers the 26 weeks up to the closing count, or the report's whole span if that's longer,
   split at its latest 200 counts. It passes over counts that leave the ingredient unknown, and allows
   for periods of unequal length.

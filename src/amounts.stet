@@ -7,6 +7,19 @@ pub type Name = Text
   where 1 <= it.char_count() <= 100 and it == it.trim(),
     "must have 1 to 100 characters, with no space at either end"
 
+// An item or a dish is changed and removed by a path that has its name, and the server takes no
+// path with one of these in it. A name that's already saved may have one, so rows are read as
+// Names.
+pub type NewName = Name
+  where fits_in_a_path(it), "can't have a control character, or a part that's just . or .."
+
+const separators = ascii_set(`/\;`)
+
+fn fits_in_a_path(name: Str) -> Bool {
+  name.bytes.all(byte => byte >= ' ' and byte != 0x7f)
+    and name.split_in(separators).all(part => part != "." and part != "..")
+}
+
 // So much of an item, in that item's unit.
 pub type Amount = Decimal(3)
 

@@ -6,7 +6,7 @@ import server/db { Tx }
 import server/http { WithSlashes }
 import server/verbs { Verbs }
 import ./access { Cook, Manager }
-import ./amounts { Line, Name }
+import ./amounts { Line, NewName }
 import ./items
 import ./menu { Dish, Menu, Version }
 import ./stocking
@@ -54,7 +54,7 @@ data DishList is Json { dishes: List<Dish> }
 
 fn list_dishes(_: Cook, edit tx: Tx) -> DishList { DishList { dishes: load(edit tx).values() } }
 
-data NewDish is Json { name: Name, lines: List<Line> }
+data NewDish is Json { name: NewName, lines: List<Line> }
 
 fn add_dish(manager: Manager, edit tx: Tx, new: NewDish) -> http.Response {
   rows = access.editable_dishes(manager)

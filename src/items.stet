@@ -6,7 +6,7 @@ import server/db { Tx }
 import server/http { WithSlashes }
 import server/verbs { Verbs }
 import ./access { Cook, Manager }
-import ./amounts { Line, Name, Yield }
+import ./amounts { Line, NewName, Yield }
 import ./catalog { Catalog, Item, Stocked }
 import ./recipes { Flaw, Recipe }
 import ./refusals
@@ -95,7 +95,7 @@ fn list_items(_: Cook, edit tx: Tx) -> ItemList { ItemList { items: load(edit tx
 // Every quantity of an item is in its one unit, so this is only a label.
 type Unit = Text where 1 <= it.char_count() <= 20
 
-data NewItem is Json { name: Name, unit: Unit, recipe: Recipe? }
+data NewItem is Json { name: NewName, unit: Unit, recipe: Recipe? }
 
 fn add_item(manager: Manager, edit tx: Tx, new: NewItem) -> http.Response {
   added = tx.execute_and_count("""
