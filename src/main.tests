@@ -1,4 +1,5 @@
 import json
+import sql
 import tasks
 import server/access_test { Customer }
 import server/db { Schema }
@@ -538,6 +539,22 @@ test "of a span and a sale that are at odds and sent at once, just one is kept" 
     }))
 
     expect statuses.sorted() == [204, 422]
+  })
+}
+
+test "an upgrade drops a saved span that a sale contradicts, so the sauce is unknown again" {
+  saved: Sql = """
+    insert into item (name, unit) values ('tomato', 'kg');
+    insert into item (name, unit, makes, stocked_from) values ('sauce', 'l', 3, '2027-02-20Z');
+    insert into prep_line values ('sauce', 'tomato', 6);
+    insert into dish values ('pasta');
+    insert into dish_line values ('pasta', 'epoch', 'sauce', 1);
+    insert into upload values ('feb-3', 1, '2027-02-03Z', '2027-02-03Z');
+    insert into sale values ('feb-3', '2027-02-03Z', 'pasta', 1, '[]')
+    """
+  test_db.run(main, database.Migrations.steps[..9], inserts: [saved], () => {
+    for day in [1, 8] { _ = count(day, [("tomato", 10)]) }
+    expect owner().get("/report").int_at("unknown.size") == 1
   })
 }
 
