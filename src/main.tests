@@ -590,6 +590,18 @@ test "a change is refused just if it would contradict a stocked span" (
   })
 }
 
+test "an upgrade drops just the ends of saved spans that are contradicted" (
+  actions: [Action; 6],
+  spans: [(When, When); 4],
+) {
+  set_time_limit(5m)
+  with_server(() => {
+    var model = Model()
+    for action in actions { model.act(action) }
+    model.upgrade_with(spans)
+  })
+}
+
 type Weeks = Int where 1 <= it <= 30
 
 test "a trend goes back 26 weeks, to the microsecond, or to the opening count" (

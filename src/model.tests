@@ -2,7 +2,10 @@
 // what a report needs, with like sales added up. The model gives the proved report.build every
 // record and sale as it was sent, so the two have to agree to the byte.
 import json
-import server/scenarios { Reply }
+import sql
+import server/db
+import server/scenarios { Reply, kill, start }
+import server/test_db
 import ./amounts { Line, Price, Quantity, Yield }
 import ./catalog { Catalog, Item, Stocked }
 import ./journal { Batch, Count, Delivery, Purchase, Waste }
@@ -275,6 +278,37 @@ pub fn Model.act(edit self, action: Action) {
         @settle(reply, 204, model => model.known.items[food.name].stocked = stocked)
       }
     }
+  }
+}
+
+fn execute(statement: sql.Statement) {
+  with db.Pool = db.new_pool(), db.Db = test_db.of_scene() { _ = db.execute(statement) }
+}
+
+// Saves these spans unchecked, as an early build could, and upgrades from that build. The server
+// has to drop each end of a span that's contradicted, and keep the others.
+pub fn Model.upgrade_with(edit self, spans: [(When, When); 4]) {
+  kill()
+  for _, edit item in @known.items { item.stocked = Stocked {} }
+  for food in Food.all {
+    (one, other) = spans[Int(food)]
+    (from, until) = (min(one.time(), other.time()), max(one.time(), other.time()))
+    execute(
+      "update item set stocked_from = {from}, stocked_until = {until} where name = {food.name}"
+    )
+
+    @known.items[food.name].stocked.from = from
+    if @contradicts_a_span() { @known.items[food.name].stocked.from = none }
+    @known.items[food.name].stocked.until = until
+    if @contradicts_a_span() { @known.items[food.name].stocked.until = none }
+  }
+
+  execute("delete from st_step where name = 'drop_false_spans'")
+  start([])
+
+  listed = owner().get("/items")
+  for at, item in @known.items.values().sorted_by(item => item.name) {
+    expect listed.json_at("items.{at}.stocked") == json.encode(item.stocked)
   }
 }
 
