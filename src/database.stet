@@ -100,5 +100,47 @@ pub Migrations is db.Schema {
         alter table item add column stocked_from timestamptz, add column stocked_until timestamptz
         """,
     ),
+
+    // Early builds didn't check a span against sales or recipes. The true dates can't be worked
+    // out, so an end that's contradicted is dropped, which makes the item unknown where it wasn't
+    // counted.
+    db.step(
+      "drop_false_spans",
+      """
+        with recursive version as (
+          select dish, starts_at,
+            lead(starts_at, 1, 'infinity') over (partition by dish order by starts_at) as ends_at
+          from dish_line group by dish, starts_at
+        ), sold as (
+          select dish, starts_at, omitted, min(at) as first, max(at) as last
+          from sale join version using (dish) where starts_at <= at and at < ends_at
+          group by dish, starts_at, omitted
+        ), seen as (
+          select item, min(first) as first, max(last) as last
+          from (
+            select item, first, last from sold join dish_line using (dish, starts_at)
+            where not omitted @> to_jsonb(item)
+            union all
+            select line.item, at, at from record join record_line line on record_id = id
+            where quantity > 0
+            union all
+            select item, at, at from record where made > 0
+            union all
+            select line.item, at, at from record join prep_line line on prep = record.item
+            where made > 0 and not exists (select 1 from record_line where record_id = id)
+            ) had
+          group by item
+        ), needed (item, first) as (
+          select item, first from seen
+          union
+          select line.item, first from needed join prep_line line on prep = needed.item
+        ), earliest as (select item, min(first) as first from needed group by item)
+        update item
+        set stocked_from = case when earliest.first < stocked_from then null else stocked_from end,
+          stocked_until = case when seen.last > stocked_until then null else stocked_until end
+        from earliest left join seen using (item)
+        where earliest.item = name and (earliest.first < stocked_from or seen.last > stocked_until)
+        """,
+    ).ignorable(),
   ]
 }
