@@ -13,13 +13,14 @@ pub fn Paid.unit_cost(self) -> UnitCost {
   UnitCost.from_ratio(@cost.units * 10, @quantity.units, :half_even) else fail TooLarge {}
 }
 
+pub spec fn Paid.is_nearest_cent(self, cost: Money, amount: Amount) -> Bool {
+  -@quantity.units
+    <= 2 * (cost.units * @quantity.units - @cost.units * amount.units)
+    <= @quantity.units
+}
+
 pub fn Paid.cost_of(self, amount: Amount) -> Money {
-  // It's the nearest cent.
-  claim if succeeds {
-    -@quantity.units
-      <= 2 * (result.units * @quantity.units - @cost.units * amount.units)
-      <= @quantity.units
-  }
+  claim if succeeds { @is_nearest_cent(result, amount) }
 
   @cost.mul_div(amount.units, @quantity.units, :half_even) else fail TooLarge {}
 }

@@ -63,7 +63,17 @@ fn not_counted(holders: [Holder], count: Tally) -> List<Text> {
   holders.map(holder => holder.item).filter(item => not count.has(item)).sorted()
 }
 
-fn cost_of(paid: Paid?, amount: Amount?) -> Money? { (try paid).cost_of(try amount) }
+fn cost_of(paid: Paid?, amount: Amount?) -> Money? {
+  claim if succeeds {
+    if paid is some(price) and amount is some(known) {
+      result is some(cost) and price.is_nearest_cent(cost, known)
+    } else {
+      result is none
+    }
+  }
+
+  (try paid).cost_of(try amount)
+}
 
 // What every ingredient's figures are worked out from.
 data Basis {

@@ -71,6 +71,16 @@ pub type Timeline {
 pub fn Timeline.new(history: History, on_menu: Menu, take shelves: List<Tally>) -> Timeline {
   require shelves.size == history.counts.size and not shelves.is_empty()
 
+  claim if succeeds {
+    result.shelves == old shelves and result.flows.size == history.counts.size - 1
+  }
+
+  claim if succeeds {
+    every i, moved in result.flows {
+      history.flows_are(moved, on_menu, history.counts[i].at, history.counts[i + 1].at)
+    }
+  }
+
   times = history.counts.map(count => count.at)
   split = history.split(on_menu, times)
 
