@@ -688,6 +688,7 @@ fn set_up_staff(name: Str) -> Customer {
     ("PUT", "/items/NAME-sauce/stocked", `{"from":"2026-01-01T00:00:00Z"}`),
     ("POST", "/items", `{"name":"NAME-spare","unit":"kg"}`),
     ("DELETE", "/items/NAME-spare", ""),
+    ("POST", "/items", `{"name":"NAME-spare","unit":"kg"}`),
     ("POST", "/dishes", `{"name":"NAME-dish",LINES}`),
     ("PUT", "/dishes/NAME-dish/recipe", `{"from":"2026-01-01T00:00:00Z",BOTH}`),
     ("POST", "/dishes", `{"name":"NAME-spare",LINES}`),
@@ -703,7 +704,6 @@ fn set_up_staff(name: Str) -> Customer {
     ("PUT", "/sales/NAME", `{"sales":[{AT,"dish":"NAME-dish","servings":1,CHANGES}]}`),
     ("POST", "/counts", `{"at":"2027-MONTH-01T00:00:00Z",LINES}`),
     ("POST", "/counts", `{AT,LINES}`),
-    ("GET", "/report", ""),
   ] {
     filled = body
       .replace("AT", `"at":"2027-MONTH-02T00:00:00Z"`)
@@ -721,6 +721,8 @@ fn set_up_staff(name: Str) -> Customer {
   id = cook.get("/records?kind=count").int_at("items.0.id")
   more = `{"lines":[{"item":"NAME-sauce","quantity":1}]}`.replace("NAME", name)
   expect cook.post("/counts/{id}/lines", more).status() == 200
+
+  expect manager.get("/report?opening={id - 1}&closing={id}").status() == 200
 
   raw = "{name}-raw"
   Customer {
