@@ -3,6 +3,7 @@ import sql
 import tasks
 import server/access_test { Customer }
 import server/db { Schema }
+import server/request_search
 import server/scenarios { Reply, anonymous, kill, start }
 import server/test_db
 import server/two_worlds
@@ -752,4 +753,9 @@ fn set_up_staff(name: Str) -> Customer {
 test "each route refuses the roles that it isn't for" {
   set_time_limit(5m)
   access_test.run(with_server, set_up_staff, [:shared("/*")], read_rows: test_db.rows)
+}
+
+test "no request makes the server fail" (seed: request_search.Seed) {
+  set_time_limit(5m)
+  request_search.run(with_server, seed, set_up_staff)
 }
