@@ -6,11 +6,21 @@
   the kitchen stocked it. Outside those dates it counts as none. The service never guesses that.
 - **What if a sale contradicts those dates?** Whichever comes second is refused, even a whole upload,
   until a manager widens the dates. A sauce also can't come before what it's made from. So an
-  ingredient that a correction adds to an old sauce can't be dated from today, and is unknown in old reports.
+  ingredient that a correction adds to an old sauce can't be dated from today, and is unknown in old
+  reports until it's added to their counts.
 - **Is recorded waste part of a gap?** Not here: it's shown beside the gap, with its own cost. What a
   batch took beyond its recipe is part of the gap, and is named as such.
 - **Can a sauce's recipe change?** A count can't tell an old tub from a new one, so a sauce has one
   recipe. Correcting it changes past reports too. A sauce that's really made differently is a new item.
+- **Should a trend allow for how busy the whole restaurant was?** It doesn't. A week's holiday lowers
+  every dish's sales and a steady loss together, so dishes that have no part in the loss are named.
+  Allowing for that would hide a best seller that really is overfilled.
+- **Are `June-3` and `june-3` the same upload?** Not here, so a file that's sent under both counts twice.
+  The second could be refused instead.
+- **Should a backdated recipe for a dish erase its later ones?** It does, even those that were already
+  in use, so they have to be sent again. It could stop at the next one instead.
+- **Should there be a quota on records and sales?** There's none, so staff are trusted. Many millions of
+  lines in a trend's 26 weeks would make its report fail, until a manager removed some.
 - **One restaurant or many?** One for each database.
 
 ## Rules that must always hold
@@ -48,6 +58,7 @@
   units can't be changed.
 - A new name has to work in a URL's path. So it has no control character, and no part that's just `.`
   or `..`, where `/`, `\` and `;` separate the parts.
+- Revoking or replacing the admin account's token doesn't end ADMIN_TOKEN. Only changing that setting does.
 - A trend covers the 26 weeks up to the closing count, or the report's whole span if that's longer,
   split at its latest 200 counts. It passes over counts that leave the ingredient unknown, and allows
   for periods of unequal length.
@@ -57,3 +68,4 @@
 - The limits are 2,000 items, 1,000 dishes, 50 lines in a recipe, 200 raw ingredients in a prepared
   item, 1,000,000 units in a line (to 3 places), a cost of 1,000,000,000 (to 2 places), 100,000 servings
   and 20 extras in a sale, and 1 MiB in a request, or 4 MiB in an upload.
+- A request may take 3 minutes, and a report may use 1 GiB of memory.

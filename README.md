@@ -42,7 +42,7 @@ api GET /report
 - **`gap`** is what was used beyond the sales (`expected`) and the recorded waste. `batch_excess` is the part of it that batches took beyond their recipes. Figures are rounded to thousandths, and `rounding` is what that leaves over.
 - **Costs** go by the average price paid in the period, or else the last price before it. `gaps` has the dearest loss first, and surpluses after losses. An ingredient with no paid delivery has a null cost, and comes last.
 - **`unknown`** has each ingredient that either count left out, or whose sauce it left out. The figures that depend on that count are null, and `missing` names what to count. An empty shelf has to be counted as 0.
-- **`trend.dishes`** is null until there are three periods. Then it has entries such as `{"dish": "pasta", "in_recipe": true, "correlation": 0.97, "gap_per_serving": 0.05}`. Dishes that aren't meant to have the ingredient come after those that are. It says where to look: with few periods, some dishes will match by chance.
+- **`trend.dishes`** is null until there are three periods. Then it has entries such as `{"dish": "pasta", "in_recipe": true, "correlation": 0.97, "gap_per_serving": 0.05}`. Dishes that aren't meant to have the ingredient come after those that are. It says where to look: with few periods, some dishes will match by chance, and a holiday can make them all match.
 
 ## Routes
 
@@ -89,12 +89,12 @@ The proofs start from the catalog, menu, records and sales as they've been loade
 **Checked at run time**
 - The order that recipes are broken down in comes from a library, and is checked on every call.
 - A total of over a trillion units gets a 422.
-- Each record, upload, change of recipe and stocked span is checked against the others, so that no span denies an item that was recorded or sold. That check is only tested, and doesn't go back over spans that are already saved until something touches them.
+- Each record, upload, change of recipe and stocked span is checked against the others, so that no span denies an item that was recorded or sold. That check is only tested. So is the migration that drops a contradicted `from` or `until` that an earlier build saved.
 
 **Only tested**
 - All of the SQL, including which counts a report and its trends are on, and the order of deliveries and of a dish's recipes. A model takes drawn records, sales and changes of recipe at the very time of a count and a microsecond either side. The server has to give its report on every pair of counts, and refuse just what contradicts a span. Longer runs try the 26 weeks and the 200 counts.
-- That valid recipes and requests are accepted and a report is made for them, and that recipes which loop are refused.
-- Which dishes a trend names, and their figures. The values of `unit_cost` and `batch_excess`, and the JSON.
+- That valid recipes and requests are accepted and a report is made for them, and that recipes which loop and names which no path can hold are refused.
+- That an entry is given its own ingredient's trend, which dishes that names, and their figures. The values of `unit_cost` and `batch_excess`, and the JSON.
 - Roles, that a cook can't tell what was sold, retries, and requests at the same time.
 
-The tests also include a model kitchen with drawn recipes and losses, half a year with planted faults through the built program, and slow/largest.py at the limits.
+The tests also include a model kitchen with drawn recipes and losses, half a year with planted faults through the built program, a search for requests that get a 500, slow/largest.py at the limits, and slow/busy.py at 4,000 sales a day.

@@ -1,7 +1,7 @@
 #!/usr/bin/env python3
 """Fills the catalog and the menu, sends each route its largest request, and reports on 200 counts.
 
-It takes about five minutes. Set PROGRAM, PORT, URL and the DATABASE_URL of an empty database.
+It takes about a quarter of an hour. Set PROGRAM, PORT, URL and the DATABASE_URL of an empty database.
 """
 import pathlib
 import random
