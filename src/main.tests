@@ -757,5 +757,5 @@ test "each route refuses the roles that it isn't for" {
 
 test "no request makes the server fail" (seed: request_search.Seed) {
   set_time_limit(5m)
-  request_search.run(with_server, seed, set_up_staff)
+  request_search.run(with_server, seed, set_up_staff, requests: 150)
 }
