@@ -1,27 +1,10 @@
 # Notes
 
 ## Open questions
-- **Is a sauce that wasn't on the menu yet "missing" from old counts?** Taken strictly, adding one
-  would turn its ingredients unknown in every earlier report. It does, until a manager states when
-  the kitchen stocked it. Outside those dates it counts as none. The service never guesses that.
-- **What if a sale contradicts those dates?** Whichever comes second is refused, even a whole upload,
-  until a manager widens the dates. A sauce also can't come before what it's made from. So an
-  ingredient that a correction adds to an old sauce can't be dated from today, and is unknown in old
-  reports until it's added to their counts.
-- **Is recorded waste part of a gap?** Not here: it's shown beside the gap, with its own cost. What a
-  batch took beyond its recipe is part of the gap, and is named as such.
-- **Can a sauce's recipe change?** A count can't tell an old tub from a new one, so a sauce has one
-  recipe. Correcting it changes past reports too. A sauce that's really made differently is a new item.
-- **Should a trend allow for how busy the whole restaurant was?** It doesn't. A week's holiday lowers
-  every dish's sales and a steady loss together, so dishes that have no part in the loss are named.
-  Allowing for that would hide a best seller that really is overfilled.
 - **Are `June-3` and `june-3` the same upload?** Not here, so a file that's sent under both counts twice.
   The second could be refused instead.
 - **Should a backdated recipe for a dish erase its later ones?** It does, even those that were already
   in use, so they have to be sent again. It could stop at the next one instead.
-- **Should there be a quota on records and sales?** There's none, so staff are trusted. Many millions of
-  lines in a trend's 26 weeks would make its report fail, until a manager removed some.
-- **One restaurant or many?** One for each database.
 
 ## Rules that must always hold
 1. An ingredient made into a sauce counts once, whether it's still in the tub or already served.
@@ -36,6 +19,7 @@
 8. An item's stocked span covers every time that a record or a sale has some of it.
 
 ## Other rules
+- A database holds one restaurant.
 - What happens at the very time of a count belongs to the period that the count ends. Two counts
   can't have the same time.
 - A record or a sale can't be dated before 1970, or over a day ahead.
@@ -45,15 +29,24 @@
 - A sale can leave out a whole sauce, but not an ingredient inside it. Omissions don't apply to its
   extras. If the recipe is later changed to lack that line, the omission takes nothing off.
 - A dish's new recipe replaces any that were to start later.
+- A sauce has one recipe, since a count can't tell an old tub from a new one. Correcting it changes
+  past reports too. A sauce that's really made differently is a new item.
+- Recorded waste is shown beside the gap, with its own cost. What a batch took beyond its recipe is
+  part of the gap.
 - A batch moves no stock by itself, since only counts say what's on the shelves. One that lists what
   it used has to list every line of its recipe, and may have made 0.
 - Only raw ingredients are delivered, so a sauce that's bought in is a raw ingredient.
 - A delivery that cost nothing adds stock, but doesn't affect the price.
 - An item is listed once in a record or a recipe.
+- A new sauce is missing from old counts until a manager gives its stocked span. Outside that span it
+  counts as none.
 - An item has one stocked span. A record or a sale that has some of it outside that span is refused.
   So is a span that one of them contradicts, and a change of recipe that would make one do so.
+  Whichever comes second is refused, even a whole upload.
 - For that purpose, a batch that doesn't say what it used has the lines of its recipe. A sauce may
-  outlast what it's made from, but can't be recorded or sold before all of that was first stocked.
+  outlast what it's made from, but can't be recorded or sold before all of that was first stocked. So
+  an ingredient that a correction adds to an old sauce is unknown in old reports, until it's added to
+  their counts.
 - Names have to be spelled exactly, and two items' or two dishes' can't differ only in case. Names and
   units can't be changed.
 - A new name has to work in a URL's path. So it has no control character, and no part that's just `.`
@@ -65,6 +58,10 @@
 - A trend names up to 5 dishes that have the ingredient, at a correlation of 0.5 or more, and up to 5
   that don't, at 0.8 or more. A dish has to reach that both with the allowance for length and without
   it. The figures that are shown are with it.
+- A trend doesn't allow for how busy the whole restaurant was. So after a week's holiday, it may name
+  dishes that have no part in a steady loss.
+- There's no quota on records or sales. Many millions of lines in a trend's 26 weeks would make its
+  report fail, until a manager removed some.
 - The limits are 2,000 items, 1,000 dishes, 50 lines in a recipe, 200 raw ingredients in a prepared
   item, 1,000,000 units in a line (to 3 places), a cost of 1,000,000,000 (to 2 places), 100,000 servings
   and 20 extras in a sale, and 1 MiB in a request, or 4 MiB in an upload.

@@ -62,7 +62,7 @@ Each role may also do what those above it in this table may. Bodies are JSON, an
 | | `GET /sales`, `DELETE /sales/:upload` | |
 | | `POST /items` | `name`, `unit`, and for a prepared item `recipe`: `{makes, lines}` |
 | | `PUT /items/:name/recipe` | `makes`, `lines`. It corrects past reports too |
-| | `PUT /items/:name/stocked` | `from?`, `until?`: there was none outside these times, so it needs no count then. Records and sales have to agree |
+| | `PUT /items/:name/stocked` | `from?`, `until?`: there was none outside these times, so it needs no count then. Records and sales have to agree. It reads all of them, so it slows as history grows |
 | | `POST /dishes` | `name`, `lines` for one serving. An extra is a dish too |
 | | `PUT /dishes/:name/recipe` | `from`, `lines`: the recipe from that time on |
 | | `DELETE /items/:name`, `DELETE /dishes/:name` | Only while nothing names it |
