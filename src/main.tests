@@ -11,6 +11,7 @@ import ./amounts { Amount }
 import ./catalog { Stocked }
 import ./model { Action, Food, Model, Nudge, When }
 import ./scenes { add, add_items, add_menu, count, evening, hire, owner, refusal }
+import ./pizzeria { june }
 
 with scenarios
 with Keys, KeyChecks = scenes.test_keys()
@@ -119,6 +120,15 @@ test "a dish's new recipe keeps the earlier ones, and replaces the later ones" {
     expect listed.int_at("dishes.2.recipes.size") == 2
     expect listed.json_at("dishes.2.recipes.0.lines.0.quantity") == "0.300"
     expect listed.text_at("dishes.2.recipes.1.from").starts_with("2027-02-10T00:00:00")
+  })
+}
+
+test "correcting an old recipe leaves today's as it is" {
+  with_server(() => {
+    pizzeria.open()
+    pizzeria.change_recipe(june(8), 0.12)
+    expect pizzeria.report() == "expected 20.000, gap 0.000, cost 0.00"
+    expect pizzeria.recipes() == ["0.100", "0.120", "0.200"]
   })
 }
 
