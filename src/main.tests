@@ -7,7 +7,7 @@ import server/request_search
 import server/scenarios { Reply, anonymous, kill, start }
 import server/test_db
 import server/two_worlds
-import ./amounts { Amount }
+import ./amounts { Amount, Quantity }
 import ./catalog { Stocked }
 import ./model { Action, Food, Model, Nudge, When }
 import ./scenes { add, add_items, add_menu, count, evening, hire, owner, refusal }
@@ -129,6 +129,33 @@ test "correcting an old recipe leaves today's as it is" {
     pizzeria.change_recipe(june(8), 0.12)
     expect pizzeria.report() == "expected 20.000, gap 0.000, cost 0.00"
     expect pizzeria.recipes() == ["0.100", "0.120", "0.200"]
+  })
+}
+
+type SaleNumber = Int where 0 <= it < 5
+
+test "a dish's recipe changes just the sales from its start until the next recipe's" (
+  starts: [SaleNumber; 5],
+) {
+  set_time_limit(5m)
+  with_server(() => {
+    // Each sale is alone in its period, so that period's report says what it takes.
+    times = [june(2), june(3) - 1us, june(3), june(3) + 1us, june(4)]
+    pizzeria.add_pizza()
+    _ = pizzeria.count(june(1), 0)
+    count_ids = times.map(at => pizzeria.count(at, 0))
+    expect pizzeria.sell("all", times, 1).status() == 204
+
+    var takes = times.map(_ => Text("0.100"))
+    for step, first in starts {
+      kilos = step + 1
+      pizzeria.change_recipe(times[first], Quantity(kilos))
+      next = starts[..step].filter(other => other > first).min() else times.size
+      for sale in first..next { takes[sale] = "{kilos}.000" }
+
+      reports = count_ids.map(id => owner().get("/report?closing={id}"))
+      expect reports.map(found => found.json_at("gaps.0.amounts.expected")) == takes
+    }
   })
 }
 
