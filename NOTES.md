@@ -3,8 +3,6 @@
 ## Open questions
 - **Are `June-3` and `june-3` the same upload?** Not here, so a file that's sent under both counts twice.
   The second could be refused instead.
-- **Should a backdated recipe for a dish erase its later ones?** It does, even those that were already
-  in use, so they have to be sent again. It could stop at the next one instead.
 
 ## Rules that must always hold
 1. An ingredient made into a sauce counts once, whether it's still in the tub or already served.
@@ -17,6 +15,8 @@
    under the same name, or two periods that meet.
 7. Cooks can't change recipes or sales, erase a record, or read the report.
 8. An item's stocked span covers every time that a record or a sale has some of it.
+9. Unless `replace_later` is true, saving a dish's recipe never changes what a sale takes before that
+   recipe starts, or once the next has started.
 
 ## Other rules
 - A database holds one restaurant.
@@ -28,7 +28,8 @@
 - An upload with one bad sale is refused whole.
 - A sale can leave out a whole sauce, but not an ingredient inside it. Omissions don't apply to its
   extras. If the recipe is later changed to lack that line, the omission takes nothing off.
-- A dish's new recipe replaces any that were to start later.
+- Spans are checked against a dish's recipes as they'd stand after a change, with or without
+  `replace_later`. A refusal changes nothing.
 - A sauce has one recipe, since a count can't tell an old tub from a new one. Correcting it changes
   past reports too. A sauce that's really made differently is a new item.
 - Recorded waste is shown beside the gap, with its own cost. What a batch took beyond its recipe is

@@ -38,11 +38,11 @@ pub fn load(edit tx: Tx) -> Menu {
   found
 }
 
-// Replaces whatever recipes the dish had from the version's time on.
+// Replaces the dish's recipe that starts at the very same time, if it has one.
 fn save_version(manager: Manager, edit tx: Tx, dish: Str, version: Version) {
   items.check_recipe_lines(items.load(edit tx), version.lines)
   lines = access.editable_dish_lines(manager)
-  tx.execute("delete from {lines} where dish = {dish} and starts_at >= {version.from}")
+  tx.execute("delete from {lines} where dish = {dish} and starts_at = {version.from}")
   _ = tx.insert_all(lines, version.lines.map(line => DishLine {
     dish,
     starts_at: version.from,
@@ -71,15 +71,23 @@ fn add_dish(manager: Manager, edit tx: Tx, new: NewDish) -> http.Response {
   http.empty(201)
 }
 
-// Sales from before the change keep the recipe that they were made by.
-fn change_recipe(manager: Manager, edit tx: Tx, name: WithSlashes, version: Version) {
+// `replace_later` removes the recipes that start after this one, as to undo a mistyped date.
+data RecipeChange is Json { from: Moment, lines: List<Line>, replace_later: Bool = false }
+
+// Sales from before the change, or from the next recipe's start on, keep their recipes.
+fn change_recipe(manager: Manager, edit tx: Tx, name: WithSlashes, change: RecipeChange) {
   dish = error.found(
     tx.one<Text>("select name from {access.editable_dishes(manager)} where name = {name.text}")
   )
-  error.check(version.from >= Moment.epoch(), "a time can't be before 1970")
-  save_version(manager, edit tx, dish, version)
+  error.check(change.from >= Moment.epoch(), "a time can't be before 1970")
+  if change.replace_later {
+    lines = access.editable_dish_lines(manager)
+    tx.execute("delete from {lines} where dish = {dish} and starts_at > {change.from}")
+  }
+
+  save_version(manager, edit tx, dish, Version { from: change.from, lines: change.lines })
   sales = access.sales(manager).read_only()
-  stocking.check_sales(edit tx, sales.where("dish = {dish} and at >= {version.from}"))
+  stocking.check_sales(edit tx, sales.where("dish = {dish} and at >= {change.from}"))
 }
 
 // A foreign key refuses this once the dish has been sold.

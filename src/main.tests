@@ -106,12 +106,14 @@ test "two corrections at once can't make two sauces out of each other" {
 
 // ## Dishes
 
-test "a dish's new recipe keeps the earlier ones, and replaces the later ones" {
+test "a dish's new recipe keeps the earlier ones, and replaces the later ones if it's asked to" {
   with_server(() => {
     add_menu()
     for from in ["2027-02-20", "2027-02-10"] {
-      body =
-        `{"from":"DAYT00:00:00Z","lines":[{"item":"tomato","quantity":0.4}]}`.replace("DAY", from)
+      body = `{"from":"DAYT00:00:00Z","lines":[{"item":"tomato","quantity":0.4}],"replace_later":true}`.replace(
+        "DAY",
+        from,
+      )
       expect owner().put("/dishes/salad/recipe", body).status() == 204
       expect owner().put("/dishes/soup/recipe", body).status() == 404
     }
@@ -129,6 +131,62 @@ test "correcting an old recipe leaves today's as it is" {
     pizzeria.change_recipe(june(8), 0.12)
     expect pizzeria.report() == "expected 20.000, gap 0.000, cost 0.00"
     expect pizzeria.recipes() == ["0.100", "0.120", "0.200"]
+  })
+}
+
+test "a recipe with the same start as another replaces that one alone" {
+  with_server(() => {
+    pizzeria.open()
+    pizzeria.change_recipe(june(8), 0.12)
+    pizzeria.change_recipe(june(8), 0.15)
+    expect pizzeria.recipes() == ["0.100", "0.150", "0.200"]
+
+    closing = owner().get("/records?kind=count").int_at("items.1.id")  // June 16
+    opening = pizzeria.count(june(2), 54.5)
+    expect pizzeria.sell("early", [june(5), june(8), june(15)], 10).status() == 204
+    expect pizzeria.report("opening={opening}&closing={closing}")
+      == "expected 4.500, gap 0.000, cost 0.00"
+  })
+}
+
+test "a recipe that replaces the later ones takes over their sales" {
+  with_server(() => {
+    pizzeria.open()
+    body = `{"from":"2026-06-08T00:00:00Z","replace_later":true,`
+      + `"lines":[{"item":"cheese","quantity":0.12}]}`
+    expect owner().put("/dishes/pizza/recipe", body).status() == 204
+    expect pizzeria.recipes() == ["0.100", "0.120"]
+    expect pizzeria.report() == "expected 12.000, gap 8.000, cost 80.00"
+  })
+}
+
+test "spans are checked against the recipes as they'd stand, and a refusal keeps them all" {
+  with_server(() => {
+    pizzeria.open()
+    _ = add("/items", `{"name":"truffle","unit":"g"}`)
+    expect owner().put("/items/truffle/stocked", `{"until":"2026-06-14T00:00:00Z"}`).status() == 204
+
+    path = "/dishes/pizza/recipe"
+    body = `{"from":"2026-06-08T00:00:00Z",`
+      + `"lines":[{"item":"cheese","quantity":0.12},{"item":"truffle","quantity":2}]}`
+    expect owner().put(path, body).status() == 204
+
+    listed = owner().get("/dishes").body
+    replacing = body.replace("]}", `],"replace_later":true}`)
+    expect refusal(owner().put(path, replacing)) == "not_stocked: truffle"
+    expect owner().get("/dishes").body == listed
+    expect pizzeria.recipes() == ["0.100", "0.120", "0.200"]
+  })
+}
+
+test "recipes with different starts that are sent at once are all kept" {
+  with_server(() => {
+    pizzeria.add_pizza()
+    _ = simulate(only: [], () => tasks.map_index(2, at => {
+      pizzeria.change_recipe(june(8 + at), Quantity(1 + at))
+    }))
+
+    expect pizzeria.recipes() == ["0.100", "1.000", "2.000"]
   })
 }
 

@@ -48,7 +48,7 @@ pub type Action =
   | remove_record(u8)
   | upload(Slot, [Order; 3])
   | remove_upload(Slot)
-  | change_dish(Meal, When, Food, Food, Some)
+  | change_dish(Meal, When, Food, Food, Some, replace_later: Bool)
   | correct_dip(has_sauce: Bool, Some)
   | stock(Food, from: When?, until: When?)
 
@@ -248,12 +248,18 @@ pub fn Model.act(edit self, action: Action) {
         == if @uploads.has(slot.name) { 204 } else { 404 }
       @uploads.swap_remove(slot.name)
     }
-    :change_dish(meal, when, food, other, quantity) => {
+    :change_dish(meal, when, food, other, quantity, replace_later) => {
       var version = Version { from: when.time(), lines: [line(food.name, quantity)] }
       if other != food { version.lines.push(line(other.name, 1)) }
-      @settle(owner().put("/dishes/{meal.name}/recipe", json.encode(version)), 204, model => {
+      body = json.object()
+        .put("from", version.from)
+        .put("lines", version.lines)
+        .put("replace_later", replace_later)
+      @settle(owner().put("/dishes/{meal.name}/recipe", body.finish()), 204, model => {
         edit versions = model.dishes[meal.name].recipes
-        versions = versions.filter(earlier => earlier.from < version.from) + [version]
+        earlier = versions.filter(saved => saved.from < version.from)
+        later = versions.filter(saved => saved.from > version.from and not replace_later)
+        versions = earlier + [version] + later
       })
     }
     :correct_dip(has_sauce, makes) => {
