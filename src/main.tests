@@ -399,6 +399,22 @@ test "an upload with a bad sale is refused, and the earlier one stays" {
   })
 }
 
+test "sales that are sent again under their name in another case don't count twice" {
+  with_server(() => {
+    pizzeria.open()
+    again = pizzeria.sell("June-20", [june(20)], 100)
+    expect pizzeria.report() == "expected 20.000, gap 0.000, cost 0.00"
+    expect refusal(again, 409) == "name_taken: june-20"
+
+    expect pizzeria.sell("june-20", [june(20)], 100).status() == 204
+    expect pizzeria.report() == "expected 20.000, gap 0.000, cost 0.00"
+
+    expect owner().delete("/sales/June-20").status() == 404
+    expect owner().delete("/sales/june-20").status() == 204
+    expect pizzeria.sell("June-20", [june(20)], 100).status() == 204
+  })
+}
+
 // ## The report
 
 fn upload(name: Str, sales: [Text]) {

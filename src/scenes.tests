@@ -31,9 +31,9 @@ pub fn add(path: Str, body: Str) -> Reply {
   reply
 }
 
-// A 422's code and the name that it's about.
-pub fn refusal(reply: Reply) -> Text {
-  expect reply.status() == 422
+// A refusal's code and the name that it's about.
+pub fn refusal(reply: Reply, status: Int = 422) -> Text {
+  expect reply.status() == status
   "{reply.text_at("code")}: {reply.text_at("name")}"
 }
 
