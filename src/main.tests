@@ -1,6 +1,7 @@
 import json
 import sql
 import tasks
+import unicode
 import server/access_test { Customer }
 import server/db { Schema }
 import server/request_search
@@ -412,6 +413,92 @@ test "sales that are sent again under their name in another case don't count twi
     expect owner().delete("/sales/June-20").status() == 404
     expect owner().delete("/sales/june-20").status() == 204
     expect pizzeria.sell("June-20", [june(20)], 100).status() == 204
+  })
+}
+
+// These differ in case, or in some other small way. A search might take % or _ for a wildcard.
+const close_names: List<Text> = [
+  "ete-1", "Ete-1", "ETE-1", "été-1", "Été-1", "ete_1", "ete 1", "ete-10", "ete%", "ß", "SS", "ss",
+]
+
+type CloseName = Int where 0 <= it < close_names.size
+
+test "an upload's name is taken just if an item's would be, unless it's the very same" (
+  steps: [(CloseName, CloseName?); 12],
+) {
+  set_time_limit(5m)
+  with_server(() => {
+    pizzeria.add_pizza()
+
+    // The servings in each upload. There's an item of the same name for as long as it's saved.
+    var saved = Map<Text, Int>()
+    for step, (sent, removed) in steps {
+      (name, servings) = (close_names[sent], step + 1)
+      item = owner().post("/items", json.object().put("name", name).put("unit", "kg").finish())
+      reply = pizzeria.sell(name, [june(20)], servings)
+      if item.status() == 201 or saved.has(name) {
+        expect reply.status() == 204
+        saved[name] = servings
+      } else {
+        taken = saved.keys().filter(other => unicode.lower(other) == unicode.lower(name))
+        expect refusal(reply, 409) == "name_taken: {taken[0]}"
+      }
+
+      if removed is some(at) {
+        gone = close_names[at]
+        status = if saved.swap_remove(gone) is none { 404 } else { 204 }
+        for path in ["/sales", "/items"] {
+          expect owner().delete("{path}/{gone.percent_encode()}").status() == status
+        }
+      }
+
+      expect owner().get("/sales").int_at("items.size") == saved.size
+      rows = test_db.rows("select upload || ': ' || servings from sale")
+      expect rows.filter_map(row => row[0]).sorted()
+        == saved.map((upload, sold) => "{upload}: {sold}").sorted()
+    }
+  })
+}
+
+test "of two new uploads that are sent at once, both are kept unless they differ only in case" {
+  (other, second_status, kept) = each(("JULY-1", 409, 1), ("july-2", 204, 2))
+  with_server(() => {
+    pizzeria.add_pizza()
+    names = ["july-1", other]
+    statuses = simulate(only: [], () => tasks.map_index(2, at => {
+      pizzeria.sell(names[at], [june(31)], 100).status()
+    }))
+
+    expect statuses.sorted() == [204, second_status]
+    expect owner().get("/sales").int_at("items.size") == kept
+    expect test_db.rows("select dish from sale").size == kept
+  })
+}
+
+test "look-alike uploads from an earlier build both count, until one is removed" {
+  saved: Sql = """
+    insert into item (name, unit) values ('cheese', 'kg');
+    insert into dish values ('pizza');
+    insert into dish_line values ('pizza', 'epoch', 'cheese', 0.2);
+    insert into upload values
+      ('june-20', 1, '2026-06-20Z', '2026-06-20Z'), ('June-20', 1, '2026-06-20Z', '2026-06-20Z');
+    insert into sale select name, first_at, 'pizza', 100, '[]' from upload
+    """
+  (removed, kept) = each(("June-20", "june-20"), ("june-20", "June-20"))
+  test_db.run(main, database.Migrations.steps[..10], inserts: [saved], () => {
+    _ = pizzeria.count(june(16), 50)
+    _ = pizzeria.count(june(23), 30)
+    expected = "gaps.0.amounts.expected"
+    expect owner().get("/sales").int_at("items.size") == 2
+    expect owner().get("/report").json_at(expected) == "40.000"
+
+    expect pizzeria.sell(removed, [june(20)], 50).status() == 204
+    expect refusal(pizzeria.sell("JUNE-20", [june(20)], 100), 409) == "name_taken: June-20"
+    expect owner().get("/report").json_at(expected) == "30.000"
+
+    expect owner().delete("/sales/{removed}").status() == 204
+    expect refusal(pizzeria.sell(removed, [june(20)], 100), 409) == "name_taken: {kept}"
+    expect owner().get("/report").json_at(expected) == "20.000"
   })
 }
 
