@@ -1,8 +1,7 @@
 # Notes
 
 ## Open questions
-- **Are `June-3` and `june-3` the same upload?** Not here, so a file that's sent under both counts twice.
-  The second could be refused instead.
+None.
 
 ## Rules that must always hold
 1. An ingredient made into a sauce counts once, whether it's still in the tub or already served.
@@ -17,6 +16,7 @@
 8. An item's stocked span covers every time that a record or a sale has some of it.
 9. Unless `replace_later` is true, saving a dish's recipe never changes what a sale takes before that
    recipe starts, or once the next has started.
+10. No new upload is accepted under a name that differs from a saved one's only in case.
 
 ## Other rules
 - A database holds one restaurant.
@@ -25,6 +25,8 @@
 - A record or a sale can't be dated before 1970, or over a day ahead.
 - A day's sales that are sent as one line all count at that line's time. Uploads with different names
   add up, even if their times overlap, and days with no upload are taken to have had no sales.
+- Saved uploads whose names differ only in case all count, and each is replaced or removed under its
+  exact name. A further spelling is refused with the name of one of them.
 - An upload with one bad sale is refused whole.
 - A sale can leave out a whole sauce, but not an ingredient inside it. Omissions don't apply to its
   extras. If the recipe is later changed to lack that line, the omission takes nothing off.

@@ -58,7 +58,7 @@ Each role may also do what those above it in this table may. Bodies are JSON, an
 | | `GET /records`, `GET /records/:id` | `kind?`: delivery, batch, waste or count |
 | | `GET /items`, `GET /dishes` | |
 | manager | `GET /report` | `opening?`, `closing?`: ids of counts, by default the last two |
-| | `PUT /sales/:upload` | `sales`: a list of `{at, dish, servings, extras?, without?}`. It replaces the upload of that name |
+| | `PUT /sales/:upload` | `sales`: a list of `{at, dish, servings, extras?, without?}`. It replaces the upload of that exact name. A new name that differs from a saved one only in case gets 409 `name_taken`, with the saved `name` |
 | | `GET /sales`, `DELETE /sales/:upload` | |
 | | `POST /items` | `name`, `unit`, and for a prepared item `recipe`: `{makes, lines}` |
 | | `PUT /items/:name/recipe` | `makes`, `lines`. It corrects past reports too |

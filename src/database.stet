@@ -142,5 +142,9 @@ pub Migrations is db.Schema {
         where earliest.item = name and (earliest.first < stocked_from or seen.last > stocked_until)
         """,
     ).ignorable(),
+    db.step(
+      "index_upload_in_any_case",
+      "create index concurrently if not exists upload_in_any_case on upload (lower(name))",
+    ),
   ]
 }

@@ -1,10 +1,10 @@
-// Refusals that say which item or dish is at fault, without putting its name in the log.
+// Refusals that say which item, dish or upload is at fault, without putting its name in the log.
 import error
 import json
 import server/http
 
-pub fn about(name: Str, reason: Literal, code: Literal) -> error.Error {
-  error.with_sentence(error.new(422, "{reason}", code: "{code}"), reason, [("name", name)])
+pub fn about(name: Str, reason: Literal, code: Literal, status: u16 = 422) -> error.Error {
+  error.with_sentence(error.new(status, "{reason}", code: "{code}"), reason, [("name", name)])
 }
 
 pub fn check_listed_once(names: [Text]) {

@@ -95,6 +95,18 @@ data SaleRow is Row {
   omitted: json.AsText<List<Text>>,
 }
 
+// Case is folded as it is for items and dishes. They have a unique index, but uploads can't, since
+// pairs that an earlier build saved have to stay. So it's the serializable transaction that keeps
+// two new names from both passing this at once.
+fn check_name(manager: Manager, edit tx: Tx, upload: Text) {
+  alike = tx.all<Text>(
+    "select name from {access.uploads(manager)} where lower(name) = lower({upload}) order by name"
+  )
+  if alike.first() is some(saved) and not alike.has(upload) {
+    fail refusals.about(saved, "an upload has that name in another case", "name_taken", status: 409)
+  }
+}
+
 fn save_upload(manager: Manager, edit tx: Tx, upload: Name, body: Upload) {
   error.check(not body.sales.is_empty(), "there has to be at least one sale")
   (known, now) = (dishes.load(edit tx), Clock.now())
@@ -108,6 +120,7 @@ fn save_upload(manager: Manager, edit tx: Tx, upload: Name, body: Upload) {
     }
   })
 
+  check_name(manager, edit tx, upload)
   times = body.sales.map(sale => sale.at)
   tx.execute("""
     insert into {access.uploads(manager)} (name, sales, first_at, last_at)
