@@ -41,6 +41,19 @@ test "someone who has left is shut out, and stays on the list" {
   })
 }
 
+test "the admin account's token can't be revoked or issued, and the reply says what to do" {
+  method = each("DELETE", "POST")
+  with_server(() => {
+    reply = owner().call(method, "/accounts/1/token", "")
+    expect owner().get("/accounts").status() == 200
+    expect reply.status() == 409 and reply.text_at("code") == "admin_token"
+    expect reply.text_at("error").contains("change ADMIN_TOKEN")
+
+    expect hire("olga", "owner").call(method, "/accounts/1/token", "").body == reply.body
+    expect hire("mia", "manager").call(method, "/accounts/1/token", "").status() == 403
+  })
+}
+
 // ## Items
 
 test "a manager adds an item once, however it's capitalized" {
