@@ -5,7 +5,7 @@ import unicode
 import server/access_test { Customer }
 import server/db { Schema }
 import server/request_search
-import server/scenarios { Reply, anonymous, kill, start }
+import server/scenarios { Reply, TestClient, anonymous, kill, start }
 import server/test_db
 import server/two_worlds
 import ./amounts { Amount, Quantity }
@@ -51,6 +51,59 @@ test "the admin account's token can't be revoked or issued, and the reply says w
 
     expect hire("olga", "owner").call(method, "/accounts/1/token", "").body == reply.body
     expect hire("mia", "manager").call(method, "/accounts/1/token", "").status() == 403
+  })
+}
+
+type AccountId = Int where 1 <= it <= 3
+type TokenStep = issue | revoke | revoke_under_one_key
+
+test "a token signs in until an owner is told that it's revoked or replaced, and never after" (
+  steps: [(AccountId, TokenStep); 16],
+) {
+  set_time_limit(5m)
+  with_server(() => {
+    var live: List<(Int, TestClient)> = [
+      (1, owner()),
+      (2, hire("olga", "owner")),
+      (3, hire("cy", "cook")),
+    ]
+    var ended = List<TestClient>()
+    for (id, step) in steps {
+      path = "/accounts/{id}/token"
+      reply = match step {
+        :issue => owner().post(path, "")
+        :revoke => owner().delete(path)
+        :revoke_under_one_key => owner().with_header("idempotency-key", "revoke-{id}").delete(path)
+      }
+
+      if reply.status() == if step is :issue { 201 } else { 204 } {
+        for (account, client) in live {
+          if account == id { ended.push(client) }
+        }
+
+        live.retain(((account, _)) => account != id)
+        if step is :issue {
+          live.push((id, scenes.with_token("holder", reply.text_at("token"))))
+        }
+      } else {
+        expect id == 1 and reply.status() == 409
+      }
+
+      for (_, client) in live { expect client.get("/items").status() == 200 }
+      for client in ended { expect client.get("/items").status() == 401 }
+    }
+  })
+}
+
+test "an upgrade ends a token that was issued for the admin account, and no other" {
+  saved: Sql = """
+    update account set token_hash = sha256('issued to the admin');
+    insert into account (name, role, token_hash) values ('olga', 'owner', sha256('issued to olga'))
+    """
+  test_db.run(main, database.Migrations.steps[..10], inserts: [saved], () => {
+    expect owner().get("/accounts").status() == 200
+    expect scenes.with_token("olga", "issued to olga").get("/accounts").status() == 200
+    expect scenes.with_token("thief", "issued to the admin").get("/accounts").status() == 401
   })
 }
 
