@@ -17,6 +17,7 @@ None.
 9. Unless `replace_later` is true, saving a dish's recipe never changes what a sale takes before that
    recipe starts, or once the next has started.
 10. No new upload is accepted under a name that differs from a saved one's only in case.
+11. Once a revocation has succeeded, no token signs in as that account until a new one is issued.
 
 ## Other rules
 - A database holds one restaurant.
@@ -54,7 +55,8 @@ None.
   units can't be changed.
 - A new name has to work in a URL's path. So it has no control character, and no part that's just `.`
   or `..`, where `/`, `\` and `;` separate the parts.
-- Revoking or replacing the admin account's token doesn't end ADMIN_TOKEN. Only changing that setting does.
+- A token that an earlier build issued for the admin account doesn't sign in.
+- A revocation ignores its `idempotency-key`, so a repeat also ends a token that was issued in between.
 - A trend covers the 26 weeks up to the closing count, or the report's whole span if that's longer,
   split at its latest 200 counts. It passes over counts that leave the ingredient unknown, and allows
   for periods of unequal length.

@@ -8,7 +8,7 @@ An HTTP service that compares what a restaurant's counts say it used with what i
     export ADMIN_TOKEN=$(openssl rand -hex 16)
     DATABASE_URL=postgres://USER:PASSWORD@HOST/DATABASE tmp/main
 
-To try it on a development database, run `kit/bin/with-database tmp/main` in place of the last line. It creates its own tables, and listens on HOST and PORT, or else 127.0.0.1:8080. ADMIN_TOKEN signs in as an owner.
+To try it on a development database, run `kit/bin/with-database tmp/main` in place of the last line. It creates its own tables, and listens on HOST and PORT, or else 127.0.0.1:8080. ADMIN_TOKEN signs in as account 1, an owner, and is that account's only token. If it leaks, change it and restart the server.
 
 ## A first week
 
@@ -68,7 +68,7 @@ Each role may also do what those above it in this table may. Bodies are JSON, an
 | | `DELETE /items/:name`, `DELETE /dishes/:name` | Only while nothing names it |
 | | `DELETE /records/:id` | To mend a record, remove it and enter it again |
 | owner | `POST /accounts`, `GET /accounts` | `name`, `role` |
-| | `POST /accounts/:id/token`, `DELETE /accounts/:id/token` | Issues or revokes its bearer token |
+| | `POST /accounts/:id/token`, `DELETE /accounts/:id/token` | Issues or revokes its bearer token. For account 1, both get 409 `admin_token` |
 
 `extras` names dishes, and `without` names lines of the dish's recipe. Send an `idempotency-key` header with a record, and a retry within a day won't save it twice. The lists of records, sales and accounts come in pages: pass a reply's `next` as `after`. `GET /healthz` needs no token.
 

@@ -1,4 +1,5 @@
 // An owner adds accounts, and hands out their tokens.
+import error
 import json { Json }
 import sql { Row }
 import server/auth
@@ -12,7 +13,9 @@ import ./access { Owner, Role }
 pub fn add_routes(edit router: http.Router<Text>) {
   router.read("GET /accounts", list_accounts)
   router.change("POST /accounts", add_account)
-  router.change("DELETE /accounts/:id/token", revoke_token)
+
+  // It runs each time, since a stored 204 would say that a token issued since then was revoked.
+  router.change("DELETE /accounts/:id/token", revoke_token, key: :ignored)
 
   // A token is never stored, so a retry can't be sent the same one. It gets a new one.
   router.change("POST /accounts/:id/token", replace_token, key: :ignored)
@@ -30,8 +33,18 @@ fn add_account(owner: Owner, edit tx: Tx, new: NewAccount) -> Created<Added> {
     """)))
 }
 
+fn check_not_admin(id: Int) {
+  if id == access.admin_id {
+    fail error.conflict(
+      "this account's only token is a setting, so change ADMIN_TOKEN and restart the server",
+      code: "admin_token",
+    )
+  }
+}
+
 // The account's last token stops working. `must_change` fails with 404 if no row matches.
 fn replace_token(owner: Owner, edit tx: Tx, id: Int) -> http.Response {
+  check_not_admin(id)
   token = auth.new_token()
   tx.must_change("update {access.accounts(owner)} set token_hash = {token.hash} where id = {id}")
   http.json_with_token(201, "token", token)
@@ -39,6 +52,7 @@ fn replace_token(owner: Owner, edit tx: Tx, id: Int) -> http.Response {
 
 // For someone who has left. Their account stays, since their records name it.
 fn revoke_token(owner: Owner, edit tx: Tx, id: Int) {
+  check_not_admin(id)
   tx.must_change("update {access.accounts(owner)} set token_hash = null where id = {id}")
 }
 

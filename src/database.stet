@@ -146,5 +146,14 @@ pub Migrations is db.Schema {
       "index_upload_in_any_case",
       "create index concurrently if not exists upload_in_any_case on upload (lower(name))",
     ),
+
+    // ADMIN_TOKEN is the admin account's only token.
+    db.step(
+      "forbid_stored_admin_token",
+      """
+        update account set token_hash = null where id = 1;
+        alter table account add constraint no_stored_admin_token check (id <> 1 or token_hash is null)
+        """,
+    ).ignorable(),
   ]
 }

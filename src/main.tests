@@ -54,6 +54,18 @@ test "the admin account's token can't be revoked or issued, and the reply says w
   })
 }
 
+test "a second owner's token is revoked each time, even under a key that was used before" {
+  with_server(() => {
+    _ = add("/accounts", `{"name":"olga","role":"owner"}`)
+    for _ in 0..2 {
+      olga = scenes.with_token("olga", add("/accounts/2/token", "").text_at("token"))
+      expect olga.get("/accounts").status() == 200
+      expect owner().with_header("idempotency-key", "k").delete("/accounts/2/token").status() == 204
+      expect olga.get("/accounts").status() == 401
+    }
+  })
+}
+
 type AccountId = Int where 1 <= it <= 3
 type TokenStep = issue | revoke | revoke_under_one_key
 
