@@ -95,6 +95,7 @@ The proofs start from the catalog, menu, records and sales as they've been loade
 - All of the SQL, including which counts a report and its trends are on, and the order of deliveries and of a dish's recipes. A model takes drawn records, sales and changes of recipe at the very time of a count and a microsecond either side. The server has to give its report on every pair of counts, and refuse just what contradicts a span. Longer runs try the 26 weeks and the 200 counts.
 - That valid recipes and requests are accepted and a report is made for them, and that recipes which loop and names which no path can hold are refused.
 - That an entry is given its own ingredient's trend, which dishes that names, and their figures. The values of `unit_cost` and `batch_excess`, and the JSON.
+- That saving a dish's recipe changes just the sales from its start until the next one's, that an upload's name is taken just if an item's would be, and that a revoked token never signs in. Each is tried on drawn steps.
 - Roles, that a cook can't tell what was sold, retries, and requests at the same time.
 
 The tests also include a model kitchen with drawn recipes and losses, half a year with planted faults through the built program, a search for requests that get a 500, slow/largest.py at the limits, and slow/busy.py at 4,000 sales a day.
