@@ -30,11 +30,11 @@ def some_of(names):
     return lines({name: rng.randint(1, 1000) for name in names})
 
 
-def is_full(path, body):
+def is_refused(code, method, path, body):
     try:
-        call("POST", path, body)
+        call(method, path, body)
     except AssertionError as refusal:
-        return '"code":"full"' in str(refusal)
+        return f'"code":"{code}"' in str(refusal)
     return False
 
 
@@ -46,8 +46,8 @@ with running():
         (timed if name == PREPARED[-1] else call)("POST", "/items", {"name": name, "unit": "g", "recipe": recipe})
     for name in DISHES:
         (timed if name == DISHES[-1] else call)("POST", "/dishes", {"name": name, "lines": some_of(MENU[name])})
-    assert is_full("/items", {"name": "one more", "unit": "g"})
-    assert is_full("/dishes", {"name": "one more", "lines": some_of(RAW[:1])})
+    assert is_refused("full", "POST", "/items", {"name": "one more", "unit": "g"})
+    assert is_refused("full", "POST", "/dishes", {"name": "one more", "lines": some_of(RAW[:1])})
     assert len(timed("GET", "/items")["items"]) == 2000
     assert len(timed("GET", "/dishes")["dishes"]) == 1000
 
@@ -68,11 +68,15 @@ with running():
     sales = [{"at": at(99, 1), "dish": "d0", "servings": 1, "extras": rng.sample(DISHES, 20)} for _ in range(17_500)]
     timed("PUT", "/sales/largest", {"sales": sales})
     timed("PUT", "/sales/largest", {"sales": sales})
+    assert is_refused("name_taken", "PUT", "/sales/Largest", {"sales": sales})
 
     # Once an item has a stocked span, each of these is checked against it.
     timed("PUT", f"/items/{RAW[0]}/stocked", {"from": at(0, 0)})
     timed("PUT", "/sales/largest", {"sales": sales})
     timed("PUT", "/dishes/d0/recipe", {"from": at(50, 0), "lines": some_of(rng.sample(ITEMS, 50))})
+    for replace_later in [False, True]:
+        earlier = {"from": at(0, 0), "lines": some_of(rng.sample(ITEMS, 50)), "replace_later": replace_later}
+        timed("PUT", "/dishes/d0/recipe", earlier)
     timed("PUT", f"/items/{PREPARED[0]}/recipe", {"makes": 25_000, "lines": some_of(RAW[:50])})
     timed("POST", "/waste", {"at": at(99, 2), "lines": some_of(ITEMS)})
 
