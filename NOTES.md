@@ -1,11 +1,12 @@
 # Notes
 
 ## Open questions
-None.
+- **Should an empty upload with no source get 422 or 400?** The ticket's second case says that it
+  "still gets 422", but earlier builds gave 400. It now gets 422, with the code `no_sales`.
 
 ## Rules that must always hold
 1. An ingredient made into a sauce counts once, whether it's still in the tub or already served.
-2. Opening stock plus deliveries minus closing stock equals use, exactly.
+2. Opening stock plus deliveries minus closing stock equals use, exactly, whatever sales are missing.
 3. An item missing from a count is reported as unknown, and never treated as zero. So is every
    ingredient of a missing sauce.
 4. A kitchen that follows its recipes and records everything is shown no gap.
@@ -18,14 +19,27 @@ None.
    recipe starts, or once the next has started.
 10. No new upload is accepted under a name that differs from a saved one's only in case.
 11. Once a revocation has succeeded, no token signs in as that account until a new one is issued.
+12. Sales that are due and not uploaded are unknown, never zero: no gap or trend rests on a period
+    that lacks any.
+13. No moment of a source is ever covered by two uploads.
 
 ## Other rules
 - A database holds one restaurant.
 - What happens at the very time of a count belongs to the period that the count ends. Two counts
   can't have the same time.
 - A record or a sale can't be dated before 1970, or over a day ahead.
-- A day's sales that are sent as one line all count at that line's time. Uploads with different names
-  add up, even if their times overlap, and days with no upload are taken to have had no sales.
+- A day's sales that are sent as one line all count at that line's time. Uploads that have no source
+  add up, even if their times overlap.
+- A source's span and an upload's stretch have to start before they end, and not before 1970. A span
+  may be in the future, but a stretch can't end over a day ahead. Each of those gets 400.
+- An upload with several faults gets the first of `unknown_source`, `outside_upload`,
+  `outside_source`, `source_needed` and `overlap`. A bad sale or a taken name comes before those, and
+  `not_stocked` after. `name` is the source for `unknown_source`, `outside_source` and `source_needed`,
+  and the upload itself for `outside_upload`.
+- A span that would put several uploads at fault names the earliest, and the source's own come first.
+- An upload that's replaced may change its source or its stretch, or have none. What it no longer
+  covers is missing again.
+- A source with no end is listed without `until`. Sources' names sort by their bytes, so Z is before a.
 - Saved uploads whose names differ only in case all count, and each is replaced or removed under its
   exact name. A further spelling is refused with the name of one of them.
 - An upload with one bad sale is refused whole.
@@ -51,8 +65,8 @@ None.
   outlast what it's made from, but can't be recorded or sold before all of that was first stocked. So
   an ingredient that a correction adds to an old sauce is unknown in old reports, until it's added to
   their counts.
-- Names have to be spelled exactly, and two items' or two dishes' can't differ only in case. Names and
-  units can't be changed.
+- Names have to be spelled exactly, and two items', dishes' or sources' can't differ only in case.
+  Names and units can't be changed.
 - A new name has to work in a URL's path. So it has no control character, and no part that's just `.`
   or `..`, where `/`, `\` and `;` separate the parts.
 - A token that an earlier build issued for the admin account doesn't sign in.
@@ -60,6 +74,8 @@ None.
 - A trend covers the 26 weeks up to the closing count, or the report's whole span if that's longer,
   split at its latest 200 counts. It passes over counts that leave the ingredient unknown, and allows
   for periods of unequal length.
+- A trend leaves out each of an ingredient's periods that lacks any sales, and doesn't join it to its
+  neighbors. If a count that's passed over made two periods one, the whole goes.
 - A trend names up to 5 dishes that have the ingredient, at a correlation of 0.5 or more, and up to 5
   that don't, at 0.8 or more. A dish has to reach that both with the allowance for length and without
   it. The figures that are shown are with it.
@@ -67,7 +83,7 @@ None.
   dishes that have no part in a steady loss.
 - There's no quota on records or sales. Many millions of lines in a trend's 26 weeks would make its
   report fail, until a manager removed some.
-- The limits are 2,000 items, 1,000 dishes, 50 lines in a recipe, 200 raw ingredients in a prepared
-  item, 1,000,000 units in a line (to 3 places), a cost of 1,000,000,000 (to 2 places), 100,000 servings
-  and 20 extras in a sale, and 1 MiB in a request, or 4 MiB in an upload.
+- The limits are 2,000 items, 1,000 dishes, 20 sources, 50 lines in a recipe, 200 raw ingredients in a
+  prepared item, 1,000,000 units in a line (to 3 places), a cost of 1,000,000,000 (to 2 places), 100,000
+  servings and 20 extras in a sale, and 1 MiB in a request, or 4 MiB in an upload.
 - A request may take 3 minutes, and a report may use 1 GiB of memory.
