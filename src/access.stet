@@ -96,6 +96,11 @@ RecordLines is tables.Shared { name = "record_line" }
 pub fn record_lines() -> sql.Rows<RecordLines> { RecordLines.rows().read_only() }
 pub fn new_record_lines(_: Cook) -> sql.Writable<RecordLines, sql.Everyone> { RecordLines.rows() }
 
+pub type Sources {}
+Sources is tables.Shared { name = "source" }
+
+pub fn sources(_: Manager) -> sql.Writable<Sources, sql.Everyone> { Sources.rows() }
+
 pub type Uploads {}
 Uploads is tables.Shared { name = "upload" }
 

@@ -155,5 +155,15 @@ pub Migrations is db.Schema {
         alter table account add constraint no_stored_admin_token check (id <> 1 or token_hash is null)
         """,
     ).ignorable(),
+    db.step(
+      "create_source",
+      """
+        create table source (
+          name text primary key,
+          due_from timestamptz not null,
+          due_until timestamptz check (due_from < due_until));
+        create unique index source_in_any_case on source (lower(name))
+        """,
+    ),
   ]
 }

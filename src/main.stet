@@ -13,6 +13,7 @@ import ./accounts
 import ./database
 import ./reports
 import ./sales
+import ./sources
 import ./records
 import ./dishes
 import ./items
@@ -23,6 +24,7 @@ fn add_routes(edit router: http.Router<Text>) {
   items.add_routes(edit router)
   dishes.add_routes(edit router)
   records.add_routes(edit router)
+  sources.add_routes(edit router)
   sales.add_routes(edit router)
   reports.add_routes(edit router)
   router.health("/healthz", () => true)

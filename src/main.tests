@@ -12,7 +12,7 @@ import ./amounts { Amount, Quantity }
 import ./catalog { Stocked }
 import ./model { Action, Food, Model, Nudge, When }
 import ./scenes { add, add_items, add_menu, count, evening, hire, owner, refusal }
-import ./pizzeria { june }
+import ./pizzeria { june, set_source }
 
 with scenarios
 with Keys, KeyChecks = scenes.test_keys()
@@ -580,6 +580,92 @@ test "look-alike uploads from an earlier build both count, until one is removed"
   })
 }
 
+// ## Sources
+
+test "a source is added, given a new span, listed by name and removed" {
+  with_server(() => {
+    expect owner().get("/sources").body == `{"sources":[]}`
+    expect set_source("till", june(1), june(30)).status() == 204
+    expect set_source("app/web", june(7), june(12)).status() == 204
+    expect set_source("till", june(2)).status() == 204
+    expect owner().get("/sources").json_at("sources")
+      == `[{"name":"app/web","from":"2026-06-07T00:00:00.000Z","until":"2026-06-12T00:00:00.000Z"},`
+        + `{"name":"till","from":"2026-06-02T00:00:00.000Z"}]`
+
+    expect owner().delete("/sources/Till").status() == 404
+    expect owner().delete("/sources/app%2Fweb").status() == 204
+    expect owner().get("/sources").int_at("sources.size") == 1
+  })
+}
+
+test "a source's span starts before it ends, and not before 1970" {
+  with_server(() => {
+    expect set_source("till", june(2), june(2)).status() == 400
+    expect set_source("till", june(2), june(1)).status() == 400
+    expect set_source("till", Moment.epoch() - 1us).status() == 400
+    expect owner().put("/sources/till", `{"until":"2026-06-02T00:00:00Z"}`).status() == 400
+    expect owner().get("/sources").int_at("sources.size") == 0
+
+    expect set_source("till", Moment.epoch(), Moment.epoch() + 1us).status() == 204
+    expect set_source("till", june(1_000), june(2_000)).status() == 204
+  })
+}
+
+test "a source can have just the names that an item can" {
+  set_time_limit(5m)
+  with_server(() => {
+    for name in awkward_names() + [" till", "till ", "é".repeat(100), "é".repeat(101)] {
+      item = owner().post("/items", json.object().put("name", name).put("unit", "kg").finish())
+      expect set_source(name, june(2)).status() == if item.status() == 400 { 400 } else { 204 }
+      if item.status() != 400 {
+        expect owner().delete("/sources/{name.percent_encode()}").status() == 204
+      }
+    }
+  })
+}
+
+test "two sources' names can't differ only in case, even if they're sent at once" {
+  with_server(() => {
+    expect set_source("till", june(2)).status() == 204
+    expect refusal(set_source("Till", june(3)), 409) == "name_taken: till"
+
+    names = ["app", "APP"]
+    statuses = simulate(only: [], () => tasks.map_index(2, at => {
+      set_source(names[at], june(2)).status()
+    }))
+
+    expect statuses.sorted() == [204, 409]
+  })
+}
+
+test "there are 20 sources at most, and each can still be changed" {
+  with_server(() => {
+    for number in 0..19 { expect set_source("till {number}", june(2)).status() == 204 }
+    statuses = simulate(only: [], () => tasks.map_index(2, at => {
+      set_source("app {at}", june(2)).status()
+    }))
+
+    expect statuses.sorted() == [204, 409]
+    expect set_source("one more", june(2)).text_at("code") == "full"
+    expect set_source("till 0", june(3)).status() == 204
+    expect owner().get("/sources").int_at("sources.size") == 20
+  })
+}
+
+test "sources are for managers, and not for cooks" {
+  with_server(() => {
+    (mia, cy) = (hire("mia", "manager"), hire("cy", "cook"))
+    for (method, path, body) in [
+      ("PUT", "/sources/till", `{"from":"2026-06-02T00:00:00Z"}`),
+      ("GET", "/sources", ""),
+      ("DELETE", "/sources/till", ""),
+    ] {
+      expect cy.call(method, path, body).status() == 403
+      expect mia.call(method, path, body).status() == status_for(method)
+    }
+  })
+}
+
 // ## The report
 
 fn upload(name: Str, sales: [Text]) {
@@ -979,6 +1065,17 @@ fn set_up_staff(name: Str) -> Customer {
     ),
     ("POST", "/waste", `{AT,LINES}`),
     ("PUT", "/sales/NAME", `{"sales":[{AT,"dish":"NAME-dish","servings":1,CHANGES}]}`),
+    (
+      "PUT",
+      "/sources/NAME-spare",
+      `{"from":"2025-01-01T00:00:00Z","until":"2025-02-01T00:00:00Z"}`,
+    ),
+    ("DELETE", "/sources/NAME-spare", ""),
+    (
+      "PUT",
+      "/sources/NAME-spare",
+      `{"from":"2025-01-01T00:00:00Z","until":"2025-02-01T00:00:00Z"}`,
+    ),
     ("POST", "/counts", `{"at":"2027-MONTH-01T00:00:00Z",LINES}`),
     ("POST", "/counts", `{AT,LINES}`),
   ] {
@@ -1009,6 +1106,7 @@ fn set_up_staff(name: Str) -> Customer {
       ([cook], "select * from prep_line"),
       ([cook], "select * from dish"),
       ([cook], "select * from dish_line"),
+      ([cook], "select * from source"),
       ([cook], "select * from upload"),
       ([cook], "select * from sale"),
       ([cook], "select * from record where id <= {id}"),

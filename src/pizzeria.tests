@@ -28,6 +28,12 @@ pub fn sell(upload: Str, times: [Moment], servings: Int) -> Reply {
   owner().put("/sales/{upload.percent_encode()}", `{"sales":[` + sales.join(",") + "]}")
 }
 
+pub fn set_source(name: Str, from: Moment, until: Moment? = none) -> Reply {
+  var body = json.object().put("from", from)
+  if until is some(last) { body = body.put("until", last) }
+  owner().put("/sources/{name.percent_encode()}", body.finish())
+}
+
 // A pizza takes 0.1 kg of cheese.
 pub fn add_pizza() {
   _ = add("/items", `{"name":"cheese","unit":"kg"}`)

@@ -1,0 +1,65 @@
+// The routes for where sales come from.
+import error
+import json { Json }
+import server/db { Tx }
+import server/http { WithSlashes }
+import server/verbs { Verbs }
+import ./access { Manager }
+import ./amounts { NewName }
+import ./coverage { Source }
+import ./refusals
+
+pub fn add_routes(edit router: http.Router<Text>) {
+  router.query("GET /sources", list_sources)
+  router.change("PUT /sources/:name*", save_source)
+  router.change("DELETE /sources/:name*", remove_source)
+}
+
+const max_sources = 20
+
+fn load(manager: Manager, edit tx: Tx) -> List<Source> {
+  tx.all<Source>("select * from {access.sources(manager)}").sorted_by(source => source.name)
+}
+
+data SourceList is Json { sources: List<Source> }
+
+fn list_sources(manager: Manager, edit tx: Tx) -> SourceList {
+  SourceList { sources: load(manager, edit tx) }
+}
+
+fn check_times(from: Moment, end: Moment?) {
+  error.check(from >= Moment.epoch(), "a time can't be before 1970")
+  if end is some(last) { error.check(from < last, "it has to start before it ends") }
+}
+
+fn check_name(manager: Manager, edit tx: Tx, name: Text) {
+  error.check(
+    NewName.of(name) is not none,
+    "a name has 1 to 100 characters, with no space at either end, and no part that's just . or ..",
+  )
+
+  alike =
+    tx.one<Text>("select name from {access.sources(manager)} where lower(name) = lower({name})")
+  if alike is some(saved) and saved != name {
+    fail refusals.about(saved, "a source has that name in another case", "name_taken", status: 409)
+  }
+}
+
+data Span is Json { from: Moment, until: Moment? = none }
+
+fn save_source(manager: Manager, edit tx: Tx, name: WithSlashes, span: Span) {
+  check_times(span.from, span.until)
+  check_name(manager, edit tx, name.text)
+  tx.execute("""
+    insert into {access.sources(manager)} (name, due_from, due_until)
+    values ({name.text}, {span.from}, {span.until})
+    on conflict (name) do update set due_from = excluded.due_from, due_until = excluded.due_until
+    """)
+  if load(manager, edit tx).size > max_sources {
+    fail error.conflict("there are 20 sources already", code: "full")
+  }
+}
+
+fn remove_source(manager: Manager, edit tx: Tx, name: WithSlashes) {
+  tx.must_change("delete from {access.sources(manager)} where name = {name.text}")
+}
