@@ -165,5 +165,21 @@ pub Migrations is db.Schema {
         create unique index source_in_any_case on source (lower(name))
         """,
     ),
+
+    // Only an upload that covers a stretch of a source may be empty.
+    db.step(
+      "add_upload_stretch",
+      """
+        alter table upload
+          add column source text references source,
+          add column covers_from timestamptz check ((covers_from is null) = (source is null)),
+          add column covers_to timestamptz check ((covers_to is null) = (source is null)),
+          add check (covers_from < covers_to),
+          alter column first_at drop not null,
+          alter column last_at drop not null,
+          add check (last_at is not null or source is not null);
+        create index upload_by_source on upload (source, covers_to)
+        """,
+    ),
   ]
 }

@@ -12,7 +12,7 @@ import ./amounts { Amount, Quantity }
 import ./catalog { Stocked }
 import ./model { Action, Food, Model, Nudge, When }
 import ./scenes { add, add_items, add_menu, count, evening, hire, owner, refusal }
-import ./pizzeria { june, set_source }
+import ./pizzeria { cover, june, set_source }
 
 with scenarios
 with Keys, KeyChecks = scenes.test_keys()
@@ -666,6 +666,111 @@ test "sources are for managers, and not for cooks" {
   })
 }
 
+// ## Uploads that cover a stretch of a source
+
+test "an empty upload needs a source, and is listed by the end of its stretch" {
+  with_server(() => {
+    pizzeria.open_with_a_day_missing()
+    expect cover("c", "till", june(5), june(6)).status() == 204
+    empty = pizzeria.sell("d", [], 1)
+    expect empty.status() == 422 and empty.text_at("code") == "no_sales"
+    expect pizzeria.uploads() == ["b", "c", "a"]
+
+    expect pizzeria.sell("old", [june(1)], 1).status() == 204
+    first = owner().get("/sales?limit=2")
+    expect first.json_at("items")
+      == `[{"name":"b","sales":1,"first_at":"2026-06-08T00:00:00.000Z","last_at":"2026-06-08T00:00:00.000Z",`
+        + `"source":"till","from":"2026-06-06T00:00:00.000Z","to":"2026-06-09T00:00:00.000Z"},`
+        + `{"name":"c","sales":0,"source":"till","from":"2026-06-05T00:00:00.000Z","to":"2026-06-06T00:00:00.000Z"}]`
+    second = owner().get("/sales?limit=2&after={first.text_at("next")}")
+    expect second.text_at("items.0.name") == "a"
+    expect second.json_at("items.1")
+      == `{"name":"old","sales":1,"first_at":"2026-06-01T00:00:00.000Z","last_at":"2026-06-01T00:00:00.000Z"}`
+  })
+}
+
+test "an upload gives all three of its source and times, in order, from 1970 up to a day ahead" {
+  with_server(() => {
+    pizzeria.add_till()
+    fields = [`"source":"till",`, `"from":"2026-06-02T00:00:00Z",`, `"to":"2026-06-03T00:00:00Z",`]
+    sales = `"sales":[{"at":"2026-06-03T00:00:00Z","dish":"pizza","servings":1}]}`
+    for one in fields {
+      for given in [Text(one), fields.join("").replace(one, "")] {
+        expect owner().put("/sales/a", "\{{given}{sales}").status() == 400
+      }
+    }
+
+    expect cover("a", "till", june(3), june(3)).status() == 400
+    expect cover("a", "till", june(4), june(3)).status() == 400
+    expect cover("a", "till", Moment.epoch() - 1us, june(3)).status() == 400
+    expect cover("a", "till", june(3), Clock.now() + 24h + 1m).status() == 400
+    expect pizzeria.uploads() == []
+    expect cover("a", "till", june(3), Clock.now() + 24h).status() == 204
+  })
+}
+
+test "a source's time is covered once, however the upload is named" {
+  with_server(() => {
+    pizzeria.open_with_a_day_missing()
+    expect refusal(cover("a-again", "till", june(2), june(5), [(june(4), 40)]), 409) == "overlap: a"
+    expect cover("a", "till", june(2), june(5), [(june(4), 40)]).status() == 204
+    expect refusal(cover("c", "till", june(4), june(7)), 409) == "overlap: a"
+    expect refusal(cover("c", "till", june(5) - 1us, june(6)), 409) == "overlap: a"
+    expect refusal(cover("c", "till", june(5), june(6) + 1us), 409) == "overlap: b"
+    expect refusal(cover("a", "till", june(2), june(7)), 409) == "overlap: b"
+    expect pizzeria.uploads() == ["b", "a"]
+
+    expect set_source("app", june(2)).status() == 204
+    expect cover("c", "app", june(2), june(9)).status() == 204
+  })
+}
+
+test "of two uploads for a source that are sent at once, both are kept unless they overlap" {
+  (from, second_status, kept) = each((5, 409, 3), (9, 204, 4))
+  with_server(() => {
+    pizzeria.open_with_a_day_missing()
+    days = [5, from]
+    statuses = simulate(only: [], () => tasks.map_index(2, at => {
+      cover("c{at}", "till", june(days[at]), june(days[at] + 1)).status()
+    }))
+
+    expect statuses.sorted() == [204, second_status] and pizzeria.uploads().size == kept
+  })
+}
+
+test "an upload has to fit its stretch and its source, which stays while it's named" {
+  with_server(() => {
+    pizzeria.open_with_a_day_missing()
+    (before, listed) = (owner().get("/report").body, owner().get("/sales").body)
+    for at in [june(5), june(6) + 1us] {
+      expect refusal(cover("c", "till", june(5), june(6), [(at, 1)])) == "outside_upload: c"
+    }
+
+    expect refusal(cover("c", "till", june(1), june(2))) == "outside_source: till"
+    expect refusal(cover("a", "till", june(2) - 1us, june(5))) == "outside_source: till"
+    expect refusal(cover("c", "tll", june(5), june(6))) == "unknown_source: tll"
+    expect refusal(cover("c", "Till", june(5), june(6))) == "unknown_source: Till"
+    expect owner().delete("/sources/till").status() == 409
+    expect owner().get("/report").body == before and owner().get("/sales").body == listed
+
+    for name in ["a", "b"] { expect owner().delete("/sales/{name}").status() == 204 }
+    expect owner().delete("/sources/till").status() == 204
+  })
+}
+
+test "a sale needs a source just while one is due" {
+  with_server(() => {
+    pizzeria.open_with_a_day_missing()
+    expect refusal(pizzeria.sell("new", [june(3)], 1)) == "source_needed: till"
+    expect refusal(pizzeria.sell("a", [june(1), june(2) + 1us], 1)) == "source_needed: till"
+    expect pizzeria.sell("old", [june(2)], 1).status() == 204
+
+    expect set_source("till", june(2), june(9)).status() == 204
+    expect refusal(pizzeria.sell("new", [june(9)], 1)) == "source_needed: till"
+    expect pizzeria.sell("either-side", [june(1), june(9) + 1us], 1).status() == 204
+  })
+}
+
 // ## The report
 
 fn upload(name: Str, sales: [Text]) {
@@ -1075,6 +1180,16 @@ fn set_up_staff(name: Str) -> Customer {
       "PUT",
       "/sources/NAME-spare",
       `{"from":"2025-01-01T00:00:00Z","until":"2025-02-01T00:00:00Z"}`,
+    ),
+    (
+      "PUT",
+      "/sources/NAME",
+      `{"from":"2026-MONTH-01T00:00:00Z","until":"2026-MONTH-20T00:00:00Z"}`,
+    ),
+    (
+      "PUT",
+      "/sales/NAME-closed",
+      `{"source":"NAME","from":"2026-MONTH-02T00:00:00Z","to":"2026-MONTH-03T00:00:00Z","sales":[]}`,
     ),
     ("POST", "/counts", `{"at":"2027-MONTH-01T00:00:00Z",LINES}`),
     ("POST", "/counts", `{AT,LINES}`),

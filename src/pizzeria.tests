@@ -20,12 +20,11 @@ pub fn change_recipe(from: Moment, quantity: Quantity) {
   expect owner().put("/dishes/pizza/recipe", body.finish()).status() == 204
 }
 
-pub fn sell(upload: Str, times: [Moment], servings: Int) -> Reply {
-  sales = times.map(at => {
-    json.object().put("at", at).put("dish", "pizza").put("servings", servings).finish()
-  })
+data Sale is json.Json { at: Moment, dish: Text, servings: Int }
 
-  owner().put("/sales/{upload.percent_encode()}", `{"sales":[` + sales.join(",") + "]}")
+pub fn sell(upload: Str, times: [Moment], servings: Int) -> Reply {
+  sales = times.map(at => Sale { at, dish: "pizza", servings })
+  owner().put("/sales/{upload.percent_encode()}", json.object().put("sales", sales).finish())
 }
 
 pub fn set_source(name: Str, from: Moment, until: Moment? = none) -> Reply {
@@ -34,19 +33,59 @@ pub fn set_source(name: Str, from: Moment, until: Moment? = none) -> Reply {
   owner().put("/sources/{name.percent_encode()}", body.finish())
 }
 
+// Uploads all of a source's sales in a stretch, as times and their numbers of pizzas.
+pub fn cover(
+  upload: Str,
+  source: Str,
+  from: Moment,
+  to: Moment,
+  sold: [(Moment, Int)] = [],
+) -> Reply {
+  sales = sold.map(((at, servings)) => Sale { at, dish: "pizza", servings })
+  body = json.object().put("source", source).put("from", from).put("to", to).put("sales", sales)
+  owner().put("/sales/{upload}", body.finish())
+}
+
+// The uploads' names, as they're listed.
+pub fn uploads() -> List<Text> {
+  listed = owner().get("/sales")
+  List.filled_by(listed.int_at("items.size"), at => listed.text_at("items.{at}.name"))
+}
+
 // A pizza takes 0.1 kg of cheese.
 pub fn add_pizza() {
   _ = add("/items", `{"name":"cheese","unit":"kg"}`)
   _ = add("/dishes", `{"name":"pizza","lines":[{"item":"cheese","quantity":0.1}]}`)
 }
 
-// Its last week expects 20 kg of cheese, at 10.00 each, and has no gap.
-pub fn open() {
-  add_pizza()
+fn buy_cheese() {
   _ = add(
     "/deliveries",
     `{"at":"2026-06-01T00:00:00Z","lines":[{"item":"cheese","quantity":10,"cost":100}]}`,
   )
+}
+
+// A pizza takes 0.2 kg of cheese, at 10.00 each, and the till's sales are due from June 2.
+pub fn add_till() {
+  add_pizza()
+  buy_cheese()
+  change_recipe(Moment.epoch(), 0.2)
+  expect set_source("till", june(2)).status() == 204
+}
+
+// It used 20 kg from June 2 to June 9. The till's uploads explain 18, and leave out June 5 to 6.
+pub fn open_with_a_day_missing() {
+  add_till()
+  _ = count(june(2), 50)
+  _ = count(june(9), 30)
+  expect cover("a", "till", june(2), june(5), [(june(4), 40)]).status() == 204
+  expect cover("b", "till", june(6), june(9), [(june(8), 50)]).status() == 204
+}
+
+// Its last week expects 20 kg of cheese, at 10.00 each, and has no gap.
+pub fn open() {
+  add_pizza()
+  buy_cheese()
   change_recipe(june(15), 0.2)
   _ = count(june(16), 50)
   _ = count(june(23), 30)

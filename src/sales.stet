@@ -9,9 +9,11 @@ import server/owned
 import server/verbs { Verbs }
 import ./access { Manager }
 import ./amounts { Name }
+import ./coverage { Stretch }
 import ./dishes
 import ./menu { Dish, Menu, Served }
 import ./refusals
+import ./sources
 import ./stocking
 
 pub fn add_routes(edit router: http.Router<Text>) {
@@ -35,7 +37,22 @@ data Sale {
   without: List<Name> = [],
 }
 
-data Upload is Json { sales: List<Sale> }
+data Upload is Json {
+  sales: List<Sale>,
+  source: Name? = none,
+  from: Moment? = none,
+  to: Moment? = none,
+}
+
+// The stretch for which it has all of a source's sales.
+fn Upload.covers(self, now: Moment) -> Stretch? {
+  if @source is none and @from is none and @to is none { return none }
+  (some(source), some(from), some(to)) = (@source, @from, @to)
+    else fail error.bad_request("give all of `source`, `from` and `to`, or none")
+  sources.check_times(from, to)
+  refusals.check_has_happened(to, now)
+  Stretch { source, from, to }
+}
 
 const max_extras = 20
 
@@ -108,8 +125,12 @@ fn check_name(manager: Manager, edit tx: Tx, upload: Text) {
 }
 
 fn save_upload(manager: Manager, edit tx: Tx, upload: Name, body: Upload) {
-  error.check(not body.sales.is_empty(), "there has to be at least one sale")
   (known, now) = (dishes.load(edit tx), Clock.now())
+  covers = body.covers(now)
+  if covers is none and body.sales.is_empty() {
+    fail error.new(422, "an upload with no source needs at least one sale", code: "no_sales")
+  }
+
   rows = body.sales.flat_map(sale => sale.served(known, now)).map(served => {
     SaleRow {
       upload,
@@ -122,21 +143,47 @@ fn save_upload(manager: Manager, edit tx: Tx, upload: Name, body: Upload) {
 
   check_name(manager, edit tx, upload)
   times = body.sales.map(sale => sale.at)
+  match covers {
+    some(stretch) => sources.check_covering(manager, edit tx, upload, stretch, times)
+    none => sources.check_none_is_due(manager, edit tx, times)
+  }
+
   tx.execute("""
-    insert into {access.uploads(manager)} (name, sales, first_at, last_at)
-    values ({upload}, {times.size}, {times.min()}, {times.max()})
+    insert into {access.uploads(manager)}
+      (name, sales, first_at, last_at, source, covers_from, covers_to)
+    values ({upload}, {times.size}, {times.min()}, {times.max()},
+      {covers?.source}, {covers?.from}, {covers?.to})
     on conflict (name) do update
-    set sales = excluded.sales, first_at = excluded.first_at, last_at = excluded.last_at
+    set sales = excluded.sales, first_at = excluded.first_at, last_at = excluded.last_at,
+      source = excluded.source, covers_from = excluded.covers_from, covers_to = excluded.covers_to
     """)
   tx.execute("delete from {access.sales(manager)} where upload = {upload}")
   _ = tx.insert_all(access.sales(manager), rows)
   stocking.check_sales(edit tx, access.sales(manager).read_only().where("upload = {upload}"))
 }
 
-data Uploaded is Json, Row { name: Text, sales: Int, first_at: Moment, last_at: Moment }
+data Uploaded {
+  name: Text,
+  sales: Int,
+  first_at: Moment?,
+  last_at: Moment?,
+  source: Text?,
+  from: Moment?,
+  to: Moment?,
+  listed_at: Moment?,  // its last sale, or if it has none, the end of its stretch
+}
+
+Uploaded is Json { skip listed_at }
+
+Uploaded is Row {
+  from as "covers_from"
+  to as "covers_to"
+}
 
 fn list_uploads(manager: Manager, edit tx: Tx, paging: owned.Wanted<100>) -> Page<Uploaded> {
-  tx.page<Uploaded>(access.uploads(manager), "last_at desc, name desc", paging.page())
+  rows: sql.Rows<Uploaded> =
+    "select *, coalesce(last_at, covers_to) as listed_at from {access.uploads(manager)}"
+  tx.page<Uploaded>(rows, "listed_at desc, name desc", paging.page())
 }
 
 fn remove_upload(manager: Manager, edit tx: Tx, upload: Name) {

@@ -1,4 +1,5 @@
-// The routes for where sales come from.
+// The routes for where sales come from, and the checks that keep sources and uploads in agreement.
+// Those hold for requests that arrive at once because transactions are serializable.
 import error
 import json { Json }
 import server/db { Tx }
@@ -6,7 +7,7 @@ import server/http { WithSlashes }
 import server/verbs { Verbs }
 import ./access { Manager }
 import ./amounts { NewName }
-import ./coverage { Source }
+import ./coverage { Source, Stretch }
 import ./refusals
 
 pub fn add_routes(edit router: http.Router<Text>) {
@@ -27,7 +28,7 @@ fn list_sources(manager: Manager, edit tx: Tx) -> SourceList {
   SourceList { sources: load(manager, edit tx) }
 }
 
-fn check_times(from: Moment, end: Moment?) {
+pub fn check_times(from: Moment, end: Moment?) {
   error.check(from >= Moment.epoch(), "a time can't be before 1970")
   if end is some(last) { error.check(from < last, "it has to start before it ends") }
 }
@@ -60,6 +61,57 @@ fn save_source(manager: Manager, edit tx: Tx, name: WithSlashes, span: Span) {
   }
 }
 
+// A foreign key refuses this while an upload names the source.
 fn remove_source(manager: Manager, edit tx: Tx, name: WithSlashes) {
   tx.must_change("delete from {access.sources(manager)} where name = {name.text}")
+}
+
+// ## Uploads
+
+// Call this before saving an upload that covers a stretch, and has sales at these times.
+pub fn check_covering(
+  manager: Manager,
+  edit tx: Tx,
+  upload: Text,
+  stretch: Stretch,
+  times: [Moment],
+) {
+  known = load(manager, edit tx)
+  source = known.first_where(one => one.name == stretch.source)
+    else fail refusals.about(stretch.source, "there's no such source", "unknown_source")
+  if not times.all(at => stretch.has(at)) {
+    fail refusals.about(upload, "a sale is outside the times that it covers", "outside_upload")
+  }
+
+  if not stretch.is_inside(source) {
+    fail refusals.about(source.name, "the upload goes outside this source's span", "outside_source")
+  }
+
+  earliest = tx.one<Text>("""
+    select name from {access.uploads(manager)}
+    where source = {source.name} and name <> {upload}
+      and covers_to > {stretch.from} and covers_from < {stretch.to}
+    order by covers_to limit 1
+    """)
+  if earliest is some(other) {
+    fail refusals.about(
+      other,
+      "this upload covers some of that time already",
+      "overlap",
+      status: 409,
+    )
+  }
+}
+
+// Call this before saving an upload that has no source, and has sales at these times.
+pub fn check_none_is_due(manager: Manager, edit tx: Tx, times: [Moment]) {
+  for source in load(manager, edit tx) {
+    if times.any(at => source.is_due(at)) {
+      fail refusals.about(
+        source.name,
+        "a sale in this source's span needs a source",
+        "source_needed",
+      )
+    }
+  }
 }
