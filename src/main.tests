@@ -771,6 +771,48 @@ test "a sale needs a source just while one is due" {
   })
 }
 
+test "a span that would put a saved upload at fault is refused, and names it" {
+  with_server(() => {
+    pizzeria.open_with_a_day_missing()
+    expect pizzeria.sell("old", [june(2)], 1).status() == 204
+    listed = owner().get("/sources").body
+
+    expect refusal(set_source("till", june(2), june(8))) == "outside_source: b"
+    expect refusal(set_source("till", june(2), june(9) - 1us)) == "outside_source: b"
+    expect refusal(set_source("till", june(2) + 1us, june(8))) == "outside_source: a"
+    expect refusal(set_source("till", june(1))) == "source_needed: old"
+    expect refusal(set_source("app", june(1), june(2))) == "source_needed: old"
+    expect owner().get("/sources").body == listed
+
+    expect set_source("till", june(2), june(9)).status() == 204
+    expect pizzeria.sell("old", [june(1), june(10)], 1).status() == 204
+    expect set_source("app", june(1), june(10) - 1us).status() == 204
+  })
+}
+
+type Clash = span_and_plain_upload | span_and_stretch | removal_and_stretch
+
+test "of a change to a source and an upload that are at odds and sent at once, just one is kept" {
+  clash = each(Clash.all)
+  with_server(() => {
+    pizzeria.add_till()
+    statuses = simulate(only: [], () => tasks.map_index(2, at => {
+      reply = match (clash, at) {
+        (:span_and_plain_upload, 0) => set_source("app", june(1))
+        (:span_and_plain_upload, _) => pizzeria.sell("a", [june(2)], 1)
+        (:span_and_stretch, 0) => set_source("till", june(2), june(3))
+        (:removal_and_stretch, 0) => owner().delete("/sources/till")
+        else => cover("a", "till", june(2), june(5))
+      }
+
+      reply.status()
+    }))
+
+    refused = if clash is :removal_and_stretch { 409 } else { 422 }
+    expect statuses == if pizzeria.uploads().is_empty() { [204, 422] } else { [refused, 204] }
+  })
+}
+
 // ## The report
 
 fn upload(name: Str, sales: [Text]) {

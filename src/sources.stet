@@ -48,6 +48,35 @@ fn check_name(manager: Manager, edit tx: Tx, name: Text) {
 
 data Span is Json { from: Moment, until: Moment? = none }
 
+fn check_saved_uploads(manager: Manager, edit tx: Tx, source: Text, span: Span) {
+  outside = tx.one<Text>("""
+    select name from {access.uploads(manager)}
+    where source = {source} and (covers_from < {span.from} or covers_to > {span.until})
+    order by covers_to limit 1
+    """)
+  if outside is some(upload) {
+    fail refusals.about(upload, "this upload goes outside that span", "outside_source")
+  }
+
+  // An upload may have sales on both sides of the span, and none in it.
+  unsourced = tx.one<Text>("""
+    select name from {access.uploads(manager)}
+    where source is null and last_at > {span.from}
+      and exists (
+        select 1 from {access.sales(manager)}
+        where sale.upload = upload.name
+          and sale.at > {span.from} and sale.at <= coalesce({span.until}, sale.at))
+    order by first_at, name limit 1
+    """)
+  if unsourced is some(upload) {
+    fail refusals.about(
+      upload,
+      "this upload has no source, and a sale in that span",
+      "source_needed",
+    )
+  }
+}
+
 fn save_source(manager: Manager, edit tx: Tx, name: WithSlashes, span: Span) {
   check_times(span.from, span.until)
   check_name(manager, edit tx, name.text)
@@ -59,6 +88,8 @@ fn save_source(manager: Manager, edit tx: Tx, name: WithSlashes, span: Span) {
   if load(manager, edit tx).size > max_sources {
     fail error.conflict("there are 20 sources already", code: "full")
   }
+
+  check_saved_uploads(manager, edit tx, name.text, span)
 }
 
 // A foreign key refuses this while an upload names the source.
