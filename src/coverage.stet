@@ -16,9 +16,45 @@ pub fn Source.is_due(self, at: Moment) -> Bool { @from < at <= (@until else at) 
 
 // Some of a source's time: from just after `from`, up to and including `to`.
 pub data Stretch { source: Text, from: Moment, to: Moment } where from < to
+pub Stretch is Json
+
+pub Stretch is Row {
+  from as "covers_from"
+  to as "covers_to"
+}
 
 pub fn Stretch.has(self, at: Moment) -> Bool { @from < at <= @to }
 
 pub fn Stretch.is_inside(self, source: Source) -> Bool {
   source.from <= @from and source.is_due(@to)
+}
+
+// The sources, and the stretches that their uploads cover, in any order.
+pub data Coverage { sources: List<Source> = [], uploaded: List<Stretch> = [] }
+
+fn Coverage.missing_from(self, source: Source, from: Moment, to: Moment) -> List<Stretch> {
+  end = min(to, source.until else to)
+  var found = List<Stretch>(), reached = max(from, source.from)
+  for upload in @uploaded.filter(one => one.source == source.name).sorted_by(one => one.from) {
+    stop = min(upload.from, end)
+    if reached < stop {
+      found.push(Stretch { source: source.name, from: reached, to: stop })
+    }
+
+    reached = max(reached, upload.to)
+  }
+
+  if reached < end {
+    found.push(Stretch { source: source.name, from: reached, to: end })
+  }
+
+  found
+}
+
+// Each longest stretch between these times for which a source's sales are due and not uploaded.
+pub fn Coverage.missing(self, from: Moment, to: Moment) -> List<Stretch> {
+  var found = List<Stretch>()
+  for source in @sources { found.append(@missing_from(source, from, to)) }
+  found.sort_by(stretch => (stretch.from, stretch.source[..]))
+  found
 }

@@ -1068,6 +1068,84 @@ test "an upgrade drops a saved span that a sale contradicts, so the sauce is unk
   })
 }
 
+// ## Missing sales
+
+test "a day that nobody uploaded is missing, until someone does" {
+  with_server(() => {
+    pizzeria.open_with_a_day_missing()
+    found = owner().get("/report")
+    expect found.json_at("missing_sales")
+      == `[{"source":"till","from":"2026-06-05T00:00:00.000Z","to":"2026-06-06T00:00:00.000Z"}]`
+
+    expect cover("c", "till", june(5), june(6), [(june(6), 10)]).status() == 204
+    expect pizzeria.missing_sales() == []
+    expect pizzeria.report() == "expected 20.000, gap 0.000, cost 0.00"
+
+    for name in ["c", "b"] { expect owner().delete("/sales/{name}").status() == 204 }
+    expect pizzeria.missing_sales() == ["till 05-09"]
+  })
+}
+
+test "a day when the restaurant was closed has no sales, and none missing" {
+  with_server(() => {
+    pizzeria.open_with_a_day_missing()
+    expect cover("c", "till", june(5), june(6)).status() == 204
+    expect pizzeria.missing_sales() == []
+    expect pizzeria.report() == "expected 18.000, gap 2.000, cost 20.00"
+  })
+}
+
+test "each source's sales are missing by themselves, and add up once they're there" {
+  with_server(() => {
+    pizzeria.open_with_a_day_missing()
+    expect set_source("app", june(7), june(12)).status() == 204
+    expect pizzeria.missing_sales() == ["till 05-06", "app 07-09"]
+
+    expect cover("c", "till", june(5), june(6), [(june(6), 10)]).status() == 204
+    expect cover("d", "app", june(7), june(12), [(june(8), 5), (june(11), 7)]).status() == 204
+    expect pizzeria.missing_sales() == []
+    expect pizzeria.report() == "expected 21.000, gap -1.000, cost -10.00"
+  })
+}
+
+test "what an upload covered is missing again, once it's replaced by one that doesn't" {
+  with_server(() => {
+    pizzeria.open_with_a_day_missing()
+    expect set_source("app", june(2), june(4)).status() == 204
+    expect cover("b", "app", june(3), june(4)).status() == 204
+    expect pizzeria.missing_sales() == ["app 02-03", "till 05-09"]
+
+    expect pizzeria.sell("a", [june(1)], 1).status() == 204
+    expect pizzeria.missing_sales() == ["app 02-03", "till 02-09"]
+  })
+}
+
+test "an earlier build's uploads may overlap or skip a day, and are reported as they were" {
+  saved: Sql = """
+    insert into item (name, unit) values ('cheese', 'kg');
+    insert into dish values ('pizza');
+    insert into dish_line values ('pizza', 'epoch', 'cheese', 0.2);
+    insert into upload values ('a', 2, '2026-06-03Z', '2026-06-05Z'), ('b', 2, '2026-06-04Z', '2026-06-08Z');
+    insert into sale select name, unnest(array[first_at, last_at]), 'pizza', 20, '[]' from upload
+    """
+  test_db.run(main, database.Migrations.steps[..12], inserts: [saved], () => {
+    _ = pizzeria.count(june(2), 50)
+    _ = pizzeria.count(june(9), 30)
+    expect owner().get("/sources").body == `{"sources":[]}`
+    expect owner().get("/report").body
+      == `{"from":"2026-06-02T00:00:00.000Z","to":"2026-06-09T00:00:00.000Z","gaps":[`
+        + `{"ingredient":"cheese","unit":"kg","gap_cost":null,"waste_cost":null,"unit_cost":null,`
+        + `"amounts":{"opening":50.000,"delivered":0.000,"closing":30.000,"used":20.000,`
+        + `"expected":16.000,"wasted":0.000,"gap":4.000,"rounding":0.000,"batch_excess":0.000},`
+        + `"missing":{"opening":[],"closing":[]},"trend":{"periods":1,"dishes":null}}],`
+        + `"unknown":[],"missing_sales":[]}`
+
+    expect pizzeria.sell("a", [june(3), june(5)], 30).status() == 204
+    expect owner().delete("/sales/b").status() == 204
+    expect pizzeria.report() == "expected 12.000, gap 8.000, cost null"
+  })
+}
+
 // ## The SQL against a plain model
 
 test "the report on any two counts takes just the records and sales between them" (

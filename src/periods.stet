@@ -1,5 +1,6 @@
 // Sorts what was recorded and sold into the periods between counts.
 import ./amounts { Amount, Line }
+import ./coverage { Coverage }
 import ./journal { Batch, Count, Delivery, Purchase, Waste }
 import ./menu { Menu, Served }
 import ./usage { Flows, Tally, TooLarge, Total, units_of }
@@ -11,6 +12,7 @@ pub data History {
   batches: List<Batch> = [],
   waste: List<Waste> = [],
   sales: List<Served> = [],
+  coverage: Coverage = Coverage {},
 }
 
 pub data Period { flows: Flows = Flows {}, servings: Map<Text, Int> = Map() }

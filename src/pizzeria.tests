@@ -107,3 +107,13 @@ pub fn report(query: Str = "") -> Text {
   gap = found.json_at("gaps.0.amounts.gap")
   "expected {expected}, gap {gap}, cost {found.json_at("gaps.0.gap_cost")}"
 }
+
+// Each as its source and two days of June, such as "till 05-06".
+pub fn missing_sales() -> List<Text> {
+  found = owner().get("/report")
+  List.filled_by(found.int_at("missing_sales.size"), at => {
+    entry = "missing_sales.{at}"
+    days = ["from", "to"].map(end => Text(found.text_at("{entry}.{end}")[8..10]))
+    "{found.text_at("{entry}.source")} {days.join("-")}"
+  })
+}

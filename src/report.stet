@@ -2,6 +2,7 @@
 import json { Json }
 import ./amounts { Amount, Line, Money }
 import ./catalog { Catalog }
+import ./coverage { Stretch }
 import ./journal { Batch, Count }
 import ./menu { Menu }
 import ./periods { History }
@@ -29,7 +30,14 @@ pub data Entry {
 pub Entry is Json { writes_null = true }
 
 // Each raw ingredient is in one of the two lists.
-pub data Report { from: Moment, to: Moment, gaps: List<Entry>, unknown: List<Entry> }
+pub data Report {
+  from: Moment,
+  to: Moment,
+  gaps: List<Entry>,
+  unknown: List<Entry>,
+  missing_sales: List<Stretch>,
+}
+
 pub Report is Json
 
 // Losses come before surpluses, and gaps that have no price come last.
@@ -274,7 +282,8 @@ pub fn build(
     if entry.amounts.gap is none { unknown.push(entry) } else { gaps.push(entry) }
   }
 
-  Report { from: opening.at, to: closing.at, gaps: rank(gaps), unknown }
+  missing_sales = history.coverage.missing(opening.at, closing.at)
+  Report { from: opening.at, to: closing.at, gaps: rank(gaps), unknown, missing_sales }
 }
 
 // ## A kitchen that follows its recipes

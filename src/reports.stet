@@ -12,6 +12,7 @@ import ./periods { History }
 import ./records
 import ./report { Report }
 import ./sales
+import ./sources
 import ./usage { TooLarge }
 
 pub fn add_routes(edit router: http.Router<Text>) {
@@ -47,6 +48,7 @@ fn gather(manager: Manager, edit tx: Tx, wanted: Wanted) -> Facts {
 
   var history = records.load(edit tx, times)
   history.sales = sales.load(manager, edit tx, times)
+  history.coverage = sources.load_coverage(manager, edit tx, times[0], to)
   Facts { known: items.load(edit tx), dishes: dishes.load(edit tx), history, from }
 }
 

@@ -7,7 +7,7 @@ import server/http { WithSlashes }
 import server/verbs { Verbs }
 import ./access { Manager }
 import ./amounts { NewName }
-import ./coverage { Source, Stretch }
+import ./coverage { Coverage, Source, Stretch }
 import ./refusals
 
 pub fn add_routes(edit router: http.Router<Text>) {
@@ -145,4 +145,15 @@ pub fn check_none_is_due(manager: Manager, edit tx: Tx, times: [Moment]) {
       )
     }
   }
+}
+
+// ## Loading them for a report
+
+// Has each upload that covers any of the time between these two.
+pub fn load_coverage(manager: Manager, edit tx: Tx, from: Moment, to: Moment) -> Coverage {
+  uploaded = tx.all<Stretch>("""
+    select source, covers_from, covers_to from {access.uploads(manager)}
+    where source is not null and covers_from < {to} and covers_to > {from}
+    """)
+  Coverage { sources: load(manager, edit tx), uploaded }
 }
