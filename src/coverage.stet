@@ -25,12 +25,29 @@ pub Stretch is Row {
 
 pub fn Stretch.has(self, at: Moment) -> Bool { @from < at <= @to }
 
+pub fn Stretch.overlaps(self, from: Moment, to: Moment) -> Bool { max(@from, from) < min(@to, to) }
+
 pub fn Stretch.is_inside(self, source: Source) -> Bool {
   source.from <= @from and source.is_due(@to)
 }
 
 // The sources, and the stretches that their uploads cover, in any order.
 pub data Coverage { sources: List<Source> = [], uploaded: List<Stretch> = [] }
+
+// The source's sales are due at that moment, and none of its uploads covers it.
+pub spec fn Coverage.lacks(self, source: Source, at: Moment) -> Bool {
+  source.from < at
+    and (if source.until is some(last) { at <= last })
+    and every upload in @uploaded {
+      not (upload.source == source.name and upload.from < at <= upload.to)
+    }
+}
+
+pub spec fn Coverage.lacks_any(self, from: Moment, to: Moment) -> Bool {
+  any at: Moment {
+    from < at <= to and any source in @sources { @lacks(source, at) }
+  }
+}
 
 fn Coverage.missing_from(self, source: Source, from: Moment, to: Moment) -> List<Stretch> {
   end = min(to, source.until else to)

@@ -1076,6 +1076,12 @@ test "a day that nobody uploaded is missing, until someone does" {
     found = owner().get("/report")
     expect found.json_at("missing_sales")
       == `[{"source":"till","from":"2026-06-05T00:00:00.000Z","to":"2026-06-06T00:00:00.000Z"}]`
+    expect found.json_at("gaps") == "[]"
+    expect found.json_at("unknown")
+      == `[{"ingredient":"cheese","unit":"kg","gap_cost":null,"waste_cost":0.00,"unit_cost":10.000000,`
+        + `"amounts":{"opening":50.000,"delivered":0.000,"closing":30.000,"used":20.000,`
+        + `"expected":null,"wasted":0.000,"gap":null,"rounding":null,"batch_excess":0.000},`
+        + `"missing":{"opening":[],"closing":[]},"trend":{"periods":1,"dishes":null}}]`
 
     expect cover("c", "till", june(5), june(6), [(june(6), 10)]).status() == 204
     expect pizzeria.missing_sales() == []
@@ -1083,6 +1089,19 @@ test "a day that nobody uploaded is missing, until someone does" {
 
     for name in ["c", "b"] { expect owner().delete("/sales/{name}").status() == 204 }
     expect pizzeria.missing_sales() == ["till 05-09"]
+  })
+}
+
+test "sales that are missing just outside a report's period leave its gaps known" {
+  with_server(() => {
+    pizzeria.open_with_a_day_missing()
+    (fifth, sixth) = (pizzeria.count(june(5), 41), pizzeria.count(june(6), 40))
+    expect pizzeria.report("closing={fifth}") == "expected 8.000, gap 1.000, cost 10.00"
+    expect pizzeria.report() == "expected 10.000, gap 0.000, cost 0.00"
+    expect pizzeria.missing_sales() == []
+    for query in ["closing={sixth}", "opening={fifth}"] {
+      expect owner().get("/report?{query}").json_at("gaps") == "[]"
+    }
   })
 }
 

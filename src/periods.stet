@@ -101,10 +101,11 @@ pub spec fn History.adds_up_to(
   to: Moment,
 ) -> Bool {
   period.has_totals_of(@deliveries, @batches, @waste, @sales, dishes, from, to)
+    and period.flows.lacks_sales == @coverage.lacks_any(from, to)
 }
 
 pub spec fn History.flows_are(self, flows: Flows, dishes: Menu, from: Moment, to: Moment) -> Bool {
-  every item: Text {
+  flows.lacks_sales == @coverage.lacks_any(from, to) and every item: Text {
     units_of(flows.delivered, item) == delivered(@deliveries, item, from, to)
       and units_of(flows.batch_inputs, item) == put_in(@batches, item, from, to)
       and units_of(flows.batch_yields, item) == yielded(@batches, item, from, to)
@@ -298,6 +299,12 @@ pub fn History.split(self, dishes: Menu, count_times: [Moment]) -> List<Period> 
     edit period = found[period_of(count_times, served.at) else continue]
     period.servings.get_or_insert(served.dish, 0) += served.servings
     add_served(edit period.flows.sold, dishes, served)
+  }
+
+  missing = @coverage.missing(count_times[0], count_times[count_times.size - 1])
+  for at, edit period in found {
+    (from, to) = (count_times[at], count_times[at + 1])
+    period.flows.lacks_sales = missing.any(stretch => stretch.overlaps(from, to))
   }
 
   found

@@ -158,7 +158,8 @@ fn Basis.entry(self, name: Text, unit: Text, timeline: Timeline) -> Entry {
   claim if succeeds { result.amounts.gap is none or adds_up(result.amounts) }
   claim if succeeds {
     (result.amounts.gap is not none)
-      == (usage.is_counted(recipes.listed(@holders, name), @first)
+      == (not @flows.lacks_sales
+        and usage.is_counted(recipes.listed(@holders, name), @first)
         and usage.is_counted(recipes.listed(@holders, name), @last))
   }
 
@@ -246,9 +247,9 @@ pub fn build(
     }
   }
 
-  // Counts that miss nothing leave nothing unknown.
+  // Counts that miss nothing leave nothing unknown, unless sales are missing.
   claim if succeeds and is_complete(known, opening) and is_complete(known, closing) {
-    result.unknown.is_empty()
+    result.unknown.is_empty() or history.coverage.lacks_any(opening.at, closing.at)
   }
 
   basis = Basis(known, dishes, history, opening, closing)
@@ -270,7 +271,9 @@ pub fn build(
         and is_all_counted(known, entry.ingredient, closing)
     }
 
-    invariant if is_complete(known, opening) and is_complete(known, closing) { unknown.is_empty() }
+    invariant if is_complete(known, opening) and is_complete(known, closing) {
+      unknown.is_empty() or basis.flows.lacks_sales
+    }
 
     if item.recipe is not none { continue }
 

@@ -20,6 +20,9 @@ pub data Flows {
   sold: Tally = Map(),
   wasted: Tally = Map(),
 
+  // Some sales were due and not uploaded, so `sold` may be only a part of what was.
+  lacks_sales: Bool = false,
+
   // These two cover only the batches that say what they used.
   batch_inputs: Tally = Map(),
   batch_yields: Tally = Map(),
@@ -31,7 +34,7 @@ pub data Balance {
   delivered: Amount,
   closing: Amount?,
   used: Amount?,
-  expected: Amount,  // what the sales should have used
+  expected: Amount?,  // what the sales should have used
   wasted: Amount,
   gap: Amount?,          // what was used beyond those two
   rounding: Amount?,     // what's left over because each figure is rounded by itself
@@ -106,7 +109,13 @@ pub fn balance(holders: [Holder], first: Tally, flows: Flows, last: Tally) -> Ba
     (result.opening is not none) == is_counted(holders, first)
       and (result.closing is not none) == is_counted(holders, last)
       and (result.used is not none) == (is_counted(holders, first) and is_counted(holders, last))
-      and (result.gap is none) == (result.used is none)
+  }
+
+  // So do sales that are missing, but they have no part in what was used.
+  claim if succeeds {
+    (result.expected is none) == flows.lacks_sales
+      and (result.gap is none) == (result.used is none or flows.lacks_sales)
+      and (result.rounding is none) == (result.gap is none)
   }
 
   // The figures add up as they're shown.
@@ -116,10 +125,11 @@ pub fn balance(holders: [Holder], first: Tally, flows: Flows, last: Tally) -> Ba
       and opening + result.delivered - closing == used
   }
 
-  claim if succeeds and result.used is some(used) {
-    result.gap is some(gap)
+  claim if succeeds and result.gap is some(gap) {
+    result.used is some(used)
+      and result.expected is some(expected)
       and result.rounding is some(rounding)
-      and used == result.expected + result.wasted + gap + rounding
+      and used == expected + result.wasted + gap + rounding
       and -0.003 <= rounding <= 0.003
   }
 
@@ -131,8 +141,11 @@ pub fn balance(holders: [Holder], first: Tally, flows: Flows, last: Tally) -> Ba
   claim if succeeds and result.closing is some(closing) { is_nearest(closing, held(holders, last)) }
   claim if succeeds {
     is_nearest(result.delivered, held(holders, flows.delivered))
-      and is_nearest(result.expected, held(holders, flows.sold))
       and is_nearest(result.wasted, held(holders, flows.wasted))
+  }
+
+  claim if succeeds and result.expected is some(expected) {
+    is_nearest(expected, held(holders, flows.sold))
   }
 
   claim if succeeds and result.gap is some(gap) {
@@ -155,7 +168,7 @@ pub fn balance(holders: [Holder], first: Tally, flows: Flows, last: Tally) -> Ba
     delivered: rounded(weigh(holders, flows.delivered)),
     closing: none,
     used: none,
-    expected: rounded(weigh(holders, flows.sold)),
+    expected: if flows.lacks_sales { none } else { rounded(weigh(holders, flows.sold)) },
     wasted: rounded(weigh(holders, flows.wasted)),
     gap: none,
     rounding: none,
@@ -168,12 +181,14 @@ pub fn balance(holders: [Holder], first: Tally, flows: Flows, last: Tally) -> Ba
 
   if at_first is some(before) and at_last is some(after) {
     used = rounded(before) + shown.delivered - rounded(after)
-
-    // The gap comes from unrounded figures, so that rounding can't accuse anyone.
-    gap = rounded(before + expected_change(holders, flows) - after)
     shown.used = used
-    shown.gap = gap
-    shown.rounding = used - shown.expected - shown.wasted - gap
+
+    if shown.expected is some(expected) {
+      // The gap comes from unrounded figures, so that rounding can't accuse anyone.
+      gap = rounded(before + expected_change(holders, flows) - after)
+      shown.gap = gap
+      shown.rounding = used - expected - shown.wasted - gap
+    }
   }
 
   shown

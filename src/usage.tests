@@ -44,6 +44,13 @@ test "a sauce that wasn't counted leaves its ingredients unknown" {
   expect found.opening == 10 and found.closing is none and found.used is none and found.gap is none
 }
 
+test "missing sales leave the gap unknown, and what was used as it is" {
+  flows = Flows { delivered: only("tomato", 20), sold: shelf(3, 5), wasted: only("sauce", 0.5) }
+  whole_period = balance(tomato(), shelf(10, 1), flows, shelf(11, 2))
+  expect balance(tomato(), shelf(10, 1), Flows { ..flows, lacks_sales: true }, shelf(11, 2))
+    == Balance { ..whole_period, expected: none, gap: none, rounding: none }
+}
+
 test "thirds that round differently make no gap" {
   thirds = [Holder { item: "sauce", share: whole / 3 }]
   found = balance(thirds, only("sauce", 2), Flows { sold: only("sauce", 1) }, only("sauce", 1))
