@@ -1081,7 +1081,7 @@ test "a day that nobody uploaded is missing, until someone does" {
       == `[{"ingredient":"cheese","unit":"kg","gap_cost":null,"waste_cost":0.00,"unit_cost":10.000000,`
         + `"amounts":{"opening":50.000,"delivered":0.000,"closing":30.000,"used":20.000,`
         + `"expected":null,"wasted":0.000,"gap":null,"rounding":null,"batch_excess":0.000},`
-        + `"missing":{"opening":[],"closing":[]},"trend":{"periods":1,"dishes":null}}]`
+        + `"missing":{"opening":[],"closing":[]},"trend":{"periods":0,"dishes":null}}]`
 
     expect cover("c", "till", june(5), june(6), [(june(6), 10)]).status() == 204
     expect pizzeria.missing_sales() == []
@@ -1136,6 +1136,45 @@ test "what an upload covered is missing again, once it's replaced by one that do
 
     expect pizzeria.sell("a", [june(1)], 1).status() == 204
     expect pizzeria.missing_sales() == ["app 02-03", "till 02-09"]
+  })
+}
+
+// Four weeks from June 2, of which the third isn't uploaded. Each pizza gets 0.1 kg too much.
+fn trade_for_four_weeks() {
+  pizzeria.add_till()
+  for (day, cheese) in [(2, 50), (9, 47), (23, 29), (30, 20)] {
+    _ = pizzeria.count(june(day), Quantity(cheese))
+  }
+
+  for (day, sold) in [(2, 10), (9, 20), (23, 30)] {
+    expect cover("june-{day}", "till", june(day), june(day + 7), [(june(day + 1), sold)]).status()
+      == 204
+  }
+}
+
+test "a trend leaves out a week whose sales are missing, until they're uploaded" {
+  with_server(() => {
+    trade_for_four_weeks()
+    _ = pizzeria.count(june(16), 41)
+    expect pizzeria.missing_sales() == []
+    expect pizzeria.report() == "expected 6.000, gap 3.000, cost 30.00"
+
+    dishes =
+      `"dishes":[{"dish":"pizza","in_recipe":true,"correlation":1.000,"gap_per_serving":0.100}]}`
+    expect owner().get("/report").json_at("gaps.0.trend") == `{"periods":3,` + dishes
+    expect cover("june-16", "till", june(16), june(23), [(june(17), 40)]).status() == 204
+    expect owner().get("/report").json_at("gaps.0.trend") == `{"periods":4,` + dishes
+  })
+}
+
+test "a trend leaves out the week that a partial count joins to one whose sales are missing" {
+  with_server(() => {
+    trade_for_four_weeks()
+    _ = add("/items", `{"name":"basil","unit":"kg"}`)
+    _ = add("/counts", `{"at":"2026-06-16T00:00:00Z","lines":[{"item":"basil","quantity":1}]}`)
+    found = owner().get("/report")
+    expect found.text_at("gaps.0.ingredient") == "cheese"
+    expect found.json_at("gaps.0.trend") == `{"periods":2,"dishes":null}`
   })
 }
 

@@ -114,10 +114,18 @@ spec fn Timeline.growth(self, holders: [Holder], count: Int) -> Int {
   })
 }
 
+// These counts know the ingredient and none between them does, and no sales are missing.
+spec fn Timeline.is_period(self, holders: [Holder], first: Int, last: Int) -> Bool {
+  0 <= first < last < @shelves.size
+    and last <= @flows.size
+    and is_counted(holders, @shelves[first])
+    and is_counted(holders, @shelves[last])
+    and (every i in first + 1..last { not is_counted(holders, @shelves[i]) })
+    and every i in first..last { not @flows[i].lacks_sales }
+}
+
 spec fn Timeline.is_span(self, holders: [Holder], span: Span) -> Bool {
-  0 <= span.first < span.last < @shelves.size
-    and is_counted(holders, @shelves[span.first])
-    and is_counted(holders, @shelves[span.last])
+  @is_period(holders, span.first, span.last)
     and usage.is_nearest(
       span.gap,
       held(holders, @shelves[span.first])
@@ -127,27 +135,37 @@ spec fn Timeline.is_span(self, holders: [Holder], span: Span) -> Bool {
     )
 }
 
-// A count that leaves the ingredient unknown is passed over, so its two periods become one.
+// A count that leaves the ingredient unknown is passed over, so its two periods become one. A
+// period that lacks any sales is left out.
 fn Timeline.spans(self, holders: [Holder]) -> List<Span> {
   claim if succeeds {
     every span in result { @is_span(holders, span) }
   }
 
   claim if succeeds {
-    every i in 1..result.size { result[i].first == result[i - 1].last }
+    every i in 1..result.size { result[i].first >= result[i - 1].last }
   }
 
   claim if succeeds {
-    result.size == max(@shelves.count(shelves => is_counted(holders, shelves)) - 1, 0)
+    every first: Int, last: Int {
+      if @is_period(holders, first, last) {
+        any span in result { span.first == first and span.last == last }
+      }
+    }
   }
 
   var found = List<Span>(), last_known: Int? = none, expected: i128 = 0
   for at, shelves in @shelves {
     invariant every span in found { @is_span(holders, span) }
-    invariant every i in 1..found.size { found[i].first == found[i - 1].last }
-    invariant if found.last() is some(span) { last_known == span.last }
-    invariant @shelves[..at].count(done => is_counted(holders, done))
-      == found.size + if last_known is none { 0 } else { 1 }
+    invariant every i in 1..found.size { found[i].first >= found[i - 1].last }
+    invariant if found.last() is some(span) { last_known is some(known) and known >= span.last }
+    invariant every i in (last_known else -1) + 1..at { not is_counted(holders, @shelves[i]) }
+    invariant every first: Int, last: Int {
+      if last < at and @is_period(holders, first, last) {
+        any span in found { span.first == first and span.last == last }
+      }
+    }
+
     invariant if last_known is some(first) {
       0 <= first < at
         and is_counted(holders, @shelves[first])
@@ -157,7 +175,7 @@ fn Timeline.spans(self, holders: [Holder]) -> List<Span> {
 
     if at > 0 { expected += usage.expected_change(holders, @flows[at - 1]) }
     counted = usage.stock(holders, shelves) else continue
-    if last_known is some(first) {
+    if last_known is some(first) and not @flows[first..at].any(flows => flows.lacks_sales) {
       found.push(Span { first, last: at, gap: usage.rounded(expected - counted) })
     }
 

@@ -1,4 +1,5 @@
 import ./amounts { Line }
+import ./coverage { Source }
 import ./journal { Count }
 import ./menu { Dish, Served, Version }
 import ./recipes { whole }
@@ -11,6 +12,7 @@ data Stretch {
   soup: Size = 0,
   lost: Int,
   is_counted: Bool = true,
+  is_uploaded: Bool = true,
 }
 
 fn dish(name: Str, item: Str) -> (Text, Dish) {
@@ -25,14 +27,20 @@ fn cheese_trend(stretches: [Stretch]) -> Trend {
   var cheese = stretches.sum(stretch => stretch.pizza + stretch.toast + stretch.lost)
   var history = History { counts: [Count { at, lines: [] }] }
   var shelves: List<Tally> = [Map.of_pairs([("cheese", Amount(cheese))])]
+  history.coverage.sources.push(Source { name: "till", from: at })
   for stretch in stretches {
+    from = at
     at += 24h * stretch.days
+    if stretch.is_uploaded {
+      history.coverage.uploaded.push(coverage.Stretch { source: "till", from, to: at })
+    }
+
     for (name, servings) in [
       ("pizza", stretch.pizza),
       ("toast", stretch.toast),
       ("soup", stretch.soup),
     ] {
-      history.sales.push(Served { at, dish: name, servings })
+      if stretch.is_uploaded { history.sales.push(Served { at, dish: name, servings }) }
     }
 
     cheese -= stretch.pizza + stretch.toast + stretch.lost
@@ -165,4 +173,27 @@ test "a dish that makes all of a gap is named with its excess, however few or ma
       and only.correlation == 1
       and only.gap_per_serving == Ratio(each_serving)
   }
+}
+
+test "a period whose sales are missing changes nothing in a trend, however long it is" (
+  drawn: [(Days, u8, u8, u8, Bool); 7],
+) {
+  stretches = drawn.map(((days, pizza, toast, careless, is_uploaded)) => {
+    Stretch { days, pizza, toast, lost: Int(pizza) + careless, is_uploaded }
+  })
+
+  expect cheese_trend(stretches) == cheese_trend(stretches.filter(one => one.is_uploaded))
+}
+
+test "periods that a count has joined are left out together, if either lacks sales" {
+  is_first_uploaded = each(false, true)
+  trend = cheese_trend([
+    Stretch { pizza: 10, lost: 20 },
+    Stretch { pizza: 30, lost: 5, is_counted: false, is_uploaded: is_first_uploaded },
+    Stretch { pizza: 20, lost: 900, is_uploaded: not is_first_uploaded },
+    Stretch { pizza: 50, lost: 100 },
+    Stretch { pizza: 40, lost: 80 },
+  ])
+  expect trend.periods == 3
+  expect trend.dishes is some([only]) and only.correlation == 1 and only.gap_per_serving == 2
 }
