@@ -10,7 +10,7 @@ import server/test_db
 import server/two_worlds
 import ./amounts { Amount, Quantity }
 import ./catalog { Stocked }
-import ./model { Action, Food, Model, Nudge, When }
+import ./model { Action, Food, Model, Nudge, SourceAction, When }
 import ./scenes { add, add_items, add_menu, count, evening, hire, owner, refusal }
 import ./pizzeria { cover, june, set_source }
 
@@ -1230,6 +1230,27 @@ test "a change is refused just if it would contradict a stocked span" (
     for (action, food, when, is_start) in steps {
       model.act(action)
       model.act(if is_start { :stock(food, when, none) } else { :stock(food, none, when) })
+    }
+
+    model.check_every_report()
+  })
+}
+
+test "sources and uploads are refused just if they disagree, and the report has what's left" (
+  steps: [([SourceAction; 3], Action); 10],
+) {
+  set_time_limit(5m)
+  with_server(() => {
+    var model = Model()
+    for day in 1..=5 {
+      model.act(:count(When { day, nudge: :exactly }, [9, 8, 7, 6], none))
+    }
+
+    model.act_on_source(:set_source(:till, When { day: 2, nudge: :exactly }, none))
+
+    for (on_sources, action) in steps {
+      for one in on_sources { model.act_on_source(one) }
+      model.act(action)
     }
 
     model.check_every_report()

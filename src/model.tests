@@ -8,9 +8,11 @@ import server/scenarios { Reply, kill, start }
 import server/test_db
 import ./amounts { Line, Price, Quantity, Yield }
 import ./catalog { Catalog, Item, Stocked }
+import ./coverage { Coverage, Source, Stretch }
 import ./journal { Batch, Count, Delivery, Purchase, Waste }
 import ./menu { Dish, Menu, Served, Version }
 import ./periods { History }
+import ./pizzeria
 import ./recipes { Recipe }
 import ./report
 import ./scenes { add, evening, owner }
@@ -52,6 +54,16 @@ pub type Action =
   | correct_dip(has_sauce: Bool, Some)
   | stock(Food, from: When?, until: When?)
 
+pub type Channel = till | app
+type Shift = first | second | third | fourth  // The first two are the slots' names too.
+
+// A covering upload's sale is at the end of its stretch, unless it strays.
+pub type SourceAction =
+  | set_source(Channel, from: When, until: When?)
+  | remove_source(Channel)
+  | cover(Shift, Channel, When, When, Order?, strays: Bool)
+  | cover_day(Shift, Channel, Day, Order?)
+
 type Record = count(Count) | delivery(Delivery) | batch(Batch) | waste(Waste)
 
 fn Record.at(self) -> Moment {
@@ -76,6 +88,8 @@ pub type Model {
   dishes: Menu = Map(),
   records: Map<Int, Record> = Map(),
   uploads: Map<Text, List<Sale>> = Map(),
+  sources: Map<Text, Source> = Map(),
+  covered: Map<Text, Stretch> = Map(),  // by the upload's name
 }
 
 fn line(item: Str, quantity: Int) -> Line { Line { item, quantity: Quantity(quantity) } }
@@ -160,19 +174,76 @@ fn Model.contradicts_a_span(self) -> Bool {
     .any(((item, at)) => @is_too_early(item, at) or at > (@known.items[item].stocked.until else at))
 }
 
-// The server has to refuse a change if it would contradict a span, and otherwise accept it.
+// ## Sources
+
+// Every time that a `When` can be, and so some moment of any stretch between two of them.
+fn all_times() -> List<Moment> {
+  List
+    .filled_by(5, at => at + 1)
+    .flat_map(day => Nudge.all.map(nudge => When { day, nudge }.time()))
+}
+
+fn is_within(at: Moment, from: Moment, end: Moment?) -> Bool { from < at and at <= (end else at) }
+
+fn moments_of(stretch: Stretch) -> List<Moment> {
+  all_times().filter(at => is_within(at, stretch.from, stretch.to))
+}
+
+// The code of the first rule about sources that an upload breaks.
+fn Model.fault_of(self, name: Text) -> Text? {
+  times = @uploads[name].map(sale => sale.at)
+  stretch = @covered.get(name) else {
+    is_due = @sources.any((_, source) => times.any(at => is_within(at, source.from, source.until)))
+    return if is_due { "source_needed" } else { none }
+  }
+
+  source = @sources.get(stretch.source) else return "unknown_source"
+  if times.any(at => not moments_of(stretch).has(at)) { return "outside_upload" }
+  if moments_of(stretch).any(at => not is_within(at, source.from, source.until)) {
+    return "outside_source"
+  }
+
+  if @overlapping(name).is_empty() { none } else { "overlap" }
+}
+
+// The other uploads that cover any of the same moments, earliest first.
+fn Model.overlapping(self, name: Text) -> List<Text> {
+  own = @covered[name]
+  found = @covered.keys().filter(other => {
+    other != name
+      and @covered[other].source == own.source
+      and moments_of(@covered[other]).any(at => moments_of(own).has(at))
+  })
+
+  found.sorted_by(other => @covered[other].from)
+}
+
+// ## Telling the server
+
+// The server has to refuse a change if it would put an upload at fault or contradict a span, and
+// otherwise accept it.
 fn Model.settle(edit self, reply: Reply, status: Int, change: fn(edit Model)) {
   var changed = copy self
   change(edit changed)
-  if changed.contradicts_a_span() {
+  at_fault = changed.uploads.keys().filter(name => changed.fault_of(name) is not none)
+  if not at_fault.is_empty() {
+    (code, named) = (reply.text_at("code"), reply.text_at("name"))
+    expect reply.status() == if code == "overlap" { 409 } else { 422 }
+    if changed.sources != @sources {
+      expect changed.fault_of(named) == code
+    } else {
+      sent = at_fault.first_where(name => changed.covered.get(name) != @covered.get(name))
+        else at_fault[0]
+      expect changed.fault_of(sent) == code
+      if code == "overlap" { expect named == changed.overlapping(sent)[0] }
+    }
+  } else if changed.contradicts_a_span() {
     expect reply.status() == 422 and reply.text_at("code").ends_with("_stocked")
   } else {
     expect reply.status() == status
     self = changed
   }
 }
-
-// ## Telling the server
 
 fn Model.record(edit self, record: Record) {
   reply = match record {
@@ -191,9 +262,17 @@ fn Model.record(edit self, record: Record) {
   @settle(reply, 201, model => model.records[id] = record)
 }
 
-fn Model.upload(edit self, name: Str, sales: List<Sale>) {
-  reply = owner().put("/sales/{name}", json.object().put("sales", sales).finish())
-  @settle(reply, 204, model => model.uploads[name] = sales)
+fn Model.upload(edit self, name: Str, sales: List<Sale>, covers: Stretch? = none) {
+  var body = json.object().put("sales", sales)
+  if covers is some(stretch) {
+    body = body.put("source", stretch.source).put("from", stretch.from).put("to", stretch.to)
+  }
+
+  @settle(owner().put("/sales/{name}", body.finish()), 204, model => {
+    model.uploads[name] = sales
+    model.covered.swap_remove(name)
+    if covers is some(stretch) { model.covered[name] = stretch }
+  })
 }
 
 fn Model.sale(self, order: Order) -> Sale {
@@ -247,6 +326,7 @@ pub fn Model.act(edit self, action: Action) {
       expect owner().delete("/sales/{slot.name}").status()
         == if @uploads.has(slot.name) { 204 } else { 404 }
       @uploads.swap_remove(slot.name)
+      @covered.swap_remove(slot.name)
     }
     :change_dish(meal, when, food, other, quantity, replace_later) => {
       var version = Version { from: when.time(), lines: [line(food.name, quantity)] }
@@ -283,6 +363,50 @@ pub fn Model.act(edit self, action: Action) {
       } else {
         @settle(reply, 204, model => model.known.items[food.name].stocked = stocked)
       }
+    }
+  }
+}
+
+pub fn Model.act_on_source(edit self, action: SourceAction) {
+  match action {
+    :set_source(channel, from, until) => {
+      source = Source {
+        name: channel.name,
+        from: from.time(),
+        until: until.map(when => when.time()),
+      }
+
+      reply = pizzeria.set_source(source.name, source.from, source.until)
+      if source.until is some(last) and last <= source.from {
+        expect reply.status() == 400
+      } else {
+        @settle(reply, 204, model => model.sources[source.name] = source)
+      }
+    }
+    :remove_source(channel) => {
+      status = owner().delete("/sources/{channel.name}").status()
+      if @covered.any((_, stretch) => stretch.source == channel.name) {
+        expect status == 409
+      } else {
+        expect status == if @sources.swap_remove(channel.name) is none { 404 } else { 204 }
+      }
+    }
+    :cover(shift, channel, one, other, order, strays) => if one != other {
+      (start, end) = if one.time() < other.time() { (one, other) } else { (other, one) }
+      var sales = List<Sale>()
+      if order is some(drawn) {
+        sales.push(@sale(Order { ..drawn, when: if strays { drawn.when } else { end } }))
+      }
+
+      @upload(shift.name, sales, Stretch {
+        source: channel.name,
+        from: start.time(),
+        to: end.time(),
+      })
+    }
+    :cover_day(shift, channel, day, order) => {
+      (one, next) = (When { day, nudge: :exactly }, When { day: day % 5 + 1, nudge: :exactly })
+      @act_on_source(:cover(shift, channel, one, next, order, false))
     }
   }
 }
@@ -341,6 +465,7 @@ fn Model.report(self, opening: Count, closing: Count) -> Text {
   })
 
   var history = History { counts: recent.last_items(200), sales: @served() }
+  history.coverage = Coverage { sources: @sources.values(), uploaded: @covered.values() }
   if opening.at < history.counts[0].at { history.counts.insert(0, opening) }
 
   for record in @records.values().sorted_by(record => record.at()) {
