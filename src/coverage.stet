@@ -49,10 +49,50 @@ pub spec fn Coverage.lacks_any(self, from: Moment, to: Moment) -> Bool {
   }
 }
 
+// The source lacks all of the stretch, which can't be made longer between these times.
+pub spec fn Coverage.is_longest(
+  self,
+  source: Source,
+  stretch: Stretch,
+  from: Moment,
+  to: Moment,
+) -> Bool {
+  stretch.source == source.name
+    and from <= stretch.from
+    and stretch.to <= to
+    and (every at: Moment {
+      if stretch.from < at <= stretch.to { @lacks(source, at) }
+    })
+    and (stretch.from == from or not @lacks(source, stretch.from))
+    and (stretch.to == to or not @lacks(source, stretch.to + 1us))
+}
+
+pub spec fn lists(stretches: [Stretch], source: Text, at: Moment) -> Bool {
+  any stretch in stretches { stretch.source == source and stretch.from < at <= stretch.to }
+}
+
 fn Coverage.missing_from(self, source: Source, from: Moment, to: Moment) -> List<Stretch> {
+  claim every stretch in result { @is_longest(source, stretch, from, to) }
+  claim every at: Moment {
+    if from < at <= to and @lacks(source, at) { lists(result, source.name, at) }
+  }
+
   end = min(to, source.until else to)
   var found = List<Stretch>(), reached = max(from, source.from)
-  for upload in @uploaded.filter(one => one.source == source.name).sorted_by(one => one.from) {
+  own = @uploaded.filter(one => one.source == source.name).sorted_by(one => one.from)
+  prove every at: Moment {
+    @lacks(source, at) == (source.is_due(at) and every one in own { not (one.from < at <= one.to) })
+  }
+
+  for done, upload in own {
+    invariant reached >= from and reached >= source.from
+    invariant every one in own[..done] { one.to <= reached }
+    invariant reached == from or not @lacks(source, reached)
+    invariant every stretch in found { @is_longest(source, stretch, from, to) }
+    invariant every at: Moment {
+      if from < at <= min(reached, to) and @lacks(source, at) { lists(found, source.name, at) }
+    }
+
     stop = min(upload.from, end)
     if reached < stop {
       found.push(Stretch { source: source.name, from: reached, to: stop })
@@ -70,8 +110,64 @@ fn Coverage.missing_from(self, source: Source, from: Moment, to: Moment) -> List
 
 // Each longest stretch between these times for which a source's sales are due and not uploaded.
 pub fn Coverage.missing(self, from: Moment, to: Moment) -> List<Stretch> {
+  claim every stretch in result {
+    any source in @sources { @is_longest(source, stretch, from, to) }
+  }
+
+  // No moment that's missing goes unmentioned.
+  claim every source in @sources {
+    every at: Moment {
+      if from < at <= to and @lacks(source, at) { lists(result, source.name, at) }
+    }
+  }
+
+  claim every i in 1..result.size {
+    result[i - 1].from < result[i].from
+      or (result[i - 1].from == result[i].from and result[i - 1].source <= result[i].source)
+  }
+
   var found = List<Stretch>()
-  for source in @sources { found.append(@missing_from(source, from, to)) }
+  for done, source in @sources {
+    invariant every stretch in found {
+      any one in @sources { @is_longest(one, stretch, from, to) }
+    }
+
+    invariant every one in @sources[..done] {
+      every at: Moment {
+        if from < at <= to and @lacks(one, at) { lists(found, one.name, at) }
+      }
+    }
+
+    found.append(@missing_from(source, from, to))
+  }
+
   found.sort_by(stretch => (stretch.from, stretch.source[..]))
   found
+}
+
+// What's missing between two times says whether any period between them lacks sales.
+pub proof fn lacks_what_overlaps(
+  coverage: Coverage,
+  first: Moment,
+  last: Moment,
+  missing: [Stretch],
+  from: Moment,
+  to: Moment,
+) {
+  require first <= from and to <= last
+  require every stretch in missing {
+    any source in coverage.sources { coverage.is_longest(source, stretch, first, last) }
+  }
+
+  require every source in coverage.sources {
+    every at: Moment {
+      if first < at <= last and coverage.lacks(source, at) { lists(missing, source.name, at) }
+    }
+  }
+
+  claim missing.any(stretch => stretch.overlaps(from, to)) == coverage.lacks_any(from, to)
+
+  if missing.first_where(stretch => stretch.overlaps(from, to)) is some(stretch) {
+    prove any source in coverage.sources { coverage.lacks(source, min(stretch.to, to)) }
+  }
 }

@@ -302,9 +302,34 @@ pub fn History.split(self, dishes: Menu, count_times: [Moment]) -> List<Period> 
   }
 
   missing = @coverage.missing(count_times[0], count_times[count_times.size - 1])
-  for at, edit period in found {
+  for at in 0..found.size {
+    invariant found.size == count_times.size - 1
+    invariant every i, period in found {
+      period.has_totals_of(
+        @deliveries,
+        @batches,
+        @waste,
+        @sales,
+        dishes,
+        count_times[i],
+        count_times[i + 1],
+      )
+    }
+
+    invariant every i in 0..at {
+      found[i].flows.lacks_sales == @coverage.lacks_any(count_times[i], count_times[i + 1])
+    }
+
     (from, to) = (count_times[at], count_times[at + 1])
-    period.flows.lacks_sales = missing.any(stretch => stretch.overlaps(from, to))
+    proof coverage.lacks_what_overlaps(
+      @coverage,
+      count_times[0],
+      count_times[count_times.size - 1],
+      missing,
+      from,
+      to,
+    )
+    found[at].flows.lacks_sales = missing.any(stretch => stretch.overlaps(from, to))
   }
 
   found

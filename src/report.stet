@@ -156,6 +156,8 @@ spec fn Basis.backs(self, entry: Entry) -> Bool {
 fn Basis.entry(self, name: Text, unit: Text, timeline: Timeline) -> Entry {
   claim if succeeds { result.ingredient == name and @backs(result) }
   claim if succeeds { result.amounts.gap is none or adds_up(result.amounts) }
+  claim if succeeds { result.amounts.used is none or adds_up(result.amounts) }
+  claim if succeeds and @flows.lacks_sales { has_no_gap(result) }
   claim if succeeds {
     (result.amounts.gap is not none)
       == (not @flows.lacks_sales
@@ -190,6 +192,13 @@ spec fn adds_up(amounts: Balance) -> Bool {
     and amounts.closing is some(closing)
     and amounts.used is some(used)
     and opening + amounts.delivered - closing == used
+}
+
+spec fn has_no_gap(entry: Entry) -> Bool {
+  entry.amounts.expected is none
+    and entry.amounts.gap is none
+    and entry.amounts.rounding is none
+    and entry.gap_cost is none
 }
 
 spec fn is_all_counted(known: Catalog, ingredient: Text, count: Count) -> Bool {
@@ -247,6 +256,21 @@ pub fn build(
     }
   }
 
+  // Sales that are due and not uploaded are never taken as none.
+  claim if succeeds {
+    result.missing_sales == history.coverage.missing(opening.at, closing.at)
+      and result.missing_sales.is_empty() != history.coverage.lacks_any(opening.at, closing.at)
+  }
+
+  claim if succeeds and not result.missing_sales.is_empty() {
+    result.gaps.is_empty() and every entry in result.unknown { has_no_gap(entry) }
+  }
+
+  // Use adds up whatever sales are missing.
+  claim if succeeds {
+    every entry in result.unknown { entry.amounts.used is none or adds_up(entry.amounts) }
+  }
+
   // Counts that miss nothing leave nothing unknown, unless sales are missing.
   claim if succeeds and is_complete(known, opening) and is_complete(known, closing) {
     result.unknown.is_empty() or history.coverage.lacks_any(opening.at, closing.at)
@@ -265,6 +289,11 @@ pub fn build(
     invariant every entry in gaps { basis.backs(entry) and entry.amounts.gap is not none }
     invariant every entry in unknown { basis.backs(entry) and entry.amounts.gap is none }
 
+    invariant if basis.flows.lacks_sales {
+      gaps.is_empty() and every entry in unknown { has_no_gap(entry) }
+    }
+
+    invariant every entry in unknown { entry.amounts.used is none or adds_up(entry.amounts) }
     invariant every entry in gaps { adds_up(entry.amounts) }
     invariant every entry in gaps {
       is_all_counted(known, entry.ingredient, opening)
