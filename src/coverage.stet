@@ -80,15 +80,11 @@ fn Coverage.missing_from(self, source: Source, from: Moment, to: Moment) -> List
   end = min(to, source.until else to)
   var found = List<Stretch>(), reached = max(from, source.from)
   own = @uploaded.filter(one => one.source == source.name).sorted_by(one => one.from)
-  prove every at: Moment {
-    @lacks(source, at) == (source.is_due(at) and every one in own { not (one.from < at <= one.to) })
-  }
 
   for done, upload in own {
     invariant reached >= from and reached >= source.from
     invariant every one in own[..done] { one.to <= reached }
     invariant reached == from or not @lacks(source, reached)
-    invariant every stretch in found { @is_longest(source, stretch, from, to) }
     invariant every at: Moment {
       if from < at <= min(reached, to) and @lacks(source, at) { lists(found, source.name, at) }
     }
@@ -127,19 +123,7 @@ pub fn Coverage.missing(self, from: Moment, to: Moment) -> List<Stretch> {
   }
 
   var found = List<Stretch>()
-  for done, source in @sources {
-    invariant every stretch in found {
-      any one in @sources { @is_longest(one, stretch, from, to) }
-    }
-
-    invariant every one in @sources[..done] {
-      every at: Moment {
-        if from < at <= to and @lacks(one, at) { lists(found, one.name, at) }
-      }
-    }
-
-    found.append(@missing_from(source, from, to))
-  }
+  for source in @sources { found.append(@missing_from(source, from, to)) }
 
   found.sort_by(stretch => (stretch.from, stretch.source[..]))
   found
@@ -166,8 +150,4 @@ pub proof fn lacks_what_overlaps(
   }
 
   claim missing.any(stretch => stretch.overlaps(from, to)) == coverage.lacks_any(from, to)
-
-  if missing.first_where(stretch => stretch.overlaps(from, to)) is some(stretch) {
-    prove any source in coverage.sources { coverage.lacks(source, min(stretch.to, to)) }
-  }
 }

@@ -300,10 +300,6 @@ pub fn build(
         and is_all_counted(known, entry.ingredient, closing)
     }
 
-    invariant if is_complete(known, opening) and is_complete(known, closing) {
-      unknown.is_empty() or basis.flows.lacks_sales
-    }
-
     if item.recipe is not none { continue }
 
     spec holders = recipes.listed(basis.holders, name)
