@@ -18,10 +18,12 @@ api() { curl -s -X "$1" "127.0.0.1:8080$2" -H "Authorization: Bearer $ADMIN_TOKE
 api POST /items '{"name":"tomato","unit":"kg"}'
 api POST /items '{"name":"sauce","unit":"l","recipe":{"makes":3,"lines":[{"item":"tomato","quantity":6}]}}'
 api POST /dishes '{"name":"pasta","lines":[{"item":"sauce","quantity":0.2}]}'
+api PUT /sources/till '{"from":"2026-06-01T22:00:00Z"}'
 api POST /counts '{"at":"2026-06-01T22:00:00Z","lines":[{"item":"tomato","quantity":10},{"item":"sauce","quantity":1}]}'
 api POST /deliveries '{"at":"2026-06-02T08:00:00Z","lines":[{"item":"tomato","quantity":20,"cost":50}]}'
 api POST /batches '{"at":"2026-06-02T10:00:00Z","item":"sauce","made":9}'
-api PUT /sales/june-3 '{"sales":[{"at":"2026-06-03T19:00:00Z","dish":"pasta","servings":35}]}'
+api PUT /sales/week-23 '{"source":"till","from":"2026-06-01T22:00:00Z","to":"2026-06-08T22:00:00Z",
+  "sales":[{"at":"2026-06-03T19:00:00Z","dish":"pasta","servings":35}]}'
 api POST /counts '{"at":"2026-06-08T22:00:00Z","lines":[{"item":"tomato","quantity":12},{"item":"sauce","quantity":2}]}'
 api GET /report
 ```
@@ -33,8 +35,24 @@ api GET /report
      "expected": 14.000, "wasted": 0.000, "gap": 2.000, "rounding": 0.000, "batch_excess": 0.000},
    "missing": {"opening": [], "closing": []},
    "trend": {"periods": 1, "dishes": null}}],
- "unknown": []}
+ "unknown": [], "missing_sales": []}
 ```
+
+## Sources of sales
+
+A source is where sales come from, such as the till or a delivery app. Its sales are due for all of its span. An upload that gives `source`, `from` and `to` says that it has all of that source's sales in that stretch, and different sources add up. For a day when you were closed, send one with `"sales": []`. Like a period, each span and stretch runs from just after its start, up to and including its end.
+
+Outside every source's span, uploads need no source, and a time with no upload had no sales. So a restaurant with no sources gets the figures that it did before there were any: a forgotten day looks like lost food, and a file that's sent under two names counts twice.
+
+| An upload is refused with | If |
+|-|-|
+| 422 `unknown_source` | There's no such source |
+| 422 `outside_upload` | A sale is outside its stretch |
+| 422 `outside_source` | Its stretch isn't wholly inside its source's span |
+| 422 `source_needed` | It has no source, and has a sale inside any source's span |
+| 409 `overlap` | Another upload of that source covers some of its stretch. `name` is the earliest. Stretches may meet |
+
+A span that would put a saved upload at fault is refused with the same code, and that upload's `name`. So start a new source no earlier than the last sale that was uploaded without one.
 
 ## Reading the report
 
@@ -42,7 +60,8 @@ api GET /report
 - **`gap`** is what was used beyond the sales (`expected`) and the recorded waste. `batch_excess` is the part of it that batches took beyond their recipes. Figures are rounded to thousandths, and `rounding` is what that leaves over.
 - **Costs** go by the average price paid in the period, or else the last price before it. `gaps` has the dearest loss first, and surpluses after losses. An ingredient with no paid delivery has a null cost, and comes last.
 - **`unknown`** has each ingredient that either count left out, or whose sauce it left out. The figures that depend on that count are null, and `missing` names what to count. An empty shelf has to be counted as 0.
-- **`trend.dishes`** is null until there are three periods. Then it has entries such as `{"dish": "pasta", "in_recipe": true, "correlation": 0.97, "gap_per_serving": 0.05}`. Dishes that aren't meant to have the ingredient come after those that are. It says where to look: with few periods, some dishes will match by chance, and a holiday can make them all match.
+- **`missing_sales`** has a `{source, from, to}` for each longest stretch of the period for which a source's sales are due and not uploaded, in order of `from` and then of source. If there's any, every ingredient is in `unknown`, with null for `expected`, `gap`, `rounding` and `gap_cost`. Its other figures stand, and `missing` still names only what the counts lack.
+- **`trend.dishes`** is null until there are three periods, leaving out those that lack any sales. Then it has entries such as `{"dish": "pasta", "in_recipe": true, "correlation": 0.97, "gap_per_serving": 0.05}`. Dishes that aren't meant to have the ingredient come after those that are. It says where to look: with few periods, some dishes will match by chance, and a holiday can make them all match.
 
 ## Routes
 
@@ -58,8 +77,10 @@ Each role may also do what those above it in this table may. Bodies are JSON, an
 | | `GET /records`, `GET /records/:id` | `kind?`: delivery, batch, waste or count |
 | | `GET /items`, `GET /dishes` | |
 | manager | `GET /report` | `opening?`, `closing?`: ids of counts, by default the last two |
-| | `PUT /sales/:upload` | `sales`: a list of `{at, dish, servings, extras?, without?}`. It replaces the upload of that exact name. A new name that differs from a saved one only in case gets 409 `name_taken`, with the saved `name` |
-| | `GET /sales`, `DELETE /sales/:upload` | |
+| | `PUT /sales/:upload` | `sales`: a list of `{at, dish, servings, extras?, without?}`, and all or none of `source`, `from` and `to`. It replaces the upload of that exact name. A new name that differs from a saved one only in case gets 409 `name_taken`, with the saved `name` |
+| | `GET /sales`, `DELETE /sales/:upload` | Uploads are listed by their last sale, latest first. An empty one has no `first_at` or `last_at`, and goes by its `to` |
+| | `PUT /sources/:name` | `from`, `until?`. It adds a source, or replaces its span |
+| | `GET /sources`, `DELETE /sources/:name` | Removal gets 409 while an upload names it |
 | | `POST /items` | `name`, `unit`, and for a prepared item `recipe`: `{makes, lines}` |
 | | `PUT /items/:name/recipe` | `makes`, `lines`. It corrects past reports too |
 | | `PUT /items/:name/stocked` | `from?`, `until?`: there was none outside these times, so it needs no count then. Records and sales have to agree. It reads all of them, so it slows as history grows |
@@ -74,28 +95,31 @@ Each role may also do what those above it in this table may. Bodies are JSON, an
 
 ## What's proved and what's tested
 
-The proofs start from the catalog, menu, records and sales as they've been loaded, and end at the report before it's written as JSON. They're about the reports that are made.
+The proofs start from the catalog, menu, records, sales, sources and uploads' stretches as they've been loaded, and end at the report before it's written as JSON. They're about the reports that are made.
 
 **Proved**
 - **Sauces, at any depth.** An item holds an ingredient just if a line of its recipe does, and is counted once. A batch by the recipe holds what went into it, to half a trillionth for each unit made.
 - **Periods.** A period's totals take each delivery, batch, waste and sale after one count, up to and including the next, exactly once. Two periods that meet add up to the one that spans both. A sale takes its recipe of that time less its omissions, and each of its extras becomes one more dish with the same time and servings.
-- **The stock equation.** Opening stock plus deliveries minus closing stock equals use, exactly as they're shown. Use equals expected use plus waste, gap and a rounding of at most 0.003.
-- **Counted once.** Stock, expected use and waste take an ingredient once from each item that holds it. Its gap is the same whether a sauce is in the tub, served or recorded as waste. It's zero if batches by the recipe explain all that sales and waste don't, while they make under a billion units in all.
-- **Unknown, never zero.** Use and gap are unknown just when a count lacks the ingredient or something that holds it, and `missing` names just those items. No quantity is filled in for a count, apart from a zero outside the times that a manager said the item was stocked. Counts that miss nothing leave nothing unknown.
+- **The stock equation.** Opening stock plus deliveries minus closing stock equals use, exactly as they're shown, whatever sales are missing. Where the gap is known, use equals expected use plus waste, gap and a rounding of at most 0.003.
+- **Counted once.** Stock, expected use and waste take an ingredient once from each item that holds it. Its gap is the same whether a sauce is in the tub, served or recorded as waste. A known gap is zero if batches by the recipe explain all that sales and waste don't, while they make under a billion units in all.
+- **Unknown, never zero.** Use is unknown just when a count lacks the ingredient or something that holds it, and `missing` names just those items. The gap is unknown just when use is, or sales are missing. No quantity is filled in for a count, apart from a zero outside the times that a manager said the item was stocked. Counts that miss nothing leave nothing unknown, unless sales are missing.
+- **Missing sales.** `missing_sales` takes in each moment of the period at which a source's sales are due and not uploaded, and no other. No entry could be longer, and they're in order. If there's any, no ingredient has an expected use, a gap, a rounding or a gap's cost.
 - **The report.** Each raw ingredient is listed once, with its own figures: in `gaps` if its gap is known, and otherwise in `unknown`. No gap is above a dearer one.
 - **Costs.** Given deliveries in order of time, a price is from the period's paid lines, or else the last one before it. The costs of a gap and of waste are at that price, to the nearest cent.
-- **A trend's gaps** run from each count that knows the ingredient to the next that does, and are the stock's shortfall between the two.
+- **A trend's gaps** run from each count that knows the ingredient to the next that does, and are the stock's shortfall between the two. Such a period is left out just if it lacks any sales.
 
 **Checked at run time**
 - The order that recipes are broken down in comes from a library, and is checked on every call.
 - A total of over a trillion units gets a 422.
 - Each record, upload, change of recipe and stocked span is checked against the others, so that no span denies an item that was recorded or sold. That check is only tested. So is the migration that drops a contradicted `from` or `until` that an earlier build saved.
+- Each upload and source's span is checked against the others, so that no moment of a source is covered twice, and no sale that's due lacks a source. That check is only tested, against the model below and with requests at the same time.
 
 **Only tested**
-- All of the SQL, including which counts a report and its trends are on, and the order of deliveries and of a dish's recipes. A model takes drawn records, sales and changes of recipe at the very time of a count and a microsecond either side. The server has to give its report on every pair of counts, and refuse just what contradicts a span. Longer runs try the 26 weeks and the 200 counts.
+- All of the SQL, including which counts and uploads a report and its trends are on, and the order of deliveries and of a dish's recipes. A model takes drawn records, sales, sources and changes of recipe at the very time of a count and a microsecond either side. The server has to give its report on every pair of counts, and refuse just what contradicts a stocked span or puts an upload at fault. Longer runs try the 26 weeks and the 200 counts.
 - That valid recipes and requests are accepted and a report is made for them, and that recipes which loop and names which no path can hold are refused.
 - That an entry is given its own ingredient's trend, which dishes that names, and their figures. The values of `unit_cost` and `batch_excess`, and the JSON.
+- That no stretch is in `missing_sales` twice, and that a period which is left out of a trend adds neither its servings nor its length.
 - That saving a dish's recipe changes just the sales from its start until the next one's, that an upload's name is taken just if an item's would be, and that a revoked token never signs in. Each is tried on drawn steps.
 - Roles, that a cook can't tell what was sold, retries, and requests at the same time.
 
-The tests also include a model kitchen with drawn recipes and losses, half a year with planted faults through the built program, a search for requests that get a 500, slow/largest.py at the limits, and slow/busy.py at 4,000 sales a day.
+The tests also include a model kitchen with drawn recipes and losses, half a year with planted faults through the built program, 20 sources that each send it their days twice at once, a search for requests that get a 500, slow/largest.py at the limits, and slow/busy.py at 4,000 sales a day.
