@@ -17,6 +17,7 @@ PREPARED = [f"sauce-{n}".ljust(100, "x") for n in range(1000)]
 ITEMS = RAW + PREPARED
 DISHES = [f"d{n}" for n in range(1000)]  # They're short, so that the most fit in an upload.
 MENU = {dish: rng.sample(ITEMS, 50) for dish in DISHES}
+SOURCES = [f"source-{n}".ljust(100, "x") for n in range(20)]
 
 
 def timed(method, path, body=None):
@@ -82,3 +83,22 @@ with running():
 
     report = timed("GET", "/report")
     assert len(report["gaps"]) == 1000 and report["gaps"][0]["trend"]["periods"] == 199
+
+    # No source can be due while the sales above have none, so these start after the last of them.
+    assert is_refused("source_needed", "PUT", "/sources/till", {"from": at(0, 0)})
+    for name in SOURCES:
+        (timed if name == SOURCES[-1] else call)("PUT", f"/sources/{name}", {"from": at(99, 12)})
+    assert is_refused("full", "PUT", "/sources/till", {"from": at(99, 12)})
+    assert len(timed("GET", "/sources")["sources"]) == 20
+    timed("PUT", "/sales/largest", {"sales": sales})
+
+    sales = [{**sale, "at": at(99, 13)} for sale in sales]
+    covering = {"source": SOURCES[0], "from": at(99, 12), "to": at(99, 13), "sales": sales}
+    timed("PUT", "/sales/covering", covering)
+    assert is_refused("overlap", "PUT", "/sales/again", covering)
+    timed("GET", "/sales")
+
+    call("POST", "/counts", {"at": at(100, 0), "lines": some_of(ITEMS)})
+    report = timed("GET", "/report")
+    assert len(report["missing_sales"]) == 20 and len(report["unknown"]) == 1000
+    assert report["unknown"][0]["trend"]["periods"] == 198
