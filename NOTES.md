@@ -1,8 +1,11 @@
 # Notes
 
 ## Open questions
-- **Should an empty upload with no source get 422 or 400?** The ticket's second case says that it
-  "still gets 422", but earlier builds gave 400. It now gets 422, with the code `no_sales`.
+- **What should a total be when one of its costs is unknown?** The ticket adds up the ingredients'
+  costs, but one that has a price has no known cost if a count missed it, and no known gap if sales
+  are missing. Leaving it out would take it as zero, against rules 3 and 12. So a sum that needs such
+  a cost is null, and the others are shown. If a subtotal of the known ones is wanted, it should be a
+  field of its own.
 
 ## Rules that must always hold
 1. An ingredient made into a sauce counts once, whether it's still in the tub or already served.
@@ -22,6 +25,8 @@
 12. Sales that are due and not uploaded are unknown, never zero: no gap or trend rests on a period
     that lacks any.
 13. No moment of a source is ever covered by two uploads.
+14. A sum that's shown agrees, to the cent, with the report's own entries.
+15. `loss_cost` is never below zero, or below the total `gap_cost`.
 
 ## Other rules
 - A database holds one restaurant.
@@ -42,7 +47,7 @@
 - A source with no end is listed without `until`. Sources' names sort by their bytes, so Z is before a.
 - Saved uploads whose names differ only in case all count, and each is replaced or removed under its
   exact name. A further spelling is refused with the name of one of them.
-- An upload with one bad sale is refused whole.
+- An upload with one bad sale is refused whole. An empty one with no source gets 422 `no_sales`.
 - A sale can leave out a whole sauce, but not an ingredient inside it. Omissions don't apply to its
   extras. If the recipe is later changed to lack that line, the omission takes nothing off.
 - Spans are checked against a dish's recipes as they'd stand after a change, with or without
@@ -55,6 +60,10 @@
   it used has to list every line of its recipe, and may have made 0.
 - Only raw ingredients are delivered, so a sauce that's bought in is a raw ingredient.
 - A delivery that cost nothing adds stock, but doesn't affect the price.
+- An ingredient with no price adds nothing to the totals, even if its use or its gap is unknown. So
+  if none has a price, every sum is 0.00, whatever counts or sales are missing.
+- A sum is too large to show only if its final value is, whatever the order of its costs. One that's
+  unknown is just null.
 - An item is listed once in a record or a recipe.
 - A new sauce is missing from old counts until a manager gives its stocked span. Outside that span it
   counts as none.
