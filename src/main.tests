@@ -12,6 +12,7 @@ import ./amounts { Amount, Quantity }
 import ./catalog { Stocked }
 import ./model { Action, Food, Model, Nudge, SourceAction, When }
 import ./scenes { add, add_items, add_menu, count, evening, hire, owner, refusal }
+import ./books
 import ./pizzeria { cover, june, set_source }
 
 with scenarios
@@ -1078,7 +1079,8 @@ test "a day that nobody uploaded is missing, until someone does" {
       == `[{"source":"till","from":"2026-06-05T00:00:00.000Z","to":"2026-06-06T00:00:00.000Z"}]`
     expect found.json_at("gaps") == "[]"
     expect found.json_at("unknown")
-      == `[{"ingredient":"cheese","unit":"kg","gap_cost":null,"waste_cost":0.00,"unit_cost":10.000000,`
+      == `[{"ingredient":"cheese","unit":"kg","gap_cost":null,"waste_cost":0.00,`
+        + `"used_cost":200.00,"unit_cost":10.000000,`
         + `"amounts":{"opening":50.000,"delivered":0.000,"closing":30.000,"used":20.000,`
         + `"expected":null,"wasted":0.000,"gap":null,"rounding":null,"batch_excess":0.000},`
         + `"missing":{"opening":[],"closing":[]},"trend":{"periods":0,"dishes":null}}]`
@@ -1192,7 +1194,8 @@ test "an earlier build's uploads may overlap or skip a day, and are reported as 
     expect owner().get("/sources").body == `{"sources":[]}`
     expect owner().get("/report").body
       == `{"from":"2026-06-02T00:00:00.000Z","to":"2026-06-09T00:00:00.000Z","gaps":[`
-        + `{"ingredient":"cheese","unit":"kg","gap_cost":null,"waste_cost":null,"unit_cost":null,`
+        + `{"ingredient":"cheese","unit":"kg","gap_cost":null,"waste_cost":null,`
+        + `"used_cost":null,"unit_cost":null,`
         + `"amounts":{"opening":50.000,"delivered":0.000,"closing":30.000,"used":20.000,`
         + `"expected":16.000,"wasted":0.000,"gap":4.000,"rounding":0.000,"batch_excess":0.000},`
         + `"missing":{"opening":[],"closing":[]},"trend":{"periods":1,"dishes":null}}],`
@@ -1201,6 +1204,92 @@ test "an earlier build's uploads may overlap or skip a day, and are reported as 
     expect pizzeria.sell("a", [june(3), june(5)], 30).status() == 204
     expect owner().delete("/sales/b").status() == 204
     expect pizzeria.report() == "expected 12.000, gap 8.000, cost null"
+  })
+}
+
+// ## What the period's food cost
+
+test "each ingredient's use is priced, beside its waste and its gap" {
+  with_server(() => {
+    books.open_for_a_week()
+    expect books.costs("cheese") == "used 200.00, waste 5.00, gap 15.00"
+    expect books.costs("flour") == "used 30.00, waste 0.00, gap -3.75"
+  })
+}
+
+test "an ingredient that was never paid for has no cost" {
+  with_server(() => {
+    books.open()
+    for name in ["basil", "Salt"] { books.add_ingredient(name) }
+    books.deliver(june(1), "Salt", 2, 0)
+    _ = books.count(2, [("cheese", 50), ("flour", 40), ("basil", 3), ("Salt", 5)])
+    _ = books.count(9, [("cheese", 30), ("flour", 20), ("basil", 1), ("Salt", 5)])
+    for name in ["basil", "Salt"] {
+      expect books.costs(name) == "used null, waste null, gap null"
+    }
+  })
+}
+
+test "what went into a sauce is paid for once" {
+  with_server(() => {
+    books.open()
+    books.add_ingredient("tomato")
+    books.deliver(june(1), "tomato", 30, 60)
+    _ = add(
+      "/items",
+      `{"name":"sauce","unit":"l","recipe":{"makes":3,"lines":[{"item":"tomato","quantity":6}]}}`,
+    )
+    _ = add("/dishes", `{"name":"pasta","lines":[{"item":"sauce","quantity":0.2}]}`)
+    books.sell_in_first_week([("pizza", 90), ("pasta", 20)])
+    _ = books.count(2, [("cheese", 50), ("flour", 40), ("tomato", 10), ("sauce", 3)])
+    _ = books.count(9, [("cheese", 30), ("flour", 20), ("tomato", 4), ("sauce", 1.5)])
+    expect books.costs("tomato") == "used 18.00, waste 0.00, gap 2.00"
+  })
+}
+
+test "each cost is rounded to the cent by itself" {
+  with_server(() => {
+    names: List<Str> = ["oats", "rice", "rye"]
+    for name in names {
+      books.add_ingredient(name)
+      books.deliver(june(1), name, 3, 1)
+    }
+
+    _ = books.count(2, [("oats", 3), ("rice", 3), ("rye", 3)])
+    _ = books.count(9, [("oats", 2), ("rice", 2), ("rye", 2)])
+    for name in names {
+      expect books.costs(name) == "used 0.33, waste 0.00, gap 0.33"
+    }
+  })
+}
+
+test "half a cent of use goes to the even cent, as a gap's does" {
+  with_server(() => {
+    for name in ["oats", "rice"] {
+      books.add_ingredient(name)
+      books.deliver(june(1), name, 2, 0.01)
+    }
+
+    _ = books.count(2, [("oats", 5), ("rice", 7)])
+    _ = books.count(9, [("oats", 0), ("rice", 0)])
+    expect books.costs("oats") == "used 0.02, waste 0.00, gap 0.02"
+    expect books.costs("rice") == "used 0.04, waste 0.00, gap 0.04"
+  })
+}
+
+test "stock that grew with no delivery has a negative cost" {
+  with_server(() => {
+    books.open_for_a_week(cheese_left: 32, flour_left: 44)
+    expect books.costs("flour") == "used -6.00, waste 0.00, gap -39.75"
+  })
+}
+
+test "use that a count leaves unknown has no cost" {
+  with_server(() => {
+    books.open()
+    _ = books.count(2, [("cheese", 50), ("flour", 40)])
+    _ = books.count(9, [("flour", 20)])
+    expect books.costs("cheese") == "used null, waste 5.00, gap null"
   })
 }
 

@@ -21,6 +21,7 @@ pub data Entry {
   unit: Text,
   gap_cost: Money?,
   waste_cost: Money?,
+  used_cost: Money?,
   unit_cost: UnitCost?,
   amounts: Balance,
   missing: Missing,
@@ -146,6 +147,8 @@ spec fn Basis.backs(self, entry: Entry) -> Bool {
     and entry.gap_cost == gap_cost
     and cost_of(paid, balance.wasted) returns waste_cost
     and entry.waste_cost == waste_cost
+    and cost_of(paid, balance.used) returns used_cost
+    and entry.used_cost == used_cost
     and every item: Text {
       entry.missing.opening.has(item) == (recipes.holds(holders, item) and not @first.has(item))
         and entry.missing.closing.has(item)
@@ -173,6 +176,7 @@ fn Basis.entry(self, name: Text, unit: Text, timeline: Timeline) -> Entry {
     unit,
     gap_cost: cost_of(paid, balance.gap),
     waste_cost: cost_of(paid, balance.wasted),
+    used_cost: cost_of(paid, balance.used),
     unit_cost: paid.map(total => total.unit_cost()),
     amounts: balance,
     missing: Missing {
