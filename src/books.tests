@@ -59,3 +59,14 @@ pub fn costs(ingredient: Str) -> Text {
     else panic("every ingredient is listed")
   ["used", "waste", "gap"].map(cost => "{cost} {found.json_at("{entry}.{cost}_cost")}").join(", ")
 }
+
+// A report's four sums, and the ingredients that have no price.
+pub fn totals(query: Str = "") -> Text {
+  found = owner().get("/report?{query}")
+  sums = ["used", "waste", "gap", "loss"].map(sum => "{sum} {found.json_at("totals.{sum}_cost")}")
+  unpriced = List.filled_by(
+    found.int_at("totals.unpriced.size"),
+    at => found.text_at("totals.unpriced.{at}"),
+  )
+  (sums + unpriced.map(name => "without {name}")).join(", ")
+}

@@ -1199,7 +1199,8 @@ test "an earlier build's uploads may overlap or skip a day, and are reported as 
         + `"amounts":{"opening":50.000,"delivered":0.000,"closing":30.000,"used":20.000,`
         + `"expected":16.000,"wasted":0.000,"gap":4.000,"rounding":0.000,"batch_excess":0.000},`
         + `"missing":{"opening":[],"closing":[]},"trend":{"periods":1,"dishes":null}}],`
-        + `"unknown":[],"missing_sales":[]}`
+        + `"unknown":[],"missing_sales":[],"totals":{"used_cost":0.00,"waste_cost":0.00,`
+        + `"gap_cost":0.00,"loss_cost":0.00,"unpriced":["cheese"]}}`
 
     expect pizzeria.sell("a", [june(3), june(5)], 30).status() == 204
     expect owner().delete("/sales/b").status() == 204
@@ -1209,11 +1210,13 @@ test "an earlier build's uploads may overlap or skip a day, and are reported as 
 
 // ## What the period's food cost
 
-test "each ingredient's use is priced, beside its waste and its gap" {
+test "each ingredient's use is priced, and the report adds up the costs" {
   with_server(() => {
     books.open_for_a_week()
     expect books.costs("cheese") == "used 200.00, waste 5.00, gap 15.00"
     expect books.costs("flour") == "used 30.00, waste 0.00, gap -3.75"
+    expect owner().get("/report").json_at("totals")
+      == `{"used_cost":230.00,"waste_cost":5.00,"gap_cost":11.25,"loss_cost":15.00,"unpriced":[]}`
   })
 }
 
@@ -1227,6 +1230,9 @@ test "an ingredient that was never paid for has no cost" {
     for name in ["basil", "Salt"] {
       expect books.costs(name) == "used null, waste null, gap null"
     }
+
+    expect books.totals()
+      == "used 230.00, waste 5.00, gap 11.25, loss 15.00, without Salt, without basil"
   })
 }
 
@@ -1244,6 +1250,7 @@ test "what went into a sauce is paid for once" {
     _ = books.count(2, [("cheese", 50), ("flour", 40), ("tomato", 10), ("sauce", 3)])
     _ = books.count(9, [("cheese", 30), ("flour", 20), ("tomato", 4), ("sauce", 1.5)])
     expect books.costs("tomato") == "used 18.00, waste 0.00, gap 2.00"
+    expect books.totals() == "used 248.00, waste 5.00, gap 13.25, loss 17.00"
   })
 }
 
@@ -1260,6 +1267,8 @@ test "each cost is rounded to the cent by itself" {
     for name in names {
       expect books.costs(name) == "used 0.33, waste 0.00, gap 0.33"
     }
+
+    expect books.totals() == "used 0.99, waste 0.00, gap 0.99, loss 0.99"
   })
 }
 
@@ -1281,15 +1290,73 @@ test "stock that grew with no delivery has a negative cost" {
   with_server(() => {
     books.open_for_a_week(cheese_left: 32, flour_left: 44)
     expect books.costs("flour") == "used -6.00, waste 0.00, gap -39.75"
+    expect books.totals() == "used 174.00, waste 5.00, gap -44.75, loss 0.00"
   })
 }
 
-test "use that a count leaves unknown has no cost" {
+test "each report prices its own period, so two weeks needn't add up to the fortnight" {
+  with_server(() => {
+    books.open()
+    first = books.count(2, [("cheese", 50), ("flour", 40)])
+    second = books.count(9, [("cheese", 30), ("flour", 20)])
+    books.deliver(june(10), "cheese", 10, 140)
+    expect cover("second-week", "till", june(9), june(16), [(june(12), 40)]).status() == 204
+    _ = books.count(16, [("cheese", 30), ("flour", 10)])
+
+    expect books.totals() == "used 155.00, waste 0.00, gap 28.00, loss 28.00"
+    expect books.totals("opening={first}") == "used 465.00, waste 7.00, gap 45.25, loss 49.00"
+    expect books.totals("closing={second}") == "used 230.00, waste 5.00, gap 11.25, loss 15.00"
+  })
+}
+
+test "use that a count leaves unknown has no cost, and no total until it's counted" {
   with_server(() => {
     books.open()
     _ = books.count(2, [("cheese", 50), ("flour", 40)])
-    _ = books.count(9, [("flour", 20)])
+    id = books.count(9, [("flour", 20)])
     expect books.costs("cheese") == "used null, waste 5.00, gap null"
+    expect books.totals() == "used null, waste 5.00, gap null, loss null"
+
+    added = owner().post("/counts/{id}/lines", `{"lines":[{"item":"cheese","quantity":30}]}`)
+    expect added.status() == 200
+    expect books.totals() == "used 230.00, waste 5.00, gap 11.25, loss 15.00"
+  })
+}
+
+test "while sales are missing, what the food cost is known, and what was lost isn't" {
+  with_server(() => {
+    books.open_for_a_week()
+    expect owner().delete("/sales/first-week").status() == 204
+    expect books.totals() == "used 230.00, waste 5.00, gap null, loss null"
+  })
+}
+
+test "an ingredient with no price adds nothing, even if nobody counted it" {
+  with_server(() => {
+    books.open_for_a_week()
+    books.add_ingredient("basil")
+    expect books.totals() == "used 230.00, waste 5.00, gap 11.25, loss 15.00, without basil"
+  })
+}
+
+test "a cost or a sum that's too large to show is refused" {
+  with_server(() => {
+    for name in ["saffron", "truffle"] {
+      books.add_ingredient(name)
+      books.deliver(june(1), name, 0.001, 1_000_000_000)
+    }
+
+    first = books.count(2, [("saffron", 100_000), ("truffle", 50_000)])
+    second = books.count(9, [("saffron", 50_000), ("truffle", 50_000)])
+    third = books.count(16, [("saffron", 0), ("truffle", 0)])
+    half = "50000000000000000.00"
+    expect books.totals("closing={second}") == "used {half}, waste 0.00, gap {half}, loss {half}"
+
+    // In the second week each cost fits, and over the fortnight the saffron's doesn't.
+    for opening in [second, first] {
+      reply = owner().get("/report?opening={opening}&closing={third}")
+      expect reply.status() == 422 and reply.text_at("code") == "too_large"
+    }
   })
 }
 

@@ -8,6 +8,7 @@ import ./menu { Menu }
 import ./periods { History }
 import ./prices { Paid, UnitCost }
 import ./recipes { Holder, Recipe }
+import ./totals { Totals }
 import ./trends { Timeline, Trend }
 import ./usage { Balance, Flows, Tally }
 
@@ -37,6 +38,7 @@ pub data Report {
   gaps: List<Entry>,
   unknown: List<Entry>,
   missing_sales: List<Stretch>,
+  totals: Totals,
 }
 
 pub Report is Json
@@ -315,7 +317,15 @@ pub fn build(
   }
 
   missing_sales = history.coverage.missing(opening.at, closing.at)
-  Report { from: opening.at, to: closing.at, gaps: rank(gaps), unknown, missing_sales }
+  ranked = rank(gaps)
+  Report {
+    from: opening.at,
+    to: closing.at,
+    gaps: ranked,
+    unknown,
+    missing_sales,
+    totals: Totals(ranked + unknown),
+  }
 }
 
 // ## A kitchen that follows its recipes
