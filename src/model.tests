@@ -6,7 +6,7 @@ import sql
 import server/db
 import server/scenarios { Reply, kill, start }
 import server/test_db
-import ./amounts { Line, Price, Quantity, Yield }
+import ./amounts { Line, Money, Price, Quantity, Yield }
 import ./catalog { Catalog, Item, Stocked }
 import ./coverage { Coverage, Source, Stretch }
 import ./journal { Batch, Count, Delivery, Purchase, Waste }
@@ -480,6 +480,36 @@ fn Model.report(self, opening: Count, closing: Count) -> Text {
   json.encode(report.build(@known, @dishes, history, opening, closing))
 }
 
+// Works the totals out from the entries as they're written, as the owner would with a calculator.
+fn check_totals(reply: Reply) {
+  var used: Money? = 0, waste: Money? = 0, gap: Money? = 0, loss: Money? = 0
+  var unpriced = List<Text>()
+  for list in ["gaps", "unknown"] {
+    for at in 0..reply.int_at("{list}.size") {
+      entry = "{list}.{at}"
+      if reply.json_at("{entry}.unit_cost") == "null" {
+        expect reply.json_at("{entry}.used_cost") == "null"
+        unpriced.push(reply.text_at("{entry}.ingredient"))
+        continue
+      }
+
+      used = plus(used, Money.read(reply.json_at("{entry}.used_cost")))
+      waste = plus(waste, Money.read(reply.json_at("{entry}.waste_cost")))
+      gap_cost = reply.json_at("{entry}.gap_cost")
+      gap = plus(gap, Money.read(gap_cost))
+      if not gap_cost.starts_with("-") { loss = plus(loss, Money.read(gap_cost)) }
+    }
+  }
+
+  for (name, sum) in [("used", used), ("waste", waste), ("gap", gap), ("loss", loss)] {
+    expect reply.json_at("totals.{name}_cost") == (sum.map(known => known.text()) else "null")
+  }
+
+  expect reply.json_at("totals.unpriced") == json.encode(unpriced.sorted())
+}
+
+fn plus(sum: Money?, cost: Money?) -> Money? { (try sum) + (try cost) }
+
 // The counts are given by their positions.
 pub fn Model.check_report(self, first: Int, last: Int) {
   counts = @counts()
@@ -487,7 +517,9 @@ pub fn Model.check_report(self, first: Int, last: Int) {
   var wanted = List<Text>()
   if first < last - 1 { wanted.push("opening={opening_id}") }
   if last < counts.size - 1 { wanted.push("closing={closing_id}") }
-  expect owner().get("/report?{wanted.join("&")}").body == @report(opening, closing)
+  reply = owner().get("/report?{wanted.join("&")}")
+  expect reply.body == @report(opening, closing)
+  check_totals(reply)
 }
 
 pub fn Model.check_every_report(self) {

@@ -2,6 +2,7 @@
 // It knows what it let go missing, so it knows what the report has to find.
 import ./amounts { Line, Yield }
 import ./catalog { Item }
+import ./coverage { Source }
 import ./journal { Batch, Delivery, Purchase, Waste }
 import ./menu { Dish, Served, Version }
 import ./recipes { Recipe }
@@ -161,6 +162,7 @@ test "the report finds exactly what went missing, and nothing else" (
   expect tomato.amounts.gap == Amount.units(lost)
   expect tomato.amounts.batch_excess == Amount.units(kitchen.spilled)
   if lost > 0 { expect tomato.gap_cost == Money.units(lost) }  // A gram costs a cent.
+  expect found.totals.gap_cost == Money.units(lost) and found.totals.loss_cost == Money.units(lost)
 }
 
 table ingredients_of(food: Food) -> Str {
@@ -187,5 +189,31 @@ test "an item that a count leaves out makes just its own ingredients unknown" (
     expect entry.amounts.used is none and entry.amounts.gap is none and entry.gap_cost is none
     expect (entry.missing.opening + entry.missing.closing).join(" ") == skipped.name
     expect entry.missing.closing.is_empty() == in_opening
+  }
+}
+
+test "a count or an upload that's forgotten can hide a sum, but never change it" (
+  recipes: Recipes,
+  steps: List<Step>,
+  skipped: Food?,
+  lacks_sales: Bool,
+) {
+  var kitchen = Kitchen { recipes }
+  var opening = kitchen.work_and_count([]), closing = kitchen.work_and_count(steps)
+  truth = kitchen.report(opening, closing).totals
+
+  if skipped is some(food) { closing.lines.retain(counted => counted.item != food.name) }
+  if lacks_sales {
+    kitchen.history.sales.clear()
+    kitchen.history.coverage.sources.push(Source { name: "till", from: opening.at, until: none })
+  }
+
+  shown = kitchen.report(opening, closing).totals
+  expect shown.waste_cost == truth.waste_cost and shown.unpriced == truth.unpriced
+  expect shown.used_cost == truth.used_cost or (shown.used_cost is none and skipped is not none)
+  if shown.gap_cost is none {
+    expect shown.loss_cost is none and (skipped is not none or lacks_sales)
+  } else {
+    expect shown == truth
   }
 }

@@ -81,3 +81,7 @@ assert brandy["gap_cost"] == Decimal("3.50") and brandy["trend"] == {"periods": 
 assert all(entry["amounts"]["gap"] == 0 and entry["trend"]["dishes"] == [] for entry in rest)
 for amounts in (entry["amounts"] for entry in report["gaps"]):
     assert amounts["opening"] + amounts["delivered"] - amounts["closing"] == amounts["used"]
+
+sums = {cost: sum(entry[cost] for entry in report["gaps"]) for cost in ["used_cost", "waste_cost", "gap_cost"]}
+assert report["totals"] == {**sums, "loss_cost": sums["gap_cost"], "unpriced": []}
+assert sums["used_cost"] * 100 == sum(one["amounts"]["used"] * CENTS_A_GRAM[one["ingredient"]] for one in report["gaps"])
