@@ -151,6 +151,7 @@ spec fn Basis.backs(self, entry: Entry) -> Bool {
     and entry.waste_cost == waste_cost
     and cost_of(paid, balance.used) returns used_cost
     and entry.used_cost == used_cost
+    and (entry.unit_cost is none) == (paid is none)
     and every item: Text {
       entry.missing.opening.has(item) == (recipes.holds(holders, item) and not @first.has(item))
         and entry.missing.closing.has(item)
@@ -159,7 +160,10 @@ spec fn Basis.backs(self, entry: Entry) -> Bool {
 }
 
 fn Basis.entry(self, name: Text, unit: Text, timeline: Timeline) -> Entry {
-  claim if succeeds { result.ingredient == name and @backs(result) }
+  claim if succeeds {
+    result.ingredient == name and @backs(result) and is_costed(result)
+  }
+
   claim if succeeds { result.amounts.gap is none or adds_up(result.amounts) }
   claim if succeeds { result.amounts.used is none or adds_up(result.amounts) }
   claim if succeeds and @flows.lacks_sales { has_no_gap(result) }
@@ -205,6 +209,14 @@ spec fn has_no_gap(entry: Entry) -> Bool {
     and entry.amounts.gap is none
     and entry.amounts.rounding is none
     and entry.gap_cost is none
+}
+
+// It has a cost for just the amounts that are known, and for none without a price.
+spec fn is_costed(entry: Entry) -> Bool {
+  has_price = entry.unit_cost is not none
+  (entry.used_cost is not none) == (has_price and entry.amounts.used is not none)
+    and (entry.waste_cost is not none) == has_price
+    and (entry.gap_cost is not none) == (has_price and entry.amounts.gap is not none)
 }
 
 spec fn is_all_counted(known: Catalog, ingredient: Text, count: Count) -> Bool {
@@ -282,6 +294,27 @@ pub fn build(
     result.unknown.is_empty() or history.coverage.lacks_any(opening.at, closing.at)
   }
 
+  claim if succeeds { result.totals.agrees_with(result.gaps + result.unknown) }
+  claim if succeeds { result.totals.shows_every_loss() }
+
+  // No sum takes an unknown use or gap as zero, unless that ingredient has no price.
+  claim if succeeds {
+    every entry in result.unknown {
+      if entry.unit_cost is not none {
+        result.totals.gap_cost is none
+          and result.totals.loss_cost is none
+          and (entry.amounts.used is not none or result.totals.used_cost is none)
+      }
+    }
+  }
+
+  // No sum is held back for any other reason.
+  claim if succeeds {
+    every entry in result.gaps + result.unknown { is_costed(entry) }
+  }
+
+  claim if succeeds { result.totals.waste_cost is not none }
+
   basis = Basis(known, dishes, history, opening, closing)
   timeline = Timeline(history, dishes, history.counts.map(count => known.on_shelves(count)))
 
@@ -301,6 +334,8 @@ pub fn build(
 
     invariant every entry in unknown { entry.amounts.used is none or adds_up(entry.amounts) }
     invariant every entry in gaps { adds_up(entry.amounts) }
+    invariant every entry in gaps { is_costed(entry) }
+    invariant every entry in unknown { is_costed(entry) }
     invariant every entry in gaps {
       is_all_counted(known, entry.ingredient, opening)
         and is_all_counted(known, entry.ingredient, closing)
