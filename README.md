@@ -30,12 +30,13 @@ api GET /report
 
 ```json
 {"from": "2026-06-01T22:00:00.000Z", "to": "2026-06-08T22:00:00.000Z",
- "gaps": [{"ingredient": "tomato", "unit": "kg", "gap_cost": 5.00, "waste_cost": 0.00, "unit_cost": 2.500000,
+ "gaps": [{"ingredient": "tomato", "unit": "kg", "gap_cost": 5.00, "waste_cost": 0.00, "used_cost": 40.00, "unit_cost": 2.500000,
    "amounts": {"opening": 12.000, "delivered": 20.000, "closing": 16.000, "used": 16.000,
      "expected": 14.000, "wasted": 0.000, "gap": 2.000, "rounding": 0.000, "batch_excess": 0.000},
    "missing": {"opening": [], "closing": []},
    "trend": {"periods": 1, "dishes": null}}],
- "unknown": [], "missing_sales": []}
+ "unknown": [], "missing_sales": [],
+ "totals": {"used_cost": 40.00, "waste_cost": 0.00, "gap_cost": 5.00, "loss_cost": 5.00, "unpriced": []}}
 ```
 
 ## Sources of sales
@@ -58,7 +59,9 @@ A span that would put a saved upload at fault is refused with the same code, and
 
 - **Stock** includes what's in the tubs. `used` is `opening + delivered - closing`.
 - **`gap`** is what was used beyond the sales (`expected`) and the recorded waste. `batch_excess` is the part of it that batches took beyond their recipes. Figures are rounded to thousandths, and `rounding` is what that leaves over.
-- **Costs** go by the average price paid in the period, or else the last price before it. `gaps` has the dearest loss first, and surpluses after losses. An ingredient with no paid delivery has a null cost, and comes last.
+- **Costs** go by the average price paid in the period, or else the last price before it. `used_cost`, `waste_cost` and `gap_cost` are `used`, `wasted` and `gap` at that price, each rounded to the cent. `gaps` has the dearest loss first, and surpluses after losses. An ingredient with no paid delivery has null costs, and comes last.
+- **`totals`** adds up the cents that the entries show, in both `gaps` and `unknown`. In its `gap_cost` surpluses offset losses, and `loss_cost` has just the losses. `unpriced` names the ingredients that have no price, which add nothing. Each report prices its own period, so two weeks' totals needn't add up to the fortnight's.
+- **A total is null** if it needs the unknown cost of an ingredient that has a price. So a count that misses one leaves only `waste_cost`, and missing sales leave `used_cost` and `waste_cost`. The entries in `unknown` and `missing_sales` say what to count or upload.
 - **`unknown`** has each ingredient that either count left out, or whose sauce it left out. The figures that depend on that count are null, and `missing` names what to count. An empty shelf has to be counted as 0.
 - **`missing_sales`** has a `{source, from, to}` for each longest stretch of the period for which a source's sales are due and not uploaded, in order of `from` and then of source. If there's any, every ingredient is in `unknown`, with null for `expected`, `gap`, `rounding` and `gap_cost`. Its other figures stand, and `missing` still names only what the counts lack.
 - **`trend.dishes`** is null until there are three periods, leaving out those that lack any sales. Then it has entries such as `{"dish": "pasta", "in_recipe": true, "correlation": 0.97, "gap_per_serving": 0.05}`. Dishes that aren't meant to have the ingredient come after those that are. It says where to look: with few periods, some dishes will match by chance, and a holiday can make them all match.
@@ -105,19 +108,20 @@ The proofs start from the catalog, menu, records, sales, sources and uploads' st
 - **Unknown, never zero.** Use is unknown just when a count lacks the ingredient or something that holds it, and `missing` names just those items. The gap is unknown just when use is, or sales are missing. No quantity is filled in for a count, apart from a zero outside the times that a manager said the item was stocked. Counts that miss nothing leave nothing unknown, unless sales are missing.
 - **Missing sales.** `missing_sales` takes in each moment of the period at which a source's sales are due and not uploaded, and no other. No entry could be longer, and they're in order. If there's any, no ingredient has an expected use, a gap, a rounding or a gap's cost.
 - **The report.** Each raw ingredient is listed once, with its own figures: in `gaps` if its gap is known, and otherwise in `unknown`. No gap is above a dearer one.
-- **Costs.** Given deliveries in order of time, a price is from the period's paid lines, or else the last one before it. The costs of a gap and of waste are at that price, to the nearest cent.
+- **Costs.** Given deliveries in order of time, a price is from the period's paid lines, or else the last one before it. The costs of use, of a gap and of waste are at that price, to the nearest cent.
+- **Totals.** A sum that's shown agrees, to the cent, with the report's own entries. It's null just if an ingredient that has a price has an unknown cost of that kind, so `waste_cost` never is. `loss_cost` is never below zero, or below the total `gap_cost`. `unpriced` names just the ingredients with no price, once each and in order.
 - **A trend's gaps** run from each count that knows the ingredient to the next that does, and are the stock's shortfall between the two. Such a period is left out just if it lacks any sales.
 
 **Checked at run time**
 - The order that recipes are broken down in comes from a library, and is checked on every call.
-- A total of over a trillion units gets a 422.
+- A total of over a trillion units gets 422 `too_large`. So does a cost, or a sum of costs, beyond about 92 quadrillion.
 - Each record, upload, change of recipe and stocked span is checked against the others, so that no span denies an item that was recorded or sold. That check is only tested. So is the migration that drops a contradicted `from` or `until` that an earlier build saved.
 - Each upload and source's span is checked against the others, so that no moment of a source is covered twice, and no sale that's due lacks a source. That check is only tested, against the model below and with requests at the same time.
 
 **Only tested**
 - All of the SQL, including which counts and uploads a report and its trends are on, and the order of deliveries and of a dish's recipes. A model takes drawn records, sales, sources and changes of recipe at the very time of a count and a microsecond either side. The server has to give its report on every pair of counts, and refuse just what contradicts a stocked span or puts an upload at fault. Longer runs try the 26 weeks and the 200 counts.
 - That valid recipes and requests are accepted and a report is made for them, and that recipes which loop and names which no path can hold are refused.
-- That an entry is given its own ingredient's trend, which dishes that names, and their figures. The values of `unit_cost` and `batch_excess`, and the JSON.
+- That an entry is given its own ingredient's trend, which dishes that names, and their figures. The values of `unit_cost` and `batch_excess`, that half a cent goes to the even one, and the JSON.
 - That no stretch is in `missing_sales` twice, and that a period which is left out of a trend adds neither its servings nor its length.
 - That saving a dish's recipe changes just the sales from its start until the next one's, that an upload's name is taken just if an item's would be, and that a revoked token never signs in. Each is tried on drawn steps.
 - Roles, that a cook can't tell what was sold, retries, and requests at the same time.
