@@ -83,6 +83,9 @@ with running():
 
     report = timed("GET", "/report")
     assert len(report["gaps"]) == 1000 and report["gaps"][0]["trend"]["periods"] == 199
+    sums = {cost: sum(entry[cost] for entry in report["gaps"]) for cost in ["used_cost", "waste_cost", "gap_cost"]}
+    losses = sum(max(entry["gap_cost"], 0) for entry in report["gaps"])
+    assert report["totals"] == {**sums, "loss_cost": losses, "unpriced": []}
 
     # No source can be due while the sales above have none, so these start after the last of them.
     assert is_refused("source_needed", "PUT", "/sources/till", {"from": at(0, 0)})
@@ -102,3 +105,5 @@ with running():
     report = timed("GET", "/report")
     assert len(report["missing_sales"]) == 20 and len(report["unknown"]) == 1000
     assert report["unknown"][0]["trend"]["periods"] == 198
+    used = sum(entry["used_cost"] for entry in report["unknown"])
+    assert report["totals"]["used_cost"] == used and report["totals"]["gap_cost"] is None
