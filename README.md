@@ -98,30 +98,33 @@ Each role may also do what those above it in this table may. Bodies are JSON, an
 
 ## What's proved and what's tested
 
-The proofs start from the catalog, menu, records, sales, sources and uploads' stretches as they've been loaded, and end at the report before it's written as JSON. They're about the reports that are made.
+The proofs cover the arithmetic, from the data as it's been loaded to the report before it's written as JSON. Saving and loading are only tested, and so is that a valid request gets a report at all.
 
 **Proved**
-- **Sauces, at any depth.** An item holds an ingredient just if a line of its recipe does, and is counted once. A batch by the recipe holds what went into it, to half a trillionth for each unit made.
-- **Periods.** A period's totals take each delivery, batch, waste and sale after one count, up to and including the next, exactly once. Two periods that meet add up to the one that spans both. A sale takes its recipe of that time less its omissions, and each of its extras becomes one more dish with the same time and servings.
+- **Sauces, at any depth.** A sauce has an ingredient just if a line of its recipe does. A batch that follows the recipe has as much as went into it, to half a trillionth for each unit made.
+- **Periods.** A period runs from just after one count, up to and including the next. It takes exactly once each of its deliveries, waste records and sales, and each batch that lists what it used. Before rounding, the quantities delivered, wasted and sold in two periods that meet add up to those of the whole. Their costs needn't.
+- **Sales.** A sale takes its dish's recipe of that time, less its omissions. Each extra is one more dish, with the same time and servings.
 - **The stock equation.** Opening stock plus deliveries minus closing stock equals use, exactly as they're shown, whatever sales are missing. Where the gap is known, use equals expected use plus waste, gap and a rounding of at most 0.003.
-- **Counted once.** Stock, expected use and waste take an ingredient once from each item that holds it. Its gap is the same whether a sauce is in the tub, served or recorded as waste. A known gap is zero if batches by the recipe explain all that sales and waste don't, while they make under a billion units in all.
+- **Counted once.** Stock, expected use and waste count an ingredient once from each item that has it. Its gap is the same whether a sauce is in the tub, served or recorded as waste.
+- **No false gap.** A known gap is zero if every change between the two counts comes from recorded deliveries, sales and waste, or from batches made exactly by their recipes. That holds while the batches make under a billion units in all.
 - **Unknown, never zero.** Use is unknown just when a count lacks the ingredient or something that holds it, and `missing` names just those items. The gap is unknown just when use is, or sales are missing. No quantity is filled in for a count, apart from a zero outside the times that a manager said the item was stocked. Counts that miss nothing leave nothing unknown, unless sales are missing.
-- **Missing sales.** `missing_sales` takes in each moment of the period at which a source's sales are due and not uploaded, and no other. No entry could be longer, and they're in order. If there's any, no ingredient has an expected use, a gap, a rounding or a gap's cost.
-- **The report.** Each raw ingredient is listed once, with its own figures: in `gaps` if its gap is known, and otherwise in `unknown`. No gap is above a dearer one.
-- **Costs.** Given deliveries in order of time, a price is from the period's paid lines, or else the last one before it. The costs of use, of a gap and of waste are at that price, to the nearest cent.
+- **Missing sales.** `missing_sales` takes in each moment of the period at which a source's sales are due and not uploaded, and no other. Each stretch is as long as it can be, and they're in order. If there's any, no ingredient has an expected use, a gap, a rounding or a gap's cost.
+- **The report.** Each raw ingredient is listed once, with its own figures: in `gaps` if its gap is known, and otherwise in `unknown`. `gaps` is in order of cost, dearest first, with those that have no price last.
+- **Costs.** A price is the average paid in the period, or else the last paid before it, if the deliveries are loaded in order of time. The costs of use, of a gap and of waste are at that price, to the nearest cent.
 - **Totals.** A sum that's shown agrees, to the cent, with the report's own entries. It's null just if an ingredient that has a price has an unknown cost of that kind, so `waste_cost` never is. `loss_cost` is never below zero, or below the total `gap_cost`. `unpriced` names just the ingredients with no price, once each and in order.
-- **A trend's gaps** run from each count that knows the ingredient to the next that does, and are the stock's shortfall between the two. Such a period is left out just if it lacks any sales.
+- **A trend's periods, in part.** One step of a trend is proved: it finds an ingredient's gap from each count that knows its stock to the next, and leaves out just the periods that lack sales. That this step is given the right counts, and that the report's `trend` comes from its answer, are only tested.
 
 **Checked at run time**
 - The order that recipes are broken down in comes from a library, and is checked on every call.
-- A total of over a trillion units gets 422 `too_large`. So does a cost, or a sum of costs, beyond about 92 quadrillion.
+- A report with a quantity of over a trillion units gets 422 `too_large`. So does a cost, or a sum of costs, beyond about 92 quadrillion.
 - Each record, upload, change of recipe and stocked span is checked against the others, so that no span denies an item that was recorded or sold. That check is only tested. So is the migration that drops a contradicted `from` or `until` that an earlier build saved.
 - Each upload and source's span is checked against the others, so that no moment of a source is covered twice, and no sale that's due lacks a source. That check is only tested, against the model below and with requests at the same time.
 
 **Only tested**
 - All of the SQL, including which counts and uploads a report and its trends are on, and the order of deliveries and of a dish's recipes. A model takes drawn records, sales, sources and changes of recipe at the very time of a count and a microsecond either side. The server has to give its report on every pair of counts, and refuse just what contradicts a stocked span or puts an upload at fault. Longer runs try the 26 weeks and the 200 counts.
-- That valid recipes and requests are accepted and a report is made for them, and that recipes which loop and names which no path can hold are refused.
-- That an entry is given its own ingredient's trend, which dishes that names, and their figures. The values of `unit_cost` and `batch_excess`, that half a cent goes to the even one, and the JSON.
+- That valid recipes and requests are accepted, and that recipes which loop and names which no path can hold are refused.
+- All that `trend` shows: its number of periods, which dishes it names, and their figures. REVIEWS.md has a case where it names the wrong dish.
+- The values of `unit_cost` and `batch_excess`, that half a cent goes to the even one, and the JSON.
 - That no stretch is in `missing_sales` twice, and that a period which is left out of a trend adds neither its servings nor its length.
 - That saving a dish's recipe changes just the sales from its start until the next one's, that an upload's name is taken just if an item's would be, and that a revoked token never signs in. Each is tried on drawn steps.
 - Roles, that a cook can't tell what was sold, retries, and requests at the same time.
