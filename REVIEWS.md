@@ -39,3 +39,38 @@ I saw each of these. They look deliberate, or could fairly be wanted, but could 
 - **Should a stocked span be possible at a busy time?** With three years' sales it takes 6 s. While a cook saved waste, or a till uploaded, every 5 s, it got 503 after 45 s. With an upload every 20 s it took 18 s.
 - **Should correcting a sauce change old batches?** A batch of 10 l listed what it used, and the recipe then gained 0.2 kg of cheese a litre. Cheese shows a `batch_excess` of -2, as if it had been saved.
 - **Are names that look the same one name?** `märz` is accepted twice, with `ä` as one character and as two, so both uploads count.
+
+## 2027-01-07, a second review, at 70b9c4b
+
+I ran the program on Postgres 15, looked where the review above didn't, and found two more bugs. Both are in `trend`. The code hasn't changed since that review, so its three bugs are still open.
+
+**Tried, and found right**
+- 400 reports on 80 drawn kitchens, against a model of my own for `missing_sales`, `batch_excess`, `unit_cost` and trends: unequal periods, two sources, partial counts, changed recipes, extras and omissions. All agreed. Like the program, that model takes all of a dish's servings for a trend, so it couldn't show the bugs below.
+- Two copies of the server on one database. A revoked token was refused at once by the other copy. With the database's connections cut again and again, 8 callers' 480 keyed deliveries were each saved once. An upload of 50,000 sales took under 2 s while another source sent five a second.
+- A key sent again after a refusal, and after a new token. Years 0 and 9999, a leap second, repeated JSON fields, and items' names with `/`, `%`, `?` and `#`.
+- 2,000 items and 1,000 dishes with 50 lines to a recipe and names of 100 characters, and counts that miss all but one item. Every list and report came within 2 s.
+
+### Bugs, worst first
+
+Both have nine weekly counts, 0 to 8, that miss nothing, and no stocked span. Cheese costs 10 a kg. The "usual sales" of the eight weeks are 80, 120, 90, 110, 80, 120, 90 and 110.
+
+**4. A dish that gains an ingredient isn't named for its gap, and one that has none of it is.**
+- Input: pizza has the usual sales. From the time of count 4, its recipe gains 0.1 kg of cheese, and each pizza really takes 0.12 kg. So the counts have 1,000 kg five times, and then 990.4, 976, 965.2 and 952. Lemonade has no cheese, and sells exactly 50 in each of the last four weeks, and none before. Then `GET /report`.
+- Right answer: cheese's trend names pizza, at 0.020 a serving. In all eight weeks the gap is exactly 0.02 kg for each pizza that was made with cheese, and SPEC.md promises to point to the dishes behind each gap.
+- It gave: a gap of 2.200, and `{"periods": 8, "dishes": [{"dish": "lemonade", "in_recipe": false, "correlation": 0.976, "gap_per_serving": 0.040}]}`. With no lemonade sold, it gave `"dishes": []`. This looks like bug 1, but it needs no stocked span and no new ingredient, so try both after any fix.
+
+**5. A dish that's often ordered without an ingredient isn't named for its gap.**
+- Input: a burger's recipe has 0.02 kg of cheese, and it really takes 0.03 kg. Burgers with cheese have the usual sales. Another 60, 30, 40, 70, 50, 20, 70 and 60 are sold with `"without": ["cheese"]`, and take none. Nothing else is sold.
+- Right answer: cheese's trend names burger, at a correlation of 1.000 and 0.010 a serving. Each week's gap is exactly 0.01 kg for each burger that had cheese, and SPEC.md has the manager upload omissions. The program gives that answer if the plain burgers are uploaded as a dish of their own.
+- It gave: a gap of 1.100, and `{"periods": 8, "dishes": []}`. If just half are plain each week, it names burger, but at 0.005 a serving. And when every burger was sold without cheese, in step with an overfilled pizza, burger was named first, with `"in_recipe": true`.
+
+### For the owner to decide
+I saw each of these. They look deliberate, or could fairly be wanted, but could hurt a user. Case 1 is TICKET.md's.
+- **Should a record show when it was entered?** Months after case 1's week, a cook entered 1.5 kg of wasted cheese dated June 3. That week's `loss_cost` went from 15.00 to 0.00, and the record shows only June 3.
+- **Should a line that's added to a count show who added it?** A cook can add lines to an owner's old count, and its `recorded_by` still names only the owner.
+- **Should a new recipe reach the sales at its very start?** Stamp case 1's pizzas at the end of their stretch, June 9, since its start is refused. Then give pizza 0.25 kg of cheese from June 9, for the new week. The closed week's total `gap_cost` goes from 11.25 to -33.75.
+- **Should a trend forget a gap that a new recipe has mended?** Pizza took 0.22 kg all along, and its recipe went from 0.2 to 0.22 at count 4. A soup with no cheese, sold only until then, is named at 0.976.
+- **Should one bad week outweigh 25 others?** A pizza that's 0.02 kg over for 26 weeks is named at 1.000. Lose 5 kg more in the one week of a special that has no cheese, and just the special is named, at 0.942.
+- **Should a trend name every dish that shares a fault?** With three dishes that all took too much of an ingredient, it named one. With eight, it named two.
+- **Should `gap_per_serving` have more places?** A dish that takes 0.0014 kg of a spice in place of 0.001 is named at 1.000, with 0.000 a serving.
+- **Should an upload have a limit on its extras in all?** 28,000 sales with 20 extras each, in under 4 MiB, got 500 for memory under a name of 100 Japanese characters. Under 100 Latin ones they were saved, in 9 s. No real till is likely to send that.
