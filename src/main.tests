@@ -14,6 +14,7 @@ import ./model { Action, Food, Model, Nudge, SourceAction, When }
 import ./scenes { add, add_items, add_menu, count, evening, hire, owner, refusal }
 import ./books
 import ./pizzeria { cover, june, set_source }
+import ./weeks { usual_sales }
 
 with scenarios
 with Keys, KeyChecks = scenes.test_keys()
@@ -1066,6 +1067,66 @@ test "an upgrade drops a saved span that a sale contradicts, so the sauce is unk
   test_db.run(main, database.Migrations.steps[..9], inserts: [saved], () => {
     for day in [1, 8] { _ = count(day, [("tomato", 10)]) }
     expect owner().get("/report").int_at("unknown.size") == 1
+  })
+}
+
+// ## The dish behind a gap
+
+const late_lemonade: List<Int> = [0, 0, 0, 0, 50, 50, 50, 50]
+
+test "a dish that gains an ingredient is named for its gap" {
+  with_server(() => {
+    weeks.open("cheese")
+    weeks.change_recipe("pizza", 4, [("flour", 0.25), ("cheese", 0.1)])
+    weeks.sell("pizza", usual_sales)
+    weeks.sell("lemonade", late_lemonade)
+    weeks.count("cheese", [1_000, 1_000, 1_000, 1_000, 1_000, 990.4, 976, 965.2, 952])
+    expect weeks.trend("cheese")
+      == "gap 2.200, periods 8, dishes [(pizza, true, 1.000, 0.020), (lemonade, false, 0.976, 0.040)]"
+  })
+}
+
+const plain_sales: List<Int> = [60, 30, 40, 70, 50, 20, 70, 60]
+
+fn sell_burgers(plain: [Int]) {
+  weeks.open("cheese")
+  weeks.add_dish("burger", [("flour", 0.1), ("cheese", 0.02)])
+  weeks.sell("burger", usual_sales)
+  weeks.sell("burger", plain, without: ["cheese"])
+}
+
+test "a dish that's often ordered without an ingredient is named for the servings that have it" {
+  (plain, named) = each(
+    (plain_sales, "(burger, true, 1.000, 0.010)"),
+    (usual_sales, "(burger, true, 1.000, 0.010), (burger, false, 1.000, 0.010)"),
+  )
+  with_server(() => {
+    sell_burgers(plain)
+    weeks.count("cheese", [1_000, 997.6, 994, 991.3, 988, 985.6, 982, 979.3, 976])
+    expect weeks.trend("cheese") == "gap 1.100, periods 8, dishes [{named}]"
+  })
+}
+
+test "servings that get what was to be left out are named, as not meant to have it" {
+  with_server(() => {
+    sell_burgers(plain_sales)
+    weeks.count("cheese", [1_000, 997.2, 994.2, 991.6, 988, 985.4, 982.6, 979.4, 976])
+    expect weeks.trend("cheese") == "gap 1.200, periods 8, dishes [(burger, false, 1.000, 0.020)]"
+  })
+}
+
+test "a serving without an ingredient is still meant to have some, if its sauce does" {
+  with_server(() => {
+    sell_burgers(plain_sales)
+    _ = add(
+      "/items",
+      `{"name":"mornay","unit":"kg","recipe":{"makes":1,"lines":[{"item":"cheese","quantity":0.2}]}}`,
+    )
+    weeks.change_recipe("burger", 0, [("flour", 0.1), ("cheese", 0.02), ("mornay", 0.05)])
+    weeks.count("cheese", [1_000, 995.6, 990.2, 985.8, 980, 975.8, 970.6, 965.6, 960], empty: [
+      "mornay",
+    ])
+    expect weeks.trend("cheese") == "gap 1.700, periods 8, dishes [(burger, true, 1.000, 0.010)]"
   })
 }
 

@@ -1,0 +1,75 @@
+// A kitchen for scenes about trends. It has nine weekly counts, 0 to 8, and no source.
+import json
+import ./amounts { Line, Quantity }
+import ./books
+import ./journal { Count }
+import ./menu { Version }
+import ./pizzeria { june }
+import ./scenes { add, owner }
+
+pub const usual_sales: List<Int> = [80, 120, 90, 110, 80, 120, 90, 110]
+
+pub fn time_of_count(number: Int) -> Moment { june(1 + 7 * number) }
+
+fn lines(quantities: [(Str, Quantity)]) -> List<Line> {
+  quantities.map(((item, quantity)) => Line { item, quantity })
+}
+
+pub fn add_dish(name: Str, recipe: [(Str, Quantity)]) {
+  _ = add("/dishes", json.object().put("name", name).put("lines", lines(recipe)).finish())
+}
+
+pub fn change_recipe(dish: Str, at_count: Int, recipe: [(Str, Quantity)]) {
+  version = Version { from: time_of_count(at_count), lines: lines(recipe) }
+  expect owner().put("/dishes/{dish}/recipe", json.encode(version)).status() == 204
+}
+
+// A pizza has only flour, and lemonade only lemon. Nothing has the ingredient yet.
+pub fn open(ingredient: Str) {
+  for name in [ingredient, "flour", "lemon"] { books.add_ingredient(name) }
+  add_dish("pizza", [("flour", 0.25)])
+  add_dish("lemonade", [("lemon", 0.1)])
+}
+
+data Sale is json.Json { at: Moment, dish: Text, servings: Int, without: List<Text> }
+
+// Sells the dish in the middle of each week.
+pub fn sell(dish: Str, weekly: [Int], without: List<Text> = []) {
+  var sales = List<Sale>()
+  for week, servings in weekly {
+    if servings > 0 {
+      sales.push(Sale { at: time_of_count(week) + 84h, dish, servings, without })
+    }
+  }
+
+  body = json.object().put("sales", sales).finish()
+  expect owner().put("/sales/{dish}-{without.size}", body).status() == 204
+}
+
+// The item is on the counts from `first` on, for as long as its quantities last. Every count finds
+// none of the `empty` items.
+pub fn count(item: Str, quantities: [Quantity], first: Int = 0, empty: [Str] = ["lemon"]) {
+  for number in 0..9 {
+    var found = empty.map(name => Line { item: name, quantity: 0 })
+    if quantities.get(number - first) is some(quantity) { found.push(Line { item, quantity }) }
+    _ = add("/counts", json.encode(Count { at: time_of_count(number), lines: found }))
+  }
+}
+
+// The ingredient's gap in the last week, and its trend.
+pub fn trend(ingredient: Str) -> Text {
+  found = owner().get("/report")
+  entry = List
+      .filled_by(found.int_at("gaps.size"), at => "gaps.{at}")
+      .first_where(path => found.text_at("{path}.ingredient") == ingredient)
+    else panic("the last two counts know it")
+
+  var named = found.json_at("{entry}.trend.dishes")
+  for label in ["dish", "in_recipe", "correlation", "gap_per_serving"] {
+    named = named.replace("\"{label}\":", "")
+  }
+
+  named = named.replace("\"", "").replace(",", ", ").replace("\{", "(").replace("}", ")")
+  gap = found.json_at("{entry}.amounts.gap")
+  "gap {gap}, periods {found.int_at("{entry}.trend.periods")}, dishes {named}"
+}
