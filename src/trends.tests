@@ -197,3 +197,91 @@ test "periods that a count has joined are left out together, if either lacks sal
   expect trend.periods == 3
   expect trend.dishes is some([only]) and only.correlation == 1 and only.gap_per_serving == 2
 }
+
+// ## A dish's two sorts of servings
+
+// Which of a recipe's lines have cheese, or which of them a customer left out.
+data Cheesy { cheese: Bool, mornay: Bool }
+
+fn Cheesy.items(self) -> List<Text> {
+  ["cheese", "mornay"]
+    .filter(item => if item == "cheese" { @cheese } else { @mornay })
+    .map(item => Text(item))
+}
+
+// A dish's day. It may start with a new recipe, and its orders are sold at that very time.
+data Day { new_recipe: Cheesy?, orders: [(u8, Cheesy); 2] }
+
+// The days are pizza's and toast's, and what's lost is for each of pizza's servings, by its sort.
+data Week { days: [[Day; 2]; 2], careless: u8, is_counted: Bool }
+
+// Sells the same food either as two dishes, or as four whose servings are all alike: "pizza true"
+// has those that were meant to have cheese, and "pizza false" the rest.
+fn trend_of_orders(weeks: [Week], lost_with: u8, lost_without: u8, is_apart: Bool) -> Trend {
+  var on_menu = Menu(), recipes = [Cheesy { cheese: false, mornay: false }; 2]
+  for name in ["pizza", "toast"] {
+    for (full_name, first) in [
+      dish(name, "flour"),
+      dish("{name} true", "cheese"),
+      dish("{name} false", "flour"),
+    ] {
+      on_menu[full_name] = first
+    }
+  }
+
+  var at = Moment.epoch(), cheese = 10_000_000
+  var history = History { counts: [Count { at, lines: [] }] }
+  var shelves: List<Tally> = [Map.of_pairs([("cheese", Amount(cheese)), ("mornay", Amount(0))])]
+  for week in weeks {
+    for days in week.days {
+      at += 24h
+      for which, name in ["pizza", "toast"] {
+        if days[which].new_recipe is some(recipe) {
+          recipes[which] = recipe
+          lines = (recipe.items() + ["flour"]).map(item => Line { item, quantity: 1 })
+          on_menu[name].recipes.push(Version { from: at, lines })
+        }
+
+        for (servings, left_out) in days[which].orders {
+          taken = recipes[which].items().count(item => not left_out.items().has(item))
+          if is_apart {
+            history.sales.push(Served { at, dish: "{name} {taken > 0}", servings })
+            if taken > 0 { cheese -= servings }
+          } else {
+            history.sales.push(Served { at, dish: name, servings, without: left_out.items() })
+            cheese -= taken * servings
+          }
+
+          if name == "pizza" {
+            cheese -= Int(servings) * if taken > 0 { lost_with } else { lost_without }
+          }
+        }
+      }
+    }
+
+    cheese -= week.careless
+    var counted: Tally = Map.of_pairs([("cheese", Amount(cheese))])
+    if week.is_counted { counted["mornay"] = 0 }
+    shelves.push(counted)
+    history.counts.push(Count { at, lines: [] })
+  }
+
+  holders = ["cheese", "mornay"].map(item => Holder { item, share: whole })
+  Timeline(history, on_menu, shelves).trend(holders)
+}
+
+test "a dish is judged as two would be: its servings that were meant to have some, and the rest" (
+  weeks: [Week; 10],
+  lost_with: u8,
+  lost_without: u8,
+) {
+  var expected = trend_of_orders(weeks, lost_with, lost_without, true)
+  if edit expected.dishes is some(found) {
+    for edit suspect in found {
+      suspect.dish =
+        suspect.dish.strip_suffix(" {suspect.in_recipe}") else panic("it's of the wrong sort")
+    }
+  }
+
+  expect trend_of_orders(weeks, lost_with, lost_without, false) == expected
+}
