@@ -27,6 +27,7 @@
 13. No moment of a source is ever covered by two uploads.
 14. A sum that's shown agrees, to the cent, with the report's own entries.
 15. `loss_cost` is never below zero, or below the total `gap_cost`.
+16. A trend's `in_recipe` entry rests only on servings that were meant to take some of the ingredient.
 
 ## Other rules
 - A database holds one restaurant.
@@ -85,8 +86,8 @@
   for periods of unequal length.
 - A trend leaves out each of an ingredient's periods that lacks any sales, and doesn't join it to its
   neighbors. If a count that's passed over made two periods one, the whole goes.
-- A trend names up to 5 dishes that have the ingredient, at a correlation of 0.5 or more, and up to 5
-  that don't, at 0.8 or more. A dish has to reach that both with the allowance for length and without
+- A trend has up to 5 entries whose `in_recipe` is true, at a correlation of 0.5 or more, and up to 5
+  others, at 0.8 or more. An entry has to reach that both with the allowance for length and without
   it. The figures that are shown are with it.
 - A trend doesn't allow for how busy the whole restaurant was. So after a week's holiday, it may name
   dishes that have no part in a steady loss.

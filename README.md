@@ -64,7 +64,7 @@ A span that would put a saved upload at fault is refused with the same code, and
 - **A total is null** if it needs the unknown cost of an ingredient that has a price. So a count that misses one leaves only `waste_cost`, and missing sales leave `used_cost` and `waste_cost`. The entries in `unknown` and `missing_sales` say what to count or upload.
 - **`unknown`** has each ingredient that either count left out, or whose sauce it left out. The figures that depend on that count are null, and `missing` names what to count. An empty shelf has to be counted as 0.
 - **`missing_sales`** has a `{source, from, to}` for each longest stretch of the period for which a source's sales are due and not uploaded, in order of `from` and then of source. If there's any, every ingredient is in `unknown`, with null for `expected`, `gap`, `rounding` and `gap_cost`. Its other figures stand, and `missing` still names only what the counts lack.
-- **`trend.dishes`** is null until there are three periods, leaving out those that lack any sales. Then it has entries such as `{"dish": "pasta", "in_recipe": true, "correlation": 0.97, "gap_per_serving": 0.05}`. Dishes that aren't meant to have the ingredient come after those that are. It says where to look: with few periods, some dishes will match by chance, and a holiday can make them all match.
+- **`trend.dishes`** is null until there are three periods, leaving out those that lack any sales. Then it has entries such as `{"dish": "pasta", "in_recipe": true, "correlation": 0.97, "gap_per_serving": 0.05}`. A dish is judged as two, and so may be named twice. `in_recipe` is true for its servings that were meant to take some of the ingredient, directly or through a sauce, by the recipe of their time less their omissions. It's false for the rest, and those entries come last. An extra is a dish of its own. The trend says where to look: with few periods, some dishes will match by chance, and a holiday can make them all match.
 
 ## Routes
 
@@ -123,7 +123,7 @@ The proofs cover the arithmetic, from the data as it's been loaded to the report
 **Only tested**
 - All of the SQL, including which counts and uploads a report and its trends are on, and the order of deliveries and of a dish's recipes. A model takes drawn records, sales, sources and changes of recipe at the very time of a count and a microsecond either side. The server has to give its report on every pair of counts, and refuse just what contradicts a stocked span or puts an upload at fault. Longer runs try the 26 weeks and the 200 counts.
 - That valid recipes and requests are accepted, and that recipes which loop and names which no path can hold are refused.
-- All that `trend` shows: its number of periods, which dishes it names, and their figures. REVIEWS.md has a case where it names the wrong dish.
+- All that `trend` shows: its number of periods, which dishes it names, and their figures. On drawn recipes and omissions, a dish has to get the entries that its two sorts of servings would get as separate dishes.
 - The values of `unit_cost` and `batch_excess`, that half a cent goes to the even one, and the JSON.
 - That no stretch is in `missing_sales` twice, and that a period which is left out of a trend adds neither its servings nor its length.
 - That saving a dish's recipe changes just the sales from its start until the next one's, that an upload's name is taken just if an item's would be, and that a revoked token never signs in. Each is tried on drawn steps.

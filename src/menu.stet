@@ -27,20 +27,13 @@ pub fn Dish.lines_at(self, at: Moment) -> [Line] {
     }
   }
 
-  current = @recipes.find_last_where(version => version.from <= at)
-    else panic("a dish's first recipe is older than any sale")
-  @recipes[current].lines
+  @version_at(at).lines
 }
 
-// The items in any of the recipes that it had between these times.
-pub fn Dish.items_between(self, from: Moment, to: Moment) -> List<Text> {
-  var found = @lines_at(from).map(line => Text(line.item))
-  for version in @recipes {
-    if not from < version.from <= to { continue }
-    for line in version.lines { found.push_unique(line.item) }
-  }
-
-  found
+pub fn Dish.version_at(self, at: Moment) -> read Version {
+  current = @recipes.find_last_where(version => version.from <= at)
+    else panic("a dish's first recipe is older than any sale")
+  @recipes[current]
 }
 
 // Servings of one dish, all with the same lines of its recipe left out.

@@ -4,13 +4,14 @@ import ./amounts { Amount }
 import ./menu { Menu }
 import ./periods { History }
 import ./recipes { Holder }
+import ./servings { Servings }
 import ./usage { Flows, Tally, TooLarge, held, is_counted }
 
 pub type Ratio = Decimal(3)
 
 pub data Suspect {
   dish: Text,
-  in_recipe: Bool,  // whether it's meant to have the ingredient, even by way of a sauce
+  in_recipe: Bool,  // whether these servings were meant to take some, even by way of a sauce
   correlation: Ratio,
   gap_per_serving: Ratio,  // how much the gap grows with each serving, in the ingredient's unit
 }
@@ -57,8 +58,14 @@ fn plain_correlation(servings: [Amount], gaps: [Amount]) -> F64? {
 
 fn ratio(value: F64) -> Ratio { Ratio.from_float(value, :half_even) else fail TooLarge {} }
 
-// `sold_by` has the servings from the first count up to each count.
-type DishSales { name: Text, items: List<Text>, sold_by: List<Int> }
+// `sold` has the servings from each count to the next.
+type DishSales { name: Text, sold: List<Int> }
+
+// A dish is judged as two: its servings that were meant to take the ingredient, and the rest.
+fn DishSales.sorts(self, taking: read List<Int>?) -> List<(Bool, List<Int>)> {
+  meant = taking else return [(false, @sold)]
+  [(true, meant), (false, List.filled_by(@sold.size, at => @sold[at] - meant[at]))]
+}
 
 // A run of counts, with the flows from each to the next.
 pub type Timeline {
@@ -66,6 +73,7 @@ pub type Timeline {
   shelves: List<Tally>,
   flows: List<Flows>,
   dishes: List<DishSales>,
+  servings: Servings,
 }
 
 pub fn Timeline.new(history: History, on_menu: Menu, take shelves: List<Tally>) -> Timeline {
@@ -84,24 +92,15 @@ pub fn Timeline.new(history: History, on_menu: Menu, take shelves: List<Tally>) 
   times = history.counts.map(count => count.at)
   split = history.split(on_menu, times)
 
-  var dishes = List<DishSales>()
-  for name, dish in on_menu {
-    var sold_by: List<Int> = [0]
-    for at, period in split {
-      sold_by.push(sold_by[at] + (period.servings.get(name) else 0))
-    }
-
-    dishes.push(DishSales {
-      name,
-      items: dish.items_between(times[0], times[times.size - 1]),
-      sold_by,
-    })
-  }
+  dishes = on_menu.map((name, _) => {
+    DishSales { name, sold: split.map(period => period.servings.get(name) else 0) }
+  })
 
   var flows = List<Flows>()
   for period in take split { flows.push(period.flows) }
 
-  Timeline { times, shelves, flows, dishes }
+  servings = Servings(history.sales, on_menu, times)
+  Timeline { times, shelves, flows, dishes, servings }
 }
 
 // From one count that knows an ingredient's stock to the next that does.
@@ -195,23 +194,25 @@ pub fn Timeline.trend(self, holders: [Holder]) -> Trend {
   gap_swings = swings(gaps, lengths)
     else return Trend { periods: spans.size, dishes: List<Suspect>() }
 
-  holding = Set.of(holders.map(holder => holder.item))
+  taking = @servings.taking(holders)
   var found = List<Suspect>()
   for dish in @dishes {
-    servings = spans.map(span => Amount(dish.sold_by[span.last] - dish.sold_by[span.first]))
-    Fit { correlation, slope } = fit(swings(servings, lengths) else continue, gap_swings)
-    in_recipe = dish.items.any(item => holding.has(item))
-    if correlation < min_correlation(in_recipe) { continue }
+    for (in_recipe, sold) in dish.sorts(taking.get(dish.name)) {
+      servings = spans.map(span => Amount(sold[span.first..span.last].sum()))
+      Fit { correlation, slope } = fit(swings(servings, lengths) else continue, gap_swings)
+      if correlation < min_correlation(in_recipe) { continue }
 
-    // A period that's long only because the restaurant was shut makes both look low for its length.
-    if (plain_correlation(servings, gaps) else continue) < min_correlation(in_recipe) { continue }
+      // A period that's long only because the restaurant was shut makes both look low for its
+      // length.
+      if (plain_correlation(servings, gaps) else continue) < min_correlation(in_recipe) { continue }
 
-    found.push(Suspect {
-      dish: dish.name,
-      in_recipe,
-      correlation: ratio(correlation),
-      gap_per_serving: ratio(slope),
-    })
+      found.push(Suspect {
+        dish: dish.name,
+        in_recipe,
+        correlation: ratio(correlation),
+        gap_per_serving: ratio(slope),
+      })
+    }
   }
 
   found.sort_by(suspect => -suspect.correlation)
