@@ -1130,6 +1130,52 @@ test "a serving without an ingredient is still meant to have some, if its sauce 
   })
 }
 
+fn stock_burrata(from: Moment? = none, until: Moment? = none) {
+  expect owner().put("/items/burrata/stocked", json.encode(Stocked { from, until })).status() == 204
+}
+
+// Burrata is first delivered, counted and put on pizzas at the time of this count.
+fn bring_in_burrata(first: Int, counted: [Quantity]) {
+  weeks.open("burrata")
+  books.deliver(weeks.time_of_count(first), "burrata", 100, 1_000)
+  weeks.change_recipe("pizza", first, [("flour", 0.25), ("burrata", 0.1)])
+  weeks.sell("pizza", usual_sales)
+  weeks.sell("lemonade", late_lemonade)
+  weeks.count("burrata", counted, first)
+}
+
+test "a new ingredient's stocked span doesn't change its trend" {
+  days_early = each(0, 3)
+  with_server(() => {
+    bring_in_burrata(4, [100, 90.4, 76, 65.2, 52])
+    named = "gap 2.200, periods 4, dishes [(pizza, true, 1.000, 0.020)]"
+    expect weeks.trend("burrata") == named
+    stock_burrata(from: weeks.time_of_count(4) - 24h * days_early)
+    expect weeks.trend("burrata") == named
+  })
+}
+
+test "a stocked span of one week is too short for a trend" {
+  with_server(() => {
+    bring_in_burrata(7, [100, 86.8])
+    stock_burrata(from: weeks.time_of_count(7))
+    expect weeks.trend("burrata") == "gap 2.200, periods 1, dishes null"
+  })
+}
+
+test "a trend ends where its ingredient's stocked span does" {
+  with_server(() => {
+    weeks.open("burrata")
+    weeks.change_recipe("pizza", 0, [("flour", 0.25), ("burrata", 0.1)])
+    weeks.change_recipe("pizza", 4, [("flour", 0.25)])
+    weeks.sell("pizza", usual_sales)
+    weeks.sell("lemonade", [50, 50, 50, 50])
+    weeks.count("burrata", [48, 38.4, 24, 13.2, 0])
+    stock_burrata(until: weeks.time_of_count(4))
+    expect weeks.trend("burrata") == "gap 0.000, periods 4, dishes [(pizza, true, 1.000, 0.020)]"
+  })
+}
+
 // ## Missing sales
 
 test "a day that nobody uploaded is missing, until someone does" {
