@@ -1,7 +1,7 @@
 // A model kitchen really moves food from shelf to tub to plate, and writes down what a cook would.
 // It knows what it let go missing, so it knows what the report has to find.
 import ./amounts { Line, Yield }
-import ./catalog { Item }
+import ./catalog { Item, Stocked }
 import ./coverage { Source }
 import ./journal { Batch, Delivery, Purchase, Waste }
 import ./menu { Dish, Served, Version }
@@ -215,5 +215,71 @@ test "a count or an upload that's forgotten can hide a sum, but never change it"
     expect shown.loss_cost is none and (skipped is not none or lacks_sales)
   } else {
     expect shown == truth
+  }
+}
+
+// ## Trends and stocked spans
+
+// The time of one of eleven daily counts, or a microsecond to either side.
+type CountNumber = Int where 0 <= it <= 10
+type Nudge = Int where -1 <= it <= 1
+data End { count: CountNumber, nudge: Nudge }
+
+fn time_of_count(number: Int) -> Moment { Moment.epoch() + 24h * (1 + number) }
+fn End.time(self) -> Moment { time_of_count(@count) + 1us * @nudge }
+
+data Span { from: End?, until: End? }
+
+fn Span.stocked(self) -> Stocked {
+  Stocked { from: @from.map(end => end.time()), until: @until.map(end => end.time()) }
+}
+
+// The sales and the loss before a count, which may skip the tomatoes.
+data Day { plates: u8, drinks: u8, lost: u8, is_skipped: Bool }
+
+// Goes by just the counts of these numbers. Passata is made from tomato, and none is ever left.
+fn tomato_trend(days: [Day], numbers: [Int], tomato: Stocked, passata: Stocked) -> Trend {
+  var history = History {}, left = 1_000_000
+  for number, day in days {
+    at = time_of_count(number)
+    history.sales.push(Served { at, dish: "plate", servings: day.plates })
+    history.sales.push(Served { at, dish: "drink", servings: day.drinks })
+    left -= 2 * Int(day.plates) + day.lost
+    var lines: List<Line> = [line(:passata, 0)]
+    if not day.is_skipped { lines.push(line(:tomato, left)) }
+    if numbers.has(number) { history.counts.push(Count { at, lines }) }
+  }
+
+  recipe = Recipe { makes: 1, lines: [line(:tomato, 1)] }
+  items: List<Item> = [
+    Item { name: "tomato", unit: "kg", stocked: tomato },
+    Item { name: "passata", unit: "kg", recipe, stocked: passata },
+  ]
+  dishes: Menu = Map.of([("plate", Food.tomato), ("drink", Food.beef)], ((name, food)) => {
+    (Text(name), Dish { name, recipes: [Version { from: Moment.epoch(), lines: [line(food, 1)] }] })
+  })
+
+  known = Catalog { items: Map.of(items, item => (item.name, item)) }
+  found = build(known, dishes, history, history.counts[0], history.counts[1])
+  (found.gaps + found.unknown)[0].trend
+}
+
+test "a trend is just what the counts inside its own ingredient's stocked span would give" (
+  days: [Day; 11],
+  span: Span,
+  of_passata: Span,
+) {
+  Stocked { from, until } = span.stocked()
+  all = List.filled_by(days.size, number => number)
+  inside = all.filter(number => {
+    at = time_of_count(number)
+    at >= (from else at) and at <= (until else at)
+  })
+
+  found = tomato_trend(days, all, span.stocked(), of_passata.stocked())
+  if inside.size < 2 {
+    expect found == Trend { periods: 0, dishes: none }
+  } else {
+    expect found == tomato_trend(days, inside, Stocked {}, Stocked {})
   }
 }
