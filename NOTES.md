@@ -27,7 +27,8 @@
 13. No moment of a source is ever covered by two uploads.
 14. A sum that's shown agrees, to the cent, with the report's own entries.
 15. `loss_cost` is never below zero, or below the total `gap_cost`.
-16. A trend's `in_recipe` entry rests only on servings that were meant to take some of the ingredient.
+16. An ingredient's trend rests only on periods inside its stocked span, and an `in_recipe` entry only
+    on servings that were meant to take some.
 
 ## Other rules
 - A database holds one restaurant.
@@ -84,8 +85,9 @@
 - A trend covers the 26 weeks up to the closing count, or the report's whole span if that's longer,
   split at its latest 200 counts. It passes over counts that leave the ingredient unknown, and allows
   for periods of unequal length.
-- A trend leaves out each of an ingredient's periods that lacks any sales, and doesn't join it to its
-  neighbors. If a count that's passed over made two periods one, the whole goes.
+- A period that's left out of a trend, for its sales or for the stocked span, isn't joined to its
+  neighbors. If a count that's passed over made two periods one, the whole goes. A sauce's span leaves
+  no period out, and a sauce that outlasts its ingredient's span adds none.
 - A trend has up to 5 entries whose `in_recipe` is true, at a correlation of 0.5 or more, and up to 5
   others, at 0.8 or more. An entry has to reach that both with the allowance for length and without
   it. The figures that are shown are with it.

@@ -64,7 +64,7 @@ A span that would put a saved upload at fault is refused with the same code, and
 - **A total is null** if it needs the unknown cost of an ingredient that has a price. So a count that misses one leaves only `waste_cost`, and missing sales leave `used_cost` and `waste_cost`. The entries in `unknown` and `missing_sales` say what to count or upload.
 - **`unknown`** has each ingredient that either count left out, or whose sauce it left out. The figures that depend on that count are null, and `missing` names what to count. An empty shelf has to be counted as 0.
 - **`missing_sales`** has a `{source, from, to}` for each longest stretch of the period for which a source's sales are due and not uploaded, in order of `from` and then of source. If there's any, every ingredient is in `unknown`, with null for `expected`, `gap`, `rounding` and `gap_cost`. Its other figures stand, and `missing` still names only what the counts lack.
-- **`trend.dishes`** is null until there are three periods, leaving out those that lack any sales. Then it has entries such as `{"dish": "pasta", "in_recipe": true, "correlation": 0.97, "gap_per_serving": 0.05}`. A dish is judged as two, and so may be named twice. `in_recipe` is true for its servings that were meant to take some of the ingredient, directly or through a sauce, by the recipe of their time less their omissions. It's false for the rest, and those entries come last. An extra is a dish of its own. The trend says where to look: with few periods, some dishes will match by chance, and a holiday can make them all match.
+- **`trend.dishes`** is null until there are three periods, leaving out those that lack any sales, start before the raw ingredient's stocked `from` or end after its `until`. Then it has entries such as `{"dish": "pasta", "in_recipe": true, "correlation": 0.97, "gap_per_serving": 0.05}`. A dish is judged as two, and so may be named twice. `in_recipe` is true for its servings that were meant to take some of the ingredient, directly or through a sauce, by the recipe of their time less their omissions. It's false for the rest, and those entries come last. An extra is a dish of its own. The trend says where to look: with few periods, some dishes will match by chance, and a holiday can make them all match.
 
 ## Routes
 
@@ -112,7 +112,7 @@ The proofs cover the arithmetic, from the data as it's been loaded to the report
 - **The report.** Each raw ingredient is listed once, with its own figures: in `gaps` if its gap is known, and otherwise in `unknown`. `gaps` is in order of cost, dearest first, with those that have no price last.
 - **Costs.** A price is the average paid in the period, or else the last paid before it, if the deliveries are loaded in order of time. The costs of use, of a gap and of waste are at that price, to the nearest cent.
 - **Totals.** A sum that's shown agrees, to the cent, with the report's own entries. It's null just if an ingredient that has a price has an unknown cost of that kind, so `waste_cost` never is. `loss_cost` is never below zero, or below the total `gap_cost`. `unpriced` names just the ingredients with no price, once each and in order.
-- **A trend's periods, in part.** One step of a trend is proved: it finds an ingredient's gap from each count that knows its stock to the next, and leaves out just the periods that lack sales. That this step is given the right counts, and that the report's `trend` comes from its answer, are only tested.
+- **A trend's periods, in part.** One step of a trend is proved: it finds an ingredient's gap from each count that knows its stock to the next, and leaves out just the periods that lack sales or go outside a stocked span. That this step is given the right counts and the ingredient's own span, and that the report's `trend` comes from its answer, are only tested.
 
 **Checked at run time**
 - The order that recipes are broken down in comes from a library, and is checked on every call.

@@ -16,6 +16,10 @@ pub fn Stocked.covers(self, at: Moment) -> Bool {
   (@from else at) <= at <= (@until else at)
 }
 
+pub fn Stocked.covers_all(self, first: Moment, last: Moment) -> Bool {
+  (@from else first) <= first and last <= (@until else last)
+}
+
 pub fn Stocked.is_limited(self) -> Bool { @from is not none or @until is not none }
 
 // It's raw if it has no recipe.

@@ -1,7 +1,7 @@
 // Puts together the report on two counts.
 import json { Json }
 import ./amounts { Amount, Line, Money }
-import ./catalog { Catalog }
+import ./catalog { Catalog, Stocked }
 import ./coverage { Stretch }
 import ./journal { Batch, Count }
 import ./menu { Menu }
@@ -159,7 +159,7 @@ spec fn Basis.backs(self, entry: Entry) -> Bool {
     }
 }
 
-fn Basis.entry(self, name: Text, unit: Text, timeline: Timeline) -> Entry {
+fn Basis.entry(self, name: Text, unit: Text, stocked: Stocked, timeline: Timeline) -> Entry {
   claim if succeeds {
     result.ingredient == name and @backs(result) and is_costed(result)
   }
@@ -189,7 +189,7 @@ fn Basis.entry(self, name: Text, unit: Text, timeline: Timeline) -> Entry {
       opening: not_counted(holders, @first),
       closing: not_counted(holders, @last),
     },
-    trend: timeline.trend(holders),
+    trend: timeline.trend(holders, stocked),
   }
 }
 
@@ -347,7 +347,7 @@ pub fn build(
     proof counted_just_if_nothing_is_missing(known, name, holders, opening, basis.first)
     proof counted_just_if_nothing_is_missing(known, name, holders, closing, basis.last)
 
-    entry = basis.entry(name, item.unit, timeline)
+    entry = basis.entry(name, item.unit, item.stocked, timeline)
     if entry.amounts.gap is none { unknown.push(entry) } else { gaps.push(entry) }
   }
 

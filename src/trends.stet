@@ -1,6 +1,7 @@
 // Finds the dishes whose sales rise and fall with an ingredient's gap, over several periods.
 import json { Json }
 import ./amounts { Amount }
+import ./catalog { Stocked }
 import ./menu { Menu }
 import ./periods { History }
 import ./recipes { Holder }
@@ -83,6 +84,8 @@ pub fn Timeline.new(history: History, on_menu: Menu, take shelves: List<Tally>) 
     result.shelves == old shelves and result.flows.size == history.counts.size - 1
   }
 
+  claim if succeeds { result.times == history.counts.map(count => count.at) }
+
   claim if succeeds {
     every i, moved in result.flows {
       history.flows_are(moved, on_menu, history.counts[i].at, history.counts[i + 1].at)
@@ -113,18 +116,28 @@ spec fn Timeline.growth(self, holders: [Holder], count: Int) -> Int {
   })
 }
 
-// These counts know the ingredient and none between them does, and no sales are missing.
-spec fn Timeline.is_period(self, holders: [Holder], first: Int, last: Int) -> Bool {
+// These counts know the ingredient and none between them does, it was stocked from the one to the
+// other, and no sales are missing.
+spec fn Timeline.is_period(
+  self,
+  holders: [Holder],
+  stocked: Stocked,
+  first: Int,
+  last: Int,
+) -> Bool {
   0 <= first < last < @shelves.size
     and last <= @flows.size
+    and last < @times.size
+    and (if stocked.from is some(from) { from <= @times[first] })
+    and (if stocked.until is some(until) { @times[last] <= until })
     and is_counted(holders, @shelves[first])
     and is_counted(holders, @shelves[last])
     and (every i in first + 1..last { not is_counted(holders, @shelves[i]) })
     and every i in first..last { not @flows[i].lacks_sales }
 }
 
-spec fn Timeline.is_span(self, holders: [Holder], span: Span) -> Bool {
-  @is_period(holders, span.first, span.last)
+spec fn Timeline.is_span(self, holders: [Holder], stocked: Stocked, span: Span) -> Bool {
+  @is_period(holders, stocked, span.first, span.last)
     and usage.is_nearest(
       span.gap,
       held(holders, @shelves[span.first])
@@ -135,10 +148,10 @@ spec fn Timeline.is_span(self, holders: [Holder], span: Span) -> Bool {
 }
 
 // A count that leaves the ingredient unknown is passed over, so its two periods become one. A
-// period that lacks any sales is left out.
-fn Timeline.spans(self, holders: [Holder]) -> List<Span> {
+// period is left out if it lacks any sales, or goes outside the times that it was stocked.
+fn Timeline.spans(self, holders: [Holder], stocked: Stocked) -> List<Span> {
   claim if succeeds {
-    every span in result { @is_span(holders, span) }
+    every span in result { @is_span(holders, stocked, span) }
   }
 
   claim if succeeds {
@@ -147,7 +160,7 @@ fn Timeline.spans(self, holders: [Holder]) -> List<Span> {
 
   claim if succeeds {
     every first: Int, last: Int {
-      if @is_period(holders, first, last) {
+      if @is_period(holders, stocked, first, last) {
         any span in result { span.first == first and span.last == last }
       }
     }
@@ -155,12 +168,12 @@ fn Timeline.spans(self, holders: [Holder]) -> List<Span> {
 
   var found = List<Span>(), last_known: Int? = none, expected: i128 = 0
   for at, shelves in @shelves {
-    invariant every span in found { @is_span(holders, span) }
+    invariant every span in found { @is_span(holders, stocked, span) }
     invariant every i in 1..found.size { found[i].first >= found[i - 1].last }
     invariant if found.last() is some(span) { last_known is some(known) and known >= span.last }
     invariant every i in (last_known else -1) + 1..at { not is_counted(holders, @shelves[i]) }
     invariant every first: Int, last: Int {
-      if last < at and @is_period(holders, first, last) {
+      if last < at and @is_period(holders, stocked, first, last) {
         any span in found { span.first == first and span.last == last }
       }
     }
@@ -174,7 +187,9 @@ fn Timeline.spans(self, holders: [Holder]) -> List<Span> {
 
     if at > 0 { expected += usage.expected_change(holders, @flows[at - 1]) }
     counted = usage.stock(holders, shelves) else continue
-    if last_known is some(first) and not @flows[first..at].any(flows => flows.lacks_sales) {
+    if last_known is some(first)
+        and stocked.covers_all(@times[first], @times[at])
+        and not @flows[first..at].any(flows => flows.lacks_sales) {
       found.push(Span { first, last: at, gap: usage.rounded(expected - counted) })
     }
 
@@ -185,8 +200,9 @@ fn Timeline.spans(self, holders: [Holder]) -> List<Span> {
   found
 }
 
-pub fn Timeline.trend(self, holders: [Holder]) -> Trend {
-  spans = @spans(holders)
+// `stocked` is the raw ingredient's own span, whatever its sauces' are.
+pub fn Timeline.trend(self, holders: [Holder], stocked: Stocked) -> Trend {
+  spans = @spans(holders, stocked)
   if spans.size < min_periods { return Trend { periods: spans.size, dishes: none } }
 
   lengths = spans.map(span => (@times[span.last] - @times[span.first]).float_seconds())

@@ -51,7 +51,7 @@ fn cheese_trend(stretches: [Stretch]) -> Trend {
   }
 
   on_menu = Map.of_pairs([dish("soup", "leek"), dish("toast", "cheese"), dish("pizza", "cheese")])
-  Timeline(history, on_menu, shelves).trend([Holder { item: "cheese", share: whole }])
+  Timeline(history, on_menu, shelves).trend([Holder { item: "cheese", share: whole }], Stocked {})
 }
 
 fn names(trend: Trend) -> Text? {
@@ -267,7 +267,7 @@ fn trend_of_orders(weeks: [Week], lost_with: u8, lost_without: u8, is_apart: Boo
   }
 
   holders = ["cheese", "mornay"].map(item => Holder { item, share: whole })
-  Timeline(history, on_menu, shelves).trend(holders)
+  Timeline(history, on_menu, shelves).trend(holders, Stocked {})
 }
 
 test "a dish is judged as two would be: its servings that were meant to have some, and the rest" (
