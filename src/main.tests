@@ -668,6 +668,61 @@ test "sources are for managers, and not for cooks" {
   })
 }
 
+// ## Names in any case
+
+type Named = upload | item | dish | source
+
+// Adds one under this name, or replaces the upload or source. It needs the pizzeria's pizza.
+fn Named.save(self, name: Str) -> Reply {
+  named = json.object().put("name", name)
+  match self {
+    :upload => pizzeria.sell(name, [june(20)], 100)
+    :item => owner().post("/items", named.put("unit", "kg").finish())
+    :dish => owner().post("/dishes", named.put("lines", pizzeria.cheese(1)).finish())
+    :source => set_source(name, june(100))
+  }
+}
+
+fn is_saved(reply: Reply) -> Bool { reply.status() == 201 or reply.status() == 204 }
+
+fn is_taken(reply: Reply) -> Bool {
+  reply.status() == 409 and reply.text_at("code") == "name_taken"
+}
+
+test "sales that are sent again under their Greek name in capitals don't count twice" {
+  with_server(() => {
+    pizzeria.open()
+    expect owner().delete("/sales/june-20").status() == 204
+    expect pizzeria.sell("Ιούνιος-1", [june(20)], 100).status() == 204
+    again = pizzeria.sell("ΙΟΎΝΙΟΣ-1", [june(20)], 100)
+    expect pizzeria.report() == "expected 20.000, gap 0.000, cost 0.00"
+    expect refusal(again, 409) == "name_taken: Ιούνιος-1"
+    expect pizzeria.uploads() == ["Ιούνιος-1"]
+  })
+}
+
+test "a name is taken in Greek, Turkish and German capitals, and not with other accents" {
+  kind = each(Named.all)
+  with_server(() => {
+    pizzeria.add_pizza()
+    for (first, second) in [
+      ("mayıs-4", "MAYIS-4"),
+      ("straße", "STRASSE"),
+      ("märz", "MÄRZ"),
+      ("nisan", "NİSAN"),
+      ("nisan-mayıs", "NİSAN-MAYIS"),
+      ("κιμάς", "ΚΙΜΆΣ"),
+      ("γύρος", "ΓΎΡΟΣ"),
+      ("κήπος", "ΚΉΠΟΣ"),
+    ] {
+      expect is_saved(kind.save(first)) and is_taken(kind.save(second))
+    }
+
+    // The last has an a and then a mark, so it only looks like märz.
+    for name in ["pâte", "pâté", "kır", "KİR", "ma\u{308}rz"] { expect is_saved(kind.save(name)) }
+  })
+}
+
 // ## Uploads that cover a stretch of a source
 
 test "an empty upload needs a source, and is listed by the end of its stretch" {

@@ -8,7 +8,7 @@ pub fn june(day: Int) -> Moment { Moment.from_seconds(1_780_272_000) + 24h * (da
 
 expect "{june(1)}".starts_with("2026-06-01T00:00:00")
 
-fn cheese(quantity: Quantity) -> List<Line> { [Line { item: "cheese", quantity }] }
+pub fn cheese(quantity: Quantity) -> List<Line> { [Line { item: "cheese", quantity }] }
 
 // Returns the count's id.
 pub fn count(at: Moment, quantity: Quantity) -> Int {
