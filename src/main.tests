@@ -516,11 +516,12 @@ test "an upload's name is taken just if an item's would be, unless it's the very
       (name, servings) = (close_names[sent], step + 1)
       item = owner().post("/items", json.object().put("name", name).put("unit", "kg").finish())
       reply = pizzeria.sell(name, [june(20)], servings)
+      taken = saved.keys().filter(other => unicode.upper(other) == unicode.upper(name))
+      expect (item.status() == 201) == taken.is_empty()
       if item.status() == 201 or saved.has(name) {
         expect reply.status() == 204
         saved[name] = servings
       } else {
-        taken = saved.keys().filter(other => unicode.lower(other) == unicode.lower(name))
         expect refusal(reply, 409) == "name_taken: {taken[0]}"
       }
 
@@ -720,6 +721,109 @@ test "a name is taken in Greek, Turkish and German capitals, and not with other 
 
     // The last has an a and then a mark, so it only looks like märz.
     for name in ["pâte", "pâté", "kır", "KİR", "ma\u{308}rz"] { expect is_saved(kind.save(name)) }
+  })
+}
+
+table Named.path(self) -> Str {
+  :upload => "/sales"
+  :item   => "/items"
+  :dish   => "/dishes"
+  :source => "/sources"
+}
+
+// Between them, these names have every character that the conversion changes.
+fn names_changed_by(convert: fn(Str) -> Text) -> List<Text> {
+  all = List.filled_by(0x2_0000, code => Char.of(u32(code))).filter_map(c => c.map(one => "{one}"))
+  all.filter(letter => convert(letter) != letter).chunks(33).map(letters => letters.join(""))
+}
+
+test "every letter is known in its other case, whatever the database's locale" {
+  set_time_limit(5m)
+  kind = each(Named.all)
+
+  // In this locale, the database knows the case of A to Z alone.
+  plain_c: Sql = """
+    alter table upload alter name type text collate "C";
+    alter table item alter name type text collate "C";
+    alter table dish alter name type text collate "C";
+    alter table source alter name type text collate "C"
+    """
+  pairs = names_changed_by(name => unicode.upper(name)).map(name => (name, unicode.upper(name)))
+    + names_changed_by(name => unicode.lower_simple(name))
+      .map(name => (name, unicode.lower_simple(name)))
+  test_db.run(main, database.Migrations.steps, inserts: [plain_c], () => {
+    pizzeria.add_pizza()
+    for at, (one, other) in pairs {
+      (first, second) = if at % 2 == 0 { (one, other) } else { (other, one) }
+      expect is_saved(kind.save(first)) and is_taken(kind.save(second))
+      expect owner().delete("{kind.path()}/{first.percent_encode()}").status() == 204
+    }
+  })
+}
+
+test "of two names that differ only in case and are sent at once, just one is saved" {
+  kind = each(Named.all)
+  with_server(() => {
+    pizzeria.add_pizza()
+    pair = ["γύρος", "ΓΎΡΟΣ"]
+    replies = simulate(only: [], () => tasks.map_index(2, at => kind.save(pair[at])))
+    expect replies.count(reply => is_saved(reply)) == 1
+    expect replies.count(reply => is_taken(reply)) == 1
+
+    listed = owner().get(kind.path())
+    expect pair.count(name => listed.contains(name)) == 1
+  })
+}
+
+test "pairs that an earlier build saved in Greek stay, and each works under its exact name" {
+  saved: Sql = """
+    insert into item (name, unit) values ('κιμάς', 'kg'), ('ΚΙΜΆΣ', 'kg');
+    insert into dish values ('γύρος'), ('ΓΎΡΟΣ');
+    insert into dish_line values ('γύρος', 'epoch', 'κιμάς', 0.2), ('ΓΎΡΟΣ', 'epoch', 'ΚΙΜΆΣ', 0.1);
+    insert into source values ('κήπος', '2026-09-01Z', null), ('ΚΉΠΟΣ', '2026-09-01Z', null);
+    insert into upload values
+      ('Ιούνιος-1', 2, '2026-06-20Z', '2026-06-20Z'), ('ΙΟΎΝΙΟΣ-1', 2, '2026-06-20Z', '2026-06-20Z');
+    insert into sale select upload.name, first_at, dish.name, 100, '[]' from upload, dish
+    """
+  test_db.run(main, database.Migrations.steps[..14], inserts: [saved], () => {
+    for day in [16, 23] { _ = books.count(day, [("κιμάς", 0), ("ΚΙΜΆΣ", 0)]) }
+    before = owner().get("/report")
+    expect [0, 1].map(at => before.json_at("gaps.{at}.amounts.expected")) == ["20.000", "40.000"]
+
+    pizzeria.add_pizza()
+    for (kind, pair, third) in [
+      (Named.upload, ["Ιούνιος-1", "ΙΟΎΝΙΟΣ-1"], "ιούνιος-1"),
+      (Named.source, ["κήπος", "ΚΉΠΟΣ"], "Κήπος"),
+      (Named.dish, ["γύρος", "ΓΎΡΟΣ"], "Γύρος"),
+      (Named.item, ["κιμάς", "ΚΙΜΆΣ"], "Κιμάς"),
+    ] {
+      expect is_taken(kind.save(third))
+      for name in pair {
+        expect owner().get(kind.path()).contains(name)
+        if kind is :upload | :source { expect is_saved(kind.save(name)) }
+      }
+    }
+
+    weeks.change_recipe("ΓΎΡΟΣ".percent_encode(), 0, [("κιμάς", 1)])
+    expect owner().put("/items/{"ΚΙΜΆΣ".percent_encode()}/stocked", `{}`).status() == 204
+
+    // The pair's other name is still known, though it was saved before the upgrade.
+    expect owner().delete("/sales/{"Ιούνιος-1".percent_encode()}").status() == 204
+    expect refusal(Named.upload.save("Ιούνιος-1"), 409) == "name_taken: ΙΟΎΝΙΟΣ-1"
+  })
+}
+
+test "an upload's name is known in capitals if an earlier build saved it" {
+  saved: Sql = """
+    insert into upload
+      select 'mayıs-' || n, 0, '2026-05-04Z', '2026-05-04Z' from generate_series(1, 2500) n
+    """
+  number = each(1, 2_500)
+  test_db.run(main, database.Migrations.steps[..14], inserts: [saved], () => {
+    pizzeria.add_pizza()
+    expect refusal(Named.upload.save("MAYIS-{number}"), 409) == "name_taken: mayıs-{number}"
+    expect is_saved(Named.upload.save("MAYIS-0"))
+    expect refusal(Named.upload.save("MAYIS-{number}"), 409) == "name_taken: mayıs-{number}"
   })
 }
 
