@@ -20,7 +20,8 @@
 8. An item's stocked span covers every time that a record or a sale has some of it.
 9. Unless `replace_later` is true, saving a dish's recipe never changes what a sale takes before that
    recipe starts, or once the next has started.
-10. No new upload is accepted under a name that differs from a saved one's only in case.
+10. No new upload, item, dish or source is accepted under a name that differs from a saved one's only
+    in case.
 11. Once a revocation has succeeded, no token signs in as that account until a new one is issued.
 12. Sales that are due and not uploaded are unknown, never zero: no gap or trend rests on a period
     that lacks any.
@@ -47,8 +48,9 @@
 - An upload that's replaced may change its source or its stretch, or have none. What it no longer
   covers is missing again.
 - A source with no end is listed without `until`. Sources' names sort by their bytes, so Z is before a.
-- Saved uploads whose names differ only in case all count, and each is replaced or removed under its
-  exact name. A further spelling is refused with the name of one of them.
+- Saved uploads, items, dishes or sources whose names differ only in case all count, and each works
+  under its exact name. A further spelling is refused, for an upload or a source with the name of one
+  of them.
 - An upload with one bad sale is refused whole. An empty one with no source gets 422 `no_sales`.
 - A sale can leave out a whole sauce, but not an ingredient inside it. Omissions don't apply to its
   extras. If the recipe is later changed to lack that line, the omission takes nothing off.
@@ -76,8 +78,10 @@
   outlast what it's made from, but can't be recorded or sold before all of that was first stocked. So
   an ingredient that a correction adds to an old sauce is unknown in old reports, until it's added to
   their counts.
-- Names have to be spelled exactly, and two items', dishes' or sources' can't differ only in case.
-  Names and units can't be changed.
+- Names have to be spelled exactly. Names and units can't be changed.
+- Two names differ only in case if they're the same in capitals, by Unicode's general rules or its
+  Turkish ones, or the same in small letters, by Unicode's rules or the database's. So `nisan-mayıs`
+  clashes with `NİSAN-MAYIS`, but `kır` doesn't with `KİR`.
 - A new name has to work in a URL's path. So it has no control character, and no part that's just `.`
   or `..`, where `/`, `\` and `;` separate the parts.
 - A token that an earlier build issued for the admin account doesn't sign in.

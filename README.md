@@ -94,6 +94,8 @@ Each role may also do what those above it in this table may. Bodies are JSON, an
 | owner | `POST /accounts`, `GET /accounts` | `name`, `role` |
 | | `POST /accounts/:id/token`, `DELETE /accounts/:id/token` | Issues or revokes its bearer token. For account 1, both get 409 `admin_token` |
 
+No two uploads, items, dishes or sources may have names that differ only in case, such as `straße` and `STRASSE`, whatever the database's locale. The second gets 409 `name_taken`. Accents count, so `pâte` and `pâté` are two names.
+
 `extras` names dishes, and `without` names lines of the dish's recipe. Send an `idempotency-key` header with a record, and a retry within a day won't save it twice. The lists of records, sales and accounts come in pages: pass a reply's `next` as `after`. `GET /healthz` needs no token.
 
 ## What's proved and what's tested
@@ -127,6 +129,7 @@ The proofs cover the arithmetic, from the data as it's been loaded to the report
 - The values of `unit_cost` and `batch_excess`, that half a cent goes to the even one, and the JSON.
 - That no stretch is in `missing_sales` twice, and that a period which is left out of a trend adds neither its servings nor its length.
 - That saving a dish's recipe changes just the sales from its start until the next one's, that an upload's name is taken just if an item's would be, and that a revoked token never signs in. Each is tried on drawn steps.
+- That a name is taken in another case. That's tried for every letter that has one, and with requests at the same time.
 - Roles, that a cook can't tell what was sold, retries, and requests at the same time.
 
 The tests also include a model kitchen with drawn recipes and losses, half a year with planted faults through the built program, 20 sources that each send it their days twice at once, a search for requests that get a 500, slow/largest.py at the limits, and slow/busy.py at 4,000 sales a day.

@@ -181,5 +181,12 @@ pub Migrations is db.Schema {
         create index upload_by_source on upload (source, covers_to)
         """,
     ),
+
+    // SQL can't work out a name's key, so the next upload fills in any that are null.
+    db.step("add_upload_name_key", "alter table upload add column name_key text").ignorable(),
+    db.step(
+      "index_upload_by_name_key",
+      "create index concurrently if not exists upload_by_name_key on upload (name_key)",
+    ),
   ]
 }

@@ -9,6 +9,7 @@ import ./access { Cook, Manager }
 import ./amounts { Line, NewName }
 import ./items
 import ./menu { Dish, Menu, Version }
+import ./names
 import ./stocking
 
 pub fn add_routes(edit router: http.Router<Text>) {
@@ -58,12 +59,14 @@ data NewDish is Json { name: NewName, lines: List<Line> }
 
 fn add_dish(manager: Manager, edit tx: Tx, new: NewDish) -> http.Response {
   rows = access.editable_dishes(manager)
-  if tx.execute_and_count("insert into {rows} (name) values ({new.name}) on conflict do nothing")
-      == 0 {
+  added =
+    tx.execute_and_count("insert into {rows} (name) values ({new.name}) on conflict do nothing")
+  known = tx.all<Text>("select name from {rows}")
+  if added == 0 or names.alike(new.name, known).size > 1 {
     fail error.conflict("a dish already has that name", code: "name_taken")
   }
 
-  if tx.one<Int>("select count(*) from {rows}") is some(count) and count > max_dishes {
+  if known.size > max_dishes {
     fail error.conflict("there are 1,000 dishes already", code: "full")
   }
 

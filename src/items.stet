@@ -8,6 +8,7 @@ import server/verbs { Verbs }
 import ./access { Cook, Manager }
 import ./amounts { Line, NewName, Yield }
 import ./catalog { Catalog, Item, Stocked }
+import ./names
 import ./recipes { Flaw, Recipe }
 import ./refusals
 import ./stocking
@@ -102,11 +103,11 @@ fn add_item(manager: Manager, edit tx: Tx, new: NewItem) -> http.Response {
     insert into {access.editable_items(manager)} (name, unit) values ({new.name}, {new.unit})
     on conflict do nothing
     """)
-  if added == 0 {
+  known = load(edit tx)
+  if added == 0 or names.alike(new.name, known.items.keys()).size > 1 {
     fail error.conflict("an item already has that name", code: "name_taken")
   }
 
-  known = load(edit tx)
   if known.items.size > max_items {
     fail error.conflict("there are 2,000 items already", code: "full")
   }

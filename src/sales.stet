@@ -12,6 +12,7 @@ import ./amounts { Name }
 import ./coverage { Stretch }
 import ./dishes
 import ./menu { Dish, Menu, Served }
+import ./names
 import ./refusals
 import ./sources
 import ./stocking
@@ -112,13 +113,29 @@ data SaleRow is Row {
   omitted: json.AsText<List<Text>>,
 }
 
-// Case is folded as it is for items and dishes. They have a unique index, but uploads can't, since
-// pairs that an earlier build saved have to stay. So it's the serializable transaction that keeps
-// two new names from both passing this at once.
+// Earlier builds saved no keys.
+fn fill_name_keys(manager: Manager, edit tx: Tx) {
+  uploads = access.uploads(manager)
+  loop {
+    lacking = tx.all<Text>("select name from {uploads} where name_key is null limit 1000")
+    if lacking.is_empty() { return }
+    keys = json.AsText(Map.of(lacking, name => (name, names.key(name))))
+    tx.execute("update {uploads} set name_key = {keys}::jsonb ->> name where name = any({lacking})")
+  }
+}
+
+// Items, dishes and sources are checked in the same way, and their unique indexes refuse what the
+// database's `lower` takes for one name. No index can refuse the rest, since pairs that an earlier
+// build saved have to stay. So it's the serializable transaction that keeps two new names from both
+// passing at once.
 fn check_name(manager: Manager, edit tx: Tx, upload: Text) {
+  fill_name_keys(manager, edit tx)
+  uploads = access.uploads(manager)
+  close =
+    tx.all<Text>("select name from {uploads} where name_key = {names.key(upload)} order by name")
   alike = tx.all<Text>(
-    "select name from {access.uploads(manager)} where lower(name) = lower({upload}) order by name"
-  )
+    "select name from {uploads} where lower(name) = lower({upload}) order by name"
+  ) + names.alike(upload, close)
   if alike.first() is some(saved) and not alike.has(upload) {
     fail refusals.about(saved, "an upload has that name in another case", "name_taken", status: 409)
   }
@@ -150,8 +167,8 @@ fn save_upload(manager: Manager, edit tx: Tx, upload: Name, body: Upload) {
 
   tx.execute("""
     insert into {access.uploads(manager)}
-      (name, sales, first_at, last_at, source, covers_from, covers_to)
-    values ({upload}, {times.size}, {times.min()}, {times.max()},
+      (name, name_key, sales, first_at, last_at, source, covers_from, covers_to)
+    values ({upload}, {names.key(upload)}, {times.size}, {times.min()}, {times.max()},
       {covers?.source}, {covers?.from}, {covers?.to})
     on conflict (name) do update
     set sales = excluded.sales, first_at = excluded.first_at, last_at = excluded.last_at,

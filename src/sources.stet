@@ -8,6 +8,7 @@ import server/verbs { Verbs }
 import ./access { Manager }
 import ./amounts { NewName }
 import ./coverage { Coverage, Source, Stretch }
+import ./names
 import ./refusals
 
 pub fn add_routes(edit router: http.Router<Text>) {
@@ -39,9 +40,10 @@ fn check_name(manager: Manager, edit tx: Tx, name: Text) {
     "a name has 1 to 100 characters, with no space at either end, and no part that's just . or ..",
   )
 
-  alike =
-    tx.one<Text>("select name from {access.sources(manager)} where lower(name) = lower({name})")
-  if alike is some(saved) and saved != name {
+  alike = tx.all<Text>(
+    "select name from {access.sources(manager)} where lower(name) = lower({name})"
+  ) + names.alike(name, load(manager, edit tx).map(source => Text(source.name)))
+  if alike.first() is some(saved) and not alike.has(name) {
     fail refusals.about(saved, "a source has that name in another case", "name_taken", status: 409)
   }
 }
