@@ -10,7 +10,7 @@ import server/test_db
 import server/two_worlds
 import ./amounts { Amount, Quantity }
 import ./catalog { Stocked }
-import ./model { Action, Food, Model, Nudge, SourceAction, When }
+import ./model { Action, Food, Meal, Model, Nudge, Order, SourceAction, When }
 import ./scenes { add, add_items, add_menu, count, evening, hire, owner, refusal }
 import ./books
 import ./pizzeria { cover, june, set_source }
@@ -1688,6 +1688,30 @@ test "an upgrade drops just the ends of saved spans that are contradicted" (
     var model = Model()
     for action in actions { model.act(action) }
     model.upgrade_with(spans)
+  })
+}
+
+test "an upload or a report reads no recipe that its sales don't use" (
+  changes: [(Meal, When, Food, Food); 8],
+  orders: [Order; 3],
+) {
+  set_time_limit(5m)
+  with_server(() => {
+    var model = Model()
+    for day in [2, 3, 4] {
+      model.act(:count(When { day, nudge: :exactly }, [9, 8, 7, 6], none))
+    }
+
+    for at, (meal, when, food, other) in changes {
+      model.act(:change_dish(meal, when, food, other, 1 + at, false))
+    }
+
+    model.spoil_recipes_but_for(orders, Moment.epoch(), evening(6))
+    model.act(:upload(:first, orders))
+    for closing in [1, 2] {
+      model.spoil_recipes_but_for(orders, evening(2), evening(2 + closing))
+      model.check_report(closing - 1, closing)
+    }
   })
 }
 

@@ -21,7 +21,7 @@ pub type Food = tomato | cheese | sauce | dip
 pub type Meal = pizza | salad | side
 type Raw = tomato | cheese
 type Prepared = sauce | dip
-type Slot = first | second
+pub type Slot = first | second
 type Some = Int where 1 <= it <= 99
 
 // There are few times, so that things often happen together, or a microsecond apart.
@@ -39,7 +39,7 @@ pub fn When.time(self) -> Moment {
 
 expect json.encode(When { day: 1, nudge: :just_after }.time()).contains("00.000001")
 
-data Order { when: When, meal: Meal, servings: Some, extras: [Meal?; 2], leaves_out: [Bool; 2] }
+pub data Order { when: When, meal: Meal, servings: Some, extras: [Meal?; 2], leaves_out: [Bool; 2] }
 
 pub type Action =
   | count(When, [Some; 4], skipped: Food?)
@@ -411,7 +411,7 @@ pub fn Model.act_on_source(edit self, action: SourceAction) {
   }
 }
 
-fn execute(statement: sql.Statement) {
+pub fn execute(statement: sql.Statement) {
   with db.Pool = db.new_pool(), db.Db = test_db.of_scene() { _ = db.execute(statement) }
 }
 
@@ -439,6 +439,20 @@ pub fn Model.upgrade_with(edit self, spans: [(When, When); 4]) {
   listed = owner().get("/items")
   for at, item in @known.items.values().sorted_by(item => item.name) {
     expect listed.json_at("items.{at}.stocked") == json.encode(item.stocked)
+  }
+}
+
+// Makes each recipe unreadable unless a sale between these times uses it, by giving its lines more
+// than a Quantity can hold. So a request fails if it loads any other.
+pub fn Model.spoil_recipes_but_for(self, orders: [Order], from: Moment, to: Moment) {
+  execute("update dish_line set quantity = quantity % 2000000 + 2000000")
+  for sale in orders.map(order => @sale(order)).filter(sale => from < sale.at <= to) {
+    for dish in sale.extras + [sale.dish] {
+      start = @dishes[dish].recipes.map(version => version.from).filter(at => at <= sale.at).max()
+      execute("""
+        update dish_line set quantity = quantity % 2000000 where dish = {dish} and starts_at = {start}
+        """)
+    }
   }
 }
 
