@@ -30,6 +30,8 @@
 15. `loss_cost` is never below zero, or below the total `gap_cost`.
 16. An ingredient's trend rests only on periods inside its stocked span, and an `in_recipe` entry only
     on servings that were meant to take some.
+17. A long history of recipes never stops an upload of today's sales. No upload or report fails for
+    recipes that its sales don't use.
 
 ## Other rules
 - A database holds one restaurant.

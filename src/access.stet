@@ -75,6 +75,7 @@ pub fn editable_prep_lines(_: Manager) -> sql.Writable<PrepLines, sql.Everyone> 
 pub type Dishes {}
 Dishes is tables.Shared { name = "dish" }
 
+pub fn dishes() -> sql.Rows<Dishes> { Dishes.rows().read_only() }
 pub fn editable_dishes(_: Manager) -> sql.Writable<Dishes, sql.Everyone> { Dishes.rows() }
 
 pub type DishLines {}

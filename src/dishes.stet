@@ -23,12 +23,11 @@ const max_dishes = 1_000
 
 data DishLine is Row { dish: Text, starts_at: Moment, line: Line }
 
-pub fn load(edit tx: Tx) -> Menu {
-  var found = Menu()
-  for row in tx.all<DishLine>(
-    "select * from {access.dish_lines()} order by dish, starts_at, item"
-  ) {
-    edit versions = found.get_or_insert(row.dish, Dish { name: row.dish, recipes: [] }).recipes
+// The lines are in order of dish and then of time.
+fn menu_of(dishes: [Text], lines: [DishLine]) -> Menu {
+  var found: Menu = Map.of(dishes, name => (name, Dish { name, recipes: [] }))
+  for row in lines {
+    edit versions = found[row.dish].recipes
     if versions.last()?.from != row.starts_at {
       versions.push(Version { from: row.starts_at, lines: [] })
     }
@@ -37,6 +36,29 @@ pub fn load(edit tx: Tx) -> Menu {
   }
 
   found
+}
+
+fn load_names(edit tx: Tx) -> List<Text> {
+  tx.all<Text>("select name from {access.dishes()} order by name")
+}
+
+// Has every dish, but only the recipes that these dishes had at these times, so it mustn't be asked
+// about any other. All of the recipes together may be far too many to hold.
+pub fn load_at(edit tx: Tx, wanted: Set<(Text, Moment)>) -> Menu {
+  dishes = load_names(edit tx)
+  known = Set.of(dishes)
+  asked = wanted.keys().filter(((dish, _)) => known.has(dish))
+  menu_of(dishes, tx.all<DishLine>("""
+    select line.*
+    from (
+      select distinct dish,
+        (select max(version.starts_at) from {access.dish_lines()} version
+          where version.dish = asked.dish and version.starts_at <= asked.at) as starts_at
+      from unnest({asked.map(one => one.0)}::text[], {asked.map(one => one.1)}::timestamptz[])
+        asked (dish, at)) used
+    join {access.dish_lines()} line on line.dish = used.dish and line.starts_at = used.starts_at
+    order by line.dish, line.starts_at, line.item
+    """))
 }
 
 // Replaces the dish's recipe that starts at the very same time, if it has one.
@@ -53,7 +75,10 @@ fn save_version(manager: Manager, edit tx: Tx, dish: Str, version: Version) {
 
 data DishList is Json { dishes: List<Dish> }
 
-fn list_dishes(_: Cook, edit tx: Tx) -> DishList { DishList { dishes: load(edit tx).values() } }
+fn list_dishes(_: Cook, edit tx: Tx) -> DishList {
+  lines = tx.all<DishLine>("select * from {access.dish_lines()} order by dish, starts_at, item")
+  DishList { dishes: menu_of(load_names(edit tx), lines).values() }
+}
 
 data NewDish is Json { name: NewName, lines: List<Line> }
 
@@ -61,7 +86,7 @@ fn add_dish(manager: Manager, edit tx: Tx, new: NewDish) -> http.Response {
   rows = access.editable_dishes(manager)
   added =
     tx.execute_and_count("insert into {rows} (name) values ({new.name}) on conflict do nothing")
-  known = tx.all<Text>("select name from {rows}")
+  known = load_names(edit tx)
   if added == 0 or names.alike(new.name, known).size > 1 {
     fail error.conflict("a dish already has that name", code: "name_taken")
   }

@@ -468,6 +468,7 @@ test "an upload with a bad sale is refused, and the earlier one stays" {
     expect owner().put("/sales/feb-3", pizzas).status() == 204
     for (right, wrong, why) in [
       ("pizza", "pie", "unknown_dish: pie"),
+      ("pizza", `p\u0000`, "unknown_dish: p\u{0}"),
       ("extra cheese", "ham", "unknown_dish: ham"),
       ("sauce", "tomato", "not_in_recipe: tomato"),
       (`"sauce"`, `"sauce","sauce"`, "listed_twice: sauce"),
@@ -475,7 +476,11 @@ test "an upload with a bad sale is refused, and the earlier one stays" {
       expect refusal(owner().put("/sales/feb-3", pizzas.replace(right, wrong))) == why
     }
 
-    expect owner().put("/sales/feb-3", pizzas.replace("2027", "1969")).status() == 400
+    for year in ["0000", "1969", "9999"] {
+      reply = owner().put("/sales/feb-3", pizzas.replace("2027", year))
+      expect reply.status() == 400 and reply.contains("before 1970")
+    }
+
     expect test_db.rows("select dish from sale").size == 2
   })
 }

@@ -6,7 +6,8 @@ import ./amounts { Line }
 pub data Version { from: Moment, lines: List<Line> }
 pub Version is Json
 
-// The recipes are in order of time, and the first dates from before any time that's accepted.
+// The recipes are in order of time. The first that's saved dates from before any time that's
+// accepted, but a request loads only those that it needs.
 pub data Dish { name: Text, recipes: List<Version> }
 pub Dish is Json
 
@@ -31,8 +32,8 @@ pub fn Dish.lines_at(self, at: Moment) -> [Line] {
 }
 
 pub fn Dish.version_at(self, at: Moment) -> read Version {
-  current = @recipes.find_last_where(version => version.from <= at)
-    else panic("a dish's first recipe is older than any sale")
+  current =
+    @recipes.find_last_where(version => version.from <= at) else panic("a sale's recipe was loaded")
   @recipes[current]
 }
 

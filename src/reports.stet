@@ -5,7 +5,6 @@ import server/http
 import server/verbs { Verbs }
 import ./access { Manager }
 import ./catalog { Catalog }
-import ./dishes
 import ./items
 import ./menu { Menu }
 import ./periods { History }
@@ -47,9 +46,10 @@ fn gather(manager: Manager, edit tx: Tx, wanted: Wanted) -> Facts {
   times.sort()
 
   var history = records.load(edit tx, times)
-  history.sales = sales.load(manager, edit tx, times)
+  (sold, dishes) = sales.load(manager, edit tx, times)
+  history.sales = sold
   history.coverage = sources.load_coverage(manager, edit tx, times[0], to)
-  Facts { known: items.load(edit tx), dishes: dishes.load(edit tx), history, from }
+  Facts { known: items.load(edit tx), dishes, history, from }
 }
 
 fn Facts.report(self) -> Report {

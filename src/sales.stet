@@ -61,7 +61,7 @@ fn named(known: Menu, name: Str) -> read Dish {
   known.get(name) else fail refusals.about(name, "there's no such dish", "unknown_dish")
 }
 
-// Returns the dish, and each of its extras as a dish of its own.
+// Returns the dish, and each of its extras as a dish of its own. Only an omission needs a recipe.
 fn Sale.served(self, known: Menu, now: Moment) -> List<Served> {
   claim if succeeds {
     result.size == 1 + @extras.size
@@ -85,9 +85,9 @@ fn Sale.served(self, known: Menu, now: Moment) -> List<Served> {
 
   without = @without.map(item => Text(item)).sorted()
   refusals.check_listed_once(without)
-  lines = named(known, @dish).lines_at(@at)
+  dish = named(known, @dish)
   for item in without {
-    if not lines.any(line => line.item == item) {
+    if not dish.lines_at(@at).any(line => line.item == item) {
       fail refusals.about(
         item,
         "only a line of the dish's own recipe can be left out",
@@ -142,12 +142,17 @@ fn check_name(manager: Manager, edit tx: Tx, upload: Text) {
 }
 
 fn save_upload(manager: Manager, edit tx: Tx, upload: Name, body: Upload) {
-  (known, now) = (dishes.load(edit tx), Clock.now())
+  now = Clock.now()
   covers = body.covers(now)
   if covers is none and body.sales.is_empty() {
     fail error.new(422, "an upload with no source needs at least one sale", code: "no_sales")
   }
 
+  omitting = body.sales.filter_map(sale => {
+    if sale.without.is_empty() { none } else { (Text(sale.dish), sale.at) }
+  })
+
+  known = dishes.load_at(edit tx, Set.of(omitting))
   rows = body.sales.flat_map(sale => sale.served(known, now)).map(served => {
     SaleRow {
       upload,
@@ -207,28 +212,44 @@ fn remove_upload(manager: Manager, edit tx: Tx, upload: Name) {
   tx.must_change("delete from {access.uploads(manager)} where name = {upload}")
 }
 
-data SaleTotal is Row { at: Moment, dish: Text, servings: Size, omitted: json.AsText<List<Text>> }
+data SaleTotal is Row {
+  at: Moment,
+  dish: Text,
+  servings: Size,
+  omitted: json.AsText<List<Text>>,
+  recipe_from: Moment?,
+}
 
-// Loads the sales between the counts at these times, which are in order. Like sales are added up if
-// no count or change of recipe comes between them, and take the time of the first.
-pub fn load(manager: Manager, edit tx: Tx, count_times: [Moment]) -> List<Served> {
+// Loads the sales between the counts at these times, which are in order, and the recipes that they
+// use. Like sales are added up if no count or change of recipe comes between them, and take the
+// time of the first.
+pub fn load(manager: Manager, edit tx: Tx, count_times: [Moment]) -> (List<Served>, Menu) {
   (from, to) = (count_times[0], count_times[count_times.size - 1])
 
   // A bucket includes its start, and a period its end, hence the microsecond.
   totals = tx.all<SaleTotal>("""
-    select min(at) as at, dish, sum(servings) as servings, omitted
+    select min(at) as at, dish, sum(servings) as servings, omitted,
+      (select max(line.starts_at) from {access.dish_lines()} line
+        where line.dish = sale.dish and line.starts_at <= sale.at) as recipe_from
     from {access.sales(manager)}
     where at > {from} and at <= {to}
     group by dish, omitted,
-      width_bucket(at - interval '1 microsecond', {count_times}::timestamptz[]),
-      (select max(line.starts_at) from {access.dish_lines()} line
-        where line.dish = sale.dish and line.starts_at <= sale.at)
+      width_bucket(at - interval '1 microsecond', {count_times}::timestamptz[]), recipe_from
     order by dish, 1
     """)
-  totals.map(total => Served {
+
+  var used = Set<(Text, Moment)>()
+  for total in totals {
+    start = total.recipe_from else panic("a dish's first recipe is older than any sale")
+    used.add((total.dish, start))
+  }
+
+  sales = totals.map(total => Served {
     at: total.at,
     dish: total.dish,
     servings: total.servings,
     without: total.omitted.value,
   })
+
+  (sales, dishes.load_at(edit tx, used))
 }
