@@ -78,7 +78,8 @@ Each role may also do what those above it in this table may. Bodies are JSON, an
 | | `POST /counts` | `at`, `lines`. The reply lists the items still `missing` |
 | | `POST /counts/:id/lines` | `lines` that the count doesn't have yet |
 | | `GET /records`, `GET /records/:id` | `kind?`: delivery, batch, waste or count |
-| | `GET /items`, `GET /dishes` | |
+| | `GET /items` | |
+| | `GET /dishes` | `after?`. Once all recipes together have over 100,000 lines, it comes in pages of whole dishes |
 | manager | `GET /report` | `opening?`, `closing?`: ids of counts, by default the last two |
 | | `PUT /sales/:upload` | `sales`: a list of `{at, dish, servings, extras?, without?}`, and all or none of `source`, `from` and `to`. It replaces the upload of that exact name. A new name that differs from a saved one only in case gets 409 `name_taken`, with the saved `name` |
 | | `GET /sales`, `DELETE /sales/:upload` | Uploads are listed by their last sale, latest first. An empty one has no `first_at` or `last_at`, and goes by its `to` |
@@ -96,7 +97,7 @@ Each role may also do what those above it in this table may. Bodies are JSON, an
 
 No two uploads, items, dishes or sources may have names that differ only in case, such as `straße` and `STRASSE`, whatever the database's locale. The second gets 409 `name_taken`. Accents count, so `pâte` and `pâté` are two names.
 
-`extras` names dishes, and `without` names lines of the dish's recipe. Send an `idempotency-key` header with a record, and a retry within a day won't save it twice. The lists of records, sales and accounts come in pages: pass a reply's `next` as `after`. `GET /healthz` needs no token.
+`extras` names dishes, and `without` names lines of the dish's recipe. Send an `idempotency-key` header with a record, and a retry within a day won't save it twice. The lists of records, sales and accounts come in pages, as a large menu does: pass a reply's `next` as `after`. The last page has no `next`. `GET /healthz` needs no token.
 
 ## What's proved and what's tested
 

@@ -2,7 +2,7 @@
 import error
 import json { Json }
 import sql { Row }
-import server/db { Tx }
+import server/db { PageRequest, Tx }
 import server/http { WithSlashes }
 import server/verbs { Verbs }
 import ./access { Cook, Manager }
@@ -20,6 +20,7 @@ pub fn add_routes(edit router: http.Router<Text>) {
 }
 
 const max_dishes = 1_000
+const max_page_lines = 100_000
 
 data DishLine is Row { dish: Text, starts_at: Moment, line: Line }
 
@@ -73,11 +74,32 @@ fn save_version(manager: Manager, edit tx: Tx, dish: Str, version: Version) {
   }))
 }
 
-data DishList is Json { dishes: List<Dish> }
+pub data DishPage is Json { dishes: List<Dish>, next: Text? }
 
-fn list_dishes(_: Cook, edit tx: Tx) -> DishList {
-  lines = tx.all<DishLine>("select * from {access.dish_lines()} order by dish, starts_at, item")
-  DishList { dishes: menu_of(load_names(edit tx), lines).values() }
+data DishName is Row { name: Text }
+
+// Has as many whole dishes as fit in this many lines, or else one that doesn't fit by itself.
+pub fn load_page(edit tx: Tx, after: Text?, max_lines: Int) -> DishPage {
+  (rows, lines) = (access.dishes(), access.dish_lines())
+  rest = tx.page<DishName>(rows, "name", PageRequest { after, limit: max_dishes }).items
+  first = rest.first() else return DishPage { dishes: [], next: none }
+  cut_short = tx.one<Text>(
+    "select dish from {lines} where dish >= {first.name} order by dish offset {max_lines} limit 1"
+  )
+  fitting = rest.find_where(dish => dish.name == cut_short) else rest.size
+
+  page = tx.page<DishName>(rows, "name", PageRequest { after, limit: max(fitting, 1) })
+  dishes = page.items.map(dish => dish.name)
+  found = tx.all<DishLine>(
+    "select * from {lines} where dish = any({dishes}) order by dish, starts_at, item"
+  )
+  DishPage { dishes: menu_of(dishes, found).values(), next: page.next }
+}
+
+data Paging is http.Query { after: Text? = none }
+
+fn list_dishes(_: Cook, edit tx: Tx, paging: Paging) -> DishPage {
+  load_page(edit tx, paging.after, max_page_lines)
 }
 
 data NewDish is Json { name: NewName, lines: List<Line> }

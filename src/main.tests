@@ -10,6 +10,7 @@ import server/test_db
 import server/two_worlds
 import ./amounts { Amount, Quantity }
 import ./catalog { Stocked }
+import ./menu { Dish }
 import ./model { Action, Food, Meal, Model, Nudge, Order, SourceAction, When }
 import ./scenes { add, add_items, add_menu, count, evening, hire, owner, refusal }
 import ./books
@@ -338,6 +339,55 @@ test "an item or a dish is added just if its name could be used to remove it" {
         if is_reachable { expect owner().delete(own_path).status() == 204 }
       }
     }
+  })
+}
+
+// ## A long history of recipes
+
+// Saves a dish unchecked, as an earlier build could. Its recipes are a day apart from 1970 on, and
+// all but the last have 50 of its lines.
+fn save_long_dish(name: Text, lines: Int) {
+  model.execute(
+    "insert into item (name, unit) select n, 'kg' from generate_series(0, 49) n on conflict do nothing"
+  )
+  model.execute("insert into dish values ({name})")
+  model.execute("""
+    insert into dish_line
+    select {name}, timestamptz 'epoch' + n / 50 * interval '24 hours', n % 50, 1
+    from generate_series(0, {lines}::int - 1) n
+    """)
+}
+
+type FewLines = Int where 1 <= it <= 120
+
+test "each page has as many whole dishes as fit, and the pages together are the menu" (
+  sizes: [FewLines; 6],
+  first_few: [Bool; 3],
+  slack: Nudge,
+) {
+  set_time_limit(5m)
+
+  // The first page is just filled, or is a line off.
+  max_lines = sizes[..1 + first_few.count(is_in => is_in)].sum() + Int(slack) - 1
+  with_server(() => {
+    for at, size in sizes { save_long_dish("dish/{at} & é", size) }
+
+    var listed = List<Dish>(), after: Text? = none
+    with db.Pool = db.new_pool(), db.Db = test_db.of_scene() {
+      loop {
+        page = db.snapshot(tx => dishes.load_page(edit tx, after, max_lines))
+        (first, end) = (listed.size, listed.size + page.dishes.size)
+        expect end == first + 1 or (end > first and sizes[first..end].sum() <= max_lines)
+        expect (page.next is none) == (end == sizes.size)
+        listed.append(page.dishes)
+        after = page.next else break
+        expect sizes[first..end + 1].sum() > max_lines
+      }
+    }
+
+    expect listed.map(dish => dish.recipes.sum(version => version.lines.size)) == sizes
+    expect owner().get("/dishes").body == json.object().put("dishes", listed).finish()
+    expect owner().get("/dishes?after=pizza").status() == 400
   })
 }
 
