@@ -101,7 +101,9 @@
   dishes that have no part in a steady loss.
 - There's no quota on records or sales. Many millions of lines in a trend's 26 weeks would make its
   report fail, until a manager removed some.
+- A dish that an earlier build let past 100,000 lines has a page of `GET /dishes` to itself, and takes
+  any change that doesn't add to their number.
 - The limits are 2,000 items, 1,000 dishes, 20 sources, 50 lines in a recipe, 200 raw ingredients in a
   prepared item, 1,000,000 units in a line (to 3 places), a cost of 1,000,000,000 (to 2 places), 100,000
   servings and 20 extras in a sale, and 1 MiB in a request, or 4 MiB in an upload.
-- A request may take 3 minutes, and a report may use 1 GiB of memory.
+- A request may take 3 minutes, and a report or a page of dishes may use 1 GiB of memory.

@@ -89,7 +89,7 @@ Each role may also do what those above it in this table may. Bodies are JSON, an
 | | `PUT /items/:name/recipe` | `makes`, `lines`. It corrects past reports too |
 | | `PUT /items/:name/stocked` | `from?`, `until?`: there was none outside these times, so it needs no count then. Records and sales have to agree. It reads all of them, so it slows as history grows |
 | | `POST /dishes` | `name`, `lines` for one serving. An extra is a dish too |
-| | `PUT /dishes/:name/recipe` | `from`, `lines`, `replace_later?`: the recipe from that time until the dish's next one starts. It replaces one with the very same `from`. To undo a mistyped date, `"replace_later": true` removes the later ones too |
+| | `PUT /dishes/:name/recipe` | `from`, `lines`, `replace_later?`: the recipe from that time until the dish's next one starts. It replaces one with the very same `from`. To undo a mistyped date, `"replace_later": true` removes the later ones too. A change that would grow the dish's recipes past 100,000 lines in all gets 409 `full` |
 | | `DELETE /items/:name`, `DELETE /dishes/:name` | Only while nothing names it |
 | | `DELETE /records/:id` | To mend a record, remove it and enter it again |
 | owner | `POST /accounts`, `GET /accounts` | `name`, `role` |

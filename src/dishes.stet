@@ -4,6 +4,7 @@ import json { Json }
 import sql { Row }
 import server/db { PageRequest, Tx }
 import server/http { WithSlashes }
+import server/row
 import server/verbs { Verbs }
 import ./access { Cook, Manager }
 import ./amounts { Line, NewName }
@@ -13,13 +14,15 @@ import ./names
 import ./stocking
 
 pub fn add_routes(edit router: http.Router<Text>) {
-  router.query("GET /dishes", list_dishes)
+  // A page has at least one whole dish, however long an earlier build let it grow.
+  router.with(http.Options { memory: 1 << 30 }, group => group.query("GET /dishes", list_dishes))
   router.change("POST /dishes", add_dish)
   router.change("PUT /dishes/:name*/recipe", change_recipe)
   router.change("DELETE /dishes/:name*", remove_dish)
 }
 
 const max_dishes = 1_000
+const max_dish_lines = 100_000  // in all of its recipes
 const max_page_lines = 100_000
 
 data DishLine is Row { dish: Text, starts_at: Moment, line: Line }
@@ -27,13 +30,13 @@ data DishLine is Row { dish: Text, starts_at: Moment, line: Line }
 // The lines are in order of dish and then of time.
 fn menu_of(dishes: [Text], lines: [DishLine]) -> Menu {
   var found: Menu = Map.of(dishes, name => (name, Dish { name, recipes: [] }))
-  for row in lines {
-    edit versions = found[row.dish].recipes
-    if versions.last()?.from != row.starts_at {
-      versions.push(Version { from: row.starts_at, lines: [] })
+  for saved in lines {
+    edit versions = found[saved.dish].recipes
+    if versions.last()?.from != saved.starts_at {
+      versions.push(Version { from: saved.starts_at, lines: [] })
     }
 
-    versions[versions.size - 1].lines.push(row.line)
+    versions[versions.size - 1].lines.push(saved.line)
   }
 
   found
@@ -62,16 +65,20 @@ pub fn load_at(edit tx: Tx, wanted: Set<(Text, Moment)>) -> Menu {
     """))
 }
 
-// Replaces the dish's recipe that starts at the very same time, if it has one.
-fn save_version(manager: Manager, edit tx: Tx, dish: Str, version: Version) {
+// Replaces the dish's recipe that starts at the very same time, if it has one, and returns how many
+// lines that had.
+fn save_version(manager: Manager, edit tx: Tx, dish: Str, version: Version) -> Int {
   items.check_recipe_lines(items.load(edit tx), version.lines)
   lines = access.editable_dish_lines(manager)
-  tx.execute("delete from {lines} where dish = {dish} and starts_at = {version.from}")
+  replaced =
+    tx.execute_and_count("delete from {lines} where dish = {dish} and starts_at = {version.from}")
   _ = tx.insert_all(lines, version.lines.map(line => DishLine {
     dish,
     starts_at: version.from,
     line,
   }))
+
+  replaced
 }
 
 pub data DishPage is Json { dishes: List<Dish>, next: Text? }
@@ -117,12 +124,16 @@ fn add_dish(manager: Manager, edit tx: Tx, new: NewDish) -> http.Response {
     fail error.conflict("there are 1,000 dishes already", code: "full")
   }
 
-  save_version(manager, edit tx, new.name, Version { from: Moment.epoch(), lines: new.lines })
+  _ = save_version(manager, edit tx, new.name, Version { from: Moment.epoch(), lines: new.lines })
   http.empty(201)
 }
 
 // `replace_later` removes the recipes that start after this one, as to undo a mistyped date.
 data RecipeChange is Json { from: Moment, lines: List<Line>, replace_later: Bool = false }
+
+fn count_lines(edit tx: Tx, dish: Str) -> Int {
+  row.required(tx.one<Int>("select count(*) from {access.dish_lines()} where dish = {dish}"))
+}
 
 // Sales from before the change, or from the next recipe's start on, keep their recipes.
 fn change_recipe(manager: Manager, edit tx: Tx, name: WithSlashes, change: RecipeChange) {
@@ -130,12 +141,24 @@ fn change_recipe(manager: Manager, edit tx: Tx, name: WithSlashes, change: Recip
     tx.one<Text>("select name from {access.editable_dishes(manager)} where name = {name.text}")
   )
   error.check(change.from >= Moment.epoch(), "a time can't be before 1970")
+  var removed = 0
   if change.replace_later {
     lines = access.editable_dish_lines(manager)
-    tx.execute("delete from {lines} where dish = {dish} and starts_at > {change.from}")
+    removed += tx.execute_and_count(
+      "delete from {lines} where dish = {dish} and starts_at > {change.from}"
+    )
   }
 
-  save_version(manager, edit tx, dish, Version { from: change.from, lines: change.lines })
+  removed += save_version(manager, edit tx, dish, Version {
+    from: change.from,
+    lines: change.lines,
+  })
+
+  // A dish that an earlier build let past the limit can still be corrected.
+  if change.lines.size > removed and count_lines(edit tx, dish) > max_dish_lines {
+    fail error.conflict("a dish's recipes can have 100,000 lines in all", code: "full")
+  }
+
   sales = access.sales(manager).read_only()
   stocking.check_sales(edit tx, sales.where("dish = {dish} and at >= {change.from}"))
 }

@@ -8,7 +8,7 @@ import server/request_search
 import server/scenarios { Reply, TestClient, anonymous, kill, start }
 import server/test_db
 import server/two_worlds
-import ./amounts { Amount, Quantity }
+import ./amounts { Amount, Line, Quantity }
 import ./catalog { Stocked }
 import ./menu { Dish }
 import ./model { Action, Food, Meal, Model, Nudge, Order, SourceAction, When }
@@ -388,6 +388,48 @@ test "each page has as many whole dishes as fit, and the pages together are the 
     expect listed.map(dish => dish.recipes.sum(version => version.lines.size)) == sizes
     expect owner().get("/dishes").body == json.object().put("dishes", listed).finish()
     expect owner().get("/dishes?after=pizza").status() == 400
+  })
+}
+
+// Gives the long dish a recipe of this many lines, from a day after 1970 began.
+fn change_long_dish(day: Int, size: Int, replace_later: Bool = false) -> Reply {
+  lines = List.filled_by(size, number => Line { item: "{number}", quantity: 2 })
+  body = json.object().put("from", Moment.epoch() + 24h * day).put("lines", lines)
+  owner().put("/dishes/long/recipe", body.put("replace_later", replace_later).finish())
+}
+
+fn is_full(reply: Reply) -> Bool { reply.status() == 409 and reply.text_at("code") == "full" }
+
+test "a dish's recipes can't grow past 100,000 lines, even by two changes at once" {
+  set_time_limit(5m)
+  with_server(() => {
+    save_long_dish("long", 99_950)
+    replies = tasks.map_index(2, at => change_long_dish(3_000 + at, 50))
+    expect replies.count(reply => reply.status() == 204) == 1
+      and replies.any(reply => is_full(reply))
+
+    expect is_full(change_long_dish(4_000, 1))
+    expect is_full(change_long_dish(4_000, 1, replace_later: true))
+    expect change_long_dish(7, 50).status() == 204
+    expect change_long_dish(7, 49).status() == 204
+    expect change_long_dish(4_000, 1).status() == 204
+    expect is_full(change_long_dish(7, 50))
+    expect is_full(change_long_dish(3_999, 2, replace_later: true))
+    expect test_db.rows("select count(*), sum(quantity) from dish_line")
+      == [["100000", "100100.000"]]
+
+    expect change_long_dish(2_999, 50, replace_later: true).status() == 204
+  })
+}
+
+test "a dish that an earlier build let past the limit can be corrected, but can't grow" {
+  set_time_limit(5m)
+  with_server(() => {
+    save_long_dish("long", 100_100)
+    expect is_full(change_long_dish(4_000, 1))
+    expect change_long_dish(7, 50).status() == 204
+    expect change_long_dish(7, 49).status() == 204
+    expect is_full(change_long_dish(7, 50))
   })
 }
 
