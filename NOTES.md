@@ -1,11 +1,7 @@
 # Notes
 
 ## Open questions
-- **What should a total be when one of its costs is unknown?** The ticket adds up the ingredients'
-  costs, but one that has a price has no known cost if a count missed it, and no known gap if sales
-  are missing. Leaving it out would take it as zero, against rules 3 and 12. So a sum that needs such
-  a cost is null, and the others are shown. If a subtotal of the known ones is wanted, it should be a
-  field of its own.
+None. The owner has settled those in REVIEWS.md, up to its second review, as the program has them.
 
 ## Rules that must always hold
 1. An ingredient made into a sauce counts once, whether it's still in the tub or already served.
@@ -32,12 +28,16 @@
     on servings that were meant to take some.
 17. A long history of recipes never stops an upload of today's sales. No upload or report fails for
     recipes that its sales don't use.
+18. A sum that needs the unknown cost of an ingredient that has a price is null, with no subtotal.
 
 ## Other rules
 - A database holds one restaurant.
 - What happens at the very time of a count belongs to the period that the count ends. Two counts
   can't have the same time.
 - A record or a sale can't be dated before 1970, or over a day ahead.
+- A record may be backdated, and doesn't show when it was entered. A count names only the account that
+  started it, whoever added lines.
+- A query's unknown fields are ignored, so `GET /report?from=1` gives the latest period.
 - A day's sales that are sent as one line all count at that line's time. Uploads that have no source
   add up, even if their times overlap.
 - A source's span and an upload's stretch have to start before they end, and not before 1970. A span
@@ -99,6 +99,11 @@
   it. The figures that are shown are with it.
 - A trend doesn't allow for how busy the whole restaurant was. So after a week's holiday, it may name
   dishes that have no part in a steady loss.
+- A trend names no dish for a surplus, and doesn't forget a gap that a new recipe has mended. One bad
+  week can outweigh the rest, and of several dishes that share a fault it may name only some.
+  `gap_per_serving` has 3 places, so a tiny one shows as 0.000.
+- An upload may get 500 for its own size, and then has to be sent in parts. That takes over half a
+  million extras, or omissions from so many different recipes that those have about a million lines.
 - There's no quota on records or sales. Many millions of lines in a trend's 26 weeks would make its
   report fail, until a manager removed some.
 - A dish that an earlier build let past 100,000 lines has a page of `GET /dishes` to itself, and takes

@@ -66,6 +66,13 @@ A span that would put a saved upload at fault is refused with the same code, and
 - **`missing_sales`** has a `{source, from, to}` for each longest stretch of the period for which a source's sales are due and not uploaded, in order of `from` and then of source. If there's any, every ingredient is in `unknown`, with null for `expected`, `gap`, `rounding` and `gap_cost`. Its other figures stand, and `missing` still names only what the counts lack.
 - **`trend.dishes`** is null until there are three periods, leaving out those that lack any sales, start before the raw ingredient's stocked `from` or end after its `until`. Then it has entries such as `{"dish": "pasta", "in_recipe": true, "correlation": 0.97, "gap_per_serving": 0.05}`. A dish is judged as two, and so may be named twice. `in_recipe` is true for its servings that were meant to take some of the ingredient, directly or through a sauce, by the recipe of their time less their omissions. It's false for the rest, and those entries come last. An extra is a dish of its own. The trend says where to look: with few periods, some dishes will match by chance, and a holiday can make them all match.
 
+## Take care
+
+- **A sale stamped at a count's time takes a recipe that starts then,** though it's in the earlier period. So to leave a closed week as it is, start the new recipe just after the count.
+- **With years of sales, a stocked span may get 503 while others are saving,** so set it at a quiet time.
+- **One small purchase can price a whole period.** If it's the period's only paid delivery of an ingredient, all of that ingredient's use is costed at its price.
+- **Names that look alike but are encoded differently are different names,** such as `märz` with its `ä` as one character and as two. Sales that are uploaded under both, with no source, count twice.
+
 ## Routes
 
 Each role may also do what those above it in this table may. Bodies are JSON, and times are RFC 3339. `lines` and `used` are lists of `{item, quantity}`, in each item's own unit. A `?` marks an optional field.
@@ -131,6 +138,7 @@ The proofs cover the arithmetic, from the data as it's been loaded to the report
 - That no stretch is in `missing_sales` twice, and that a period which is left out of a trend adds neither its servings nor its length.
 - That saving a dish's recipe changes just the sales from its start until the next one's, that an upload's name is taken just if an item's would be, and that a revoked token never signs in. Each is tried on drawn steps.
 - That a name is taken in another case. That's tried for every letter that has one, and with requests at the same time.
+- That an upload or a report reads no recipe that its sales don't use, that the pages of `GET /dishes` have each dish once and whole, and the limit on a dish's lines.
 - Roles, that a cook can't tell what was sold, retries, and requests at the same time.
 
-The tests also include a model kitchen with drawn recipes and losses, half a year with planted faults through the built program, 20 sources that each send it their days twice at once, a search for requests that get a 500, slow/largest.py at the limits, and slow/busy.py at 4,000 sales a day.
+The tests also include a model kitchen with drawn recipes and losses, half a year with planted faults through the built program, 20 sources that each send it their days twice at once, a menu with a million lines of recipes, a search for requests that get a 500, slow/largest.py and slow/longest_dish.py at the limits, and slow/busy.py at 4,000 sales a day.
