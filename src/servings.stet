@@ -52,7 +52,10 @@ pub fn Servings.taking(self, holders: [Holder]) -> Map<Text, List<Int>> {
     recipe = @by_recipe[position]
     edit meant = found.get_or_insert_by(recipe.dish, () => List.filled(@periods, 0))
     for sold in recipe.sales {
-      if items.any(item => not sold.without.has(item)) { meant[sold.period] += sold.servings }
+      // Most sales leave out too little to need their names compared.
+      if sold.without.size < items.size or items.any(item => not sold.without.has(item)) {
+        meant[sold.period] += sold.servings
+      }
     }
   }
 
