@@ -102,8 +102,8 @@ None. The owner has settled those in REVIEWS.md, up to its second review, as the
 - A trend names no dish for a surplus, and doesn't forget a gap that a new recipe has mended. One bad
   week can outweigh the rest, and of several dishes that share a fault it may name only some.
   `gap_per_serving` has 3 places, so a tiny one shows as 0.000.
-- An upload may get 500 for its own size, and then has to be sent in parts. That takes over half a
-  million extras, or omissions from so many different recipes that those have about a million lines.
+- An upload may get 500 for its own size, and then has to be sent in parts. That takes hundreds of
+  thousands of extras, or omissions from many thousands of different recipes.
 - There's no quota on records or sales. Many millions of lines in a trend's 26 weeks would make its
   report fail, until a manager removed some.
 - A dish that an earlier build let past 100,000 lines has a page of `GET /dishes` to itself, and takes
