@@ -3,7 +3,7 @@ import sql
 import tasks
 import unicode
 import server/access_test { Customer }
-import server/db { Schema }
+import server/db
 import server/request_search
 import server/scenarios { Reply, TestClient, anonymous, kill, start }
 import server/test_db
@@ -11,16 +11,18 @@ import server/two_worlds
 import ./amounts { Amount, Line, Quantity }
 import ./catalog { Stocked }
 import ./menu { Dish }
-import ./model { Action, Food, Meal, Model, Nudge, Order, SourceAction, When }
-import ./scenes { add, add_items, add_menu, count, evening, hire, owner, refusal }
-import ./books
-import ./pizzeria { cover, june, set_source }
-import ./weeks { usual_sales }
+import ./scenes/support/books
+import ./scenes/support/harness {
+  add, after_upgrade, execute, hire, owner, refusal, with_server, with_token,
+}
+import ./scenes/support/model { Action, Food, Meal, Model, Nudge, Order, SourceAction, When }
+import ./scenes/support/pizzeria { cover, set_source }
+import ./scenes/support/times { evening, june }
+import ./scenes/support/trattoria { add_items, add_menu, count }
+import ./scenes/support/weeks { usual_sales }
 
 with scenarios
-with Keys, KeyChecks = scenes.test_keys()
-
-fn with_server(scene: fn()) { test_db.run(main, database.Migrations.steps, scene) }
+with Keys, KeyChecks = harness.test_keys()
 
 // ## Accounts
 
@@ -61,7 +63,7 @@ test "a second owner's token is revoked each time, even under a key that was use
   with_server(() => {
     _ = add("/accounts", `{"name":"olga","role":"owner"}`)
     for _ in 0..2 {
-      olga = scenes.with_token("olga", add("/accounts/2/token", "").text_at("token"))
+      olga = with_token("olga", add("/accounts/2/token", "").text_at("token"))
       expect olga.get("/accounts").status() == 200
       expect owner().with_header("idempotency-key", "k").delete("/accounts/2/token").status() == 204
       expect olga.get("/accounts").status() == 401
@@ -98,7 +100,7 @@ test "a token signs in until an owner is told that it's revoked or replaced, and
 
         live.retain(((account, _)) => account != id)
         if step is :issue {
-          live.push((id, scenes.with_token("holder", reply.text_at("token"))))
+          live.push((id, with_token("holder", reply.text_at("token"))))
         }
       } else {
         expect id == 1 and reply.status() == 409
@@ -115,10 +117,10 @@ test "an upgrade ends a token that was issued for the admin account, and no othe
     update account set token_hash = sha256('issued to the admin');
     insert into account (name, role, token_hash) values ('olga', 'owner', sha256('issued to olga'))
     """
-  test_db.run(main, database.Migrations.steps[..10], inserts: [saved], () => {
+  after_upgrade(:before_index_upload_in_any_case, saved, () => {
     expect owner().get("/accounts").status() == 200
-    expect scenes.with_token("olga", "issued to olga").get("/accounts").status() == 200
-    expect scenes.with_token("thief", "issued to the admin").get("/accounts").status() == 401
+    expect with_token("olga", "issued to olga").get("/accounts").status() == 200
+    expect with_token("thief", "issued to the admin").get("/accounts").status() == 401
   })
 }
 
@@ -347,11 +349,11 @@ test "an item or a dish is added just if its name could be used to remove it" {
 // Saves a dish unchecked, as an earlier build could. Its recipes are a day apart from 1970 on, and
 // all but the last have 50 of its lines.
 fn save_long_dish(name: Text, lines: Int) {
-  model.execute(
+  execute(
     "insert into item (name, unit) select n, 'kg' from generate_series(0, 49) n on conflict do nothing"
   )
-  model.execute("insert into dish values ({name})")
-  model.execute("""
+  execute("insert into dish values ({name})")
+  execute("""
     insert into dish_line
     select {name}, timestamptz 'epoch' + n / 50 * interval '24 hours', n % 50, 1
     from generate_series(0, {lines}::int - 1) n
@@ -663,7 +665,7 @@ test "look-alike uploads from an earlier build both count, until one is removed"
     insert into sale select name, first_at, 'pizza', 100, '[]' from upload
     """
   (removed, kept) = each(("June-20", "june-20"), ("june-20", "June-20"))
-  test_db.run(main, database.Migrations.steps[..10], inserts: [saved], () => {
+  after_upgrade(:before_index_upload_in_any_case, saved, () => {
     _ = pizzeria.count(june(16), 50)
     _ = pizzeria.count(june(23), 30)
     expected = "gaps.0.amounts.expected"
@@ -848,7 +850,7 @@ test "every letter is known in its other case, whatever the database's locale" {
   pairs = names_changed_by(name => unicode.upper(name)).map(name => (name, unicode.upper(name)))
     + names_changed_by(name => unicode.lower_simple(name))
       .map(name => (name, unicode.lower_simple(name)))
-  test_db.run(main, database.Migrations.steps, inserts: [plain_c], () => {
+  with_server(inserts: [plain_c], () => {
     pizzeria.add_pizza()
     for at, (one, other) in pairs {
       (first, second) = if at % 2 == 0 { (one, other) } else { (other, one) }
@@ -882,7 +884,7 @@ test "pairs that an earlier build saved in Greek stay, and each works under its 
       ('Ιούνιος-1', 2, '2026-06-20Z', '2026-06-20Z'), ('ΙΟΎΝΙΟΣ-1', 2, '2026-06-20Z', '2026-06-20Z');
     insert into sale select upload.name, first_at, dish.name, 100, '[]' from upload, dish
     """
-  test_db.run(main, database.Migrations.steps[..14], inserts: [saved], () => {
+  after_upgrade(:before_add_upload_name_key, saved, () => {
     for day in [16, 23] { _ = books.count(day, [("κιμάς", 0), ("ΚΙΜΆΣ", 0)]) }
     before = owner().get("/report")
     expect [0, 1].map(at => before.json_at("gaps.{at}.amounts.expected")) == ["20.000", "40.000"]
@@ -916,7 +918,7 @@ test "an upload's name is known in capitals if an earlier build saved it" {
       select 'mayıs-' || n, 0, '2026-05-04Z', '2026-05-04Z' from generate_series(1, 2500) n
     """
   number = each(1, 2_500)
-  test_db.run(main, database.Migrations.steps[..14], inserts: [saved], () => {
+  after_upgrade(:before_add_upload_name_key, saved, () => {
     pizzeria.add_pizza()
     expect refusal(Named.upload.save("MAYIS-{number}"), 409) == "name_taken: mayıs-{number}"
     expect is_saved(Named.upload.save("MAYIS-0"))
@@ -1320,7 +1322,7 @@ test "an upgrade drops a saved span that a sale contradicts, so the sauce is unk
     insert into upload values ('feb-3', 1, '2027-02-03Z', '2027-02-03Z');
     insert into sale values ('feb-3', '2027-02-03Z', 'pasta', 1, '[]')
     """
-  test_db.run(main, database.Migrations.steps[..9], inserts: [saved], () => {
+  after_upgrade(:before_drop_false_spans, saved, () => {
     for day in [1, 8] { _ = count(day, [("tomato", 10)]) }
     expect owner().get("/report").int_at("unknown.size") == 1
   })
@@ -1551,7 +1553,7 @@ test "an earlier build's uploads may overlap or skip a day, and are reported as 
     insert into upload values ('a', 2, '2026-06-03Z', '2026-06-05Z'), ('b', 2, '2026-06-04Z', '2026-06-08Z');
     insert into sale select name, unnest(array[first_at, last_at]), 'pizza', 20, '[]' from upload
     """
-  test_db.run(main, database.Migrations.steps[..12], inserts: [saved], () => {
+  after_upgrade(:before_create_source, saved, () => {
     _ = pizzeria.count(june(2), 50)
     _ = pizzeria.count(june(9), 30)
     expect owner().get("/sources").body == `{"sources":[]}`

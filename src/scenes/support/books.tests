@@ -1,9 +1,10 @@
 // A kitchen for scenes about what its food cost, in June 2026.
 import json
-import ./amounts { Line, Price, Quantity, Yield }
-import ./journal { Count, Delivery, Purchase }
-import ./pizzeria { june }
-import ./scenes { add, owner }
+import /src/amounts { Line, Price, Quantity, Yield }
+import /src/journal { Count, Delivery, Purchase }
+import ./pizzeria
+import ./harness { add, owner }
+import ./times { june }
 
 pub fn add_ingredient(name: Str) {
   _ = add("/items", json.object().put("name", name).put("unit", "kg").finish())

@@ -1,11 +1,11 @@
 // A kitchen for scenes about trends. It has nine weekly counts, 0 to 8, and no source.
 import json
-import ./amounts { Line, Quantity }
+import /src/amounts { Line, Quantity }
 import ./books
-import ./journal { Count }
-import ./menu { Version }
-import ./pizzeria { june }
-import ./scenes { add, owner }
+import /src/journal { Count }
+import /src/menu { Version }
+import ./harness { add, owner }
+import ./times { june }
 
 pub const usual_sales: List<Int> = [80, 120, 90, 110, 80, 120, 90, 110]
 

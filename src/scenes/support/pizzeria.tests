@@ -1,12 +1,9 @@
 // A kitchen for scenes, with one dish and one ingredient, in June 2026.
 import json
 import server/scenarios { Reply }
-import ./amounts { Line, Quantity }
-import ./scenes { add, owner }
-
-pub fn june(day: Int) -> Moment { Moment.from_seconds(1_780_272_000) + 24h * (day - 1) }
-
-expect "{june(1)}".starts_with("2026-06-01T00:00:00")
+import /src/amounts { Line, Quantity }
+import ./harness { add, owner }
+import ./times { june }
 
 pub fn cheese(quantity: Quantity) -> List<Line> { [Line { item: "cheese", quantity }] }
 

@@ -2,20 +2,18 @@
 // what a report needs, with like sales added up. The model gives the proved report.build every
 // record and sale as it was sent, so the two have to agree to the byte.
 import json
-import sql
-import server/db
 import server/scenarios { Reply, kill, start }
-import server/test_db
-import ./amounts { Line, Money, Price, Quantity, Yield }
-import ./catalog { Catalog, Item, Stocked }
-import ./coverage { Coverage, Source, Stretch }
-import ./journal { Batch, Count, Delivery, Purchase, Waste }
-import ./menu { Dish, Menu, Served, Version }
-import ./periods { History }
+import /src/amounts { Line, Money, Price, Quantity, Yield }
+import /src/catalog { Catalog, Item, Stocked }
+import /src/coverage { Coverage, Source, Stretch }
+import /src/journal { Batch, Count, Delivery, Purchase, Waste }
+import /src/menu { Dish, Menu, Served, Version }
+import /src/periods { History }
 import ./pizzeria
-import ./recipes { Recipe }
-import ./report
-import ./scenes { add, evening, owner }
+import /src/recipes { Recipe }
+import /src/report
+import ./harness { add, execute, owner }
+import ./times { evening }
 
 pub type Food = tomato | cheese | sauce | dip
 pub type Meal = pizza | salad | side
@@ -409,10 +407,6 @@ pub fn Model.act_on_source(edit self, action: SourceAction) {
       @act_on_source(:cover(shift, channel, one, next, order, false))
     }
   }
-}
-
-pub fn execute(statement: sql.Statement) {
-  with db.Pool = db.new_pool(), db.Db = test_db.of_scene() { _ = db.execute(statement) }
 }
 
 // Saves these spans unchecked, as an early build could, and upgrades from that build. The server
