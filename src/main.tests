@@ -8,17 +8,16 @@ import server/request_search
 import server/scenarios { Reply, TestClient, anonymous, kill, start }
 import server/test_db
 import server/two_worlds
-import ./amounts { Amount, Line, Quantity }
-import ./catalog { Stocked }
+import ./amounts { Amount, Quantity }
 import ./menu { Dish }
+import ./scenes/support/api { Lines, Prep }
 import ./scenes/support/books
-import ./scenes/support/harness {
-  add, after_upgrade, execute, hire, owner, refusal, with_server, with_token,
-}
+import ./scenes/support/harness { after_upgrade, execute, hire, owner, with_server, with_token }
 import ./scenes/support/model { Action, Food, Meal, Model, Nudge, Order, SourceAction, When }
 import ./scenes/support/pizzeria { cover, set_source }
+import ./scenes/support/replies { created, id_of, refusal, stored }
 import ./scenes/support/times { evening, june }
-import ./scenes/support/trattoria { add_items, add_menu, count }
+import ./scenes/support/trattoria { add_items, add_menu }
 import ./scenes/support/weeks { usual_sales }
 
 with scenarios
@@ -61,9 +60,11 @@ test "the admin account's token can't be revoked or issued, and the reply says w
 
 test "a second owner's token is revoked each time, even under a key that was used before" {
   with_server(() => {
-    _ = add("/accounts", `{"name":"olga","role":"owner"}`)
+    created(owner().post("/accounts", `{"name":"olga","role":"owner"}`))
     for _ in 0..2 {
-      olga = with_token("olga", add("/accounts/2/token", "").text_at("token"))
+      issued = owner().post("/accounts/2/token", "")
+      created(issued)
+      olga = with_token("olga", issued.text_at("token"))
       expect olga.get("/accounts").status() == 200
       expect owner().with_header("idempotency-key", "k").delete("/accounts/2/token").status() == 204
       expect olga.get("/accounts").status() == 401
@@ -139,25 +140,26 @@ test "a manager adds an item once, however it's capitalized" {
 test "a sauce's recipe can be corrected, but only to one that can be made" {
   with_server(() => {
     add_items()
+    for (item, why) in [("sauce", "bad_recipe: sauce"), ("basil", "unknown_item: basil")] {
+      expect refusal(api.correct_recipe("sauce", Prep { makes: 1, lines: [(item, 1)] })) == why
+    }
+
     path = "/items/sauce/recipe"
-    expect refusal(owner().put(path, `{"makes":1,"lines":[{"item":"sauce","quantity":1}]}`))
-      == "bad_recipe: sauce"
-    expect refusal(owner().put(path, `{"makes":1,"lines":[{"item":"basil","quantity":1}]}`))
-      == "unknown_item: basil"
     expect owner().put(path, `{"makes":0,"lines":[{"item":"tomato","quantity":1}]}`).status() == 400
     expect owner().put(path, `{"makes":1,"lines":[]}`).status() == 400
 
-    corrected = `{"makes":4.000,"lines":[{"item":"tomato","quantity":5.000}]}`
-    expect refusal(owner().put("/items/cheese/recipe", corrected)) == "not_prepared: cheese"
-    expect owner().put(path, corrected).status() == 204
-    expect hire("cy", "cook").get("/items").json_at("items.1.recipe") == corrected
+    corrected = Prep { makes: 4, lines: [("tomato", 5)] }
+    expect refusal(api.correct_recipe("cheese", corrected)) == "not_prepared: cheese"
+    stored(api.correct_recipe("sauce", corrected))
+    expect hire("cy", "cook").get("/items").json_at("items.1.recipe")
+      == `{"makes":4.000,"lines":[{"item":"tomato","quantity":5.000}]}`
   })
 }
 
 test "an item can be removed only while nothing names it" {
   with_server(() => {
     add_items()
-    _ = add("/items", `{"name":"half/half","unit":"l"}`)
+    created(api.add_item("half/half", "l"))
     expect owner().delete("/items/half%2Fhalf").status() == 204
     expect owner().delete("/items/tomato").status() == 409
     expect owner().delete("/items/sauce").status() == 204
@@ -168,22 +170,19 @@ test "an item can be removed only while nothing names it" {
 test "a name with a line break is refused, since no path could name it" {
   with_server(() => {
     expect owner().delete("/items/olive%0Aoil").status() == 400
-    expect owner().post("/items", `{"name":"olive\noil","unit":"l"}`).status() == 400
+    expect api.add_item("olive\noil").status() == 400
   })
 }
 
 test "two corrections at once can't make two sauces out of each other" {
   with_server(() => {
     add_items()
-    _ = add(
-      "/items",
-      `{"name":"dip","unit":"l","recipe":{"makes":1,"lines":[{"item":"cheese","quantity":1}]}}`,
-    )
-    changes = [
-      ("/items/sauce/recipe", `{"makes":1,"lines":[{"item":"dip","quantity":1}]}`),
-      ("/items/dip/recipe", `{"makes":1,"lines":[{"item":"sauce","quantity":1}]}`),
-    ]
-    statuses = tasks.map_index(2, at => owner().put(changes[at].0, changes[at].1).status())
+    created(api.add_item("dip", "l", Prep { makes: 1, lines: [("cheese", 1)] }))
+    sauces = ["sauce", "dip"]
+    statuses = tasks.map_index(2, at => {
+      api.correct_recipe(sauces[at], Prep { makes: 1, lines: [(sauces[1 - at], 1)] }).status()
+    })
+
     expect statuses.sorted() == [204, 422]
   })
 }
@@ -193,26 +192,22 @@ test "two corrections at once can't make two sauces out of each other" {
 test "a dish's new recipe keeps the earlier ones, and replaces the later ones if it's asked to" {
   with_server(() => {
     add_menu()
-    for from in ["2027-02-20", "2027-02-10"] {
-      body = `{"from":"DAYT00:00:00Z","lines":[{"item":"tomato","quantity":0.4}],"replace_later":true}`.replace(
-        "DAY",
-        from,
-      )
-      expect owner().put("/dishes/salad/recipe", body).status() == 204
-      expect owner().put("/dishes/soup/recipe", body).status() == 404
+    for from in [evening(20), evening(10)] {
+      stored(api.change_recipe("salad", from, [("tomato", 0.4)], replace_later: true))
+      expect api.change_recipe("soup", from, [("tomato", 0.4)], replace_later: true).status() == 404
     }
 
     listed = owner().get("/dishes")
     expect listed.int_at("dishes.2.recipes.size") == 2
     expect listed.json_at("dishes.2.recipes.0.lines.0.quantity") == "0.300"
-    expect listed.text_at("dishes.2.recipes.1.from").starts_with("2027-02-10T00:00:00")
+    expect listed.text_at("dishes.2.recipes.1.from").starts_with("2027-02-10T22:00:00")
   })
 }
 
 test "correcting an old recipe leaves today's as it is" {
   with_server(() => {
     pizzeria.open()
-    pizzeria.change_recipe(june(8), 0.12)
+    stored(api.change_recipe("pizza", june(8), [("cheese", 0.12)]))
     expect pizzeria.report() == "expected 20.000, gap 0.000, cost 0.00"
     expect pizzeria.recipes() == ["0.100", "0.120", "0.200"]
   })
@@ -221,12 +216,12 @@ test "correcting an old recipe leaves today's as it is" {
 test "a recipe with the same start as another replaces that one alone" {
   with_server(() => {
     pizzeria.open()
-    pizzeria.change_recipe(june(8), 0.12)
-    pizzeria.change_recipe(june(8), 0.15)
+    stored(api.change_recipe("pizza", june(8), [("cheese", 0.12)]))
+    stored(api.change_recipe("pizza", june(8), [("cheese", 0.15)]))
     expect pizzeria.recipes() == ["0.100", "0.150", "0.200"]
 
     closing = owner().get("/records?kind=count").int_at("items.1.id")  // June 16
-    opening = pizzeria.count(june(2), 54.5)
+    opening = id_of(api.count(june(2), [("cheese", 54.5)]))
     expect pizzeria.sell("early", [june(5), june(8), june(15)], 10).status() == 204
     expect pizzeria.report("opening={opening}&closing={closing}")
       == "expected 4.500, gap 0.000, cost 0.00"
@@ -236,9 +231,7 @@ test "a recipe with the same start as another replaces that one alone" {
 test "a recipe that replaces the later ones takes over their sales" {
   with_server(() => {
     pizzeria.open()
-    body = `{"from":"2026-06-08T00:00:00Z","replace_later":true,`
-      + `"lines":[{"item":"cheese","quantity":0.12}]}`
-    expect owner().put("/dishes/pizza/recipe", body).status() == 204
+    stored(api.change_recipe("pizza", june(8), [("cheese", 0.12)], replace_later: true))
     expect pizzeria.recipes() == ["0.100", "0.120"]
     expect pizzeria.report() == "expected 12.000, gap 8.000, cost 80.00"
   })
@@ -247,17 +240,15 @@ test "a recipe that replaces the later ones takes over their sales" {
 test "spans are checked against the recipes as they'd stand, and a refusal keeps them all" {
   with_server(() => {
     pizzeria.open()
-    _ = add("/items", `{"name":"truffle","unit":"g"}`)
-    expect owner().put("/items/truffle/stocked", `{"until":"2026-06-14T00:00:00Z"}`).status() == 204
+    created(api.add_item("truffle", "g"))
+    stored(api.set_stocked("truffle", until: june(14)))
 
-    path = "/dishes/pizza/recipe"
-    body = `{"from":"2026-06-08T00:00:00Z",`
-      + `"lines":[{"item":"cheese","quantity":0.12},{"item":"truffle","quantity":2}]}`
-    expect owner().put(path, body).status() == 204
+    truffled: Lines = [("cheese", 0.12), ("truffle", 2)]
+    stored(api.change_recipe("pizza", june(8), truffled))
 
     listed = owner().get("/dishes").body
-    replacing = body.replace("]}", `],"replace_later":true}`)
-    expect refusal(owner().put(path, replacing)) == "not_stocked: truffle"
+    expect refusal(api.change_recipe("pizza", june(8), truffled, replace_later: true))
+      == "not_stocked: truffle"
     expect owner().get("/dishes").body == listed
     expect pizzeria.recipes() == ["0.100", "0.120", "0.200"]
   })
@@ -267,7 +258,7 @@ test "recipes with different starts that are sent at once are all kept" {
   with_server(() => {
     pizzeria.add_pizza()
     _ = simulate(only: [], () => tasks.map_index(2, at => {
-      pizzeria.change_recipe(june(8 + at), Quantity(1 + at))
+      stored(api.change_recipe("pizza", june(8 + at), [("cheese", Quantity(1 + at))]))
     }))
 
     expect pizzeria.recipes() == ["0.100", "1.000", "2.000"]
@@ -284,14 +275,14 @@ test "a dish's recipe changes just the sales from its start until the next recip
     // Each sale is alone in its period, so that period's report says what it takes.
     times = [june(2), june(3) - 1us, june(3), june(3) + 1us, june(4)]
     pizzeria.add_pizza()
-    _ = pizzeria.count(june(1), 0)
-    count_ids = times.map(at => pizzeria.count(at, 0))
+    created(api.count(june(1), [("cheese", 0)]))
+    count_ids = times.map(at => id_of(api.count(at, [("cheese", 0)])))
     expect pizzeria.sell("all", times, 1).status() == 204
 
     var takes = times.map(_ => Text("0.100"))
     for step, first in starts {
       kilos = step + 1
-      pizzeria.change_recipe(times[first], Quantity(kilos))
+      stored(api.change_recipe("pizza", times[first], [("cheese", Quantity(kilos))]))
       next = starts[..step].filter(other => other > first).min() else times.size
       for sale in first..next { takes[sale] = "{kilos}.000" }
 
@@ -304,13 +295,10 @@ test "a dish's recipe changes just the sales from its start until the next recip
 test "a dish needs a new name, and each of its items once" {
   with_server(() => {
     add_menu()
-    twice =
-      `{"name":"soup","lines":[{"item":"tomato","quantity":1},{"item":"tomato","quantity":1}]}`
-    expect refusal(owner().post("/dishes", twice)) == "listed_twice: tomato"
-    salad = `{"name":"Salad","lines":[{"item":"tomato","quantity":1}]}`
-    expect owner().post("/dishes", salad).status() == 409
+    expect refusal(api.add_dish("soup", [("tomato", 1), ("tomato", 1)])) == "listed_twice: tomato"
+    expect api.add_dish("Salad", [("tomato", 1)]).status() == 409
     expect owner().delete("/dishes/salad").status() == 204
-    expect owner().post("/dishes", salad).status() == 201
+    created(api.add_dish("Salad", [("tomato", 1)]))
   })
 }
 
@@ -328,15 +316,12 @@ fn awkward_names() -> List<Text> {
 test "an item or a dish is added just if its name could be used to remove it" {
   set_time_limit(5m)
   with_server(() => {
-    add_items()
-    for (path, rest) in [
-      ("/items", `"unit":"kg"`),
-      ("/dishes", `"lines":[{"item":"tomato","quantity":1}]`),
-    ] {
+    pizzeria.add_pizza()
+    for kind in [Named.item, Named.dish] {
       for name in awkward_names() {
-        own_path = "{path}/{name.percent_encode()}"
+        own_path = "{kind.path()}/{name.percent_encode()}"
         is_reachable = owner().delete(own_path).status() == 404
-        added = owner().post(path, `{"name":` + "{json.quote(name)},{rest}" + "}")
+        added = kind.save(name)
         expect added.status() == if is_reachable { 201 } else { 400 }
         if is_reachable { expect owner().delete(own_path).status() == 204 }
       }
@@ -395,9 +380,8 @@ test "each page has as many whole dishes as fit, and the pages together are the 
 
 // Gives the long dish a recipe of this many lines, from a day after 1970 began.
 fn change_long_dish(day: Int, size: Int, replace_later: Bool = false) -> Reply {
-  lines = List.filled_by(size, number => Line { item: "{number}", quantity: 2 })
-  body = json.object().put("from", Moment.epoch() + 24h * day).put("lines", lines)
-  owner().put("/dishes/long/recipe", body.put("replace_later", replace_later).finish())
+  lines: Lines = List.filled_by(size, number => ("{number}", 2))
+  api.change_recipe("long", Moment.epoch() + 24h * day, lines, replace_later)
 }
 
 fn is_full(reply: Reply) -> Bool { reply.status() == 409 and reply.text_at("code") == "full" }
@@ -468,11 +452,10 @@ test "a record that makes no sense is refused" {
 test "a batch that says what it used has to cover its recipe" {
   with_server(() => {
     add_items()
-    batch = `{"at":"2027-02-02T08:00:00Z","item":"sauce","made":3,"used":[{"item":"tomato","quantity":7}]}`
-    expect owner().post("/batches", batch).status() == 201
-    expect refusal(owner().post("/batches", batch.replace("tomato", "cheese")))
+    created(api.make_batch(evening(2), "sauce", 3, used: [("tomato", 7)]))
+    expect refusal(api.make_batch(evening(2), "sauce", 3, used: [("cheese", 7)]))
       == "not_listed: tomato"
-    expect refusal(owner().post("/batches", batch.replace("sauce", "cheese")))
+    expect refusal(api.make_batch(evening(2), "cheese", 3, used: [("tomato", 7)]))
       == "not_prepared: cheese"
   })
 }
@@ -505,10 +488,10 @@ test "a count says what's missing, and cooks can finish it together" {
   with_server(() => {
     add_items()
     cooks = [hire("cy", "cook"), hire("di", "cook"), hire("ed", "cook")]
-    begun = add("/counts", `{"at":"2027-02-01T22:00:00Z","lines":[{"item":"tomato","quantity":0}]}`)
+    begun = api.count(evening(1), [("tomato", 0)])
     expect begun.json_at("missing") == `["cheese","sauce"]`
 
-    id = begun.int_at("id")
+    id = id_of(begun)
     shelves = ["sauce", "sauce", "cheese"]
     statuses = tasks.map_index(3, at => {
       body = `{"lines":[{"item":"ITEM","quantity":2}]}`.replace("ITEM", shelves[at])
@@ -525,7 +508,7 @@ test "anyone on the staff reads the records, and only a manager removes one" {
     add_items()
     (mia, cy) = (hire("mia", "manager"), hire("cy", "cook"))
     id = cy.post("/deliveries", delivery).int_at("id")
-    _ = add("/batches", `{"at":"2027-02-03T08:00:00Z","item":"sauce","made":3}`)
+    created(api.make_batch(evening(3) - 14h, "sauce", 3))
 
     expect cy.get("/records").text_at("items.0.kind") == "batch"
     expect cy.get("/records?kind=delivery").int_at("items.0.recorded_by") == 3
@@ -613,7 +596,7 @@ test "an upload's name is taken just if an item's would be, unless it's the very
     var saved = Map<Text, Int>()
     for step, (sent, removed) in steps {
       (name, servings) = (close_names[sent], step + 1)
-      item = owner().post("/items", json.object().put("name", name).put("unit", "kg").finish())
+      item = api.add_item(name)
       reply = pizzeria.sell(name, [june(20)], servings)
       taken = saved.keys().filter(other => unicode.upper(other) == unicode.upper(name))
       expect (item.status() == 201) == taken.is_empty()
@@ -666,8 +649,8 @@ test "look-alike uploads from an earlier build both count, until one is removed"
     """
   (removed, kept) = each(("June-20", "june-20"), ("june-20", "June-20"))
   after_upgrade(:before_index_upload_in_any_case, saved, () => {
-    _ = pizzeria.count(june(16), 50)
-    _ = pizzeria.count(june(23), 30)
+    created(api.count(june(16), [("cheese", 50)]))
+    created(api.count(june(23), [("cheese", 30)]))
     expected = "gaps.0.amounts.expected"
     expect owner().get("/sales").int_at("items.size") == 2
     expect owner().get("/report").json_at(expected) == "40.000"
@@ -717,7 +700,7 @@ test "a source can have just the names that an item can" {
   set_time_limit(5m)
   with_server(() => {
     for name in awkward_names() + [" till", "till ", "é".repeat(100), "é".repeat(101)] {
-      item = owner().post("/items", json.object().put("name", name).put("unit", "kg").finish())
+      item = api.add_item(name)
       expect set_source(name, june(2)).status() == if item.status() == 400 { 400 } else { 204 }
       if item.status() != 400 {
         expect owner().delete("/sources/{name.percent_encode()}").status() == 204
@@ -774,11 +757,10 @@ type Named = upload | item | dish | source
 
 // Adds one under this name, or replaces the upload or source. It needs the pizzeria's pizza.
 fn Named.save(self, name: Str) -> Reply {
-  named = json.object().put("name", name)
   match self {
     :upload => pizzeria.sell(name, [june(20)], 100)
-    :item => owner().post("/items", named.put("unit", "kg").finish())
-    :dish => owner().post("/dishes", named.put("lines", pizzeria.cheese(1)).finish())
+    :item => api.add_item(name)
+    :dish => api.add_dish(name, [("cheese", 1)])
     :source => set_source(name, june(100))
   }
 }
@@ -885,7 +867,7 @@ test "pairs that an earlier build saved in Greek stay, and each works under its 
     insert into sale select upload.name, first_at, dish.name, 100, '[]' from upload, dish
     """
   after_upgrade(:before_add_upload_name_key, saved, () => {
-    for day in [16, 23] { _ = books.count(day, [("κιμάς", 0), ("ΚΙΜΆΣ", 0)]) }
+    for day in [16, 23] { created(api.count(june(day), [("κιμάς", 0), ("ΚΙΜΆΣ", 0)])) }
     before = owner().get("/report")
     expect [0, 1].map(at => before.json_at("gaps.{at}.amounts.expected")) == ["20.000", "40.000"]
 
@@ -903,8 +885,8 @@ test "pairs that an earlier build saved in Greek stay, and each works under its 
       }
     }
 
-    weeks.change_recipe("ΓΎΡΟΣ".percent_encode(), 0, [("κιμάς", 1)])
-    expect owner().put("/items/{"ΚΙΜΆΣ".percent_encode()}/stocked", `{}`).status() == 204
+    stored(api.change_recipe("ΓΎΡΟΣ", june(1), [("κιμάς", 1)]))
+    stored(api.set_stocked("ΚΙΜΆΣ"))
 
     // The pair's other name is still known, though it was saved before the upgrade.
     expect owner().delete("/sales/{"Ιούνιος-1".percent_encode()}").status() == 204
@@ -1082,31 +1064,19 @@ fn upload(name: Str, sales: [Text]) {
 test "a week's records become a ranked report, which outlasts a restart" {
   with_server(() => {
     add_menu()
-    _ = add(
-      "/deliveries",
-      `{"at":"2026-01-20T08:00:00Z","lines":[{"item":"cheese","quantity":5,"cost":40}]}`,
-    )
-    _ = add(
-      "/deliveries",
-      `{"at":"2026-01-10T08:00:00Z","lines":[{"item":"cheese","quantity":5,"cost":10}]}`,
-    )
-    _ = count(1, [("tomato", 10), ("sauce", 1), ("cheese", 20)])
-    _ = add("/deliveries", delivery)
-    _ = add(
-      "/batches",
-      `{"at":"2027-02-02T09:00:00Z","item":"sauce","made":6,"used":[{"item":"tomato","quantity":13}]}`,
-    )
-    _ = add(
-      "/waste",
-      `{"at":"2027-02-04T09:00:00Z","reason":"burnt","lines":[{"item":"sauce","quantity":0.5}]}`,
-    )
+    created(api.deliver(june(20), [("cheese", 5, 40)]))
+    created(api.deliver(june(10), [("cheese", 5, 10)]))
+    created(api.count(evening(1), [("tomato", 10), ("sauce", 1), ("cheese", 20)]))
+    created(api.deliver(evening(2) - 14h, [("tomato", 20, 50)]))
+    created(api.make_batch(evening(2) - 13h, "sauce", 6, used: [("tomato", 13)]))
+    created(api.waste(evening(4) - 13h, [("sauce", 0.5)], "burnt"))
     upload("week-5", [
       `{"at":"2027-02-03T19:00:00Z","dish":"pizza","servings":30}`,
       `{"at":"2027-02-03T19:00:00Z","dish":"pizza","servings":10,"extras":["extra cheese","extra cheese"]}`,
       `{"at":"2027-02-04T19:00:00Z","dish":"pizza","servings":5,"without":["cheese"]}`,
       `{"at":"2027-02-05T19:00:00Z","dish":"salad","servings":10}`,
     ])
-    _ = count(8, [("tomato", 12), ("sauce", 2), ("cheese", 9.5)])
+    created(api.count(evening(8), [("tomato", 12), ("sauce", 2), ("cheese", 9.5)]))
     kill()
     start([])
 
@@ -1126,8 +1096,8 @@ test "a week's records become a ranked report, which outlasts a restart" {
 test "a tub that nobody counted makes its ingredients unknown, until someone does" {
   with_server(() => {
     add_items()
-    _ = count(1, [("tomato", 10), ("sauce", 0), ("cheese", 2)])
-    id = count(8, [("tomato", 4), ("cheese", 0)])
+    created(api.count(evening(1), [("tomato", 10), ("sauce", 0), ("cheese", 2)]))
+    id = id_of(api.count(evening(8), [("tomato", 4), ("cheese", 0)]))
 
     before = owner().get("/report")
     expect before.text_at("unknown.0.ingredient") == "tomato"
@@ -1136,8 +1106,7 @@ test "a tub that nobody counted makes its ingredients unknown, until someone doe
     expect before.json_at("gaps.0.amounts.gap") == "2.000"
       and before.json_at("gaps.0.gap_cost") == "null"
 
-    expect owner().post("/counts/{id}/lines", `{"lines":[{"item":"sauce","quantity":3}]}`).status()
-      == 200
+    expect api.extend_count(id, [("sauce", 3)]).status() == 200
     after = owner().get("/report")
     expect after.int_at("unknown.size") == 0 and after.json_at("gaps.1.amounts.used") == "0.000"
   })
@@ -1147,15 +1116,14 @@ test "each sale is in one period, under the recipe of its time" {
   with_server(() => {
     add_menu()
     expect owner().get("/report").status() == 409
-    ids = [1, 8, 15].map(day => count(day, [("tomato", 0), ("sauce", 0)]))
+    ids = [1, 8, 15].map(day => id_of(api.count(evening(day), [("tomato", 0), ("sauce", 0)])))
     upload("all", [
       `{"at":"2027-02-01T22:00:00Z","dish":"salad","servings":5000}`,
       `{"at":"2027-02-08T22:00:00Z","dish":"salad","servings":1}`,
       `{"at":"2027-02-09T12:00:00Z","dish":"salad","servings":10}`,
       `{"at":"2027-02-10T12:00:00Z","dish":"salad","servings":100}`,
     ])
-    bigger = `{"from":"2027-02-10T12:00:00Z","lines":[{"item":"tomato","quantity":1}]}`
-    expect owner().put("/dishes/salad/recipe", bigger).status() == 204
+    stored(api.change_recipe("salad", evening(10) - 10h, [("tomato", 1)]))
 
     expected = "gaps.0.amounts.expected"
     expect owner().get("/report?closing={ids[1]}").json_at(expected) == "0.300"
@@ -1170,7 +1138,7 @@ test "the report points to the extra that's overfilled, and to the dish behind a
   with_server(() => {
     add_menu()
     var cheese: Amount = 100, sauce: Amount = 100, tomato: Amount = 100
-    _ = count(1, [("tomato", tomato), ("sauce", sauce), ("cheese", cheese)])
+    created(api.count(evening(1), [("tomato", tomato), ("sauce", sauce), ("cheese", cheese)]))
     for (day, pizza, extra, salad) in [
       (2, 40, 5, 30),
       (3, 80, 5, 10),
@@ -1193,7 +1161,7 @@ test "the report points to the extra that's overfilled, and to the dish behind a
       cheese -= Amount.units(200 * pizza + 80 * extra)
       sauce -= Amount.units(120 * pizza)
       tomato -= Amount.units(300 * salad)
-      _ = count(day, [("tomato", tomato), ("sauce", sauce), ("cheese", cheese)])
+      created(api.count(evening(day), [("tomato", tomato), ("sauce", sauce), ("cheese", cheese)]))
       if day == 3 {
         expect owner().get("/report").json_at("gaps.0.trend") == `{"periods":2,"dishes":null}`
       }
@@ -1210,34 +1178,24 @@ test "the report points to the extra that's overfilled, and to the dish behind a
 test "a sauce needs no count while a manager says that it wasn't stocked" {
   with_server(() => {
     add_items()
-    _ = count(1, [("tomato", 10), ("cheese", 2)])
-    _ = add("/batches", `{"at":"2027-02-03T08:00:00Z","item":"sauce","made":3}`)
-    _ = count(8, [("tomato", 4), ("sauce", 3), ("cheese", 2)])
+    created(api.count(evening(1), [("tomato", 10), ("cheese", 2)]))
+    created(api.make_batch(evening(3) - 14h, "sauce", 3))
+    created(api.count(evening(8), [("tomato", 4), ("sauce", 3), ("cheese", 2)]))
     expect owner().get("/report").int_at("unknown.size") == 1
 
     // The batch and the count each show that there was some.
-    path = "/items/sauce/stocked"
-    expect refusal(owner().put(path, `{"from":"2027-02-04T00:00:00Z"}`)) == "was_stocked: sauce"
-    expect refusal(owner().put(path, `{"until":"2027-02-04T00:00:00Z"}`)) == "was_stocked: sauce"
+    expect refusal(api.set_stocked("sauce", from: evening(3) + 2h)) == "was_stocked: sauce"
+    expect refusal(api.set_stocked("sauce", until: evening(3) + 2h)) == "was_stocked: sauce"
 
-    expect owner()
-        .put(path, `{"from":"2027-02-03T08:00:00Z","until":"2027-02-10T00:00:00Z"}`)
-        .status()
-      == 204
+    stored(api.set_stocked("sauce", from: evening(3) - 14h, until: evening(9) + 2h))
     expect owner().get("/report").json_at("gaps.1.amounts.gap") == "0.000"
 
-    later = `{"at":"2027-02-15T22:00:00Z","lines":[{"item":"tomato","quantity":1}]}`
-    expect refusal(owner().post("/counts", later.replace("tomato", "sauce")))
-      == "not_stocked: sauce"
-    expect add("/counts", later).json_at("missing") == `["cheese"]`
-    expect add("/counts", later.replace("15T", "09T")).json_at("missing") == `["cheese","sauce"]`
+    expect refusal(api.count(evening(15), [("sauce", 1)])) == "not_stocked: sauce"
+    for (day, missing) in [(15, `["cheese"]`), (9, `["cheese","sauce"]`)] {
+      counted = api.count(evening(day), [("tomato", 1)])
+      expect counted.status() == 201 and counted.json_at("missing") == missing
+    }
   })
-}
-
-// Says when an item was stocked, by days of February.
-fn stock(item: Str, from: Int? = none, until: Int? = none) -> Reply {
-  stocked = Stocked { from: from.map(day => evening(day)), until: until.map(day => evening(day)) }
-  owner().put("/items/{item}/stocked", json.encode(stocked))
 }
 
 fn sell(day: Int, dish: Str, extras: [Text] = [], without: [Text] = []) -> Reply {
@@ -1249,44 +1207,45 @@ fn sell(day: Int, dish: Str, extras: [Text] = [], without: [Text] = []) -> Reply
 test "a sauce that was being sold can't be said to have come later, and so stays unknown" {
   with_server(() => {
     add_menu()
-    for day in [1, 8] { _ = count(day, [("tomato", 10), ("cheese", 2)]) }
+    for day in [1, 8] {
+      created(api.count(evening(day), [("tomato", 10), ("cheese", 2)]))
+    }
+
     expect sell(3, "pizza").status() == 204
 
-    expect refusal(stock("sauce", from: 20)) == "was_stocked: sauce"
-    expect refusal(stock("sauce", until: 2)) == "was_stocked: sauce"
+    expect refusal(api.set_stocked("sauce", from: evening(20))) == "was_stocked: sauce"
+    expect refusal(api.set_stocked("sauce", until: evening(2))) == "was_stocked: sauce"
     expect owner().get("/report").text_at("unknown.0.ingredient") == "tomato"
-    expect stock("sauce", from: 3, until: 3).status() == 204
+    stored(api.set_stocked("sauce", from: evening(3), until: evening(3)))
   })
 }
 
 test "a sale can't have an item that wasn't stocked, by an extra or a new recipe either" {
   with_server(() => {
     add_menu()
-    expect stock("cheese", from: 10, until: 20).status() == 204
+    stored(api.set_stocked("cheese", from: evening(10), until: evening(20)))
     expect refusal(sell(9, "pizza")) == "not_stocked: cheese"
     expect refusal(sell(21, "salad", extras: ["extra cheese"])) == "not_stocked: cheese"
     expect owner().get("/sales").int_at("items.size") == 0
     expect sell(9, "pizza", without: ["cheese"]).status() == 204
 
     expect sell(5, "salad").status() == 204
-    cheesy = `{"from":"2027-02-05T22:00:00Z","lines":[{"item":"cheese","quantity":1}]}`
-    expect refusal(owner().put("/dishes/salad/recipe", cheesy)) == "not_stocked: cheese"
-    expect owner().put("/dishes/salad/recipe", cheesy.replace("05T", "06T")).status() == 204
+    expect refusal(api.change_recipe("salad", evening(5), [("cheese", 1)])) == "not_stocked: cheese"
+    stored(api.change_recipe("salad", evening(6), [("cheese", 1)]))
   })
 }
 
 test "a batch that follows its recipe has the recipe's items" {
   with_server(() => {
     add_items()
-    batch = `{"at":"2027-02-05T22:00:00Z","item":"sauce","made":3}`
-    expect stock("tomato", until: 4).status() == 204
-    expect refusal(owner().post("/batches", batch)) == "not_stocked: tomato"
-    expect owner().post("/batches", batch.replace("05T", "04T")).status() == 201
-    expect refusal(stock("tomato", until: 3)) == "was_stocked: tomato"
+    stored(api.set_stocked("tomato", until: evening(4)))
+    expect refusal(api.make_batch(evening(5), "sauce", 3)) == "not_stocked: tomato"
+    created(api.make_batch(evening(4), "sauce", 3))
+    expect refusal(api.set_stocked("tomato", until: evening(3))) == "was_stocked: tomato"
 
-    expect stock("cheese", until: 3).status() == 204
-    cheesy = `{"makes":1,"lines":[{"item":"cheese","quantity":1}]}`
-    expect refusal(owner().put("/items/sauce/recipe", cheesy)) == "not_stocked: cheese"
+    stored(api.set_stocked("cheese", until: evening(3)))
+    cheesy = Prep { makes: 1, lines: [("cheese", 1)] }
+    expect refusal(api.correct_recipe("sauce", cheesy)) == "not_stocked: cheese"
   })
 }
 
@@ -1294,8 +1253,8 @@ test "a sauce can outlast what it's made from, but can't come before it" {
   with_server(() => {
     add_menu()
     expect sell(5, "pizza").status() == 204
-    expect refusal(stock("tomato", from: 6)) == "was_stocked: tomato"
-    expect stock("tomato", from: 3, until: 4).status() == 204
+    expect refusal(api.set_stocked("tomato", from: evening(6))) == "was_stocked: tomato"
+    stored(api.set_stocked("tomato", from: evening(3), until: evening(4)))
     expect refusal(sell(2, "pizza")) == "not_stocked: tomato"
     expect sell(9, "pizza").status() == 204
   })
@@ -1305,7 +1264,11 @@ test "of a span and a sale that are at odds and sent at once, just one is kept" 
   with_server(() => {
     add_menu()
     statuses = simulate(only: [], () => tasks.map_index(2, at => {
-      if at == 0 { stock("sauce", from: 20).status() } else { sell(3, "pizza").status() }
+      if at == 0 {
+        api.set_stocked("sauce", from: evening(20)).status()
+      } else {
+        sell(3, "pizza").status()
+      }
     }))
 
     expect statuses.sorted() == [204, 422]
@@ -1323,7 +1286,7 @@ test "an upgrade drops a saved span that a sale contradicts, so the sauce is unk
     insert into sale values ('feb-3', '2027-02-03Z', 'pasta', 1, '[]')
     """
   after_upgrade(:before_drop_false_spans, saved, () => {
-    for day in [1, 8] { _ = count(day, [("tomato", 10)]) }
+    for day in [1, 8] { created(api.count(evening(day), [("tomato", 10)])) }
     expect owner().get("/report").int_at("unknown.size") == 1
   })
 }
@@ -1335,10 +1298,10 @@ const late_lemonade: List<Int> = [0, 0, 0, 0, 50, 50, 50, 50]
 test "a dish that gains an ingredient is named for its gap" {
   with_server(() => {
     weeks.open("cheese")
-    weeks.change_recipe("pizza", 4, [("flour", 0.25), ("cheese", 0.1)])
+    stored(api.change_recipe("pizza", weeks.time_of_count(4), [("flour", 0.25), ("cheese", 0.1)]))
     weeks.sell("pizza", usual_sales)
     weeks.sell("lemonade", late_lemonade)
-    weeks.count("cheese", [1_000, 1_000, 1_000, 1_000, 1_000, 990.4, 976, 965.2, 952])
+    weeks.count_weekly("cheese", [1_000, 1_000, 1_000, 1_000, 1_000, 990.4, 976, 965.2, 952])
     expect weeks.trend("cheese")
       == "gap 2.200, periods 8, dishes [(pizza, true, 1.000, 0.020), (lemonade, false, 0.976, 0.040)]"
   })
@@ -1348,7 +1311,7 @@ const plain_sales: List<Int> = [60, 30, 40, 70, 50, 20, 70, 60]
 
 fn sell_burgers(plain: [Int]) {
   weeks.open("cheese")
-  weeks.add_dish("burger", [("flour", 0.1), ("cheese", 0.02)])
+  created(api.add_dish("burger", [("flour", 0.1), ("cheese", 0.02)]))
   weeks.sell("burger", usual_sales)
   weeks.sell("burger", plain, without: ["cheese"])
 }
@@ -1360,7 +1323,7 @@ test "a dish that's often ordered without an ingredient is named for the serving
   )
   with_server(() => {
     sell_burgers(plain)
-    weeks.count("cheese", [1_000, 997.6, 994, 991.3, 988, 985.6, 982, 979.3, 976])
+    weeks.count_weekly("cheese", [1_000, 997.6, 994, 991.3, 988, 985.6, 982, 979.3, 976])
     expect weeks.trend("cheese") == "gap 1.100, periods 8, dishes [{named}]"
   })
 }
@@ -1368,7 +1331,7 @@ test "a dish that's often ordered without an ingredient is named for the serving
 test "servings that get what was to be left out are named, as not meant to have it" {
   with_server(() => {
     sell_burgers(plain_sales)
-    weeks.count("cheese", [1_000, 997.2, 994.2, 991.6, 988, 985.4, 982.6, 979.4, 976])
+    weeks.count_weekly("cheese", [1_000, 997.2, 994.2, 991.6, 988, 985.4, 982.6, 979.4, 976])
     expect weeks.trend("cheese") == "gap 1.200, periods 8, dishes [(burger, false, 1.000, 0.020)]"
   })
 }
@@ -1376,30 +1339,32 @@ test "servings that get what was to be left out are named, as not meant to have 
 test "a serving without an ingredient is still meant to have some, if its sauce does" {
   with_server(() => {
     sell_burgers(plain_sales)
-    _ = add(
-      "/items",
-      `{"name":"mornay","unit":"kg","recipe":{"makes":1,"lines":[{"item":"cheese","quantity":0.2}]}}`,
+    created(api.add_item("mornay", "kg", Prep { makes: 1, lines: [("cheese", 0.2)] }))
+    stored(api.change_recipe("burger", weeks.time_of_count(0), [
+      ("flour", 0.1),
+      ("cheese", 0.02),
+      ("mornay", 0.05),
+    ]))
+    weeks.count_weekly(
+      "cheese",
+      [1_000, 995.6, 990.2, 985.8, 980, 975.8, 970.6, 965.6, 960],
+      empty: ["mornay"],
     )
-    weeks.change_recipe("burger", 0, [("flour", 0.1), ("cheese", 0.02), ("mornay", 0.05)])
-    weeks.count("cheese", [1_000, 995.6, 990.2, 985.8, 980, 975.8, 970.6, 965.6, 960], empty: [
-      "mornay",
-    ])
     expect weeks.trend("cheese") == "gap 1.700, periods 8, dishes [(burger, true, 1.000, 0.010)]"
   })
-}
-
-fn stock_burrata(from: Moment? = none, until: Moment? = none) {
-  expect owner().put("/items/burrata/stocked", json.encode(Stocked { from, until })).status() == 204
 }
 
 // Burrata is first delivered, counted and put on pizzas at the time of this count.
 fn bring_in_burrata(first: Int, counted: [Quantity]) {
   weeks.open("burrata")
-  books.deliver(weeks.time_of_count(first), "burrata", 100, 1_000)
-  weeks.change_recipe("pizza", first, [("flour", 0.25), ("burrata", 0.1)])
+  created(api.deliver(weeks.time_of_count(first), [("burrata", 100, 1_000)]))
+  stored(api.change_recipe("pizza", weeks.time_of_count(first), [
+    ("flour", 0.25),
+    ("burrata", 0.1),
+  ]))
   weeks.sell("pizza", usual_sales)
   weeks.sell("lemonade", late_lemonade)
-  weeks.count("burrata", counted, first)
+  weeks.count_weekly("burrata", counted, first)
 }
 
 test "a new ingredient's stocked span doesn't change its trend" {
@@ -1408,7 +1373,7 @@ test "a new ingredient's stocked span doesn't change its trend" {
     bring_in_burrata(4, [100, 90.4, 76, 65.2, 52])
     named = "gap 2.200, periods 4, dishes [(pizza, true, 1.000, 0.020)]"
     expect weeks.trend("burrata") == named
-    stock_burrata(from: weeks.time_of_count(4) - 24h * days_early)
+    stored(api.set_stocked("burrata", from: weeks.time_of_count(4) - 24h * days_early))
     expect weeks.trend("burrata") == named
   })
 }
@@ -1416,7 +1381,7 @@ test "a new ingredient's stocked span doesn't change its trend" {
 test "a stocked span of one week is too short for a trend" {
   with_server(() => {
     bring_in_burrata(7, [100, 86.8])
-    stock_burrata(from: weeks.time_of_count(7))
+    stored(api.set_stocked("burrata", from: weeks.time_of_count(7)))
     expect weeks.trend("burrata") == "gap 2.200, periods 1, dishes null"
   })
 }
@@ -1424,12 +1389,12 @@ test "a stocked span of one week is too short for a trend" {
 test "a trend ends where its ingredient's stocked span does" {
   with_server(() => {
     weeks.open("burrata")
-    weeks.change_recipe("pizza", 0, [("flour", 0.25), ("burrata", 0.1)])
-    weeks.change_recipe("pizza", 4, [("flour", 0.25)])
+    stored(api.change_recipe("pizza", weeks.time_of_count(0), [("flour", 0.25), ("burrata", 0.1)]))
+    stored(api.change_recipe("pizza", weeks.time_of_count(4), [("flour", 0.25)]))
     weeks.sell("pizza", usual_sales)
     weeks.sell("lemonade", [50, 50, 50, 50])
-    weeks.count("burrata", [48, 38.4, 24, 13.2, 0])
-    stock_burrata(until: weeks.time_of_count(4))
+    weeks.count_weekly("burrata", [48, 38.4, 24, 13.2, 0])
+    stored(api.set_stocked("burrata", until: weeks.time_of_count(4)))
     expect weeks.trend("burrata") == "gap 0.000, periods 4, dishes [(pizza, true, 1.000, 0.020)]"
   })
 }
@@ -1462,7 +1427,8 @@ test "a day that nobody uploaded is missing, until someone does" {
 test "sales that are missing just outside a report's period leave its gaps known" {
   with_server(() => {
     pizzeria.open_with_a_day_missing()
-    (fifth, sixth) = (pizzeria.count(june(5), 41), pizzeria.count(june(6), 40))
+    (fifth, sixth) =
+      (id_of(api.count(june(5), [("cheese", 41)])), id_of(api.count(june(6), [("cheese", 40)])))
     expect pizzeria.report("closing={fifth}") == "expected 8.000, gap 1.000, cost 10.00"
     expect pizzeria.report() == "expected 10.000, gap 0.000, cost 0.00"
     expect pizzeria.missing_sales() == []
@@ -1510,7 +1476,7 @@ test "what an upload covered is missing again, once it's replaced by one that do
 fn trade_for_four_weeks() {
   pizzeria.add_till()
   for (day, cheese) in [(2, 50), (9, 47), (23, 29), (30, 20)] {
-    _ = pizzeria.count(june(day), Quantity(cheese))
+    created(api.count(june(day), [("cheese", Quantity(cheese))]))
   }
 
   for (day, sold) in [(2, 10), (9, 20), (23, 30)] {
@@ -1522,7 +1488,7 @@ fn trade_for_four_weeks() {
 test "a trend leaves out a week whose sales are missing, until they're uploaded" {
   with_server(() => {
     trade_for_four_weeks()
-    _ = pizzeria.count(june(16), 41)
+    created(api.count(june(16), [("cheese", 41)]))
     expect pizzeria.missing_sales() == []
     expect pizzeria.report() == "expected 6.000, gap 3.000, cost 30.00"
 
@@ -1537,8 +1503,8 @@ test "a trend leaves out a week whose sales are missing, until they're uploaded"
 test "a trend leaves out the week that a partial count joins to one whose sales are missing" {
   with_server(() => {
     trade_for_four_weeks()
-    _ = add("/items", `{"name":"basil","unit":"kg"}`)
-    _ = add("/counts", `{"at":"2026-06-16T00:00:00Z","lines":[{"item":"basil","quantity":1}]}`)
+    created(api.add_item("basil"))
+    created(api.count(june(16), [("basil", 1)]))
     found = owner().get("/report")
     expect found.text_at("gaps.0.ingredient") == "cheese"
     expect found.json_at("gaps.0.trend") == `{"periods":2,"dishes":null}`
@@ -1554,8 +1520,8 @@ test "an earlier build's uploads may overlap or skip a day, and are reported as 
     insert into sale select name, unnest(array[first_at, last_at]), 'pizza', 20, '[]' from upload
     """
   after_upgrade(:before_create_source, saved, () => {
-    _ = pizzeria.count(june(2), 50)
-    _ = pizzeria.count(june(9), 30)
+    created(api.count(june(2), [("cheese", 50)]))
+    created(api.count(june(9), [("cheese", 30)]))
     expect owner().get("/sources").body == `{"sources":[]}`
     expect owner().get("/report").body
       == `{"from":"2026-06-02T00:00:00.000Z","to":"2026-06-09T00:00:00.000Z","gaps":[`
@@ -1588,10 +1554,10 @@ test "each ingredient's use is priced, and the report adds up the costs" {
 test "an ingredient that was never paid for has no cost" {
   with_server(() => {
     books.open()
-    for name in ["basil", "Salt"] { books.add_ingredient(name) }
-    books.deliver(june(1), "Salt", 2, 0)
-    _ = books.count(2, [("cheese", 50), ("flour", 40), ("basil", 3), ("Salt", 5)])
-    _ = books.count(9, [("cheese", 30), ("flour", 20), ("basil", 1), ("Salt", 5)])
+    for name in ["basil", "Salt"] { created(api.add_item(name)) }
+    created(api.deliver(june(1), [("Salt", 2, 0)]))
+    created(api.count(june(2), [("cheese", 50), ("flour", 40), ("basil", 3), ("Salt", 5)]))
+    created(api.count(june(9), [("cheese", 30), ("flour", 20), ("basil", 1), ("Salt", 5)]))
     for name in ["basil", "Salt"] {
       expect books.costs(name) == "used null, waste null, gap null"
     }
@@ -1604,16 +1570,13 @@ test "an ingredient that was never paid for has no cost" {
 test "what went into a sauce is paid for once" {
   with_server(() => {
     books.open()
-    books.add_ingredient("tomato")
-    books.deliver(june(1), "tomato", 30, 60)
-    _ = add(
-      "/items",
-      `{"name":"sauce","unit":"l","recipe":{"makes":3,"lines":[{"item":"tomato","quantity":6}]}}`,
-    )
-    _ = add("/dishes", `{"name":"pasta","lines":[{"item":"sauce","quantity":0.2}]}`)
+    created(api.add_item("tomato"))
+    created(api.deliver(june(1), [("tomato", 30, 60)]))
+    created(api.add_item("sauce", "l", Prep { makes: 3, lines: [("tomato", 6)] }))
+    created(api.add_dish("pasta", [("sauce", 0.2)]))
     books.sell_in_first_week([("pizza", 90), ("pasta", 20)])
-    _ = books.count(2, [("cheese", 50), ("flour", 40), ("tomato", 10), ("sauce", 3)])
-    _ = books.count(9, [("cheese", 30), ("flour", 20), ("tomato", 4), ("sauce", 1.5)])
+    created(api.count(june(2), [("cheese", 50), ("flour", 40), ("tomato", 10), ("sauce", 3)]))
+    created(api.count(june(9), [("cheese", 30), ("flour", 20), ("tomato", 4), ("sauce", 1.5)]))
     expect books.costs("tomato") == "used 18.00, waste 0.00, gap 2.00"
     expect books.totals() == "used 248.00, waste 5.00, gap 13.25, loss 17.00"
   })
@@ -1623,12 +1586,12 @@ test "each cost is rounded to the cent by itself" {
   with_server(() => {
     names: List<Str> = ["oats", "rice", "rye"]
     for name in names {
-      books.add_ingredient(name)
-      books.deliver(june(1), name, 3, 1)
+      created(api.add_item(name))
+      created(api.deliver(june(1), [(name, 3, 1)]))
     }
 
-    _ = books.count(2, [("oats", 3), ("rice", 3), ("rye", 3)])
-    _ = books.count(9, [("oats", 2), ("rice", 2), ("rye", 2)])
+    created(api.count(june(2), [("oats", 3), ("rice", 3), ("rye", 3)]))
+    created(api.count(june(9), [("oats", 2), ("rice", 2), ("rye", 2)]))
     for name in names {
       expect books.costs(name) == "used 0.33, waste 0.00, gap 0.33"
     }
@@ -1640,12 +1603,12 @@ test "each cost is rounded to the cent by itself" {
 test "half a cent of use goes to the even cent, as a gap's does" {
   with_server(() => {
     for name in ["oats", "rice"] {
-      books.add_ingredient(name)
-      books.deliver(june(1), name, 2, 0.01)
+      created(api.add_item(name))
+      created(api.deliver(june(1), [(name, 2, 0.01)]))
     }
 
-    _ = books.count(2, [("oats", 5), ("rice", 7)])
-    _ = books.count(9, [("oats", 0), ("rice", 0)])
+    created(api.count(june(2), [("oats", 5), ("rice", 7)]))
+    created(api.count(june(9), [("oats", 0), ("rice", 0)]))
     expect books.costs("oats") == "used 0.02, waste 0.00, gap 0.02"
     expect books.costs("rice") == "used 0.04, waste 0.00, gap 0.04"
   })
@@ -1662,11 +1625,11 @@ test "stock that grew with no delivery has a negative cost" {
 test "each report prices its own period, so two weeks needn't add up to the fortnight" {
   with_server(() => {
     books.open()
-    first = books.count(2, [("cheese", 50), ("flour", 40)])
-    second = books.count(9, [("cheese", 30), ("flour", 20)])
-    books.deliver(june(10), "cheese", 10, 140)
+    first = id_of(api.count(june(2), [("cheese", 50), ("flour", 40)]))
+    second = id_of(api.count(june(9), [("cheese", 30), ("flour", 20)]))
+    created(api.deliver(june(10), [("cheese", 10, 140)]))
     expect cover("second-week", "till", june(9), june(16), [(june(12), 40)]).status() == 204
-    _ = books.count(16, [("cheese", 30), ("flour", 10)])
+    created(api.count(june(16), [("cheese", 30), ("flour", 10)]))
 
     expect books.totals() == "used 155.00, waste 0.00, gap 28.00, loss 28.00"
     expect books.totals("opening={first}") == "used 465.00, waste 7.00, gap 45.25, loss 49.00"
@@ -1677,13 +1640,12 @@ test "each report prices its own period, so two weeks needn't add up to the fort
 test "use that a count leaves unknown has no cost, and no total until it's counted" {
   with_server(() => {
     books.open()
-    _ = books.count(2, [("cheese", 50), ("flour", 40)])
-    id = books.count(9, [("flour", 20)])
+    created(api.count(june(2), [("cheese", 50), ("flour", 40)]))
+    id = id_of(api.count(june(9), [("flour", 20)]))
     expect books.costs("cheese") == "used null, waste 5.00, gap null"
     expect books.totals() == "used null, waste 5.00, gap null, loss null"
 
-    added = owner().post("/counts/{id}/lines", `{"lines":[{"item":"cheese","quantity":30}]}`)
-    expect added.status() == 200
+    expect api.extend_count(id, [("cheese", 30)]).status() == 200
     expect books.totals() == "used 230.00, waste 5.00, gap 11.25, loss 15.00"
   })
 }
@@ -1699,7 +1661,7 @@ test "while sales are missing, what the food cost is known, and what was lost is
 test "an ingredient with no price adds nothing, even if nobody counted it" {
   with_server(() => {
     books.open_for_a_week()
-    books.add_ingredient("basil")
+    created(api.add_item("basil"))
     expect books.totals() == "used 230.00, waste 5.00, gap 11.25, loss 15.00, without basil"
   })
 }
@@ -1707,13 +1669,13 @@ test "an ingredient with no price adds nothing, even if nobody counted it" {
 test "a cost or a sum that's too large to show is refused" {
   with_server(() => {
     for name in ["saffron", "truffle"] {
-      books.add_ingredient(name)
-      books.deliver(june(1), name, 0.001, 1_000_000_000)
+      created(api.add_item(name))
+      created(api.deliver(june(1), [(name, 0.001, 1_000_000_000)]))
     }
 
-    first = books.count(2, [("saffron", 100_000), ("truffle", 50_000)])
-    second = books.count(9, [("saffron", 50_000), ("truffle", 50_000)])
-    third = books.count(16, [("saffron", 0), ("truffle", 0)])
+    first = id_of(api.count(june(2), [("saffron", 100_000), ("truffle", 50_000)]))
+    second = id_of(api.count(june(9), [("saffron", 50_000), ("truffle", 50_000)]))
+    third = id_of(api.count(june(16), [("saffron", 0), ("truffle", 0)]))
     half = "50000000000000000.00"
     expect books.totals("closing={second}") == "used {half}, waste 0.00, gap {half}, loss {half}"
 
@@ -1853,7 +1815,7 @@ test "a trend is split at the latest 200 counts, and a longer report still takes
 test "managers read the report, and cooks don't" {
   with_server(() => {
     add_items()
-    ids = [1, 8].map(day => count(day, [("cheese", 1)]))
+    ids = [1, 8].map(day => id_of(api.count(evening(day), [("cheese", 1)])))
     path = "/report?opening={ids[0]}&closing={ids[1]}"
     expect hire("mia", "manager").get(path).status() == 200
     expect hire("cy", "cook").get(path).status() == 403
@@ -1867,9 +1829,9 @@ test "a cook can't tell what was sold" {
   two_worlds.run(with_server, worlds => {
     add_menu()
     (mia, cy) = (hire("mia", "manager"), hire("cy", "cook"))
-    expect stock("sauce", from: 1).status() == 204
+    stored(api.set_stocked("sauce", from: evening(1)))
     for day in [1, 8] {
-      _ = count(day, [("tomato", 10), ("sauce", 1), ("cheese", 2)])
+      created(api.count(evening(day), [("tomato", 10), ("sauce", 1), ("cheese", 2)]))
     }
 
     _ = worlds.secretly(

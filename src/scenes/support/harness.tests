@@ -3,7 +3,7 @@ import json
 import keys { FakeKeys }
 import sql
 import server/db { Schema }
-import server/scenarios { Reply, TestClient, as_user }
+import server/scenarios { TestClient, as_user }
 import server/test_db
 import /src/database { Migrations }
 import /src/main
@@ -52,17 +52,4 @@ pub fn hire(name: Str, role: Str) -> TestClient {
   body = json.object().text("name", name).text("role", role).finish()
   id = owner().post("/accounts", body).int_at("id")
   with_token(name, owner().post("/accounts/{id}/token", "").text_at("token"))
-}
-
-// Sends what a scene's set-up needs, as the owner.
-pub fn add(path: Str, body: Str) -> Reply {
-  reply = owner().post(path, body)
-  expect reply.status() == 201
-  reply
-}
-
-// A refusal's code and the name that it's about.
-pub fn refusal(reply: Reply, status: Int = 422) -> Text {
-  expect reply.status() == status
-  "{reply.text_at("code")}: {reply.text_at("name")}"
 }

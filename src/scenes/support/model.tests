@@ -12,7 +12,9 @@ import /src/periods { History }
 import ./pizzeria
 import /src/recipes { Recipe }
 import /src/report
-import ./harness { add, execute, owner }
+import ./api { Lines, Prep }
+import ./harness { execute, owner }
+import ./replies { created }
 import ./times { evening }
 
 pub type Food = tomato | cheese | sauce | dip
@@ -92,6 +94,10 @@ pub type Model {
 
 fn line(item: Str, quantity: Int) -> Line { Line { item, quantity: Quantity(quantity) } }
 
+fn pairs(lines: [Line]) -> Lines { lines.map(one => (Text(one.item), one.quantity)) }
+
+fn prep(recipe: Recipe) -> Prep { Prep { makes: recipe.makes, lines: pairs(recipe.lines) } }
+
 // The server lists items and dishes by name.
 pub fn Model.new() -> Model {
   var model = Model {}
@@ -105,9 +111,7 @@ pub fn Model.new() -> Model {
       recipe: Recipe { makes: 2, lines: [line("cheese", 1), line("sauce", 1)] },
     },
   ] {
-    var body = json.object().put("name", item.name).put("unit", item.unit)
-    if item.recipe is some(recipe) { body = body.put("recipe", recipe) }
-    _ = add("/items", body.finish())
+    created(api.add_item(item.name, item.unit, item.recipe.map(recipe => prep(recipe))))
     model.known.items[item.name] = item
   }
 
@@ -117,7 +121,7 @@ pub fn Model.new() -> Model {
     ("side", "dip", "tomato"),
   ] {
     lines: List<Line> = [line(main_item, 2), line(other, 1)]
-    _ = add("/dishes", json.object().put("name", name).put("lines", lines).finish())
+    created(api.add_dish(name, pairs(lines)))
     model.dishes[name] = Dish { name, recipes: [Version { from: Moment.epoch(), lines }] }
   }
 
@@ -245,10 +249,12 @@ fn Model.settle(edit self, reply: Reply, status: Int, change: fn(edit Model)) {
 
 fn Model.record(edit self, record: Record) {
   reply = match record {
-    :count(count) => owner().post("/counts", json.encode(count))
-    :delivery(delivery) => owner().post("/deliveries", json.encode(delivery))
-    :batch(batch) => owner().post("/batches", json.encode(batch))
-    :waste(waste) => owner().post("/waste", json.encode(waste))
+    :count(count) => api.count(count.at, pairs(count.lines))
+    :delivery(delivery) => {
+      api.deliver(delivery.at, delivery.lines.map(one => (Text(one.item), one.quantity, one.cost)))
+    }
+    :batch(batch) => api.make_batch(batch.at, batch.item, batch.made, pairs(batch.used))
+    :waste(waste) => api.waste(waste.at, pairs(waste.lines))
   }
 
   if record is :count(count) and @counts().any(((_, other)) => other.at == count.at) {
@@ -329,11 +335,8 @@ pub fn Model.act(edit self, action: Action) {
     :change_dish(meal, when, food, other, quantity, replace_later) => {
       var version = Version { from: when.time(), lines: [line(food.name, quantity)] }
       if other != food { version.lines.push(line(other.name, 1)) }
-      body = json.object()
-        .put("from", version.from)
-        .put("lines", version.lines)
-        .put("replace_later", replace_later)
-      @settle(owner().put("/dishes/{meal.name}/recipe", body.finish()), 204, model => {
+      reply = api.change_recipe(meal.name, version.from, pairs(version.lines), replace_later)
+      @settle(reply, 204, model => {
         edit versions = model.dishes[meal.name].recipes
         earlier = versions.filter(saved => saved.from < version.from)
         later = versions.filter(saved => saved.from > version.from and not replace_later)
@@ -346,7 +349,7 @@ pub fn Model.act(edit self, action: Action) {
         lines: [line(if has_sauce { "sauce" } else { "cheese" }, 5)],
       }
 
-      reply = owner().put("/items/dip/recipe", json.encode(recipe))
+      reply = api.correct_recipe("dip", prep(recipe))
       @settle(reply, 204, model => model.known.items["dip"].recipe = recipe)
     }
     :stock(food, from, until) => {
@@ -355,7 +358,7 @@ pub fn Model.act(edit self, action: Action) {
         until: until.map(when => when.time()),
       }
 
-      reply = owner().put("/items/{food.name}/stocked", json.encode(stocked))
+      reply = api.set_stocked(food.name, stocked.from, stocked.until)
       if stocked.from is some(first) and stocked.until is some(last) and last < first {
         expect reply.status() == 400
       } else {

@@ -1,21 +1,10 @@
 // A kitchen for scenes, with one dish and one ingredient, in June 2026.
 import json
 import server/scenarios { Reply }
-import /src/amounts { Line, Quantity }
-import ./harness { add, owner }
+import ./api
+import ./harness { owner }
+import ./replies { created, stored }
 import ./times { june }
-
-pub fn cheese(quantity: Quantity) -> List<Line> { [Line { item: "cheese", quantity }] }
-
-// Returns the count's id.
-pub fn count(at: Moment, quantity: Quantity) -> Int {
-  add("/counts", json.object().put("at", at).put("lines", cheese(quantity)).finish()).int_at("id")
-}
-
-pub fn change_recipe(from: Moment, quantity: Quantity) {
-  body = json.object().put("from", from).put("lines", cheese(quantity))
-  expect owner().put("/dishes/pizza/recipe", body.finish()).status() == 204
-}
 
 data Sale is json.Json { at: Moment, dish: Text, servings: Int }
 
@@ -51,30 +40,25 @@ pub fn uploads() -> List<Text> {
 
 // A pizza takes 0.1 kg of cheese.
 pub fn add_pizza() {
-  _ = add("/items", `{"name":"cheese","unit":"kg"}`)
-  _ = add("/dishes", `{"name":"pizza","lines":[{"item":"cheese","quantity":0.1}]}`)
+  created(api.add_item("cheese"))
+  created(api.add_dish("pizza", [("cheese", 0.1)]))
 }
 
-fn buy_cheese() {
-  _ = add(
-    "/deliveries",
-    `{"at":"2026-06-01T00:00:00Z","lines":[{"item":"cheese","quantity":10,"cost":100}]}`,
-  )
-}
+fn buy_cheese() { created(api.deliver(june(1), [("cheese", 10, 100)])) }
 
 // A pizza takes 0.2 kg of cheese, at 10.00 each, and the till's sales are due from June 2.
 pub fn add_till() {
   add_pizza()
   buy_cheese()
-  change_recipe(Moment.epoch(), 0.2)
+  stored(api.change_recipe("pizza", Moment.epoch(), [("cheese", 0.2)]))
   expect set_source("till", june(2)).status() == 204
 }
 
 // It used 20 kg from June 2 to June 9. The till's uploads explain 18, and leave out June 5 to 6.
 pub fn open_with_a_day_missing() {
   add_till()
-  _ = count(june(2), 50)
-  _ = count(june(9), 30)
+  created(api.count(june(2), [("cheese", 50)]))
+  created(api.count(june(9), [("cheese", 30)]))
   expect cover("a", "till", june(2), june(5), [(june(4), 40)]).status() == 204
   expect cover("b", "till", june(6), june(9), [(june(8), 50)]).status() == 204
 }
@@ -83,9 +67,9 @@ pub fn open_with_a_day_missing() {
 pub fn open() {
   add_pizza()
   buy_cheese()
-  change_recipe(june(15), 0.2)
-  _ = count(june(16), 50)
-  _ = count(june(23), 30)
+  stored(api.change_recipe("pizza", june(15), [("cheese", 0.2)]))
+  created(api.count(june(16), [("cheese", 50)]))
+  created(api.count(june(23), [("cheese", 30)]))
   expect sell("june-20", [june(20)], 100).status() == 204
 }
 

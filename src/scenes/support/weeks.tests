@@ -1,34 +1,20 @@
 // A kitchen for scenes about trends. It has nine weekly counts, 0 to 8, and no source.
 import json
-import /src/amounts { Line, Quantity }
-import ./books
-import /src/journal { Count }
-import /src/menu { Version }
-import ./harness { add, owner }
+import /src/amounts { Quantity }
+import ./api { Lines }
+import ./harness { owner }
+import ./replies { created }
 import ./times { june }
 
 pub const usual_sales: List<Int> = [80, 120, 90, 110, 80, 120, 90, 110]
 
 pub fn time_of_count(number: Int) -> Moment { june(1 + 7 * number) }
 
-fn lines(quantities: [(Str, Quantity)]) -> List<Line> {
-  quantities.map(((item, quantity)) => Line { item, quantity })
-}
-
-pub fn add_dish(name: Str, recipe: [(Str, Quantity)]) {
-  _ = add("/dishes", json.object().put("name", name).put("lines", lines(recipe)).finish())
-}
-
-pub fn change_recipe(dish: Str, at_count: Int, recipe: [(Str, Quantity)]) {
-  version = Version { from: time_of_count(at_count), lines: lines(recipe) }
-  expect owner().put("/dishes/{dish}/recipe", json.encode(version)).status() == 204
-}
-
 // A pizza has only flour, and lemonade only lemon. Nothing has the ingredient yet.
 pub fn open(ingredient: Str) {
-  for name in [ingredient, "flour", "lemon"] { books.add_ingredient(name) }
-  add_dish("pizza", [("flour", 0.25)])
-  add_dish("lemonade", [("lemon", 0.1)])
+  for name in [ingredient, "flour", "lemon"] { created(api.add_item(name)) }
+  created(api.add_dish("pizza", [("flour", 0.25)]))
+  created(api.add_dish("lemonade", [("lemon", 0.1)]))
 }
 
 data Sale is json.Json { at: Moment, dish: Text, servings: Int, without: List<Text> }
@@ -48,11 +34,11 @@ pub fn sell(dish: Str, weekly: [Int], without: List<Text> = []) {
 
 // The item is on the counts from `first` on, for as long as its quantities last. Every count finds
 // none of the `empty` items.
-pub fn count(item: Str, quantities: [Quantity], first: Int = 0, empty: [Str] = ["lemon"]) {
+pub fn count_weekly(item: Str, quantities: [Quantity], first: Int = 0, empty: [Str] = ["lemon"]) {
   for number in 0..9 {
-    var found = empty.map(name => Line { item: name, quantity: 0 })
-    if quantities.get(number - first) is some(quantity) { found.push(Line { item, quantity }) }
-    _ = add("/counts", json.encode(Count { at: time_of_count(number), lines: found }))
+    var found: Lines = empty.map(name => (Text(name), Quantity(0)))
+    if quantities.get(number - first) is some(quantity) { found.push((item, quantity)) }
+    created(api.count(time_of_count(number), found))
   }
 }
 
