@@ -10,11 +10,11 @@ import server/test_db
 import server/two_worlds
 import ./amounts { Amount, Quantity }
 import ./menu { Dish }
-import ./scenes/support/api { Lines, Prep }
+import ./scenes/support/api { Covering, Lines, Prep, Sale }
 import ./scenes/support/books
 import ./scenes/support/harness { after_upgrade, execute, hire, owner, with_server, with_token }
 import ./scenes/support/model { Action, Food, Meal, Model, Nudge, Order, SourceAction, When }
-import ./scenes/support/pizzeria { cover, set_source }
+import ./scenes/support/pizzeria { pizzas }
 import ./scenes/support/replies { created, id_of, refusal, stored }
 import ./scenes/support/times { evening, june }
 import ./scenes/support/trattoria { add_items, add_menu }
@@ -222,7 +222,7 @@ test "a recipe with the same start as another replaces that one alone" {
 
     closing = owner().get("/records?kind=count").int_at("items.1.id")  // June 16
     opening = id_of(api.count(june(2), [("cheese", 54.5)]))
-    expect pizzeria.sell("early", [june(5), june(8), june(15)], 10).status() == 204
+    stored(api.upload("early", [pizzas(june(5), 10), pizzas(june(8), 10), pizzas(june(15), 10)]))
     expect pizzeria.report("opening={opening}&closing={closing}")
       == "expected 4.500, gap 0.000, cost 0.00"
   })
@@ -277,7 +277,7 @@ test "a dish's recipe changes just the sales from its start until the next recip
     pizzeria.add_pizza()
     created(api.count(june(1), [("cheese", 0)]))
     count_ids = times.map(at => id_of(api.count(at, [("cheese", 0)])))
-    expect pizzeria.sell("all", times, 1).status() == 204
+    stored(api.upload("all", times.map(at => pizzas(at, 1))))
 
     var takes = times.map(_ => Text("0.100"))
     for step, first in starts {
@@ -524,12 +524,13 @@ test "anyone on the staff reads the records, and only a manager removes one" {
 
 // ## Sales
 
-const pizzas: Str = `{"sales":[{"at":"2027-02-03T19:00:00Z","dish":"pizza","servings":4,"extras":["extra cheese"],"without":["sauce"]}]}`
+const feb_3_sales: Str = `{"sales":[{"at":"2027-02-03T19:00:00Z","dish":"pizza","servings":4,"extras":["extra cheese"],"without":["sauce"]}]}`
 
 test "sales that are uploaded again, even at the same time, are kept once" {
   with_server(() => {
     add_menu()
-    expect tasks.map_index(3, _ => owner().put("/sales/feb-3", pizzas).status()) == [204, 204, 204]
+    expect tasks.map_index(3, _ => owner().put("/sales/feb-3", feb_3_sales).status())
+      == [204, 204, 204]
     expect test_db.rows("select dish from sale").size == 2  // the pizza and its extra
     expect owner().get("/sales").int_at("items.size") == 1
     expect owner().delete("/dishes/pizza").status() == 409
@@ -542,7 +543,7 @@ test "sales that are uploaded again, even at the same time, are kept once" {
 test "an upload with a bad sale is refused, and the earlier one stays" {
   with_server(() => {
     add_menu()
-    expect owner().put("/sales/feb-3", pizzas).status() == 204
+    expect owner().put("/sales/feb-3", feb_3_sales).status() == 204
     for (right, wrong, why) in [
       ("pizza", "pie", "unknown_dish: pie"),
       ("pizza", `p\u0000`, "unknown_dish: p\u{0}"),
@@ -550,11 +551,11 @@ test "an upload with a bad sale is refused, and the earlier one stays" {
       ("sauce", "tomato", "not_in_recipe: tomato"),
       (`"sauce"`, `"sauce","sauce"`, "listed_twice: sauce"),
     ] {
-      expect refusal(owner().put("/sales/feb-3", pizzas.replace(right, wrong))) == why
+      expect refusal(owner().put("/sales/feb-3", feb_3_sales.replace(right, wrong))) == why
     }
 
     for year in ["0000", "1969", "9999"] {
-      reply = owner().put("/sales/feb-3", pizzas.replace("2027", year))
+      reply = owner().put("/sales/feb-3", feb_3_sales.replace("2027", year))
       expect reply.status() == 400 and reply.contains("before 1970")
     }
 
@@ -565,16 +566,16 @@ test "an upload with a bad sale is refused, and the earlier one stays" {
 test "sales that are sent again under their name in another case don't count twice" {
   with_server(() => {
     pizzeria.open()
-    again = pizzeria.sell("June-20", [june(20)], 100)
+    again = api.upload("June-20", [pizzas(june(20), 100)])
     expect pizzeria.report() == "expected 20.000, gap 0.000, cost 0.00"
     expect refusal(again, 409) == "name_taken: june-20"
 
-    expect pizzeria.sell("june-20", [june(20)], 100).status() == 204
+    stored(api.upload("june-20", [pizzas(june(20), 100)]))
     expect pizzeria.report() == "expected 20.000, gap 0.000, cost 0.00"
 
     expect owner().delete("/sales/June-20").status() == 404
     expect owner().delete("/sales/june-20").status() == 204
-    expect pizzeria.sell("June-20", [june(20)], 100).status() == 204
+    stored(api.upload("June-20", [pizzas(june(20), 100)]))
   })
 }
 
@@ -597,7 +598,7 @@ test "an upload's name is taken just if an item's would be, unless it's the very
     for step, (sent, removed) in steps {
       (name, servings) = (close_names[sent], step + 1)
       item = api.add_item(name)
-      reply = pizzeria.sell(name, [june(20)], servings)
+      reply = api.upload(name, [pizzas(june(20), servings)])
       taken = saved.keys().filter(other => unicode.upper(other) == unicode.upper(name))
       expect (item.status() == 201) == taken.is_empty()
       if item.status() == 201 or saved.has(name) {
@@ -629,7 +630,7 @@ test "of two new uploads that are sent at once, both are kept unless they differ
     pizzeria.add_pizza()
     names = ["july-1", other]
     statuses = simulate(only: [], () => tasks.map_index(2, at => {
-      pizzeria.sell(names[at], [june(31)], 100).status()
+      api.upload(names[at], [pizzas(june(31), 100)]).status()
     }))
 
     expect statuses.sorted() == [204, second_status]
@@ -655,12 +656,12 @@ test "look-alike uploads from an earlier build both count, until one is removed"
     expect owner().get("/sales").int_at("items.size") == 2
     expect owner().get("/report").json_at(expected) == "40.000"
 
-    expect pizzeria.sell(removed, [june(20)], 50).status() == 204
-    expect refusal(pizzeria.sell("JUNE-20", [june(20)], 100), 409) == "name_taken: June-20"
+    stored(api.upload(removed, [pizzas(june(20), 50)]))
+    expect refusal(api.upload("JUNE-20", [pizzas(june(20), 100)]), 409) == "name_taken: June-20"
     expect owner().get("/report").json_at(expected) == "30.000"
 
     expect owner().delete("/sales/{removed}").status() == 204
-    expect refusal(pizzeria.sell(removed, [june(20)], 100), 409) == "name_taken: {kept}"
+    expect refusal(api.upload(removed, [pizzas(june(20), 100)]), 409) == "name_taken: {kept}"
     expect owner().get("/report").json_at(expected) == "20.000"
   })
 }
@@ -670,9 +671,9 @@ test "look-alike uploads from an earlier build both count, until one is removed"
 test "a source is added, given a new span, listed by name and removed" {
   with_server(() => {
     expect owner().get("/sources").body == `{"sources":[]}`
-    expect set_source("till", june(1), june(30)).status() == 204
-    expect set_source("app/web", june(7), june(12)).status() == 204
-    expect set_source("till", june(2)).status() == 204
+    stored(api.set_source("till", june(1), june(30)))
+    stored(api.set_source("app/web", june(7), june(12)))
+    stored(api.set_source("till", june(2)))
     expect owner().get("/sources").json_at("sources")
       == `[{"name":"app/web","from":"2026-06-07T00:00:00.000Z","until":"2026-06-12T00:00:00.000Z"},`
         + `{"name":"till","from":"2026-06-02T00:00:00.000Z"}]`
@@ -685,14 +686,14 @@ test "a source is added, given a new span, listed by name and removed" {
 
 test "a source's span starts before it ends, and not before 1970" {
   with_server(() => {
-    expect set_source("till", june(2), june(2)).status() == 400
-    expect set_source("till", june(2), june(1)).status() == 400
-    expect set_source("till", Moment.epoch() - 1us).status() == 400
+    expect api.set_source("till", june(2), june(2)).status() == 400
+    expect api.set_source("till", june(2), june(1)).status() == 400
+    expect api.set_source("till", Moment.epoch() - 1us).status() == 400
     expect owner().put("/sources/till", `{"until":"2026-06-02T00:00:00Z"}`).status() == 400
     expect owner().get("/sources").int_at("sources.size") == 0
 
-    expect set_source("till", Moment.epoch(), Moment.epoch() + 1us).status() == 204
-    expect set_source("till", june(1_000), june(2_000)).status() == 204
+    stored(api.set_source("till", Moment.epoch(), Moment.epoch() + 1us))
+    stored(api.set_source("till", june(1_000), june(2_000)))
   })
 }
 
@@ -701,7 +702,7 @@ test "a source can have just the names that an item can" {
   with_server(() => {
     for name in awkward_names() + [" till", "till ", "é".repeat(100), "é".repeat(101)] {
       item = api.add_item(name)
-      expect set_source(name, june(2)).status() == if item.status() == 400 { 400 } else { 204 }
+      expect api.set_source(name, june(2)).status() == if item.status() == 400 { 400 } else { 204 }
       if item.status() != 400 {
         expect owner().delete("/sources/{name.percent_encode()}").status() == 204
       }
@@ -711,12 +712,12 @@ test "a source can have just the names that an item can" {
 
 test "two sources' names can't differ only in case, even if they're sent at once" {
   with_server(() => {
-    expect set_source("till", june(2)).status() == 204
-    expect refusal(set_source("Till", june(3)), 409) == "name_taken: till"
+    stored(api.set_source("till", june(2)))
+    expect refusal(api.set_source("Till", june(3)), 409) == "name_taken: till"
 
     names = ["app", "APP"]
     statuses = simulate(only: [], () => tasks.map_index(2, at => {
-      set_source(names[at], june(2)).status()
+      api.set_source(names[at], june(2)).status()
     }))
 
     expect statuses.sorted() == [204, 409]
@@ -725,14 +726,14 @@ test "two sources' names can't differ only in case, even if they're sent at once
 
 test "there are 20 sources at most, and each can still be changed" {
   with_server(() => {
-    for number in 0..19 { expect set_source("till {number}", june(2)).status() == 204 }
+    for number in 0..19 { stored(api.set_source("till {number}", june(2))) }
     statuses = simulate(only: [], () => tasks.map_index(2, at => {
-      set_source("app {at}", june(2)).status()
+      api.set_source("app {at}", june(2)).status()
     }))
 
     expect statuses.sorted() == [204, 409]
-    expect set_source("one more", june(2)).text_at("code") == "full"
-    expect set_source("till 0", june(3)).status() == 204
+    expect api.set_source("one more", june(2)).text_at("code") == "full"
+    stored(api.set_source("till 0", june(3)))
     expect owner().get("/sources").int_at("sources.size") == 20
   })
 }
@@ -758,10 +759,10 @@ type Named = upload | item | dish | source
 // Adds one under this name, or replaces the upload or source. It needs the pizzeria's pizza.
 fn Named.save(self, name: Str) -> Reply {
   match self {
-    :upload => pizzeria.sell(name, [june(20)], 100)
+    :upload => api.upload(name, [pizzas(june(20), 100)])
     :item => api.add_item(name)
     :dish => api.add_dish(name, [("cheese", 1)])
-    :source => set_source(name, june(100))
+    :source => api.set_source(name, june(100))
   }
 }
 
@@ -775,8 +776,8 @@ test "sales that are sent again under their Greek name in capitals don't count t
   with_server(() => {
     pizzeria.open()
     expect owner().delete("/sales/june-20").status() == 204
-    expect pizzeria.sell("Ιούνιος-1", [june(20)], 100).status() == 204
-    again = pizzeria.sell("ΙΟΎΝΙΟΣ-1", [june(20)], 100)
+    stored(api.upload("Ιούνιος-1", [pizzas(june(20), 100)]))
+    again = api.upload("ΙΟΎΝΙΟΣ-1", [pizzas(june(20), 100)])
     expect pizzeria.report() == "expected 20.000, gap 0.000, cost 0.00"
     expect refusal(again, 409) == "name_taken: Ιούνιος-1"
     expect pizzeria.uploads() == ["Ιούνιος-1"]
@@ -913,12 +914,12 @@ test "an upload's name is known in capitals if an earlier build saved it" {
 test "an empty upload needs a source, and is listed by the end of its stretch" {
   with_server(() => {
     pizzeria.open_with_a_day_missing()
-    expect cover("c", "till", june(5), june(6)).status() == 204
-    empty = pizzeria.sell("d", [], 1)
+    stored(api.upload("c", [], Covering("till", june(5), june(6))))
+    empty = api.upload("d", [])
     expect empty.status() == 422 and empty.text_at("code") == "no_sales"
     expect pizzeria.uploads() == ["b", "c", "a"]
 
-    expect pizzeria.sell("old", [june(1)], 1).status() == 204
+    stored(api.upload("old", [pizzas(june(1), 1)]))
     first = owner().get("/sales?limit=2")
     expect first.json_at("items")
       == `[{"name":"b","sales":1,"first_at":"2026-06-08T00:00:00.000Z","last_at":"2026-06-08T00:00:00.000Z",`
@@ -942,28 +943,34 @@ test "an upload gives all three of its source and times, in order, from 1970 up 
       }
     }
 
-    expect cover("a", "till", june(3), june(3)).status() == 400
-    expect cover("a", "till", june(4), june(3)).status() == 400
-    expect cover("a", "till", Moment.epoch() - 1us, june(3)).status() == 400
-    expect cover("a", "till", june(3), Clock.now() + 24h + 1m).status() == 400
+    expect api.upload("a", [], Covering("till", june(3), june(3))).status() == 400
+    expect api.upload("a", [], Covering("till", june(4), june(3))).status() == 400
+    expect api.upload("a", [], Covering("till", Moment.epoch() - 1us, june(3))).status() == 400
+    expect api.upload("a", [], Covering("till", june(3), Clock.now() + 24h + 1m)).status() == 400
     expect pizzeria.uploads() == []
-    expect cover("a", "till", june(3), Clock.now() + 24h).status() == 204
+    stored(api.upload("a", [], Covering("till", june(3), Clock.now() + 24h)))
+    stored(owner().put("/sales/b", "\{{fields.join("")}{sales}"))
   })
 }
 
 test "a source's time is covered once, however the upload is named" {
   with_server(() => {
     pizzeria.open_with_a_day_missing()
-    expect refusal(cover("a-again", "till", june(2), june(5), [(june(4), 40)]), 409) == "overlap: a"
-    expect cover("a", "till", june(2), june(5), [(june(4), 40)]).status() == 204
-    expect refusal(cover("c", "till", june(4), june(7)), 409) == "overlap: a"
-    expect refusal(cover("c", "till", june(5) - 1us, june(6)), 409) == "overlap: a"
-    expect refusal(cover("c", "till", june(5), june(6) + 1us), 409) == "overlap: b"
-    expect refusal(cover("a", "till", june(2), june(7)), 409) == "overlap: b"
+    expect refusal(
+      api.upload("a-again", [pizzas(june(4), 40)], Covering("till", june(2), june(5))),
+      409,
+    ) == "overlap: a"
+    stored(api.upload("a", [pizzas(june(4), 40)], Covering("till", june(2), june(5))))
+    expect refusal(api.upload("c", [], Covering("till", june(4), june(7))), 409) == "overlap: a"
+    expect refusal(api.upload("c", [], Covering("till", june(5) - 1us, june(6))), 409)
+      == "overlap: a"
+    expect refusal(api.upload("c", [], Covering("till", june(5), june(6) + 1us)), 409)
+      == "overlap: b"
+    expect refusal(api.upload("a", [], Covering("till", june(2), june(7))), 409) == "overlap: b"
     expect pizzeria.uploads() == ["b", "a"]
 
-    expect set_source("app", june(2)).status() == 204
-    expect cover("c", "app", june(2), june(9)).status() == 204
+    stored(api.set_source("app", june(2)))
+    stored(api.upload("c", [], Covering("app", june(2), june(9))))
   })
 }
 
@@ -973,7 +980,7 @@ test "of two uploads for a source that are sent at once, both are kept unless th
     pizzeria.open_with_a_day_missing()
     days = [5, from]
     statuses = simulate(only: [], () => tasks.map_index(2, at => {
-      cover("c{at}", "till", june(days[at]), june(days[at] + 1)).status()
+      api.upload("c{at}", [], Covering("till", june(days[at]), june(days[at] + 1))).status()
     }))
 
     expect statuses.sorted() == [204, second_status] and pizzeria.uploads().size == kept
@@ -985,13 +992,17 @@ test "an upload has to fit its stretch and its source, which stays while it's na
     pizzeria.open_with_a_day_missing()
     (before, listed) = (owner().get("/report").body, owner().get("/sales").body)
     for at in [june(5), june(6) + 1us] {
-      expect refusal(cover("c", "till", june(5), june(6), [(at, 1)])) == "outside_upload: c"
+      expect refusal(api.upload("c", [pizzas(at, 1)], Covering("till", june(5), june(6))))
+        == "outside_upload: c"
     }
 
-    expect refusal(cover("c", "till", june(1), june(2))) == "outside_source: till"
-    expect refusal(cover("a", "till", june(2) - 1us, june(5))) == "outside_source: till"
-    expect refusal(cover("c", "tll", june(5), june(6))) == "unknown_source: tll"
-    expect refusal(cover("c", "Till", june(5), june(6))) == "unknown_source: Till"
+    expect refusal(api.upload("c", [], Covering("till", june(1), june(2))))
+      == "outside_source: till"
+    expect refusal(api.upload("a", [], Covering("till", june(2) - 1us, june(5))))
+      == "outside_source: till"
+    expect refusal(api.upload("c", [], Covering("tll", june(5), june(6)))) == "unknown_source: tll"
+    expect refusal(api.upload("c", [], Covering("Till", june(5), june(6))))
+      == "unknown_source: Till"
     expect owner().delete("/sources/till").status() == 409
     expect owner().get("/report").body == before and owner().get("/sales").body == listed
 
@@ -1003,32 +1014,33 @@ test "an upload has to fit its stretch and its source, which stays while it's na
 test "a sale needs a source just while one is due" {
   with_server(() => {
     pizzeria.open_with_a_day_missing()
-    expect refusal(pizzeria.sell("new", [june(3)], 1)) == "source_needed: till"
-    expect refusal(pizzeria.sell("a", [june(1), june(2) + 1us], 1)) == "source_needed: till"
-    expect pizzeria.sell("old", [june(2)], 1).status() == 204
+    expect refusal(api.upload("new", [pizzas(june(3), 1)])) == "source_needed: till"
+    expect refusal(api.upload("a", [pizzas(june(1), 1), pizzas(june(2) + 1us, 1)]))
+      == "source_needed: till"
+    stored(api.upload("old", [pizzas(june(2), 1)]))
 
-    expect set_source("till", june(2), june(9)).status() == 204
-    expect refusal(pizzeria.sell("new", [june(9)], 1)) == "source_needed: till"
-    expect pizzeria.sell("either-side", [june(1), june(9) + 1us], 1).status() == 204
+    stored(api.set_source("till", june(2), june(9)))
+    expect refusal(api.upload("new", [pizzas(june(9), 1)])) == "source_needed: till"
+    stored(api.upload("either-side", [pizzas(june(1), 1), pizzas(june(9) + 1us, 1)]))
   })
 }
 
 test "a span that would put a saved upload at fault is refused, and names it" {
   with_server(() => {
     pizzeria.open_with_a_day_missing()
-    expect pizzeria.sell("old", [june(2)], 1).status() == 204
+    stored(api.upload("old", [pizzas(june(2), 1)]))
     listed = owner().get("/sources").body
 
-    expect refusal(set_source("till", june(2), june(8))) == "outside_source: b"
-    expect refusal(set_source("till", june(2), june(9) - 1us)) == "outside_source: b"
-    expect refusal(set_source("till", june(2) + 1us, june(8))) == "outside_source: a"
-    expect refusal(set_source("till", june(1))) == "source_needed: old"
-    expect refusal(set_source("app", june(1), june(2))) == "source_needed: old"
+    expect refusal(api.set_source("till", june(2), june(8))) == "outside_source: b"
+    expect refusal(api.set_source("till", june(2), june(9) - 1us)) == "outside_source: b"
+    expect refusal(api.set_source("till", june(2) + 1us, june(8))) == "outside_source: a"
+    expect refusal(api.set_source("till", june(1))) == "source_needed: old"
+    expect refusal(api.set_source("app", june(1), june(2))) == "source_needed: old"
     expect owner().get("/sources").body == listed
 
-    expect set_source("till", june(2), june(9)).status() == 204
-    expect pizzeria.sell("old", [june(1), june(10)], 1).status() == 204
-    expect set_source("app", june(1), june(10) - 1us).status() == 204
+    stored(api.set_source("till", june(2), june(9)))
+    stored(api.upload("old", [pizzas(june(1), 1), pizzas(june(10), 1)]))
+    stored(api.set_source("app", june(1), june(10) - 1us))
   })
 }
 
@@ -1040,11 +1052,11 @@ test "of a change to a source and an upload that are at odds and sent at once, j
     pizzeria.add_till()
     statuses = simulate(only: [], () => tasks.map_index(2, at => {
       reply = match (clash, at) {
-        (:span_and_plain_upload, 0) => set_source("app", june(1))
-        (:span_and_plain_upload, _) => pizzeria.sell("a", [june(2)], 1)
-        (:span_and_stretch, 0) => set_source("till", june(2), june(3))
+        (:span_and_plain_upload, 0) => api.set_source("app", june(1))
+        (:span_and_plain_upload, _) => api.upload("a", [pizzas(june(2), 1)])
+        (:span_and_stretch, 0) => api.set_source("till", june(2), june(3))
         (:removal_and_stretch, 0) => owner().delete("/sources/till")
-        else => cover("a", "till", june(2), june(5))
+        else => api.upload("a", [], Covering("till", june(2), june(5)))
       }
 
       reply.status()
@@ -1057,10 +1069,6 @@ test "of a change to a source and an upload that are at odds and sent at once, j
 
 // ## The report
 
-fn upload(name: Str, sales: [Text]) {
-  expect owner().put("/sales/{name}", `{"sales":[` + sales.join(",") + "]}").status() == 204
-}
-
 test "a week's records become a ranked report, which outlasts a restart" {
   with_server(() => {
     add_menu()
@@ -1070,12 +1078,12 @@ test "a week's records become a ranked report, which outlasts a restart" {
     created(api.deliver(evening(2) - 14h, [("tomato", 20, 50)]))
     created(api.make_batch(evening(2) - 13h, "sauce", 6, used: [("tomato", 13)]))
     created(api.waste(evening(4) - 13h, [("sauce", 0.5)], "burnt"))
-    upload("week-5", [
-      `{"at":"2027-02-03T19:00:00Z","dish":"pizza","servings":30}`,
-      `{"at":"2027-02-03T19:00:00Z","dish":"pizza","servings":10,"extras":["extra cheese","extra cheese"]}`,
-      `{"at":"2027-02-04T19:00:00Z","dish":"pizza","servings":5,"without":["cheese"]}`,
-      `{"at":"2027-02-05T19:00:00Z","dish":"salad","servings":10}`,
-    ])
+    stored(api.upload("week-5", [
+      pizzas(evening(3), 30),
+      Sale { ..pizzas(evening(3), 10), extras: ["extra cheese", "extra cheese"] },
+      Sale { ..pizzas(evening(4), 5), without: ["cheese"] },
+      Sale { at: evening(5), dish: "salad", servings: 10 },
+    ]))
     created(api.count(evening(8), [("tomato", 12), ("sauce", 2), ("cheese", 9.5)]))
     kill()
     start([])
@@ -1117,12 +1125,12 @@ test "each sale is in one period, under the recipe of its time" {
     add_menu()
     expect owner().get("/report").status() == 409
     ids = [1, 8, 15].map(day => id_of(api.count(evening(day), [("tomato", 0), ("sauce", 0)])))
-    upload("all", [
-      `{"at":"2027-02-01T22:00:00Z","dish":"salad","servings":5000}`,
-      `{"at":"2027-02-08T22:00:00Z","dish":"salad","servings":1}`,
-      `{"at":"2027-02-09T12:00:00Z","dish":"salad","servings":10}`,
-      `{"at":"2027-02-10T12:00:00Z","dish":"salad","servings":100}`,
-    ])
+    stored(api.upload("all", [
+      Sale { at: evening(1), dish: "salad", servings: 5_000 },
+      Sale { at: evening(8), dish: "salad", servings: 1 },
+      Sale { at: evening(9) - 10h, dish: "salad", servings: 10 },
+      Sale { at: evening(10) - 10h, dish: "salad", servings: 100 },
+    ]))
     stored(api.change_recipe("salad", evening(10) - 10h, [("tomato", 1)]))
 
     expected = "gaps.0.amounts.expected"
@@ -1146,16 +1154,11 @@ test "the report points to the extra that's overfilled, and to the dish behind a
       (5, 80, 25, 30),
     ] {
       // They're sold at the very time of the count.
-      upload(
-        "feb-{day}",
-        [("pizza", pizza), ("extra cheese", extra), ("salad", salad)].map(((dish, servings)) => {
-          json.object()
-            .put("at", "2027-02-0{day}T22:00:00Z")
-            .put("dish", dish)
-            .put("servings", servings)
-            .finish()
-        }),
-      )
+      stored(api.upload("feb-{day}", [
+        pizzas(evening(day), pizza),
+        Sale { at: evening(day), dish: "extra cheese", servings: extra },
+        Sale { at: evening(day), dish: "salad", servings: salad },
+      ]))
 
       // An extra gets 80 g of cheese and not 50, and a pizza 120 ml of sauce and not 100.
       cheese -= Amount.units(200 * pizza + 80 * extra)
@@ -1198,10 +1201,8 @@ test "a sauce needs no count while a manager says that it wasn't stocked" {
   })
 }
 
-fn sell(day: Int, dish: Str, extras: [Text] = [], without: [Text] = []) -> Reply {
-  sale = json.object().put("at", evening(day)).put("dish", dish).put("servings", 1)
-  body = sale.put("extras", extras).put("without", without).finish()
-  owner().put("/sales/feb-{day}", `{"sales":[` + body + "]}")
+fn sell_one(day: Int, dish: Str, extras: List<Text> = [], without: List<Text> = []) -> Reply {
+  api.upload("feb-{day}", [Sale { at: evening(day), dish, servings: 1, extras, without }])
 }
 
 test "a sauce that was being sold can't be said to have come later, and so stays unknown" {
@@ -1211,7 +1212,7 @@ test "a sauce that was being sold can't be said to have come later, and so stays
       created(api.count(evening(day), [("tomato", 10), ("cheese", 2)]))
     }
 
-    expect sell(3, "pizza").status() == 204
+    stored(sell_one(3, "pizza"))
 
     expect refusal(api.set_stocked("sauce", from: evening(20))) == "was_stocked: sauce"
     expect refusal(api.set_stocked("sauce", until: evening(2))) == "was_stocked: sauce"
@@ -1224,12 +1225,12 @@ test "a sale can't have an item that wasn't stocked, by an extra or a new recipe
   with_server(() => {
     add_menu()
     stored(api.set_stocked("cheese", from: evening(10), until: evening(20)))
-    expect refusal(sell(9, "pizza")) == "not_stocked: cheese"
-    expect refusal(sell(21, "salad", extras: ["extra cheese"])) == "not_stocked: cheese"
+    expect refusal(sell_one(9, "pizza")) == "not_stocked: cheese"
+    expect refusal(sell_one(21, "salad", extras: ["extra cheese"])) == "not_stocked: cheese"
     expect owner().get("/sales").int_at("items.size") == 0
-    expect sell(9, "pizza", without: ["cheese"]).status() == 204
+    stored(sell_one(9, "pizza", without: ["cheese"]))
 
-    expect sell(5, "salad").status() == 204
+    stored(sell_one(5, "salad"))
     expect refusal(api.change_recipe("salad", evening(5), [("cheese", 1)])) == "not_stocked: cheese"
     stored(api.change_recipe("salad", evening(6), [("cheese", 1)]))
   })
@@ -1252,11 +1253,11 @@ test "a batch that follows its recipe has the recipe's items" {
 test "a sauce can outlast what it's made from, but can't come before it" {
   with_server(() => {
     add_menu()
-    expect sell(5, "pizza").status() == 204
+    stored(sell_one(5, "pizza"))
     expect refusal(api.set_stocked("tomato", from: evening(6))) == "was_stocked: tomato"
     stored(api.set_stocked("tomato", from: evening(3), until: evening(4)))
-    expect refusal(sell(2, "pizza")) == "not_stocked: tomato"
-    expect sell(9, "pizza").status() == 204
+    expect refusal(sell_one(2, "pizza")) == "not_stocked: tomato"
+    stored(sell_one(9, "pizza"))
   })
 }
 
@@ -1267,7 +1268,7 @@ test "of a span and a sale that are at odds and sent at once, just one is kept" 
       if at == 0 {
         api.set_stocked("sauce", from: evening(20)).status()
       } else {
-        sell(3, "pizza").status()
+        sell_one(3, "pizza").status()
       }
     }))
 
@@ -1299,8 +1300,8 @@ test "a dish that gains an ingredient is named for its gap" {
   with_server(() => {
     weeks.open("cheese")
     stored(api.change_recipe("pizza", weeks.time_of_count(4), [("flour", 0.25), ("cheese", 0.1)]))
-    weeks.sell("pizza", usual_sales)
-    weeks.sell("lemonade", late_lemonade)
+    weeks.sell_weekly("pizza", usual_sales)
+    weeks.sell_weekly("lemonade", late_lemonade)
     weeks.count_weekly("cheese", [1_000, 1_000, 1_000, 1_000, 1_000, 990.4, 976, 965.2, 952])
     expect weeks.trend("cheese")
       == "gap 2.200, periods 8, dishes [(pizza, true, 1.000, 0.020), (lemonade, false, 0.976, 0.040)]"
@@ -1312,8 +1313,8 @@ const plain_sales: List<Int> = [60, 30, 40, 70, 50, 20, 70, 60]
 fn sell_burgers(plain: [Int]) {
   weeks.open("cheese")
   created(api.add_dish("burger", [("flour", 0.1), ("cheese", 0.02)]))
-  weeks.sell("burger", usual_sales)
-  weeks.sell("burger", plain, without: ["cheese"])
+  weeks.sell_weekly("burger", usual_sales)
+  weeks.sell_weekly("burger", plain, without: ["cheese"])
 }
 
 test "a dish that's often ordered without an ingredient is named for the servings that have it" {
@@ -1362,8 +1363,8 @@ fn bring_in_burrata(first: Int, counted: [Quantity]) {
     ("flour", 0.25),
     ("burrata", 0.1),
   ]))
-  weeks.sell("pizza", usual_sales)
-  weeks.sell("lemonade", late_lemonade)
+  weeks.sell_weekly("pizza", usual_sales)
+  weeks.sell_weekly("lemonade", late_lemonade)
   weeks.count_weekly("burrata", counted, first)
 }
 
@@ -1391,8 +1392,8 @@ test "a trend ends where its ingredient's stocked span does" {
     weeks.open("burrata")
     stored(api.change_recipe("pizza", weeks.time_of_count(0), [("flour", 0.25), ("burrata", 0.1)]))
     stored(api.change_recipe("pizza", weeks.time_of_count(4), [("flour", 0.25)]))
-    weeks.sell("pizza", usual_sales)
-    weeks.sell("lemonade", [50, 50, 50, 50])
+    weeks.sell_weekly("pizza", usual_sales)
+    weeks.sell_weekly("lemonade", [50, 50, 50, 50])
     weeks.count_weekly("burrata", [48, 38.4, 24, 13.2, 0])
     stored(api.set_stocked("burrata", until: weeks.time_of_count(4)))
     expect weeks.trend("burrata") == "gap 0.000, periods 4, dishes [(pizza, true, 1.000, 0.020)]"
@@ -1415,7 +1416,7 @@ test "a day that nobody uploaded is missing, until someone does" {
         + `"expected":null,"wasted":0.000,"gap":null,"rounding":null,"batch_excess":0.000},`
         + `"missing":{"opening":[],"closing":[]},"trend":{"periods":0,"dishes":null}}]`
 
-    expect cover("c", "till", june(5), june(6), [(june(6), 10)]).status() == 204
+    stored(api.upload("c", [pizzas(june(6), 10)], Covering("till", june(5), june(6))))
     expect pizzeria.missing_sales() == []
     expect pizzeria.report() == "expected 20.000, gap 0.000, cost 0.00"
 
@@ -1441,7 +1442,7 @@ test "sales that are missing just outside a report's period leave its gaps known
 test "a day when the restaurant was closed has no sales, and none missing" {
   with_server(() => {
     pizzeria.open_with_a_day_missing()
-    expect cover("c", "till", june(5), june(6)).status() == 204
+    stored(api.upload("c", [], Covering("till", june(5), june(6))))
     expect pizzeria.missing_sales() == []
     expect pizzeria.report() == "expected 18.000, gap 2.000, cost 20.00"
   })
@@ -1450,11 +1451,13 @@ test "a day when the restaurant was closed has no sales, and none missing" {
 test "each source's sales are missing by themselves, and add up once they're there" {
   with_server(() => {
     pizzeria.open_with_a_day_missing()
-    expect set_source("app", june(7), june(12)).status() == 204
+    stored(api.set_source("app", june(7), june(12)))
     expect pizzeria.missing_sales() == ["till 05-06", "app 07-09"]
 
-    expect cover("c", "till", june(5), june(6), [(june(6), 10)]).status() == 204
-    expect cover("d", "app", june(7), june(12), [(june(8), 5), (june(11), 7)]).status() == 204
+    stored(api.upload("c", [pizzas(june(6), 10)], Covering("till", june(5), june(6))))
+    stored(
+      api.upload("d", [pizzas(june(8), 5), pizzas(june(11), 7)], Covering("app", june(7), june(12)))
+    )
     expect pizzeria.missing_sales() == []
     expect pizzeria.report() == "expected 21.000, gap -1.000, cost -10.00"
   })
@@ -1463,11 +1466,11 @@ test "each source's sales are missing by themselves, and add up once they're the
 test "what an upload covered is missing again, once it's replaced by one that doesn't" {
   with_server(() => {
     pizzeria.open_with_a_day_missing()
-    expect set_source("app", june(2), june(4)).status() == 204
-    expect cover("b", "app", june(3), june(4)).status() == 204
+    stored(api.set_source("app", june(2), june(4)))
+    stored(api.upload("b", [], Covering("app", june(3), june(4))))
     expect pizzeria.missing_sales() == ["app 02-03", "till 05-09"]
 
-    expect pizzeria.sell("a", [june(1)], 1).status() == 204
+    stored(api.upload("a", [pizzas(june(1), 1)]))
     expect pizzeria.missing_sales() == ["app 02-03", "till 02-09"]
   })
 }
@@ -1480,8 +1483,13 @@ fn trade_for_four_weeks() {
   }
 
   for (day, sold) in [(2, 10), (9, 20), (23, 30)] {
-    expect cover("june-{day}", "till", june(day), june(day + 7), [(june(day + 1), sold)]).status()
-      == 204
+    stored(
+      api.upload(
+        "june-{day}",
+        [pizzas(june(day + 1), sold)],
+        Covering("till", june(day), june(day + 7)),
+      )
+    )
   }
 }
 
@@ -1495,7 +1503,7 @@ test "a trend leaves out a week whose sales are missing, until they're uploaded"
     dishes =
       `"dishes":[{"dish":"pizza","in_recipe":true,"correlation":1.000,"gap_per_serving":0.100}]}`
     expect owner().get("/report").json_at("gaps.0.trend") == `{"periods":3,` + dishes
-    expect cover("june-16", "till", june(16), june(23), [(june(17), 40)]).status() == 204
+    stored(api.upload("june-16", [pizzas(june(17), 40)], Covering("till", june(16), june(23))))
     expect owner().get("/report").json_at("gaps.0.trend") == `{"periods":4,` + dishes
   })
 }
@@ -1533,7 +1541,7 @@ test "an earlier build's uploads may overlap or skip a day, and are reported as 
         + `"unknown":[],"missing_sales":[],"totals":{"used_cost":0.00,"waste_cost":0.00,`
         + `"gap_cost":0.00,"loss_cost":0.00,"unpriced":["cheese"]}}`
 
-    expect pizzeria.sell("a", [june(3), june(5)], 30).status() == 204
+    stored(api.upload("a", [pizzas(june(3), 30), pizzas(june(5), 30)]))
     expect owner().delete("/sales/b").status() == 204
     expect pizzeria.report() == "expected 12.000, gap 8.000, cost null"
   })
@@ -1628,7 +1636,7 @@ test "each report prices its own period, so two weeks needn't add up to the fort
     first = id_of(api.count(june(2), [("cheese", 50), ("flour", 40)]))
     second = id_of(api.count(june(9), [("cheese", 30), ("flour", 20)]))
     created(api.deliver(june(10), [("cheese", 10, 140)]))
-    expect cover("second-week", "till", june(9), june(16), [(june(12), 40)]).status() == 204
+    stored(api.upload("second-week", [pizzas(june(12), 40)], Covering("till", june(9), june(16))))
     created(api.count(june(16), [("cheese", 30), ("flour", 10)]))
 
     expect books.totals() == "used 155.00, waste 0.00, gap 28.00, loss 28.00"
@@ -1837,7 +1845,7 @@ test "a cook can't tell what was sold" {
     _ = worlds.secretly(
       owner: mia,
       outsiders: [cy, anonymous()],
-      () => mia.put("/sales/feb-3", pizzas),
+      () => mia.put("/sales/feb-3", feb_3_sales),
     )
     expect cy.post("/deliveries", delivery).status() == 201
     expect cy.delete("/items/cheese").status() == 403

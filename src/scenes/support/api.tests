@@ -76,3 +76,37 @@ pub fn count(at: Moment, lines: Lines) -> Reply {
 pub fn extend_count(id: Int, lines: Lines) -> Reply {
   owner().post("/counts/{id}/lines", json.object().put("lines", listed(lines)).finish())
 }
+
+// ## Sales
+
+pub data Sale {
+  at: Moment,
+  dish: Text,
+  servings: Size,
+  extras: List<Text> = [],
+  without: List<Text> = [],
+}
+
+pub Sale is json.Json
+
+// The stretch for which an upload has all of a source's sales.
+pub data Covering { source: Text, from: Moment, to: Moment }
+
+pub fn Covering.new(source: Str, from: Moment, to: Moment) -> Covering {
+  Covering { source, from, to }
+}
+
+pub fn upload(name: Str, sales: List<Sale>, covers: Covering? = none) -> Reply {
+  var body = json.object().put("sales", sales)
+  if covers is some(stretch) {
+    body = body.put("source", stretch.source).put("from", stretch.from).put("to", stretch.to)
+  }
+
+  owner().put("/sales/{name.percent_encode()}", body.finish())
+}
+
+pub fn set_source(name: Str, from: Moment, until: Moment? = none) -> Reply {
+  var body = json.object().put("from", from)
+  if until is some(last) { body = body.put("until", last) }
+  owner().put("/sources/{name.percent_encode()}", body.finish())
+}

@@ -1,19 +1,14 @@
 // A kitchen for scenes about what its food cost, in June 2026.
-import json
 import /src/amounts { Quantity }
-import ./api
+import ./api { Covering, Sale }
 import ./harness { owner }
-import ./pizzeria
-import ./replies { created }
+import ./replies { created, stored }
 import ./times { june }
 
-data Sale is json.Json { at: Moment, dish: Text, servings: Int }
-
 // It replaces the till's sales from June 2 to June 9.
-pub fn sell_in_first_week(sold: [(Str, Int)]) {
+pub fn sell_in_first_week(sold: [(Str, Size)]) {
   sales = sold.map(((dish, servings)) => Sale { at: june(4), dish, servings })
-  body = json.object().put("source", "till").put("from", june(2)).put("to", june(9))
-  expect owner().put("/sales/first-week", body.put("sales", sales).finish()).status() == 204
+  stored(api.upload("first-week", sales, Covering("till", june(2), june(9))))
 }
 
 // Cheese costs 10.00 and flour 1.50. The first week's pizzas take 18 kg and 22.5 kg of them, and
@@ -24,7 +19,7 @@ pub fn open() {
   created(api.deliver(june(1), [("flour", 20, 30)]))
   created(api.add_dish("pizza", [("cheese", 0.2), ("flour", 0.25)]))
   created(api.waste(june(5), [("cheese", 0.5)]))
-  expect pizzeria.set_source("till", june(2)).status() == 204
+  stored(api.set_source("till", june(2)))
   sell_in_first_week([("pizza", 90)])
 }
 

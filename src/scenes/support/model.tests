@@ -9,10 +9,9 @@ import /src/coverage { Coverage, Source, Stretch }
 import /src/journal { Batch, Count, Delivery, Purchase, Waste }
 import /src/menu { Dish, Menu, Served, Version }
 import /src/periods { History }
-import ./pizzeria
 import /src/recipes { Recipe }
 import /src/report
-import ./api { Lines, Prep }
+import ./api { Covering, Lines, Prep, Sale }
 import ./harness { execute, owner }
 import ./replies { created }
 import ./times { evening }
@@ -73,14 +72,6 @@ fn Record.at(self) -> Moment {
     :batch(batch) => batch.at
     :waste(waste) => waste.at
   }
-}
-
-data Sale is json.Json {
-  at: Moment,
-  dish: Text,
-  servings: Size,
-  extras: List<Text> = [],
-  without: List<Text> = [],
 }
 
 pub type Model {
@@ -267,12 +258,8 @@ fn Model.record(edit self, record: Record) {
 }
 
 fn Model.upload(edit self, name: Str, sales: List<Sale>, covers: Stretch? = none) {
-  var body = json.object().put("sales", sales)
-  if covers is some(stretch) {
-    body = body.put("source", stretch.source).put("from", stretch.from).put("to", stretch.to)
-  }
-
-  @settle(owner().put("/sales/{name}", body.finish()), 204, model => {
+  covering = covers.map(stretch => Covering(stretch.source, stretch.from, stretch.to))
+  @settle(api.upload(name, sales, covering), 204, model => {
     model.uploads[name] = sales
     model.covered.swap_remove(name)
     if covers is some(stretch) { model.covered[name] = stretch }
@@ -377,7 +364,7 @@ pub fn Model.act_on_source(edit self, action: SourceAction) {
         until: until.map(when => when.time()),
       }
 
-      reply = pizzeria.set_source(source.name, source.from, source.until)
+      reply = api.set_source(source.name, source.from, source.until)
       if source.until is some(last) and last <= source.from {
         expect reply.status() == 400
       } else {

@@ -1,36 +1,10 @@
 // A kitchen for scenes, with one dish and one ingredient, in June 2026.
-import json
-import server/scenarios { Reply }
-import ./api
+import ./api { Covering, Sale }
 import ./harness { owner }
 import ./replies { created, stored }
 import ./times { june }
 
-data Sale is json.Json { at: Moment, dish: Text, servings: Int }
-
-pub fn sell(upload: Str, times: [Moment], servings: Int) -> Reply {
-  sales = times.map(at => Sale { at, dish: "pizza", servings })
-  owner().put("/sales/{upload.percent_encode()}", json.object().put("sales", sales).finish())
-}
-
-pub fn set_source(name: Str, from: Moment, until: Moment? = none) -> Reply {
-  var body = json.object().put("from", from)
-  if until is some(last) { body = body.put("until", last) }
-  owner().put("/sources/{name.percent_encode()}", body.finish())
-}
-
-// Uploads all of a source's sales in a stretch, as times and their numbers of pizzas.
-pub fn cover(
-  upload: Str,
-  source: Str,
-  from: Moment,
-  to: Moment,
-  sold: [(Moment, Int)] = [],
-) -> Reply {
-  sales = sold.map(((at, servings)) => Sale { at, dish: "pizza", servings })
-  body = json.object().put("source", source).put("from", from).put("to", to).put("sales", sales)
-  owner().put("/sales/{upload}", body.finish())
-}
+pub fn pizzas(at: Moment, servings: Size) -> Sale { Sale { at, dish: "pizza", servings } }
 
 // The uploads' names, as they're listed.
 pub fn uploads() -> List<Text> {
@@ -51,7 +25,7 @@ pub fn add_till() {
   add_pizza()
   buy_cheese()
   stored(api.change_recipe("pizza", Moment.epoch(), [("cheese", 0.2)]))
-  expect set_source("till", june(2)).status() == 204
+  stored(api.set_source("till", june(2)))
 }
 
 // It used 20 kg from June 2 to June 9. The till's uploads explain 18, and leave out June 5 to 6.
@@ -59,8 +33,8 @@ pub fn open_with_a_day_missing() {
   add_till()
   created(api.count(june(2), [("cheese", 50)]))
   created(api.count(june(9), [("cheese", 30)]))
-  expect cover("a", "till", june(2), june(5), [(june(4), 40)]).status() == 204
-  expect cover("b", "till", june(6), june(9), [(june(8), 50)]).status() == 204
+  stored(api.upload("a", [pizzas(june(4), 40)], Covering("till", june(2), june(5))))
+  stored(api.upload("b", [pizzas(june(8), 50)], Covering("till", june(6), june(9))))
 }
 
 // Its last week expects 20 kg of cheese, at 10.00 each, and has no gap.
@@ -70,7 +44,7 @@ pub fn open() {
   stored(api.change_recipe("pizza", june(15), [("cheese", 0.2)]))
   created(api.count(june(16), [("cheese", 50)]))
   created(api.count(june(23), [("cheese", 30)]))
-  expect sell("june-20", [june(20)], 100).status() == 204
+  stored(api.upload("june-20", [pizzas(june(20), 100)]))
 }
 
 // The cheese in each of the pizza's recipes, as they're listed.

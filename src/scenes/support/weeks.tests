@@ -1,9 +1,8 @@
 // A kitchen for scenes about trends. It has nine weekly counts, 0 to 8, and no source.
-import json
 import /src/amounts { Quantity }
-import ./api { Lines }
+import ./api { Lines, Sale }
 import ./harness { owner }
-import ./replies { created }
+import ./replies { created, stored }
 import ./times { june }
 
 pub const usual_sales: List<Int> = [80, 120, 90, 110, 80, 120, 90, 110]
@@ -17,10 +16,8 @@ pub fn open(ingredient: Str) {
   created(api.add_dish("lemonade", [("lemon", 0.1)]))
 }
 
-data Sale is json.Json { at: Moment, dish: Text, servings: Int, without: List<Text> }
-
 // Sells the dish in the middle of each week.
-pub fn sell(dish: Str, weekly: [Int], without: List<Text> = []) {
+pub fn sell_weekly(dish: Str, weekly: [Int], without: List<Text> = []) {
   var sales = List<Sale>()
   for week, servings in weekly {
     if servings > 0 {
@@ -28,8 +25,7 @@ pub fn sell(dish: Str, weekly: [Int], without: List<Text> = []) {
     }
   }
 
-  body = json.object().put("sales", sales).finish()
-  expect owner().put("/sales/{dish}-{without.size}", body).status() == 204
+  stored(api.upload("{dish}-{without.size}", sales))
 }
 
 // The item is on the counts from `first` on, for as long as its quantities last. Every count finds
