@@ -15,9 +15,11 @@ import ./scenes/support/books
 import ./scenes/support/harness { after_upgrade, execute, hire, owner, with_server, with_token }
 import ./scenes/support/model { Action, Food, Meal, Model, Nudge, Order, SourceAction, When }
 import ./scenes/support/pizzeria { pizzas }
-import ./scenes/support/replies { created, id_of, refusal, stored }
+import ./scenes/support/replies {
+  created, first_gap, id_of, missing_sales, refusal, stored, upload_names,
+}
 import ./scenes/support/times { evening, june }
-import ./scenes/support/trattoria { add_items, add_menu }
+import ./scenes/support/trattoria { add_items, add_menu, delivery_body, upload_body }
 import ./scenes/support/weeks { usual_sales }
 
 with scenarios
@@ -208,7 +210,7 @@ test "correcting an old recipe leaves today's as it is" {
   with_server(() => {
     pizzeria.open()
     stored(api.change_recipe("pizza", june(8), [("cheese", 0.12)]))
-    expect pizzeria.report() == "expected 20.000, gap 0.000, cost 0.00"
+    expect first_gap() == "expected 20.000, gap 0.000, cost 0.00"
     expect pizzeria.recipes() == ["0.100", "0.120", "0.200"]
   })
 }
@@ -223,7 +225,7 @@ test "a recipe with the same start as another replaces that one alone" {
     closing = owner().get("/records?kind=count").int_at("items.1.id")  // June 16
     opening = id_of(api.count(june(2), [("cheese", 54.5)]))
     stored(api.upload("early", [pizzas(june(5), 10), pizzas(june(8), 10), pizzas(june(15), 10)]))
-    expect pizzeria.report("opening={opening}&closing={closing}")
+    expect first_gap("opening={opening}&closing={closing}")
       == "expected 4.500, gap 0.000, cost 0.00"
   })
 }
@@ -233,7 +235,7 @@ test "a recipe that replaces the later ones takes over their sales" {
     pizzeria.open()
     stored(api.change_recipe("pizza", june(8), [("cheese", 0.12)], replace_later: true))
     expect pizzeria.recipes() == ["0.100", "0.120"]
-    expect pizzeria.report() == "expected 12.000, gap 8.000, cost 80.00"
+    expect first_gap() == "expected 12.000, gap 8.000, cost 80.00"
   })
 }
 
@@ -421,16 +423,14 @@ test "a dish that an earlier build let past the limit can be corrected, but can'
 
 // ## Records
 
-const delivery: Str =
-  `{"at":"2027-02-02T08:00:00Z","lines":[{"item":"tomato","quantity":20,"cost":50}]}`
-
 test "a record that makes no sense is refused" {
   with_server(() => {
     add_items()
     cy = hire("cy", "cook")
-    expect cy.post("/deliveries", delivery).status() == 201
-    expect refusal(cy.post("/deliveries", delivery.replace("tomato", "sauce"))) == "not_raw: sauce"
-    expect refusal(cy.post("/deliveries", delivery.replace("tomato", "kale")))
+    expect cy.post("/deliveries", delivery_body).status() == 201
+    expect refusal(cy.post("/deliveries", delivery_body.replace("tomato", "sauce")))
+      == "not_raw: sauce"
+    expect refusal(cy.post("/deliveries", delivery_body.replace("tomato", "kale")))
       == "unknown_item: kale"
     for (right, wrong) in [
       (":20,", ":0,"),
@@ -438,7 +438,7 @@ test "a record that makes no sense is refused" {
       (":50", ":-1"),
       ("2027", "2072"),
     ] {
-      expect cy.post("/deliveries", delivery.replace(right, wrong)).status() == 400
+      expect cy.post("/deliveries", delivery_body.replace(right, wrong)).status() == 400
     }
 
     expect cy.post("/waste", `{"at":"2027-02-02T08:00:00Z","lines":[]}`).status() == 400
@@ -464,16 +464,16 @@ test "a retry doesn't deliver twice, even if a reply is lost" {
   with_server(() => {
     add_items()
     cy = hire("cy", "cook").with_header("idempotency-key", "k")
-    _ = simulate(only: [:lost_reply], () => cy.post("/deliveries", delivery))
-    expect cy.post("/deliveries", delivery).status() == 201
+    _ = simulate(only: [:lost_reply], () => cy.post("/deliveries", delivery_body))
+    expect cy.post("/deliveries", delivery_body).status() == 201
     expect test_db.rows("select item from record_line").size == 1
   })
 }
 
 test "a record that's sent three times at once under one key is saved once" {
   (path, body) = each(
-    ("/deliveries", delivery),
-    ("/waste", delivery.replace(`,"cost":50`, "")),
+    ("/deliveries", delivery_body),
+    ("/waste", delivery_body.replace(`,"cost":50`, "")),
     ("/batches", `{"at":"2027-02-02T08:00:00Z","item":"sauce","made":3}`),
   )
   with_server(() => {
@@ -507,7 +507,7 @@ test "anyone on the staff reads the records, and only a manager removes one" {
   with_server(() => {
     add_items()
     (mia, cy) = (hire("mia", "manager"), hire("cy", "cook"))
-    id = cy.post("/deliveries", delivery).int_at("id")
+    id = cy.post("/deliveries", delivery_body).int_at("id")
     created(api.make_batch(evening(3) - 14h, "sauce", 3))
 
     expect cy.get("/records").text_at("items.0.kind") == "batch"
@@ -524,12 +524,10 @@ test "anyone on the staff reads the records, and only a manager removes one" {
 
 // ## Sales
 
-const feb_3_sales: Str = `{"sales":[{"at":"2027-02-03T19:00:00Z","dish":"pizza","servings":4,"extras":["extra cheese"],"without":["sauce"]}]}`
-
 test "sales that are uploaded again, even at the same time, are kept once" {
   with_server(() => {
     add_menu()
-    expect tasks.map_index(3, _ => owner().put("/sales/feb-3", feb_3_sales).status())
+    expect tasks.map_index(3, _ => owner().put("/sales/feb-3", upload_body).status())
       == [204, 204, 204]
     expect test_db.rows("select dish from sale").size == 2  // the pizza and its extra
     expect owner().get("/sales").int_at("items.size") == 1
@@ -543,7 +541,7 @@ test "sales that are uploaded again, even at the same time, are kept once" {
 test "an upload with a bad sale is refused, and the earlier one stays" {
   with_server(() => {
     add_menu()
-    expect owner().put("/sales/feb-3", feb_3_sales).status() == 204
+    expect owner().put("/sales/feb-3", upload_body).status() == 204
     for (right, wrong, why) in [
       ("pizza", "pie", "unknown_dish: pie"),
       ("pizza", `p\u0000`, "unknown_dish: p\u{0}"),
@@ -551,11 +549,11 @@ test "an upload with a bad sale is refused, and the earlier one stays" {
       ("sauce", "tomato", "not_in_recipe: tomato"),
       (`"sauce"`, `"sauce","sauce"`, "listed_twice: sauce"),
     ] {
-      expect refusal(owner().put("/sales/feb-3", feb_3_sales.replace(right, wrong))) == why
+      expect refusal(owner().put("/sales/feb-3", upload_body.replace(right, wrong))) == why
     }
 
     for year in ["0000", "1969", "9999"] {
-      reply = owner().put("/sales/feb-3", feb_3_sales.replace("2027", year))
+      reply = owner().put("/sales/feb-3", upload_body.replace("2027", year))
       expect reply.status() == 400 and reply.contains("before 1970")
     }
 
@@ -567,11 +565,11 @@ test "sales that are sent again under their name in another case don't count twi
   with_server(() => {
     pizzeria.open()
     again = api.upload("June-20", [pizzas(june(20), 100)])
-    expect pizzeria.report() == "expected 20.000, gap 0.000, cost 0.00"
+    expect first_gap() == "expected 20.000, gap 0.000, cost 0.00"
     expect refusal(again, 409) == "name_taken: june-20"
 
     stored(api.upload("june-20", [pizzas(june(20), 100)]))
-    expect pizzeria.report() == "expected 20.000, gap 0.000, cost 0.00"
+    expect first_gap() == "expected 20.000, gap 0.000, cost 0.00"
 
     expect owner().delete("/sales/June-20").status() == 404
     expect owner().delete("/sales/june-20").status() == 204
@@ -778,9 +776,9 @@ test "sales that are sent again under their Greek name in capitals don't count t
     expect owner().delete("/sales/june-20").status() == 204
     stored(api.upload("Ιούνιος-1", [pizzas(june(20), 100)]))
     again = api.upload("ΙΟΎΝΙΟΣ-1", [pizzas(june(20), 100)])
-    expect pizzeria.report() == "expected 20.000, gap 0.000, cost 0.00"
+    expect first_gap() == "expected 20.000, gap 0.000, cost 0.00"
     expect refusal(again, 409) == "name_taken: Ιούνιος-1"
-    expect pizzeria.uploads() == ["Ιούνιος-1"]
+    expect upload_names() == ["Ιούνιος-1"]
   })
 }
 
@@ -917,7 +915,7 @@ test "an empty upload needs a source, and is listed by the end of its stretch" {
     stored(api.upload("c", [], Covering("till", june(5), june(6))))
     empty = api.upload("d", [])
     expect empty.status() == 422 and empty.text_at("code") == "no_sales"
-    expect pizzeria.uploads() == ["b", "c", "a"]
+    expect upload_names() == ["b", "c", "a"]
 
     stored(api.upload("old", [pizzas(june(1), 1)]))
     first = owner().get("/sales?limit=2")
@@ -947,7 +945,7 @@ test "an upload gives all three of its source and times, in order, from 1970 up 
     expect api.upload("a", [], Covering("till", june(4), june(3))).status() == 400
     expect api.upload("a", [], Covering("till", Moment.epoch() - 1us, june(3))).status() == 400
     expect api.upload("a", [], Covering("till", june(3), Clock.now() + 24h + 1m)).status() == 400
-    expect pizzeria.uploads() == []
+    expect upload_names() == []
     stored(api.upload("a", [], Covering("till", june(3), Clock.now() + 24h)))
     stored(owner().put("/sales/b", "\{{fields.join("")}{sales}"))
   })
@@ -967,7 +965,7 @@ test "a source's time is covered once, however the upload is named" {
     expect refusal(api.upload("c", [], Covering("till", june(5), june(6) + 1us)), 409)
       == "overlap: b"
     expect refusal(api.upload("a", [], Covering("till", june(2), june(7))), 409) == "overlap: b"
-    expect pizzeria.uploads() == ["b", "a"]
+    expect upload_names() == ["b", "a"]
 
     stored(api.set_source("app", june(2)))
     stored(api.upload("c", [], Covering("app", june(2), june(9))))
@@ -983,7 +981,7 @@ test "of two uploads for a source that are sent at once, both are kept unless th
       api.upload("c{at}", [], Covering("till", june(days[at]), june(days[at] + 1))).status()
     }))
 
-    expect statuses.sorted() == [204, second_status] and pizzeria.uploads().size == kept
+    expect statuses.sorted() == [204, second_status] and upload_names().size == kept
   })
 }
 
@@ -1063,7 +1061,7 @@ test "of a change to a source and an upload that are at odds and sent at once, j
     }))
 
     refused = if clash is :removal_and_stretch { 409 } else { 422 }
-    expect statuses == if pizzeria.uploads().is_empty() { [204, 422] } else { [refused, 204] }
+    expect statuses == if upload_names().is_empty() { [204, 422] } else { [refused, 204] }
   })
 }
 
@@ -1417,11 +1415,11 @@ test "a day that nobody uploaded is missing, until someone does" {
         + `"missing":{"opening":[],"closing":[]},"trend":{"periods":0,"dishes":null}}]`
 
     stored(api.upload("c", [pizzas(june(6), 10)], Covering("till", june(5), june(6))))
-    expect pizzeria.missing_sales() == []
-    expect pizzeria.report() == "expected 20.000, gap 0.000, cost 0.00"
+    expect missing_sales() == []
+    expect first_gap() == "expected 20.000, gap 0.000, cost 0.00"
 
     for name in ["c", "b"] { expect owner().delete("/sales/{name}").status() == 204 }
-    expect pizzeria.missing_sales() == ["till 05-09"]
+    expect missing_sales() == ["till 05-09"]
   })
 }
 
@@ -1430,9 +1428,9 @@ test "sales that are missing just outside a report's period leave its gaps known
     pizzeria.open_with_a_day_missing()
     (fifth, sixth) =
       (id_of(api.count(june(5), [("cheese", 41)])), id_of(api.count(june(6), [("cheese", 40)])))
-    expect pizzeria.report("closing={fifth}") == "expected 8.000, gap 1.000, cost 10.00"
-    expect pizzeria.report() == "expected 10.000, gap 0.000, cost 0.00"
-    expect pizzeria.missing_sales() == []
+    expect first_gap("closing={fifth}") == "expected 8.000, gap 1.000, cost 10.00"
+    expect first_gap() == "expected 10.000, gap 0.000, cost 0.00"
+    expect missing_sales() == []
     for query in ["closing={sixth}", "opening={fifth}"] {
       expect owner().get("/report?{query}").json_at("gaps") == "[]"
     }
@@ -1443,8 +1441,8 @@ test "a day when the restaurant was closed has no sales, and none missing" {
   with_server(() => {
     pizzeria.open_with_a_day_missing()
     stored(api.upload("c", [], Covering("till", june(5), june(6))))
-    expect pizzeria.missing_sales() == []
-    expect pizzeria.report() == "expected 18.000, gap 2.000, cost 20.00"
+    expect missing_sales() == []
+    expect first_gap() == "expected 18.000, gap 2.000, cost 20.00"
   })
 }
 
@@ -1452,14 +1450,14 @@ test "each source's sales are missing by themselves, and add up once they're the
   with_server(() => {
     pizzeria.open_with_a_day_missing()
     stored(api.set_source("app", june(7), june(12)))
-    expect pizzeria.missing_sales() == ["till 05-06", "app 07-09"]
+    expect missing_sales() == ["till 05-06", "app 07-09"]
 
     stored(api.upload("c", [pizzas(june(6), 10)], Covering("till", june(5), june(6))))
     stored(
       api.upload("d", [pizzas(june(8), 5), pizzas(june(11), 7)], Covering("app", june(7), june(12)))
     )
-    expect pizzeria.missing_sales() == []
-    expect pizzeria.report() == "expected 21.000, gap -1.000, cost -10.00"
+    expect missing_sales() == []
+    expect first_gap() == "expected 21.000, gap -1.000, cost -10.00"
   })
 }
 
@@ -1468,10 +1466,10 @@ test "what an upload covered is missing again, once it's replaced by one that do
     pizzeria.open_with_a_day_missing()
     stored(api.set_source("app", june(2), june(4)))
     stored(api.upload("b", [], Covering("app", june(3), june(4))))
-    expect pizzeria.missing_sales() == ["app 02-03", "till 05-09"]
+    expect missing_sales() == ["app 02-03", "till 05-09"]
 
     stored(api.upload("a", [pizzas(june(1), 1)]))
-    expect pizzeria.missing_sales() == ["app 02-03", "till 02-09"]
+    expect missing_sales() == ["app 02-03", "till 02-09"]
   })
 }
 
@@ -1497,8 +1495,8 @@ test "a trend leaves out a week whose sales are missing, until they're uploaded"
   with_server(() => {
     trade_for_four_weeks()
     created(api.count(june(16), [("cheese", 41)]))
-    expect pizzeria.missing_sales() == []
-    expect pizzeria.report() == "expected 6.000, gap 3.000, cost 30.00"
+    expect missing_sales() == []
+    expect first_gap() == "expected 6.000, gap 3.000, cost 30.00"
 
     dishes =
       `"dishes":[{"dish":"pizza","in_recipe":true,"correlation":1.000,"gap_per_serving":0.100}]}`
@@ -1543,7 +1541,7 @@ test "an earlier build's uploads may overlap or skip a day, and are reported as 
 
     stored(api.upload("a", [pizzas(june(3), 30), pizzas(june(5), 30)]))
     expect owner().delete("/sales/b").status() == 204
-    expect pizzeria.report() == "expected 12.000, gap 8.000, cost null"
+    expect first_gap() == "expected 12.000, gap 8.000, cost null"
   })
 }
 
@@ -1845,9 +1843,9 @@ test "a cook can't tell what was sold" {
     _ = worlds.secretly(
       owner: mia,
       outsiders: [cy, anonymous()],
-      () => mia.put("/sales/feb-3", feb_3_sales),
+      () => mia.put("/sales/feb-3", upload_body),
     )
-    expect cy.post("/deliveries", delivery).status() == 201
+    expect cy.post("/deliveries", delivery_body).status() == 201
     expect cy.delete("/items/cheese").status() == 403
     expect anonymous().delete("/items/cheese").status() == 401
   })

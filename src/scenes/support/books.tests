@@ -2,7 +2,7 @@
 import /src/amounts { Quantity }
 import ./api { Covering, Sale }
 import ./harness { owner }
-import ./replies { created, stored }
+import ./replies { created, entry_of, paths_in, stored }
 import ./times { june }
 
 // It replaces the till's sales from June 2 to June 9.
@@ -29,14 +29,10 @@ pub fn open_for_a_week(cheese_left: Quantity = 30, flour_left: Quantity = 20) {
   created(api.count(june(9), [("cheese", cheese_left), ("flour", flour_left)]))
 }
 
-// An ingredient's costs in the latest report, from whichever list has it.
+// An ingredient's costs in the latest report.
 pub fn costs(ingredient: Str) -> Text {
   found = owner().get("/report")
-  entries = ["gaps", "unknown"].flat_map(
-    list => List.filled_by(found.int_at("{list}.size"), at => "{list}.{at}")
-  )
-  entry = entries.first_where(path => found.text_at("{path}.ingredient") == ingredient)
-    else panic("every ingredient is listed")
+  entry = entry_of(found, ingredient)
   ["used", "waste", "gap"].map(cost => "{cost} {found.json_at("{entry}.{cost}_cost")}").join(", ")
 }
 
@@ -44,9 +40,6 @@ pub fn costs(ingredient: Str) -> Text {
 pub fn totals(query: Str = "") -> Text {
   found = owner().get("/report?{query}")
   sums = ["used", "waste", "gap", "loss"].map(sum => "{sum} {found.json_at("totals.{sum}_cost")}")
-  unpriced = List.filled_by(
-    found.int_at("totals.unpriced.size"),
-    at => found.text_at("totals.unpriced.{at}"),
-  )
+  unpriced = paths_in(found, "totals.unpriced").map(path => found.text_at(path))
   (sums + unpriced.map(name => "without {name}")).join(", ")
 }

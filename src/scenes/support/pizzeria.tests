@@ -1,16 +1,10 @@
-// A kitchen for scenes, with one dish and one ingredient, in June 2026.
+// A kitchen for scenes that need only one dish and one ingredient.
 import ./api { Covering, Sale }
 import ./harness { owner }
-import ./replies { created, stored }
+import ./replies { created, paths_in, stored }
 import ./times { june }
 
 pub fn pizzas(at: Moment, servings: Size) -> Sale { Sale { at, dish: "pizza", servings } }
-
-// The uploads' names, as they're listed.
-pub fn uploads() -> List<Text> {
-  listed = owner().get("/sales")
-  List.filled_by(listed.int_at("items.size"), at => listed.text_at("items.{at}.name"))
-}
 
 // A pizza takes 0.1 kg of cheese.
 pub fn add_pizza() {
@@ -50,25 +44,5 @@ pub fn open() {
 // The cheese in each of the pizza's recipes, as they're listed.
 pub fn recipes() -> List<Text> {
   listed = owner().get("/dishes")
-  List.filled_by(
-    listed.int_at("dishes.0.recipes.size"),
-    at => listed.json_at("dishes.0.recipes.{at}.lines.0.quantity"),
-  )
-}
-
-pub fn report(query: Str = "") -> Text {
-  found = owner().get("/report?{query}")
-  expected = found.json_at("gaps.0.amounts.expected")
-  gap = found.json_at("gaps.0.amounts.gap")
-  "expected {expected}, gap {gap}, cost {found.json_at("gaps.0.gap_cost")}"
-}
-
-// Each as its source and two days of June, such as "till 05-06".
-pub fn missing_sales() -> List<Text> {
-  found = owner().get("/report")
-  List.filled_by(found.int_at("missing_sales.size"), at => {
-    entry = "missing_sales.{at}"
-    days = ["from", "to"].map(end => Text(found.text_at("{entry}.{end}")[8..10]))
-    "{found.text_at("{entry}.source")} {days.join("-")}"
-  })
+  paths_in(listed, "dishes.0.recipes").map(recipe => listed.json_at("{recipe}.lines.0.quantity"))
 }

@@ -15,3 +15,9 @@ pub fn add_menu() {
   created(api.add_dish("salad", [("tomato", 0.3)]))
   created(api.add_dish("extra cheese", [("cheese", 0.05)]))
 }
+
+// These bodies are written out, for scenes that spoil them or have someone else send them.
+pub const delivery_body: Str =
+  `{"at":"2027-02-02T08:00:00Z","lines":[{"item":"tomato","quantity":20,"cost":50}]}`
+
+pub const upload_body: Str = `{"sales":[{"at":"2027-02-03T19:00:00Z","dish":"pizza","servings":4,"extras":["extra cheese"],"without":["sauce"]}]}`

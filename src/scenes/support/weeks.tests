@@ -2,7 +2,7 @@
 import /src/amounts { Quantity }
 import ./api { Lines, Sale }
 import ./harness { owner }
-import ./replies { created, stored }
+import ./replies { created, entry_of, stored }
 import ./times { june }
 
 pub const usual_sales: List<Int> = [80, 120, 90, 110, 80, 120, 90, 110]
@@ -41,11 +41,7 @@ pub fn count_weekly(item: Str, quantities: [Quantity], first: Int = 0, empty: [S
 // The ingredient's gap in the last week, and its trend.
 pub fn trend(ingredient: Str) -> Text {
   found = owner().get("/report")
-  entry = List
-      .filled_by(found.int_at("gaps.size"), at => "gaps.{at}")
-      .first_where(path => found.text_at("{path}.ingredient") == ingredient)
-    else panic("the last two counts know it")
-
+  entry = entry_of(found, ingredient)
   var named = found.json_at("{entry}.trend.dishes")
   for label in ["dish", "in_recipe", "correlation", "gap_per_serving"] {
     named = named.replace("\"{label}\":", "")
