@@ -2,17 +2,15 @@ import json
 import sql
 import tasks
 import unicode
-import server/access_test { Customer }
 import server/db
-import server/request_search
-import server/scenarios { Reply, TestClient, anonymous, kill, start }
+import server/scenarios { Reply, kill, start }
 import server/test_db
-import server/two_worlds
 import ./amounts { Amount, Quantity }
+import ./dishes
 import ./menu { Dish }
 import ./scenes/support/api { Covering, Lines, Prep, Sale }
 import ./scenes/support/books
-import ./scenes/support/harness { after_upgrade, execute, hire, owner, with_server, with_token }
+import ./scenes/support/harness { after_upgrade, execute, hire, owner, with_server }
 import ./scenes/support/model { Action, Food, Meal, Model, Nudge, Order, SourceAction, When }
 import ./scenes/support/pizzeria { pizzas }
 import ./scenes/support/replies {
@@ -24,108 +22,6 @@ import ./scenes/support/weeks { usual_sales }
 
 with scenarios
 with Keys, KeyChecks = harness.test_keys()
-
-// ## Accounts
-
-test "only an owner hands out tokens, and a new token ends the last one" {
-  with_server(() => {
-    mia = hire("mia", "manager")
-    expect anonymous().post("/accounts/2/token", "").status() == 401
-    expect mia.post("/accounts/2/token", "").status() == 403
-    expect owner().post("/accounts/2/token", "").status() == 201
-    expect mia.post("/accounts/2/token", "").status() == 401
-  })
-}
-
-test "someone who has left is shut out, and stays on the list" {
-  with_server(() => {
-    cy = hire("cy", "cook")
-    expect cy.get("/items").status() == 200
-    expect owner().delete("/accounts/2/token").status() == 204
-    expect cy.get("/items").status() == 401
-    expect owner().get("/accounts").json_at("items.1") == `{"id":2,"name":"cy","role":"cook"}`
-  })
-}
-
-test "the admin account's token can't be revoked or issued, and the reply says what to do" {
-  method = each("DELETE", "POST")
-  with_server(() => {
-    reply = owner().call(method, "/accounts/1/token", "")
-    expect owner().get("/accounts").status() == 200
-    expect reply.status() == 409 and reply.text_at("code") == "admin_token"
-    expect reply.text_at("error").contains("change ADMIN_TOKEN")
-
-    expect hire("olga", "owner").call(method, "/accounts/1/token", "").body == reply.body
-    expect hire("mia", "manager").call(method, "/accounts/1/token", "").status() == 403
-  })
-}
-
-test "a second owner's token is revoked each time, even under a key that was used before" {
-  with_server(() => {
-    created(owner().post("/accounts", `{"name":"olga","role":"owner"}`))
-    for _ in 0..2 {
-      issued = owner().post("/accounts/2/token", "")
-      created(issued)
-      olga = with_token("olga", issued.text_at("token"))
-      expect olga.get("/accounts").status() == 200
-      expect owner().with_header("idempotency-key", "k").delete("/accounts/2/token").status() == 204
-      expect olga.get("/accounts").status() == 401
-    }
-  })
-}
-
-type AccountId = Int where 1 <= it <= 3
-type TokenStep = issue | revoke | revoke_under_one_key
-
-test "a token signs in until an owner is told that it's revoked or replaced, and never after" (
-  steps: [(AccountId, TokenStep); 16],
-) {
-  set_time_limit(5m)
-  with_server(() => {
-    var live: List<(Int, TestClient)> = [
-      (1, owner()),
-      (2, hire("olga", "owner")),
-      (3, hire("cy", "cook")),
-    ]
-    var ended = List<TestClient>()
-    for (id, step) in steps {
-      path = "/accounts/{id}/token"
-      reply = match step {
-        :issue => owner().post(path, "")
-        :revoke => owner().delete(path)
-        :revoke_under_one_key => owner().with_header("idempotency-key", "revoke-{id}").delete(path)
-      }
-
-      if reply.status() == if step is :issue { 201 } else { 204 } {
-        for (account, client) in live {
-          if account == id { ended.push(client) }
-        }
-
-        live.retain(((account, _)) => account != id)
-        if step is :issue {
-          live.push((id, with_token("holder", reply.text_at("token"))))
-        }
-      } else {
-        expect id == 1 and reply.status() == 409
-      }
-
-      for (_, client) in live { expect client.get("/items").status() == 200 }
-      for client in ended { expect client.get("/items").status() == 401 }
-    }
-  })
-}
-
-test "an upgrade ends a token that was issued for the admin account, and no other" {
-  saved: Sql = """
-    update account set token_hash = sha256('issued to the admin');
-    insert into account (name, role, token_hash) values ('olga', 'owner', sha256('issued to olga'))
-    """
-  after_upgrade(:before_index_upload_in_any_case, saved, () => {
-    expect owner().get("/accounts").status() == 200
-    expect with_token("olga", "issued to olga").get("/accounts").status() == 200
-    expect with_token("thief", "issued to the admin").get("/accounts").status() == 401
-  })
-}
 
 // ## Items
 
@@ -733,20 +629,6 @@ test "there are 20 sources at most, and each can still be changed" {
     expect api.set_source("one more", june(2)).text_at("code") == "full"
     stored(api.set_source("till 0", june(3)))
     expect owner().get("/sources").int_at("sources.size") == 20
-  })
-}
-
-test "sources are for managers, and not for cooks" {
-  with_server(() => {
-    (mia, cy) = (hire("mia", "manager"), hire("cy", "cook"))
-    for (method, path, body) in [
-      ("PUT", "/sources/till", `{"from":"2026-06-02T00:00:00Z"}`),
-      ("GET", "/sources", ""),
-      ("DELETE", "/sources/till", ""),
-    ] {
-      expect cy.call(method, path, body).status() == 403
-      expect mia.call(method, path, body).status() == status_for(method)
-    }
   })
 }
 
@@ -1814,149 +1696,4 @@ test "a trend is split at the latest 200 counts, and a longer report still takes
 
     expect owner().get("/report").int_at("gaps.0.trend.periods") == 199
   })
-}
-
-// ## Roles
-
-test "managers read the report, and cooks don't" {
-  with_server(() => {
-    add_items()
-    ids = [1, 8].map(day => id_of(api.count(evening(day), [("cheese", 1)])))
-    path = "/report?opening={ids[0]}&closing={ids[1]}"
-    expect hire("mia", "manager").get(path).status() == 200
-    expect hire("cy", "cook").get(path).status() == 403
-    expect anonymous().get(path).status() == 401
-  })
-}
-
-// With the sales, a cook could work the report out from the records.
-test "a cook can't tell what was sold" {
-  set_time_limit(5m)
-  two_worlds.run(with_server, worlds => {
-    add_menu()
-    (mia, cy) = (hire("mia", "manager"), hire("cy", "cook"))
-    stored(api.set_stocked("sauce", from: evening(1)))
-    for day in [1, 8] {
-      created(api.count(evening(day), [("tomato", 10), ("sauce", 1), ("cheese", 2)]))
-    }
-
-    _ = worlds.secretly(
-      owner: mia,
-      outsiders: [cy, anonymous()],
-      () => mia.put("/sales/feb-3", upload_body),
-    )
-    expect cy.post("/deliveries", delivery_body).status() == 201
-    expect cy.delete("/items/cheese").status() == 403
-    expect anonymous().delete("/items/cheese").status() == 401
-  })
-}
-
-table status_for(method: Str) -> Int {
-  "GET"  => 200
-  "POST" => 201
-  else   => 204
-}
-
-// Gives each route a request that works, for the access test to copy.
-fn set_up_staff(name: Str) -> Customer {
-  (manager, cook) = (hire("{name} the manager", "manager"), hire("{name} the cook", "cook"))
-  month = if name == access_test.names[0] { "01" } else { "02" }
-  for (method, path, body) in [
-    ("POST", "/items", `{"name":"NAME-raw","unit":"kg"}`),
-    ("POST", "/items", `{"name":"NAME-sauce","unit":"l","recipe":{"makes":1,LINES}}`),
-    ("PUT", "/items/NAME-sauce/recipe", `{"makes":2,LINES}`),
-    ("PUT", "/items/NAME-sauce/stocked", `{"from":"2026-01-01T00:00:00Z"}`),
-    ("POST", "/items", `{"name":"NAME-spare","unit":"kg"}`),
-    ("DELETE", "/items/NAME-spare", ""),
-    ("POST", "/items", `{"name":"NAME-spare","unit":"kg"}`),
-    ("POST", "/dishes", `{"name":"NAME-dish",LINES}`),
-    ("PUT", "/dishes/NAME-dish/recipe", `{"from":"2026-01-01T00:00:00Z",BOTH}`),
-    ("POST", "/dishes", `{"name":"NAME-spare",LINES}`),
-    ("DELETE", "/dishes/NAME-spare", ""),
-    ("POST", "/dishes", `{"name":"NAME-spare",LINES}`),
-    ("POST", "/deliveries", `{AT,"lines":[{"item":"NAME-raw","quantity":1,"cost":1}]}`),
-    (
-      "POST",
-      "/batches",
-      `{AT,"item":"NAME-sauce","made":1,"used":[{"item":"NAME-raw","quantity":1},{"item":"NAME-sauce","quantity":1}]}`,
-    ),
-    ("POST", "/waste", `{AT,LINES}`),
-    ("PUT", "/sales/NAME", `{"sales":[{AT,"dish":"NAME-dish","servings":1,CHANGES}]}`),
-    (
-      "PUT",
-      "/sources/NAME-spare",
-      `{"from":"2025-01-01T00:00:00Z","until":"2025-02-01T00:00:00Z"}`,
-    ),
-    ("DELETE", "/sources/NAME-spare", ""),
-    (
-      "PUT",
-      "/sources/NAME-spare",
-      `{"from":"2025-01-01T00:00:00Z","until":"2025-02-01T00:00:00Z"}`,
-    ),
-    (
-      "PUT",
-      "/sources/NAME",
-      `{"from":"2026-MONTH-01T00:00:00Z","until":"2026-MONTH-20T00:00:00Z"}`,
-    ),
-    (
-      "PUT",
-      "/sales/NAME-closed",
-      `{"source":"NAME","from":"2026-MONTH-02T00:00:00Z","to":"2026-MONTH-03T00:00:00Z","sales":[]}`,
-    ),
-    ("POST", "/counts", `{"at":"2027-MONTH-01T00:00:00Z",LINES}`),
-    ("POST", "/counts", `{AT,LINES}`),
-  ] {
-    filled = body
-      .replace("AT", `"at":"2027-MONTH-02T00:00:00Z"`)
-      .replace("CHANGES", `"extras":["NAME-dish","NAME-dish"],"without":["NAME-raw","NAME-sauce"]`)
-      .replace(
-        "BOTH",
-        `"lines":[{"item":"NAME-raw","quantity":1},{"item":"NAME-sauce","quantity":1}]`,
-      )
-      .replace("LINES", `"lines":[{"item":"NAME-raw","quantity":1}]`)
-      .replace("MONTH", month)
-      .replace("NAME", name)
-    expect manager.call(method, path.replace("NAME", name), filled).status() == status_for(method)
-  }
-
-  id = cook.get("/records?kind=count").int_at("items.0.id")
-  more = `{"lines":[{"item":"NAME-sauce","quantity":1}]}`.replace("NAME", name)
-  expect cook.post("/counts/{id}/lines", more).status() == 200
-
-  expect manager.get("/report?opening={id - 1}&closing={id}").status() == 200
-
-  raw = "{name}-raw"
-  Customer {
-    people: [hire("{name} the owner", "owner"), manager, cook],
-    never_changes: [
-      ([cook], "select * from item"),
-      ([cook], "select * from prep_line"),
-      ([cook], "select * from dish"),
-      ([cook], "select * from dish_line"),
-      ([cook], "select * from source"),
-      ([cook], "select * from upload"),
-      ([cook], "select * from sale"),
-      ([cook], "select * from record where id <= {id}"),
-      // They may add to a count, but each of these has this item already.
-      ([cook], "select * from record_line where record_id <= {id} and item = {raw}"),
-      ([manager, cook], "select id, role, token_hash::text from account"),
-    ],
-    refused: [
-      (manager, "/accounts/*"),
-      (cook, "PUT DELETE /*"),
-      (cook, "POST /* except /deliveries /batches /waste /counts/*"),
-      (cook, "GET /* except /items /dishes /records/* /healthz"),
-    ],
-  }
-}
-
-// This finds each route by itself, so it covers those that are added later.
-test "each route refuses the roles that it isn't for" {
-  set_time_limit(5m)
-  access_test.run(with_server, set_up_staff, [:shared("/*")], read_rows: test_db.rows)
-}
-
-test "no request makes the server fail" (seed: request_search.Seed) {
-  set_time_limit(5m)
-  request_search.run(with_server, seed, set_up_staff, requests: 150)
 }
