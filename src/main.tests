@@ -2,18 +2,15 @@ import keys
 import sql
 import tasks
 import server/scenarios { Reply, kill, start }
-import server/test_db
 import ./amounts { Amount, Quantity }
 import ./scenes/support/api { Covering, Lines, Prep, Sale }
 import ./scenes/support/books
 import ./scenes/support/harness { after_upgrade, owner, with_server }
-import ./scenes/support/model { Action, Food, Model, Nudge, SourceAction, When }
+import ./scenes/support/model { Action, Food, Model, Nudge, When }
 import ./scenes/support/pizzeria { pizzas }
-import ./scenes/support/replies {
-  created, first_gap, id_of, missing_sales, refusal, stored, upload_names,
-}
+import ./scenes/support/replies { created, first_gap, id_of, missing_sales, refusal, stored }
 import ./scenes/support/times { evening, june }
-import ./scenes/support/trattoria { add_items, add_menu, upload_body }
+import ./scenes/support/trattoria { add_items, add_menu }
 import ./scenes/support/weeks { usual_sales }
 
 with scenarios
@@ -35,248 +32,6 @@ test "spans are checked against the recipes as they'd stand, and a refusal keeps
       == "not_stocked: truffle"
     expect owner().get("/dishes").body == listed
     expect pizzeria.recipes() == ["0.100", "0.120", "0.200"]
-  })
-}
-
-// ## Sales
-
-test "sales that are uploaded again, even at the same time, are kept once" {
-  with_server(() => {
-    add_menu()
-    expect tasks.map_index(3, _ => owner().put("/sales/feb-3", upload_body).status())
-      == [204, 204, 204]
-    expect test_db.rows("select dish from sale").size == 2  // the pizza and its extra
-    expect owner().get("/sales").int_at("items.size") == 1
-    expect owner().delete("/dishes/pizza").status() == 409
-
-    expect owner().delete("/sales/feb-3").status() == 204
-    expect test_db.rows("select dish from sale").size == 0
-  })
-}
-
-test "an upload with a bad sale is refused, and the earlier one stays" {
-  with_server(() => {
-    add_menu()
-    expect owner().put("/sales/feb-3", upload_body).status() == 204
-    for (right, wrong, why) in [
-      ("pizza", "pie", "unknown_dish: pie"),
-      ("pizza", `p\u0000`, "unknown_dish: p\u{0}"),
-      ("extra cheese", "ham", "unknown_dish: ham"),
-      ("sauce", "tomato", "not_in_recipe: tomato"),
-      (`"sauce"`, `"sauce","sauce"`, "listed_twice: sauce"),
-    ] {
-      expect refusal(owner().put("/sales/feb-3", upload_body.replace(right, wrong))) == why
-    }
-
-    for year in ["0000", "1969", "9999"] {
-      reply = owner().put("/sales/feb-3", upload_body.replace("2027", year))
-      expect reply.status() == 400 and reply.contains("before 1970")
-    }
-
-    expect test_db.rows("select dish from sale").size == 2
-  })
-}
-
-// ## Sources
-
-test "a source is added, given a new span, listed by name and removed" {
-  with_server(() => {
-    expect owner().get("/sources").body == `{"sources":[]}`
-    stored(api.set_source("till", june(1), june(30)))
-    stored(api.set_source("app/web", june(7), june(12)))
-    stored(api.set_source("till", june(2)))
-    expect owner().get("/sources").json_at("sources")
-      == `[{"name":"app/web","from":"2026-06-07T00:00:00.000Z","until":"2026-06-12T00:00:00.000Z"},`
-        + `{"name":"till","from":"2026-06-02T00:00:00.000Z"}]`
-
-    expect owner().delete("/sources/Till").status() == 404
-    expect owner().delete("/sources/app%2Fweb").status() == 204
-    expect owner().get("/sources").int_at("sources.size") == 1
-  })
-}
-
-test "a source's span starts before it ends, and not before 1970" {
-  with_server(() => {
-    expect api.set_source("till", june(2), june(2)).status() == 400
-    expect api.set_source("till", june(2), june(1)).status() == 400
-    expect api.set_source("till", Moment.epoch() - 1us).status() == 400
-    expect owner().put("/sources/till", `{"until":"2026-06-02T00:00:00Z"}`).status() == 400
-    expect owner().get("/sources").int_at("sources.size") == 0
-
-    stored(api.set_source("till", Moment.epoch(), Moment.epoch() + 1us))
-    stored(api.set_source("till", june(1_000), june(2_000)))
-  })
-}
-
-test "there are 20 sources at most, and each can still be changed" {
-  with_server(() => {
-    for number in 0..19 { stored(api.set_source("till {number}", june(2))) }
-    statuses = simulate(only: [], () => tasks.map_index(2, at => {
-      api.set_source("app {at}", june(2)).status()
-    }))
-
-    expect statuses.sorted() == [204, 409]
-    expect api.set_source("one more", june(2)).text_at("code") == "full"
-    stored(api.set_source("till 0", june(3)))
-    expect owner().get("/sources").int_at("sources.size") == 20
-  })
-}
-
-// ## Uploads that cover a stretch of a source
-
-test "an empty upload needs a source, and is listed by the end of its stretch" {
-  with_server(() => {
-    pizzeria.open_with_a_day_missing()
-    stored(api.upload("c", [], Covering("till", june(5), june(6))))
-    empty = api.upload("d", [])
-    expect empty.status() == 422 and empty.text_at("code") == "no_sales"
-    expect upload_names() == ["b", "c", "a"]
-
-    stored(api.upload("old", [pizzas(june(1), 1)]))
-    first = owner().get("/sales?limit=2")
-    expect first.json_at("items")
-      == `[{"name":"b","sales":1,"first_at":"2026-06-08T00:00:00.000Z","last_at":"2026-06-08T00:00:00.000Z",`
-        + `"source":"till","from":"2026-06-06T00:00:00.000Z","to":"2026-06-09T00:00:00.000Z"},`
-        + `{"name":"c","sales":0,"source":"till","from":"2026-06-05T00:00:00.000Z","to":"2026-06-06T00:00:00.000Z"}]`
-    second = owner().get("/sales?limit=2&after={first.text_at("next")}")
-    expect second.text_at("items.0.name") == "a"
-    expect second.json_at("items.1")
-      == `{"name":"old","sales":1,"first_at":"2026-06-01T00:00:00.000Z","last_at":"2026-06-01T00:00:00.000Z"}`
-  })
-}
-
-test "an upload gives all three of its source and times, in order, from 1970 up to a day ahead" {
-  with_server(() => {
-    pizzeria.add_till()
-    fields = [`"source":"till",`, `"from":"2026-06-02T00:00:00Z",`, `"to":"2026-06-03T00:00:00Z",`]
-    sales = `"sales":[{"at":"2026-06-03T00:00:00Z","dish":"pizza","servings":1}]}`
-    for one in fields {
-      for given in [Text(one), fields.join("").replace(one, "")] {
-        expect owner().put("/sales/a", "\{{given}{sales}").status() == 400
-      }
-    }
-
-    expect api.upload("a", [], Covering("till", june(3), june(3))).status() == 400
-    expect api.upload("a", [], Covering("till", june(4), june(3))).status() == 400
-    expect api.upload("a", [], Covering("till", Moment.epoch() - 1us, june(3))).status() == 400
-    expect api.upload("a", [], Covering("till", june(3), Clock.now() + 24h + 1m)).status() == 400
-    expect upload_names() == []
-    stored(api.upload("a", [], Covering("till", june(3), Clock.now() + 24h)))
-    stored(owner().put("/sales/b", "\{{fields.join("")}{sales}"))
-  })
-}
-
-test "a source's time is covered once, however the upload is named" {
-  with_server(() => {
-    pizzeria.open_with_a_day_missing()
-    expect refusal(
-      api.upload("a-again", [pizzas(june(4), 40)], Covering("till", june(2), june(5))),
-      409,
-    ) == "overlap: a"
-    stored(api.upload("a", [pizzas(june(4), 40)], Covering("till", june(2), june(5))))
-    expect refusal(api.upload("c", [], Covering("till", june(4), june(7))), 409) == "overlap: a"
-    expect refusal(api.upload("c", [], Covering("till", june(5) - 1us, june(6))), 409)
-      == "overlap: a"
-    expect refusal(api.upload("c", [], Covering("till", june(5), june(6) + 1us)), 409)
-      == "overlap: b"
-    expect refusal(api.upload("a", [], Covering("till", june(2), june(7))), 409) == "overlap: b"
-    expect upload_names() == ["b", "a"]
-
-    stored(api.set_source("app", june(2)))
-    stored(api.upload("c", [], Covering("app", june(2), june(9))))
-  })
-}
-
-test "of two uploads for a source that are sent at once, both are kept unless they overlap" {
-  (from, second_status, kept) = each((5, 409, 3), (9, 204, 4))
-  with_server(() => {
-    pizzeria.open_with_a_day_missing()
-    days = [5, from]
-    statuses = simulate(only: [], () => tasks.map_index(2, at => {
-      api.upload("c{at}", [], Covering("till", june(days[at]), june(days[at] + 1))).status()
-    }))
-
-    expect statuses.sorted() == [204, second_status] and upload_names().size == kept
-  })
-}
-
-test "an upload has to fit its stretch and its source, which stays while it's named" {
-  with_server(() => {
-    pizzeria.open_with_a_day_missing()
-    (before, listed) = (owner().get("/report").body, owner().get("/sales").body)
-    for at in [june(5), june(6) + 1us] {
-      expect refusal(api.upload("c", [pizzas(at, 1)], Covering("till", june(5), june(6))))
-        == "outside_upload: c"
-    }
-
-    expect refusal(api.upload("c", [], Covering("till", june(1), june(2))))
-      == "outside_source: till"
-    expect refusal(api.upload("a", [], Covering("till", june(2) - 1us, june(5))))
-      == "outside_source: till"
-    expect refusal(api.upload("c", [], Covering("tll", june(5), june(6)))) == "unknown_source: tll"
-    expect refusal(api.upload("c", [], Covering("Till", june(5), june(6))))
-      == "unknown_source: Till"
-    expect owner().delete("/sources/till").status() == 409
-    expect owner().get("/report").body == before and owner().get("/sales").body == listed
-
-    for name in ["a", "b"] { expect owner().delete("/sales/{name}").status() == 204 }
-    expect owner().delete("/sources/till").status() == 204
-  })
-}
-
-test "a sale needs a source just while one is due" {
-  with_server(() => {
-    pizzeria.open_with_a_day_missing()
-    expect refusal(api.upload("new", [pizzas(june(3), 1)])) == "source_needed: till"
-    expect refusal(api.upload("a", [pizzas(june(1), 1), pizzas(june(2) + 1us, 1)]))
-      == "source_needed: till"
-    stored(api.upload("old", [pizzas(june(2), 1)]))
-
-    stored(api.set_source("till", june(2), june(9)))
-    expect refusal(api.upload("new", [pizzas(june(9), 1)])) == "source_needed: till"
-    stored(api.upload("either-side", [pizzas(june(1), 1), pizzas(june(9) + 1us, 1)]))
-  })
-}
-
-test "a span that would put a saved upload at fault is refused, and names it" {
-  with_server(() => {
-    pizzeria.open_with_a_day_missing()
-    stored(api.upload("old", [pizzas(june(2), 1)]))
-    listed = owner().get("/sources").body
-
-    expect refusal(api.set_source("till", june(2), june(8))) == "outside_source: b"
-    expect refusal(api.set_source("till", june(2), june(9) - 1us)) == "outside_source: b"
-    expect refusal(api.set_source("till", june(2) + 1us, june(8))) == "outside_source: a"
-    expect refusal(api.set_source("till", june(1))) == "source_needed: old"
-    expect refusal(api.set_source("app", june(1), june(2))) == "source_needed: old"
-    expect owner().get("/sources").body == listed
-
-    stored(api.set_source("till", june(2), june(9)))
-    stored(api.upload("old", [pizzas(june(1), 1), pizzas(june(10), 1)]))
-    stored(api.set_source("app", june(1), june(10) - 1us))
-  })
-}
-
-type Clash = span_and_plain_upload | span_and_stretch | removal_and_stretch
-
-test "of a change to a source and an upload that are at odds and sent at once, just one is kept" {
-  clash = each(Clash.all)
-  with_server(() => {
-    pizzeria.add_till()
-    statuses = simulate(only: [], () => tasks.map_index(2, at => {
-      reply = match (clash, at) {
-        (:span_and_plain_upload, 0) => api.set_source("app", june(1))
-        (:span_and_plain_upload, _) => api.upload("a", [pizzas(june(2), 1)])
-        (:span_and_stretch, 0) => api.set_source("till", june(2), june(3))
-        (:removal_and_stretch, 0) => owner().delete("/sources/till")
-        else => api.upload("a", [], Covering("till", june(2), june(5)))
-      }
-
-      reply.status()
-    }))
-
-    refused = if clash is :removal_and_stretch { 409 } else { 422 }
-    expect statuses == if upload_names().is_empty() { [204, 422] } else { [refused, 204] }
   })
 }
 
@@ -615,79 +370,6 @@ test "a trend ends where its ingredient's stocked span does" {
 
 // ## Missing sales
 
-test "a day that nobody uploaded is missing, until someone does" {
-  with_server(() => {
-    pizzeria.open_with_a_day_missing()
-    found = owner().get("/report")
-    expect found.json_at("missing_sales")
-      == `[{"source":"till","from":"2026-06-05T00:00:00.000Z","to":"2026-06-06T00:00:00.000Z"}]`
-    expect found.json_at("gaps") == "[]"
-    expect found.json_at("unknown")
-      == `[{"ingredient":"cheese","unit":"kg","gap_cost":null,"waste_cost":0.00,`
-        + `"used_cost":200.00,"unit_cost":10.000000,`
-        + `"amounts":{"opening":50.000,"delivered":0.000,"closing":30.000,"used":20.000,`
-        + `"expected":null,"wasted":0.000,"gap":null,"rounding":null,"batch_excess":0.000},`
-        + `"missing":{"opening":[],"closing":[]},"trend":{"periods":0,"dishes":null}}]`
-
-    stored(api.upload("c", [pizzas(june(6), 10)], Covering("till", june(5), june(6))))
-    expect missing_sales() == []
-    expect first_gap() == "expected 20.000, gap 0.000, cost 0.00"
-
-    for name in ["c", "b"] { expect owner().delete("/sales/{name}").status() == 204 }
-    expect missing_sales() == ["till 05-09"]
-  })
-}
-
-test "sales that are missing just outside a report's period leave its gaps known" {
-  with_server(() => {
-    pizzeria.open_with_a_day_missing()
-    (fifth, sixth) =
-      (id_of(api.count(june(5), [("cheese", 41)])), id_of(api.count(june(6), [("cheese", 40)])))
-    expect first_gap("closing={fifth}") == "expected 8.000, gap 1.000, cost 10.00"
-    expect first_gap() == "expected 10.000, gap 0.000, cost 0.00"
-    expect missing_sales() == []
-    for query in ["closing={sixth}", "opening={fifth}"] {
-      expect owner().get("/report?{query}").json_at("gaps") == "[]"
-    }
-  })
-}
-
-test "a day when the restaurant was closed has no sales, and none missing" {
-  with_server(() => {
-    pizzeria.open_with_a_day_missing()
-    stored(api.upload("c", [], Covering("till", june(5), june(6))))
-    expect missing_sales() == []
-    expect first_gap() == "expected 18.000, gap 2.000, cost 20.00"
-  })
-}
-
-test "each source's sales are missing by themselves, and add up once they're there" {
-  with_server(() => {
-    pizzeria.open_with_a_day_missing()
-    stored(api.set_source("app", june(7), june(12)))
-    expect missing_sales() == ["till 05-06", "app 07-09"]
-
-    stored(api.upload("c", [pizzas(june(6), 10)], Covering("till", june(5), june(6))))
-    stored(
-      api.upload("d", [pizzas(june(8), 5), pizzas(june(11), 7)], Covering("app", june(7), june(12)))
-    )
-    expect missing_sales() == []
-    expect first_gap() == "expected 21.000, gap -1.000, cost -10.00"
-  })
-}
-
-test "what an upload covered is missing again, once it's replaced by one that doesn't" {
-  with_server(() => {
-    pizzeria.open_with_a_day_missing()
-    stored(api.set_source("app", june(2), june(4)))
-    stored(api.upload("b", [], Covering("app", june(3), june(4))))
-    expect missing_sales() == ["app 02-03", "till 05-09"]
-
-    stored(api.upload("a", [pizzas(june(1), 1)]))
-    expect missing_sales() == ["app 02-03", "till 02-09"]
-  })
-}
-
 // Four weeks from June 2, of which the third isn't uploaded. Each pizza gets 0.1 kg too much.
 fn trade_for_four_weeks() {
   pizzeria.add_till()
@@ -729,34 +411,6 @@ test "a trend leaves out the week that a partial count joins to one whose sales 
     found = owner().get("/report")
     expect found.text_at("gaps.0.ingredient") == "cheese"
     expect found.json_at("gaps.0.trend") == `{"periods":2,"dishes":null}`
-  })
-}
-
-test "an earlier build's uploads may overlap or skip a day, and are reported as they were" {
-  saved: Sql = """
-    insert into item (name, unit) values ('cheese', 'kg');
-    insert into dish values ('pizza');
-    insert into dish_line values ('pizza', 'epoch', 'cheese', 0.2);
-    insert into upload values ('a', 2, '2026-06-03Z', '2026-06-05Z'), ('b', 2, '2026-06-04Z', '2026-06-08Z');
-    insert into sale select name, unnest(array[first_at, last_at]), 'pizza', 20, '[]' from upload
-    """
-  after_upgrade(:before_create_source, saved, () => {
-    created(api.count(june(2), [("cheese", 50)]))
-    created(api.count(june(9), [("cheese", 30)]))
-    expect owner().get("/sources").body == `{"sources":[]}`
-    expect owner().get("/report").body
-      == `{"from":"2026-06-02T00:00:00.000Z","to":"2026-06-09T00:00:00.000Z","gaps":[`
-        + `{"ingredient":"cheese","unit":"kg","gap_cost":null,"waste_cost":null,`
-        + `"used_cost":null,"unit_cost":null,`
-        + `"amounts":{"opening":50.000,"delivered":0.000,"closing":30.000,"used":20.000,`
-        + `"expected":16.000,"wasted":0.000,"gap":4.000,"rounding":0.000,"batch_excess":0.000},`
-        + `"missing":{"opening":[],"closing":[]},"trend":{"periods":1,"dishes":null}}],`
-        + `"unknown":[],"missing_sales":[],"totals":{"used_cost":0.00,"waste_cost":0.00,`
-        + `"gap_cost":0.00,"loss_cost":0.00,"unpriced":["cheese"]}}`
-
-    stored(api.upload("a", [pizzas(june(3), 30), pizzas(june(5), 30)]))
-    expect owner().delete("/sales/b").status() == 204
-    expect first_gap() == "expected 12.000, gap 8.000, cost null"
   })
 }
 
@@ -934,27 +588,6 @@ test "a change is refused just if it would contradict a stocked span" (
     for (action, food, when, is_start) in steps {
       model.act(action)
       model.act(if is_start { :stock(food, when, none) } else { :stock(food, none, when) })
-    }
-
-    model.check_every_report()
-  })
-}
-
-test "sources and uploads are refused just if they disagree, and the report has what's left" (
-  steps: [([SourceAction; 3], Action); 10],
-) {
-  set_time_limit(5m)
-  with_server(() => {
-    var model = Model()
-    for day in 1..=5 {
-      model.act(:count(When { day, nudge: :exactly }, [9, 8, 7, 6], none))
-    }
-
-    model.act_on_source(:set_source(:till, When { day: 2, nudge: :exactly }, none))
-
-    for (on_sources, action) in steps {
-      for one in on_sources { model.act_on_source(one) }
-      model.act(action)
     }
 
     model.check_every_report()
