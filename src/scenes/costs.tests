@@ -5,7 +5,7 @@ import /src/amounts { Quantity }
 import ./support/api { Covering, Prep, Sale }
 import ./support/harness { owner, with_server }
 import ./support/pizzeria { pizzas }
-import ./support/replies { created, entry_of, id_of, paths_in, stored }
+import ./support/replies { created, entry_of, figure, id_of, paths_in, stored }
 import ./support/times { june }
 
 with scenarios
@@ -138,6 +138,15 @@ test "each report prices its own period, so two weeks needn't add up to the fort
     expect totals() == "used 155.00, waste 0.00, gap 28.00, loss 28.00"
     expect totals("opening={first}") == "used 465.00, waste 7.00, gap 45.25, loss 49.00"
     expect totals("closing={second}") == "used 230.00, waste 5.00, gap 11.25, loss 15.00"
+  })
+}
+
+test "one small purchase prices the whole period" {
+  with_server(() => {
+    pizzeria.open_with_flour()
+    created(api.deliver(june(3), [("cheese", 0.1, 5)]))
+    expect figure("cheese", "unit_cost") == "50.000000"
+    expect costs("cheese") == "used 1005.00, waste 0.00, gap 105.00"
   })
 }
 

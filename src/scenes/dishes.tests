@@ -12,7 +12,7 @@ import ./support/api { Lines }
 import ./support/harness { execute, owner, with_server }
 import ./support/model { Food, Meal, Model, Nudge, Order, When }
 import ./support/pizzeria { pizzas }
-import ./support/replies { created, first_gap, id_of, refusal, stored }
+import ./support/replies { created, figure, first_gap, id_of, refusal, stored }
 import ./support/times { evening, june }
 import ./support/trattoria { add_menu }
 
@@ -71,6 +71,17 @@ test "a recipe that replaces the later ones takes over their sales" {
     stored(api.change_recipe("pizza", june(8), [("cheese", 0.12)], replace_later: true))
     expect pizzeria.recipes() == ["0.100", "0.120"]
     expect first_gap() == "expected 12.000, gap 8.000, cost 80.00"
+  })
+}
+
+test "a sale at a count's time takes a recipe that starts then, in the period that the count ends" {
+  (delay, expected, gap) = each((0s, "22.500", "-2.500"), (1s, "18.000", "2.000"))
+  with_server(() => {
+    pizzeria.open_with_flour()
+    stored(api.upload("june", [pizzas(june(9), 90)]))
+    stored(api.change_recipe("pizza", june(9) + delay, [("cheese", 0.25)]))
+    expect figure("cheese", "amounts.expected") == expected
+    expect figure("cheese", "amounts.gap") == gap
   })
 }
 

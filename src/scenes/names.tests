@@ -5,7 +5,7 @@ import tasks
 import unicode
 import server/scenarios { Reply }
 import server/test_db
-import ./support/api
+import ./support/api { Covering, Prep, Sale }
 import ./support/harness { after_upgrade, hire, owner, with_server }
 import ./support/pizzeria { pizzas }
 import ./support/replies { created, first_gap, refusal, stored, upload_names }
@@ -231,6 +231,30 @@ test "an upload's name is taken just if an item's would be, unless it's the very
       rows = test_db.rows("select upload || ': ' || servings from sale")
       expect rows.filter_map(row => row[0]).sorted()
         == saved.map((upload, sold) => "{upload}: {sold}").sorted()
+    }
+  })
+}
+
+test "an upload's taken name comes after a bad sale, and before an unknown source" {
+  with_server(() => {
+    pizzeria.open_with_flour()
+    expect refusal(api.upload("JUNE", [Sale { at: june(4), dish: "pie", servings: 1 }]))
+      == "unknown_dish: pie"
+    covering = Covering("till", june(2), june(9))
+    expect refusal(api.upload("JUNE", [pizzas(june(4), 1)], covering), 409) == "name_taken: june"
+  })
+}
+
+test "an item's or a dish's taken name comes before its recipe, and the reply gives no name" {
+  (item, dish) = each(("Cheese", "Pizza"), ("cheese", "pizza"))
+  with_server(() => {
+    pizzeria.open_with_flour()
+    for (reply, reason) in [
+      (api.add_item(item, "kg", Prep { makes: 1, lines: [("kale", 1)] }), "an item"),
+      (api.add_dish(dish, [("kale", 1)]), "a dish"),
+    ] {
+      expect is_taken(reply) and not reply.contains(`"name":`)
+      expect reply.text_at("error") == "{reason} already has that name"
     }
   })
 }

@@ -1,11 +1,11 @@
 // A report's periods and amounts.
 import keys
 import server/scenarios { kill, start }
-import ./support/api { Sale }
+import ./support/api { Prep, Sale }
 import ./support/harness { owner, with_server }
 import ./support/model { Action, Model, When }
 import ./support/pizzeria { pizzas }
-import ./support/replies { created, id_of, stored }
+import ./support/replies { created, figure, id_of, paths_in, stored }
 import ./support/times { evening, june }
 import ./support/trattoria { add_items, add_menu }
 
@@ -82,6 +82,28 @@ test "each sale is in one period, under the recipe of its time" {
     expect owner().get("/report?opening={ids[0]}").json_at(expected) == "103.300"
     expect owner().get("/report?opening={ids[2]}").status() == 400
     expect owner().get("/report?opening=99").status() == 404
+  })
+}
+
+test "a batch that made nothing is all excess, and leaves the gap as it is" {
+  with_server(() => {
+    pizzeria.open_with_flour()
+    created(api.add_item("mornay", "kg", Prep { makes: 1, lines: [("cheese", 0.2)] }))
+    counts = owner().get("/records?kind=count")
+    for count in paths_in(counts, "items") {
+      expect api.extend_count(counts.int_at("{count}.id"), [("mornay", 0)]).status() == 200
+    }
+
+    created(api.make_batch(june(3), "mornay", 0, used: [("cheese", 1.5)]))
+    expect figure("cheese", "amounts.batch_excess") == "1.500"
+    expect figure("cheese", "amounts.gap") == "2.000"
+  })
+}
+
+test "a query's unknown fields are ignored" {
+  with_server(() => {
+    pizzeria.open_with_flour()
+    expect owner().get("/report?from=1").body == owner().get("/report").body
   })
 }
 

@@ -4,10 +4,10 @@ import sql
 import tasks
 import server/scenarios
 import server/test_db
-import ./support/api
+import ./support/api { Sale }
 import ./support/harness { after_upgrade, owner, with_server }
 import ./support/pizzeria { pizzas }
-import ./support/replies { created, first_gap, refusal, stored }
+import ./support/replies { created, figure, first_gap, refusal, stored }
 import ./support/times { june }
 import ./support/trattoria { add_menu, upload_body }
 
@@ -48,6 +48,32 @@ test "an upload with a bad sale is refused, and the earlier one stays" {
     }
 
     expect test_db.rows("select dish from sale").size == 2
+  })
+}
+
+test "an omission takes nothing off once the recipe lacks its line, and can't be sent again" {
+  with_server(() => {
+    pizzeria.open_with_flour()
+    plain = Sale { ..pizzas(june(4), 10), without: ["cheese"] }
+    stored(api.upload("plain", [plain]))
+    stored(api.change_recipe("pizza", june(3), [("flour", 0.2)]))
+    expect figure("flour", "amounts.expected") == "20.000"
+    expect figure("cheese", "amounts.expected") == "0.000"
+
+    before = owner().get("/report").body
+    expect refusal(api.upload("plain", [plain])) == "not_in_recipe: cheese"
+    expect owner().get("/report").body == before
+  })
+}
+
+test "a sale has 20 extras at most, and each is one more dish" {
+  with_server(() => {
+    pizzeria.open_with_flour()
+    for (extras, status) in [(20, 204), (21, 400)] {
+      sale = Sale { ..pizzas(june(4), 1), extras: List.filled(extras, "pizza") }
+      expect api.upload("june", [sale]).status() == status
+      expect figure("cheese", "amounts.expected") == "4.200"
+    }
   })
 }
 

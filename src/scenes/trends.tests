@@ -158,6 +158,36 @@ test "a serving without an ingredient is still meant to have some, if its sauce 
   })
 }
 
+// The dishes a to f each take 0.1 kg of cheese, and g to l only flour. They all sell alike.
+fn sell_twelve_dishes(cheese: [Quantity]) {
+  for name in ["cheese", "flour"] { created(api.add_item(name)) }
+  for letter in reverse 0..12 {
+    dish = "{Char(u8('a' + letter))}"
+    created(api.add_dish(dish, [(if letter < 6 { "cheese" } else { "flour" }, 0.1)]))
+    sell_weekly(dish, [10, 30, 20])
+  }
+
+  for number, left in cheese {
+    created(api.count(time_of_count(number), [("cheese", left)]))
+  }
+}
+
+test "a trend names five dishes of each sort, and ties go by name" {
+  with_server(() => {
+    sell_twelve_dishes([100, 93.5, 74, 61])
+    named = ["a", "b", "c", "d", "e"].map(dish => "({dish}, true, 1.000, 0.050)")
+      + ["g", "h", "i", "j", "k"].map(dish => "({dish}, false, 1.000, 0.050)")
+    expect trend("cheese") == "gap 1.000, periods 3, dishes [{named.join(", ")}]"
+  })
+}
+
+test "a trend names no dish for a surplus" {
+  with_server(() => {
+    sell_twelve_dishes([100, 94.5, 78, 67])
+    expect trend("cheese") == "gap -1.000, periods 3, dishes []"
+  })
+}
+
 // ## Periods outside a stocked span
 
 // Burrata is first delivered, counted and put on pizzas at the time of this count.

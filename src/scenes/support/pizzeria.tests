@@ -1,7 +1,7 @@
-// A kitchen for scenes that need only one dish and one ingredient.
+// A kitchen for scenes that need only one dish.
 import ./api { Covering, Sale }
 import ./harness { owner }
-import ./replies { created, paths_in, stored }
+import ./replies { created, first_gap, paths_in, stored }
 import ./times { june }
 
 pub fn pizzas(at: Moment, servings: Size) -> Sale { Sale { at, dish: "pizza", servings } }
@@ -39,6 +39,18 @@ pub fn open() {
   created(api.count(june(16), [("cheese", 50)]))
   created(api.count(june(23), [("cheese", 30)]))
   stored(api.upload("june-20", [pizzas(june(20), 100)]))
+}
+
+// A pizza takes 0.2 kg of cheese, at 10.00 each, and 0.1 kg of flour. From June 2 to June 9 it used
+// 20 kg of cheese, and the upload `june` explains 18. It has no source.
+pub fn open_with_flour() {
+  for name in ["cheese", "flour"] { created(api.add_item(name)) }
+  created(api.add_dish("pizza", [("cheese", 0.2), ("flour", 0.1)]))
+  buy_cheese()
+  created(api.count(june(2), [("cheese", 50), ("flour", 20)]))
+  created(api.count(june(9), [("cheese", 30), ("flour", 11)]))
+  stored(api.upload("june", [pizzas(june(4), 90)]))
+  expect first_gap() == "expected 18.000, gap 2.000, cost 20.00"
 }
 
 // The cheese in each of the pizza's recipes, as they're listed.

@@ -42,6 +42,12 @@ pub fn entry_of(report: Reply, ingredient: Str) -> Text {
     else panic("every ingredient is listed")
 }
 
+// A field of an ingredient's entry in the latest report, such as "amounts.gap".
+pub fn figure(ingredient: Str, field: Str) -> Text {
+  found = owner().get("/report")
+  found.json_at("{entry_of(found, ingredient)}.{field}")
+}
+
 pub fn first_gap(query: Str = "") -> Text {
   found = owner().get("/report?{query}")
   expected = found.json_at("gaps.0.amounts.expected")
