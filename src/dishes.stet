@@ -112,18 +112,16 @@ fn list_dishes(_: Cook, edit tx: Tx, paging: Paging) -> DishPage {
 data NewDish is Json { name: NewName, lines: List<Line> }
 
 fn add_dish(manager: Manager, edit tx: Tx, new: NewDish) -> http.Response {
-  rows = access.editable_dishes(manager)
-  added =
-    tx.execute_and_count("insert into {rows} (name) values ({new.name}) on conflict do nothing")
   known = load_names(edit tx)
-  if added == 0 or names.alike(new.name, known).size > 1 {
+  if names.find_saved(edit tx, access.dishes(), new.name, known) is not none {
     fail error.conflict("a dish already has that name", code: "name_taken")
   }
 
-  if known.size > max_dishes {
+  if known.size >= max_dishes {
     fail error.conflict("there are 1,000 dishes already", code: "full")
   }
 
+  tx.execute("insert into {access.editable_dishes(manager)} (name) values ({new.name})")
   _ = save_version(manager, edit tx, new.name, Version { from: Moment.epoch(), lines: new.lines })
   http.empty(201)
 }

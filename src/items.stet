@@ -99,19 +99,23 @@ type Unit = Text where 1 <= it.char_count() <= 20
 data NewItem is Json { name: NewName, unit: Unit, recipe: Recipe? }
 
 fn add_item(manager: Manager, edit tx: Tx, new: NewItem) -> http.Response {
-  added = tx.execute_and_count("""
-    insert into {access.editable_items(manager)} (name, unit) values ({new.name}, {new.unit})
-    on conflict do nothing
-    """)
-  known = load(edit tx)
-  if added == 0 or names.alike(new.name, known.items.keys()).size > 1 {
+  // Postgres can't store a NUL. It would refuse one in these words, but only after the checks
+  // below.
+  error.check(not new.unit.has(0), "a value is invalid")
+
+  var known = load(edit tx)
+  if names.find_saved(edit tx, access.items(), new.name, known.items.keys()) is not none {
     fail error.conflict("an item already has that name", code: "name_taken")
   }
 
-  if known.items.size > max_items {
+  if known.items.size >= max_items {
     fail error.conflict("there are 2,000 items already", code: "full")
   }
 
+  tx.execute(
+    "insert into {access.editable_items(manager)} (name, unit) values ({new.name}, {new.unit})"
+  )
+  known.items[new.name] = Item { name: new.name, unit: new.unit }
   if new.recipe is some(recipe) { save_recipe(manager, edit tx, known, new.name, recipe) }
   http.empty(201)
 }

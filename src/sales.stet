@@ -124,19 +124,14 @@ fn fill_name_keys(manager: Manager, edit tx: Tx) {
   }
 }
 
-// Items, dishes and sources are checked in the same way, and their unique indexes refuse what the
-// database's `lower` takes for one name. No index can refuse the rest, since pairs that an earlier
-// build saved have to stay. So it's the serializable transaction that keeps two new names from both
-// passing at once.
+// There may be too many uploads to compare with each, so they're looked up by their keys.
 fn check_name(manager: Manager, edit tx: Tx, upload: Text) {
   fill_name_keys(manager, edit tx)
   uploads = access.uploads(manager)
   close =
     tx.all<Text>("select name from {uploads} where name_key = {names.key(upload)} order by name")
-  alike = tx.all<Text>(
-    "select name from {uploads} where lower(name) = lower({upload}) order by name"
-  ) + names.alike(upload, close)
-  if alike.first() is some(saved) and not alike.has(upload) {
+  if names.find_saved(edit tx, uploads.read_only(), upload, close) is some(saved)
+      and saved != upload {
     fail refusals.about(saved, "an upload has that name in another case", "name_taken", status: 409)
   }
 }

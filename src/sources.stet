@@ -34,16 +34,17 @@ pub fn check_times(from: Moment, end: Moment?) {
   if end is some(last) { error.check(from < last, "it has to start before it ends") }
 }
 
-fn check_name(manager: Manager, edit tx: Tx, name: Text) {
+fn check_spelling(name: Text) {
   error.check(
     NewName.of(name) is not none,
     "a name has 1 to 100 characters, with no space at either end, and no part that's just . or ..",
   )
+}
 
-  alike = tx.all<Text>(
-    "select name from {access.sources(manager)} where lower(name) = lower({name})"
-  ) + names.alike(name, load(manager, edit tx).map(source => Text(source.name)))
-  if alike.first() is some(saved) and not alike.has(name) {
+fn check_name(manager: Manager, edit tx: Tx, name: Text) {
+  known = load(manager, edit tx).map(source => Text(source.name))
+  if names.find_saved(edit tx, access.sources(manager).read_only(), name, known) is some(saved)
+      and saved != name {
     fail refusals.about(saved, "a source has that name in another case", "name_taken", status: 409)
   }
 }
@@ -81,6 +82,7 @@ fn check_saved_uploads(manager: Manager, edit tx: Tx, source: Text, span: Span) 
 
 fn save_source(manager: Manager, edit tx: Tx, name: WithSlashes, span: Span) {
   check_times(span.from, span.until)
+  check_spelling(name.text)
   check_name(manager, edit tx, name.text)
   tx.execute("""
     insert into {access.sources(manager)} (name, due_from, due_until)

@@ -29,6 +29,16 @@ test "a sauce's recipe can be corrected, but only to one that can be made" {
   })
 }
 
+test "a unit that can't be stored is refused, whatever else is wrong with the item" {
+  with_server(() => {
+    add_items()
+    for name in ["basil", "tomato"] {
+      reply = api.add_item(name, "k\u{0}", Prep { makes: 1, lines: [("kale", 1)] })
+      expect reply.status() == 400 and reply.body == `{"error":"a value is invalid"}`
+    }
+  })
+}
+
 test "an item can be removed only while nothing names it" {
   with_server(() => {
     add_items()

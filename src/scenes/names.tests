@@ -259,6 +259,21 @@ test "an item's or a dish's taken name comes before its recipe, and the reply gi
   })
 }
 
+test "the last item or dish that fits is added, and after that a taken name comes before `full`" {
+  kind = each(Named.item, Named.dish)
+  all_but_one: Sql = """
+    insert into item (name, unit) select n, 'kg' from generate_series(1, 1998) n;
+    insert into dish select n from generate_series(1, 998) n
+    """
+  with_server(inserts: [all_but_one], () => {
+    pizzeria.add_pizza()
+    created(kind.save("last"))
+    expect is_taken(kind.save("LAST"))
+    refused = kind.save("one more")
+    expect refused.status() == 409 and refused.text_at("code") == "full"
+  })
+}
+
 // ## Two names at once
 
 test "of two names that differ only in case and are sent at once, just one is saved" {
@@ -272,6 +287,17 @@ test "of two names that differ only in case and are sent at once, just one is sa
 
     listed = owner().get(kind.path())
     expect pair.count(name => listed.contains(name)) == 1
+  })
+}
+
+test "of two items or dishes that the database takes for one, and are sent at once, one is told so" {
+  (kind, second) = (each(Named.item, Named.dish), each("ham", "HAM"))
+  with_server(() => {
+    pizzeria.add_pizza()
+    pair = ["ham", second]
+    replies = simulate(only: [], () => tasks.map_index(2, at => kind.save(pair[at])))
+    expect replies.count(reply => is_saved(reply)) == 1
+    expect replies.count(reply => is_taken(reply)) == 1
   })
 }
 
