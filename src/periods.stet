@@ -15,8 +15,6 @@ pub data History {
   coverage: Coverage = Coverage {},
 }
 
-pub data Period { flows: Flows = Flows {}, servings: Map<Text, Int> = Map() }
-
 // ## What a period's totals mean
 
 pub spec fn in_lines(lines: [Line], item: Text) -> Int {
@@ -54,10 +52,6 @@ pub spec fn used_by_sales(
   sales.sum(one => if from < one.at <= to { in_servings(one, dishes, item) } else { 0 })
 }
 
-spec fn servings_of(sales: [Served], dish: Text, from: Moment, to: Moment) -> Int {
-  sales.sum(one => if from < one.at <= to and one.dish == dish { one.servings } else { 0 })
-}
-
 spec fn put_in(batches: [Batch], item: Text, from: Moment, to: Moment) -> Int {
   batches.sum(one => if from < one.at <= to { in_lines(one.used, item) } else { 0 })
 }
@@ -72,8 +66,8 @@ spec fn yielded(batches: [Batch], item: Text, from: Moment, to: Moment) -> Int {
   })
 }
 
-spec fn Period.has_totals_of(
-  self,
+spec fn has_totals_of(
+  flows: Flows,
   deliveries: [Delivery],
   batches: [Batch],
   waste: [Waste],
@@ -83,27 +77,15 @@ spec fn Period.has_totals_of(
   to: Moment,
 ) -> Bool {
   every name: Text {
-    units_of(@flows.delivered, name) == delivered(deliveries, name, from, to)
-      and units_of(@flows.batch_inputs, name) == put_in(batches, name, from, to)
-      and units_of(@flows.batch_yields, name) == yielded(batches, name, from, to)
-      and units_of(@flows.wasted, name) == wasted(waste, name, from, to)
-      and units_of(@flows.sold, name) == used_by_sales(sales, dishes, name, from, to)
-      and (@servings.get(name) else 0) == servings_of(sales, name, from, to)
+    units_of(flows.delivered, name) == delivered(deliveries, name, from, to)
+      and units_of(flows.batch_inputs, name) == put_in(batches, name, from, to)
+      and units_of(flows.batch_yields, name) == yielded(batches, name, from, to)
+      and units_of(flows.wasted, name) == wasted(waste, name, from, to)
+      and units_of(flows.sold, name) == used_by_sales(sales, dishes, name, from, to)
   }
 }
 
 // The period takes each record and sale after `from`, up to and including `to`, exactly once.
-pub spec fn History.adds_up_to(
-  self,
-  period: Period,
-  dishes: Menu,
-  from: Moment,
-  to: Moment,
-) -> Bool {
-  period.has_totals_of(@deliveries, @batches, @waste, @sales, dishes, from, to)
-    and period.flows.lacks_sales == @coverage.lacks_any(from, to)
-}
-
 pub spec fn History.flows_are(self, flows: Flows, dishes: Menu, from: Moment, to: Moment) -> Bool {
   flows.lacks_sales == @coverage.lacks_any(from, to) and every item: Text {
     units_of(flows.delivered, item) == delivered(@deliveries, item, from, to)
@@ -213,22 +195,24 @@ fn add_served(edit tally: Tally, dishes: Menu, served: Served) {
   }
 }
 
-// Returns a period for each two times in a row. What's outside all of them is left out.
-pub fn History.split(self, dishes: Menu, count_times: [Moment]) -> List<Period> {
+// Returns the flows of a period for each two times in a row. What's outside all of them is left
+// out.
+pub fn History.split(self, dishes: Menu, count_times: [Moment]) -> List<Flows> {
   require not count_times.is_empty() and count_times.is_sorted()
 
   claim if succeeds { result.size == count_times.size - 1 }
   claim if succeeds {
-    every i, period in result {
-      @adds_up_to(period, dishes, count_times[i], count_times[i + 1])
+    every i, flows in result {
+      @flows_are(flows, dishes, count_times[i], count_times[i + 1])
     }
   }
 
-  var found = List.filled(count_times.size - 1, Period {})
+  var found = List.filled(count_times.size - 1, Flows {})
   for at, delivery in @deliveries {
     invariant found.size == count_times.size - 1
-    invariant every i, period in found {
-      period.has_totals_of(
+    invariant every i, flows in found {
+      has_totals_of(
+        flows,
         @deliveries[..at],
         [],
         [],
@@ -239,14 +223,15 @@ pub fn History.split(self, dishes: Menu, count_times: [Moment]) -> List<Period> 
       )
     }
 
-    edit flows = found[period_of(count_times, delivery.at) else continue].flows
+    edit flows = found[period_of(count_times, delivery.at) else continue]
     add_purchases(edit flows.delivered, delivery.lines)
   }
 
   for at, batch in @batches {
     invariant found.size == count_times.size - 1
-    invariant every i, period in found {
-      period.has_totals_of(
+    invariant every i, flows in found {
+      has_totals_of(
+        flows,
         @deliveries,
         @batches[..at],
         [],
@@ -259,15 +244,16 @@ pub fn History.split(self, dishes: Menu, count_times: [Moment]) -> List<Period> 
 
     // One that followed its recipe holds just what went into it.
     if batch.used.is_empty() { continue }
-    edit flows = found[period_of(count_times, batch.at) else continue].flows
+    edit flows = found[period_of(count_times, batch.at) else continue]
     add_lines(edit flows.batch_inputs, batch.used)
     add(edit flows.batch_yields, batch.item, batch.made)
   }
 
   for at, waste in @waste {
     invariant found.size == count_times.size - 1
-    invariant every i, period in found {
-      period.has_totals_of(
+    invariant every i, flows in found {
+      has_totals_of(
+        flows,
         @deliveries,
         @batches,
         @waste[..at],
@@ -278,14 +264,15 @@ pub fn History.split(self, dishes: Menu, count_times: [Moment]) -> List<Period> 
       )
     }
 
-    edit flows = found[period_of(count_times, waste.at) else continue].flows
+    edit flows = found[period_of(count_times, waste.at) else continue]
     add_lines(edit flows.wasted, waste.lines)
   }
 
   for at, served in @sales {
     invariant found.size == count_times.size - 1
-    invariant every i, period in found {
-      period.has_totals_of(
+    invariant every i, flows in found {
+      has_totals_of(
+        flows,
         @deliveries,
         @batches,
         @waste,
@@ -296,16 +283,16 @@ pub fn History.split(self, dishes: Menu, count_times: [Moment]) -> List<Period> 
       )
     }
 
-    edit period = found[period_of(count_times, served.at) else continue]
-    period.servings.get_or_insert(served.dish, 0) += served.servings
-    add_served(edit period.flows.sold, dishes, served)
+    edit flows = found[period_of(count_times, served.at) else continue]
+    add_served(edit flows.sold, dishes, served)
   }
 
   missing = @coverage.missing(count_times[0], count_times[count_times.size - 1])
   for at in 0..found.size {
     invariant found.size == count_times.size - 1
-    invariant every i, period in found {
-      period.has_totals_of(
+    invariant every i, flows in found {
+      has_totals_of(
+        flows,
         @deliveries,
         @batches,
         @waste,
@@ -317,7 +304,7 @@ pub fn History.split(self, dishes: Menu, count_times: [Moment]) -> List<Period> 
     }
 
     invariant every i in 0..at {
-      found[i].flows.lacks_sales == @coverage.lacks_any(count_times[i], count_times[i + 1])
+      found[i].lacks_sales == @coverage.lacks_any(count_times[i], count_times[i + 1])
     }
 
     (from, to) = (count_times[at], count_times[at + 1])
@@ -329,7 +316,7 @@ pub fn History.split(self, dishes: Menu, count_times: [Moment]) -> List<Period> 
       from,
       to,
     )
-    found[at].flows.lacks_sales = missing.any(stretch => stretch.overlaps(from, to))
+    found[at].lacks_sales = missing.any(stretch => stretch.overlaps(from, to))
   }
 
   found

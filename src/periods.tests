@@ -12,7 +12,7 @@ fn pizza(from: Int, cheese: Quantity) -> Version {
 
 fn sold(recipes: List<Version>, sales: List<Served>) -> Tally {
   dishes: Menu = Map.of_pairs([("pizza", Dish { name: "pizza", recipes })])
-  History { sales }.split(dishes, [hour(0), hour(9)])[0].flows.sold
+  History { sales }.split(dishes, [hour(0), hour(9)])[0].sold
 }
 
 test "what happens at the time of a count belongs to the period that it ends" {

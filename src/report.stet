@@ -132,7 +132,7 @@ fn Basis.new(
   Basis {
     holders: known.holders() catch _ { panic("a recipe with a flaw is never saved") },
     first: known.on_shelves(opening),
-    flows: history.split(dishes, [opening.at, closing.at])[0].flows,
+    flows: history.split(dishes, [opening.at, closing.at])[0],
     last: known.on_shelves(closing),
     paid: prices.between(history.deliveries, opening.at, closing.at),
   }

@@ -1,4 +1,4 @@
-// Finds the servings of each dish that were meant to take some of an ingredient.
+// Sorts each dish's servings by whether they were meant to take some of an ingredient.
 import ./menu { Menu, Served }
 import ./periods
 import ./recipes { Holder }
@@ -8,18 +8,49 @@ type Sold { period: Size, servings: Size, without: [Text] }
 // What was sold by one of a dish's recipes.
 type RecipeSales { dish: Str, sales: List<Sold> }
 
-// `having` has the positions of the recipes that have a line for each item, so that an ingredient
-// needs no look at the others.
-pub type Servings { periods: Int, by_recipe: List<RecipeSales>, having: Map<Text, List<Int>> }
+// What was sold from each count to the next. An ingredient needs a look at just the recipes that
+// have it, since `having` has their positions for each item, and `totals` has each dish's servings.
+pub type DishSales {
+  by_recipe: List<RecipeSales>,
+  having: Map<Text, List<Int>>,
+  totals: Map<Text, List<Int>>,
+}
 
-// There's a period for each two times in a row. What's outside all of them is left out.
-pub fn Servings.new(sales: [Served], on_menu: Menu, count_times: [Moment]) -> Servings {
+spec fn servings_of(sales: [Served], dish: Text, from: Moment, to: Moment) -> Int {
+  sales.sum(one => if from < one.at <= to and one.dish == dish { one.servings } else { 0 })
+}
+
+// Each serving is in its own period, once.
+spec fn are_totals(totals: Map<Text, List<Int>>, sales: [Served], times: [Moment]) -> Bool {
+  every dish, sold in totals {
+    sold.size == times.size - 1
+      and every i, servings in sold { servings == servings_of(sales, dish, times[i], times[i + 1]) }
+  }
+}
+
+// What's outside all of the periods is left out.
+pub fn DishSales.new(sales: [Served], on_menu: Menu, count_times: [Moment]) -> DishSales {
   from sales
+  require not count_times.is_empty() and count_times.is_sorted()
+
+  claim are_totals(result.totals, sales, count_times)
+  claim every served in sales {
+    if count_times[0] < served.at <= count_times[count_times.size - 1] {
+      result.totals.has(served.dish)
+    }
+  }
+
+  var totals = Map<Text, List<Int>>()
+  for dish, _ in on_menu { totals[dish] = List.filled(count_times.size - 1, 0) }
 
   var by_recipe = List<RecipeSales>(), having = Map<Text, List<Int>>()
   var positions = Map<(Text, Moment), Int>()
-  for served in sales {
+  for at, served in sales {
+    invariant are_totals(totals, sales[..at], count_times)
+
     period = periods.period_of(count_times, served.at) else continue
+    totals[served.dish][period] += served.servings
+
     version = on_menu[served.dish].version_at(served.at)
     position: Int = positions.get_or_insert((served.dish, version.from), by_recipe.size)
     if position == by_recipe.size {
@@ -34,12 +65,12 @@ pub fn Servings.new(sales: [Served], on_menu: Menu, count_times: [Moment]) -> Se
     })
   }
 
-  Servings { periods: count_times.size - 1, by_recipe, having }
+  DishSales { by_recipe, having, totals }
 }
 
-// Each dish's servings in each period that kept a line for any of these holders. A dish is left out
-// if it was never sold by a recipe that has one.
-pub fn Servings.taking(self, holders: [Holder]) -> Map<Text, List<Int>> {
+// Each dish's servings that kept a line for any of these holders. A dish is left out if it was
+// never sold by a recipe that has one.
+fn DishSales.taking(self, holders: [Holder]) -> Map<Text, List<Int>> {
   var holding = Map<Int, List<Str>>()
   for holder in holders {
     for position in @having.get(holder.item) else continue {
@@ -50,13 +81,37 @@ pub fn Servings.taking(self, holders: [Holder]) -> Map<Text, List<Int>> {
   var found = Map<Text, List<Int>>()
   for position, items in holding {
     recipe = @by_recipe[position]
-    edit meant = found.get_or_insert_by(recipe.dish, () => List.filled(@periods, 0))
+    edit meant =
+      found.get_or_insert_by(recipe.dish, () => List.filled(@totals[recipe.dish].size, 0))
     for sold in recipe.sales {
       // Most sales leave out too little to need their names compared.
       if sold.without.size < items.size or items.any(item => not sold.without.has(item)) {
         meant[sold.period] += sold.servings
       }
     }
+  }
+
+  found
+}
+
+// Those of a dish's servings that were meant to take an ingredient, or those that weren't.
+pub data Sort {
+  dish: Str,
+  in_recipe: Bool,
+  sold: List<Int>,  // from each count to the next
+}
+
+// The dishes are in the menu's order.
+pub fn DishSales.sorts(self, holders: [Holder]) -> List<Sort> {
+  var taking = @taking(holders), found = List<Sort>()
+  for dish, total in @totals {
+    var rest = copy total
+    if taking.swap_remove(dish) is some(meant) {
+      for at, servings in meant { rest[at] -= servings }
+      found.push(Sort { dish, in_recipe: true, sold: meant })
+    }
+
+    found.push(Sort { dish, in_recipe: false, sold: rest })
   }
 
   found

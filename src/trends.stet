@@ -5,7 +5,7 @@ import ./catalog { Stocked }
 import ./menu { Menu }
 import ./periods { History }
 import ./recipes { Holder }
-import ./servings { Servings }
+import ./servings { DishSales, Sort }
 import ./usage { Flows, Tally, TooLarge, held, is_counted }
 
 pub type Ratio = Decimal(3)
@@ -59,22 +59,12 @@ fn plain_correlation(servings: [Amount], gaps: [Amount]) -> F64? {
 
 fn ratio(value: F64) -> Ratio { Ratio.from_float(value, :half_even) else fail TooLarge {} }
 
-// `sold` has the servings from each count to the next.
-type DishSales { name: Text, sold: List<Int> }
-
-// A dish is judged as two: its servings that were meant to take the ingredient, and the rest.
-fn DishSales.sorts(self, taking: read List<Int>?) -> List<(Bool, List<Int>)> {
-  meant = taking else return [(false, @sold)]
-  [(true, meant), (false, List.filled_by(@sold.size, at => @sold[at] - meant[at]))]
-}
-
-// A run of counts, with the flows from each to the next.
+// A run of counts, with the flows and the sales from each to the next.
 pub type Timeline {
   times: List<Moment>,
   shelves: List<Tally>,
   flows: List<Flows>,
-  dishes: List<DishSales>,
-  servings: Servings,
+  sales: DishSales,
 }
 
 pub fn Timeline.new(history: History, on_menu: Menu, take shelves: List<Tally>) -> Timeline {
@@ -93,17 +83,9 @@ pub fn Timeline.new(history: History, on_menu: Menu, take shelves: List<Tally>) 
   }
 
   times = history.counts.map(count => count.at)
-  split = history.split(on_menu, times)
-
-  dishes = on_menu.map((name, _) => {
-    DishSales { name, sold: split.map(period => period.servings.get(name) else 0) }
-  })
-
-  var flows = List<Flows>()
-  for period in take split { flows.push(period.flows) }
-
-  servings = Servings(history.sales, on_menu, times)
-  Timeline { times, shelves, flows, dishes, servings }
+  flows = history.split(on_menu, times)
+  sales = DishSales(history.sales, on_menu, times)
+  Timeline { times, shelves, flows, sales }
 }
 
 // From one count that knows an ingredient's stock to the next that does.
@@ -210,25 +192,23 @@ pub fn Timeline.trend(self, holders: [Holder], stocked: Stocked) -> Trend {
   gap_swings = swings(gaps, lengths)
     else return Trend { periods: spans.size, dishes: List<Suspect>() }
 
-  taking = @servings.taking(holders)
   var found = List<Suspect>()
-  for dish in @dishes {
-    for (in_recipe, sold) in dish.sorts(taking.get(dish.name)) {
-      servings = spans.map(span => Amount(sold[span.first..span.last].sum()))
-      Fit { correlation, slope } = fit(swings(servings, lengths) else continue, gap_swings)
-      if correlation < min_correlation(in_recipe) { continue }
+  for sort in @sales.sorts(holders) {
+    Sort { dish, in_recipe, sold } = sort
+    servings = spans.map(span => Amount(sold[span.first..span.last].sum()))
+    Fit { correlation, slope } = fit(swings(servings, lengths) else continue, gap_swings)
+    if correlation < min_correlation(in_recipe) { continue }
 
-      // A period that's long only because the restaurant was shut makes both look low for its
-      // length.
-      if (plain_correlation(servings, gaps) else continue) < min_correlation(in_recipe) { continue }
+    // A period that's long only because the restaurant was shut makes both look low for its
+    // length.
+    if (plain_correlation(servings, gaps) else continue) < min_correlation(in_recipe) { continue }
 
-      found.push(Suspect {
-        dish: dish.name,
-        in_recipe,
-        correlation: ratio(correlation),
-        gap_per_serving: ratio(slope),
-      })
-    }
+    found.push(Suspect {
+      dish,
+      in_recipe,
+      correlation: ratio(correlation),
+      gap_per_serving: ratio(slope),
+    })
   }
 
   found.sort_by(suspect => -suspect.correlation)
