@@ -29,35 +29,7 @@ fn min_correlation(in_recipe: Bool) -> F64 {
   if in_recipe { 0.5 } else { 0.8 }
 }
 
-// How far each period's figure is from what a steady rate would give. Without this, everything
-// would rise and fall together, since a longer period has more of both sales and gaps.
-// Returns none if no figure is a thousandth off, as rounding alone could explain that.
-fn swings(figures: [Amount], lengths: [F64]) -> List<F64>? {
-  rate = F64(figures.sum(figure => figure.units)) / lengths.sum()
-  found = List.filled_by(figures.size, at => F64(figures[at].units) - rate * lengths[at])
-  if found.any(swing => swing.abs() >= 1.0) { found } else { none }
-}
-
-data Fit { correlation: F64, slope: F64 }
-
-fn fit(sales: [F64], gaps: [F64]) -> Fit {
-  var together = 0.0, of_sales = 0.0, of_gaps = 0.0
-  for at, sold in sales {
-    together += sold * gaps[at]
-    of_sales += sold * sold
-    of_gaps += gaps[at] * gaps[at]
-  }
-
-  Fit { correlation: together / (of_sales * of_gaps).sqrt(), slope: together / of_sales }
-}
-
-// The correlation of the figures as they stand, whatever the periods' lengths.
-fn plain_correlation(servings: [Amount], gaps: [Amount]) -> F64? {
-  alike = List.filled(gaps.size, 1.0)
-  fit(try swings(servings, alike), try swings(gaps, alike)).correlation
-}
-
-fn ratio(value: F64) -> Ratio { Ratio.from_float(value, :half_even) else fail TooLarge {} }
+// ## Finding an ingredient's periods
 
 // A run of counts, with the flows and the sales from each to the next.
 pub type Timeline {
@@ -88,8 +60,9 @@ pub fn Timeline.new(history: History, on_menu: Menu, take shelves: List<Tally>) 
   Timeline { times, shelves, flows, sales }
 }
 
-// From one count that knows an ingredient's stock to the next that does.
-data Span { first: Int, last: Int, gap: Amount }
+// A trend's period runs from one count that knows the ingredient's stock to the next that does.
+// `first` and `last` are their positions in the timeline.
+data Period { first: Int, last: Int, gap: Amount }
 
 // How much the stock should have grown from the first count to this one.
 spec fn Timeline.growth(self, holders: [Holder], count: Int) -> Int {
@@ -118,22 +91,23 @@ spec fn Timeline.is_period(
     and every i in first..last { not @flows[i].lacks_sales }
 }
 
-spec fn Timeline.is_span(self, holders: [Holder], stocked: Stocked, span: Span) -> Bool {
-  @is_period(holders, stocked, span.first, span.last)
+// It's such a period, and has the gap between its counts.
+spec fn Timeline.has_its_gap(self, holders: [Holder], stocked: Stocked, period: Period) -> Bool {
+  @is_period(holders, stocked, period.first, period.last)
     and usage.is_nearest(
-      span.gap,
-      held(holders, @shelves[span.first])
-        - held(holders, @shelves[span.last])
-        + @growth(holders, span.last)
-        - @growth(holders, span.first),
+      period.gap,
+      held(holders, @shelves[period.first])
+        - held(holders, @shelves[period.last])
+        + @growth(holders, period.last)
+        - @growth(holders, period.first),
     )
 }
 
 // A count that leaves the ingredient unknown is passed over, so its two periods become one. A
 // period is left out if it lacks any sales, or goes outside the times that it was stocked.
-fn Timeline.spans(self, holders: [Holder], stocked: Stocked) -> List<Span> {
+fn Timeline.periods(self, holders: [Holder], stocked: Stocked) -> List<Period> {
   claim if succeeds {
-    every span in result { @is_span(holders, stocked, span) }
+    every period in result { @has_its_gap(holders, stocked, period) }
   }
 
   claim if succeeds {
@@ -143,20 +117,20 @@ fn Timeline.spans(self, holders: [Holder], stocked: Stocked) -> List<Span> {
   claim if succeeds {
     every first: Int, last: Int {
       if @is_period(holders, stocked, first, last) {
-        any span in result { span.first == first and span.last == last }
+        any period in result { period.first == first and period.last == last }
       }
     }
   }
 
-  var found = List<Span>(), last_known: Int? = none, expected: i128 = 0
+  var found = List<Period>(), last_known: Int? = none, expected: i128 = 0
   for at, shelves in @shelves {
-    invariant every span in found { @is_span(holders, stocked, span) }
+    invariant every period in found { @has_its_gap(holders, stocked, period) }
     invariant every i in 1..found.size { found[i].first >= found[i - 1].last }
-    invariant if found.last() is some(span) { last_known is some(known) and known >= span.last }
+    invariant if found.last() is some(period) { last_known is some(known) and known >= period.last }
     invariant every i in (last_known else -1) + 1..at { not is_counted(holders, @shelves[i]) }
     invariant every first: Int, last: Int {
       if last < at and @is_period(holders, stocked, first, last) {
-        any span in found { span.first == first and span.last == last }
+        any period in found { period.first == first and period.last == last }
       }
     }
 
@@ -172,7 +146,7 @@ fn Timeline.spans(self, holders: [Holder], stocked: Stocked) -> List<Span> {
     if last_known is some(first)
         and stocked.covers_all(@times[first], @times[at])
         and not @flows[first..at].any(flows => flows.lacks_sales) {
-      found.push(Span { first, last: at, gap: usage.rounded(expected - counted) })
+      found.push(Period { first, last: at, gap: usage.rounded(expected - counted) })
     }
 
     last_known = at
@@ -182,40 +156,82 @@ fn Timeline.spans(self, holders: [Holder], stocked: Stocked) -> List<Span> {
   found
 }
 
+// ## Fitting sales to gaps
+
+// How far each period's figure is from what a steady rate would give. Without this, everything
+// would rise and fall together, since a longer period has more of both sales and gaps.
+// Returns none if no figure is a thousandth off, as rounding alone could explain that.
+fn swings(figures: [Amount], lengths: [F64]) -> List<F64>? {
+  rate = F64(figures.sum(figure => figure.units)) / lengths.sum()
+  found = List.filled_by(figures.size, at => F64(figures[at].units) - rate * lengths[at])
+  if found.any(swing => swing.abs() >= 1.0) { found } else { none }
+}
+
+data Fit { correlation: F64, slope: F64 }
+
+fn fit(sales: [F64], gaps: [F64]) -> Fit {
+  var together = 0.0, of_sales = 0.0, of_gaps = 0.0
+  for at, sold in sales {
+    together += sold * gaps[at]
+    of_sales += sold * sold
+    of_gaps += gaps[at] * gaps[at]
+  }
+
+  Fit { correlation: together / (of_sales * of_gaps).sqrt(), slope: together / of_sales }
+}
+
+// The correlation of the figures as they stand, whatever the periods' lengths.
+fn plain_correlation(servings: [Amount], gaps: [Amount]) -> F64? {
+  alike = List.filled(gaps.size, 1.0)
+  fit(try swings(servings, alike), try swings(gaps, alike)).correlation
+}
+
+fn ratio(value: F64) -> Ratio { Ratio.from_float(value, :half_even) else fail TooLarge {} }
+
+// An ingredient's gap in each period, which every dish is compared with.
+type Gaps { amounts: List<Amount>, lengths: List<F64>, swings: List<F64> }
+
+// Returns none if the gap grows at a steady rate, which no dish can explain.
+fn Timeline.gaps(self, periods: [Period]) -> Gaps? {
+  amounts = periods.map(period => period.gap)
+  lengths = periods.map(period => (@times[period.last] - @times[period.first]).float_seconds())
+  found = try swings(amounts, lengths)
+  Gaps { amounts, lengths, swings: found }
+}
+
+// Returns none unless these servings rise and fall with the gaps closely enough to be named.
+fn Gaps.suspect(self, sort: Sort, periods: [Period]) -> Suspect? {
+  servings = periods.map(period => Amount(sort.sold[period.first..period.last].sum()))
+  Fit { correlation, slope } = fit(try swings(servings, @lengths), @swings)
+  if correlation < min_correlation(sort.in_recipe) { return none }
+
+  // A period that's long only because the restaurant was shut makes both look low for its length.
+  if (try plain_correlation(servings, @amounts)) < min_correlation(sort.in_recipe) { return none }
+
+  Suspect {
+    dish: sort.dish,
+    in_recipe: sort.in_recipe,
+    correlation: ratio(correlation),
+    gap_per_serving: ratio(slope),
+  }
+}
+
+// ## The trend
+
+// The closest matches of each sort, with those that were meant to have the ingredient first.
+fn rank(take suspects: List<Suspect>) -> List<Suspect> {
+  suspects.sort_by(suspect => -suspect.correlation)
+  meant = suspects.filter(suspect => suspect.in_recipe)
+  others = suspects.filter(suspect => not suspect.in_recipe)
+  meant.first_items(max_suspects) + others.first_items(max_suspects)
+}
+
 // `stocked` is the raw ingredient's own span, whatever its sauces' are.
 pub fn Timeline.trend(self, holders: [Holder], stocked: Stocked) -> Trend {
-  spans = @spans(holders, stocked)
-  if spans.size < min_periods { return Trend { periods: spans.size, dishes: none } }
+  periods = @periods(holders, stocked)
+  if periods.size < min_periods { return Trend { periods: periods.size, dishes: none } }
 
-  lengths = spans.map(span => (@times[span.last] - @times[span.first]).float_seconds())
-  gaps = spans.map(span => span.gap)
-  gap_swings = swings(gaps, lengths)
-    else return Trend { periods: spans.size, dishes: List<Suspect>() }
-
-  var found = List<Suspect>()
-  for sort in @sales.sorts(holders) {
-    Sort { dish, in_recipe, sold } = sort
-    servings = spans.map(span => Amount(sold[span.first..span.last].sum()))
-    Fit { correlation, slope } = fit(swings(servings, lengths) else continue, gap_swings)
-    if correlation < min_correlation(in_recipe) { continue }
-
-    // A period that's long only because the restaurant was shut makes both look low for its
-    // length.
-    if (plain_correlation(servings, gaps) else continue) < min_correlation(in_recipe) { continue }
-
-    found.push(Suspect {
-      dish,
-      in_recipe,
-      correlation: ratio(correlation),
-      gap_per_serving: ratio(slope),
-    })
-  }
-
-  found.sort_by(suspect => -suspect.correlation)
-  meant = found.filter(suspect => suspect.in_recipe)
-  others = found.filter(suspect => not suspect.in_recipe)
-  Trend {
-    periods: spans.size,
-    dishes: meant.first_items(max_suspects) + others.first_items(max_suspects),
-  }
+  gaps = @gaps(periods) else return Trend { periods: periods.size, dishes: List<Suspect>() }
+  suspects = @sales.sorts(holders).filter_map(sort => gaps.suspect(sort, periods))
+  Trend { periods: periods.size, dishes: rank(suspects) }
 }

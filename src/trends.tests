@@ -1,11 +1,11 @@
 import ./amounts { Line }
-import ./coverage { Source }
+import ./coverage { Source, Stretch }
 import ./journal { Count }
 import ./menu { Dish, Served, Version }
 import ./recipes { whole }
 
-// Pizza and toast take a unit of cheese each, and soup takes none.
-data Stretch {
+// From one count to the next. Pizza and toast take a unit of cheese each, and soup takes none.
+data Interval {
   days: Int = 7,
   pizza: Size,
   toast: Size = 0,
@@ -22,30 +22,30 @@ fn dish(name: Str, item: Str) -> (Text, Dish) {
   )
 }
 
-fn cheese_trend(stretches: [Stretch]) -> Trend {
+fn cheese_trend(intervals: [Interval]) -> Trend {
   var at = Moment.epoch()
-  var cheese = stretches.sum(stretch => stretch.pizza + stretch.toast + stretch.lost)
+  var cheese = intervals.sum(interval => interval.pizza + interval.toast + interval.lost)
   var history = History { counts: [Count { at, lines: [] }] }
   var shelves: List<Tally> = [Map.of_pairs([("cheese", Amount(cheese))])]
   history.coverage.sources.push(Source { name: "till", from: at })
-  for stretch in stretches {
+  for interval in intervals {
     from = at
-    at += 24h * stretch.days
-    if stretch.is_uploaded {
-      history.coverage.uploaded.push(coverage.Stretch { source: "till", from, to: at })
+    at += 24h * interval.days
+    if interval.is_uploaded {
+      history.coverage.uploaded.push(Stretch { source: "till", from, to: at })
     }
 
     for (name, servings) in [
-      ("pizza", stretch.pizza),
-      ("toast", stretch.toast),
-      ("soup", stretch.soup),
+      ("pizza", interval.pizza),
+      ("toast", interval.toast),
+      ("soup", interval.soup),
     ] {
-      if stretch.is_uploaded { history.sales.push(Served { at, dish: name, servings }) }
+      if interval.is_uploaded { history.sales.push(Served { at, dish: name, servings }) }
     }
 
-    cheese -= stretch.pizza + stretch.toast + stretch.lost
+    cheese -= interval.pizza + interval.toast + interval.lost
     var counted = Tally()
-    if stretch.is_counted { counted["cheese"] = Amount(cheese) }
+    if interval.is_counted { counted["cheese"] = Amount(cheese) }
     shelves.push(counted)
     history.counts.push(Count { at, lines: [] })
   }
@@ -60,9 +60,9 @@ fn names(trend: Trend) -> Text? {
 
 test "the dish that's overfilled is named, with how much extra it gets" {
   trend = cheese_trend([
-    Stretch { pizza: 10, toast: 50, lost: 25 },
-    Stretch { pizza: 30, toast: 40, lost: 65 },
-    Stretch { pizza: 20, toast: 90, lost: 45 },
+    Interval { pizza: 10, toast: 50, lost: 25 },
+    Interval { pizza: 30, toast: 40, lost: 65 },
+    Interval { pizza: 20, toast: 90, lost: 45 },
   ])
   expect trend == Trend {
     periods: 3,
@@ -71,7 +71,7 @@ test "the dish that's overfilled is named, with how much extra it gets" {
 }
 
 test "with periods of one length, it's the textbook's correlation and slope" {
-  trend = cheese_trend([(1, 2), (2, 4), (3, 5), (4, 4), (5, 5)].map(((pizza, lost)) => Stretch {
+  trend = cheese_trend([(1, 2), (2, 4), (3, 5), (4, 4), (5, 5)].map(((pizza, lost)) => Interval {
     pizza,
     lost,
   }))
@@ -84,7 +84,7 @@ test "a steady daily loss blames no dish, though long periods have more of both"
 ) {
   trend = cheese_trend(weeks.map(((extra_days, busy)) => {
     days = Int(extra_days) + 1
-    Stretch { days, pizza: days * 20 + busy, lost: days * 3 }
+    Interval { days, pizza: days * 20 + busy, lost: days * 3 }
   }))
 
   expect names(trend) == if weeks.size < 3 { none } else { "" }
@@ -92,9 +92,9 @@ test "a steady daily loss blames no dish, though long periods have more of both"
 
 test "a dish whose recipe lacks the ingredient is named after those that have it" {
   trend = cheese_trend([
-    Stretch { pizza: 10, soup: 10, lost: 10 },
-    Stretch { pizza: 30, soup: 20, lost: 20 },
-    Stretch { pizza: 30, soup: 30, lost: 30 },
+    Interval { pizza: 10, soup: 10, lost: 10 },
+    Interval { pizza: 30, soup: 20, lost: 20 },
+    Interval { pizza: 30, soup: 30, lost: 30 },
   ])
   expect names(trend) == "pizza soup"
   expect trend.dishes is some([_, soup]) and not soup.in_recipe and soup.correlation == 1
@@ -102,10 +102,10 @@ test "a dish whose recipe lacks the ingredient is named after those that have it
 
 test "a count that skips the ingredient joins two periods, and isn't an empty shelf" {
   trend = cheese_trend([
-    Stretch { pizza: 10, lost: 20 },
-    Stretch { pizza: 30, lost: 60, is_counted: false },
-    Stretch { pizza: 20, lost: 40 },
-    Stretch { pizza: 50, lost: 100 },
+    Interval { pizza: 10, lost: 20 },
+    Interval { pizza: 30, lost: 60, is_counted: false },
+    Interval { pizza: 20, lost: 40 },
+    Interval { pizza: 50, lost: 100 },
   ])
   expect trend.periods == 3
   expect trend.dishes is some([only]) and only.correlation == 1 and only.gap_per_serving == 2
@@ -113,10 +113,10 @@ test "a count that skips the ingredient joins two periods, and isn't an empty sh
 
 test "a day when the restaurant is shut doesn't pin a steady loss on its dishes" {
   trend = cheese_trend([
-    Stretch { days: 1, pizza: 42, soup: 30, lost: 2 },
-    Stretch { days: 1, pizza: 37, soup: 33, lost: 2 },
-    Stretch { days: 2, pizza: 40, soup: 31, lost: 2 },
-    Stretch { days: 1, pizza: 44, soup: 28, lost: 2 },
+    Interval { days: 1, pizza: 42, soup: 30, lost: 2 },
+    Interval { days: 1, pizza: 37, soup: 33, lost: 2 },
+    Interval { days: 2, pizza: 40, soup: 31, lost: 2 },
+    Interval { days: 1, pizza: 44, soup: 28, lost: 2 },
   ])
   expect names(trend) == ""
 }
@@ -131,12 +131,12 @@ fn together(a: [Int], b: [Int]) -> i128 {
 test "a dish that's named did sell more when the gap was larger, however long the periods" (
   drawn: [(Days, u8, u8); 6],
 ) {
-  stretches = drawn.map(((days, busy, careless)) => {
-    Stretch { days, pizza: 200 + Int(busy), lost: 200 + Int(careless) }
+  intervals = drawn.map(((days, busy, careless)) => {
+    Interval { days, pizza: 200 + Int(busy), lost: 200 + Int(careless) }
   })
 
-  (sold, lost) = (stretches.map(one => Int(one.pizza)), stretches.map(one => one.lost))
-  if names(cheese_trend(stretches)) == "pizza" {
+  (sold, lost) = (intervals.map(one => Int(one.pizza)), intervals.map(one => one.lost))
+  if names(cheese_trend(intervals)) == "pizza" {
     // That's a correlation of 0.5 or more, in whole numbers.
     both = together(sold, lost)
     expect both > 0 and 4 * both * both >= together(sold, sold) * together(lost, lost)
@@ -144,7 +144,7 @@ test "a dish that's named did sell more when the gap was larger, however long th
 }
 
 test "a dish that's sold only now and then is named, if the gap comes just when it is" {
-  trend = cheese_trend([0, 1, 0, 0, 1, 1].map(pizza => Stretch { pizza, lost: 4 * pizza }))
+  trend = cheese_trend([0, 1, 0, 0, 1, 1].map(pizza => Interval { pizza, lost: 4 * pizza }))
   expect names(trend) == "pizza"
 }
 
@@ -155,16 +155,16 @@ test "a dish that makes all of a gap is named with its excess, however few or ma
   excess: u8,
 ) {
   (usual, each_serving) = (each(0, 1_000), 1 + Int(excess))
-  stretches = drawn.map(((days, more)) => {
-    Stretch { days, pizza: usual + more, lost: (usual + more) * each_serving }
+  intervals = drawn.map(((days, more)) => {
+    Interval { days, pizza: usual + more, lost: (usual + more) * each_serving }
   })
 
   // Sales that are the same in each period, or on each day, can't be told from a steady loss.
-  first = stretches[0]
-  is_steady = stretches.all(one => one.pizza == first.pizza)
-    or stretches.all(one => one.pizza * first.days == first.pizza * one.days)
+  first = intervals[0]
+  is_steady = intervals.all(one => one.pizza == first.pizza)
+    or intervals.all(one => one.pizza * first.days == first.pizza * one.days)
 
-  found = cheese_trend(stretches).dishes
+  found = cheese_trend(intervals).dishes
   if is_steady {
     expect found is some([])
   } else {
@@ -178,21 +178,21 @@ test "a dish that makes all of a gap is named with its excess, however few or ma
 test "a period whose sales are missing changes nothing in a trend, however long it is" (
   drawn: [(Days, u8, u8, u8, Bool); 7],
 ) {
-  stretches = drawn.map(((days, pizza, toast, careless, is_uploaded)) => {
-    Stretch { days, pizza, toast, lost: Int(pizza) + careless, is_uploaded }
+  intervals = drawn.map(((days, pizza, toast, careless, is_uploaded)) => {
+    Interval { days, pizza, toast, lost: Int(pizza) + careless, is_uploaded }
   })
 
-  expect cheese_trend(stretches) == cheese_trend(stretches.filter(one => one.is_uploaded))
+  expect cheese_trend(intervals) == cheese_trend(intervals.filter(one => one.is_uploaded))
 }
 
 test "periods that a count has joined are left out together, if either lacks sales" {
   is_first_uploaded = each(false, true)
   trend = cheese_trend([
-    Stretch { pizza: 10, lost: 20 },
-    Stretch { pizza: 30, lost: 5, is_counted: false, is_uploaded: is_first_uploaded },
-    Stretch { pizza: 20, lost: 900, is_uploaded: not is_first_uploaded },
-    Stretch { pizza: 50, lost: 100 },
-    Stretch { pizza: 40, lost: 80 },
+    Interval { pizza: 10, lost: 20 },
+    Interval { pizza: 30, lost: 5, is_counted: false, is_uploaded: is_first_uploaded },
+    Interval { pizza: 20, lost: 900, is_uploaded: not is_first_uploaded },
+    Interval { pizza: 50, lost: 100 },
+    Interval { pizza: 40, lost: 80 },
   ])
   expect trend.periods == 3
   expect trend.dishes is some([only]) and only.correlation == 1 and only.gap_per_serving == 2
