@@ -46,23 +46,59 @@ fn load_names(edit tx: Tx) -> List<Text> {
   tx.all<Text>("select name from {access.dishes()} order by name")
 }
 
-// Has every dish, but only the recipes that these dishes had at these times, so it mustn't be asked
-// about any other. All of the recipes together may be far too many to hold.
-pub fn load_at(edit tx: Tx, wanted: Set<(Text, Moment)>) -> Menu {
-  dishes = load_names(edit tx)
-  known = Set.of(dishes)
-  asked = wanted.keys().filter(((dish, _)) => known.has(dish))
-  menu_of(dishes, tx.all<DishLine>("""
+// This is the one statement that finds a dish's recipe at a time. It takes rows that have a `dish`
+// and an `at`, and adds that recipe's start to their columns, as `recipe_from`.
+fn with_recipes<T: sql.Named, R: Row + record of Row>(sold: sql.Rows<T>) -> sql.Rows<R> {
+  """
+    select sold.*,
+      (select max(version.starts_at) from {access.dish_lines()} version
+        where version.dish = sold.dish and version.starts_at <= sold.at) as recipe_from
+    from {sold} sold
+    """
+}
+
+pub data SaleWithRecipe is Row {
+  at: Moment,
+  dish: Text,
+  servings: Size,
+  omitted: json.AsText<List<Text>>,
+  recipe_from: Moment?,
+}
+
+pub fn sales_with_recipes(sales: sql.Rows<access.Sales>) -> sql.Rows<SaleWithRecipe> {
+  with_recipes(sales)
+}
+
+data DishAt is Row { dish: Text, at: Moment }
+data RecipeStart is Row { dish: Text, recipe_from: Moment? }
+
+fn load_lines(edit tx: Tx, starts: sql.Rows<RecipeStart>) -> List<DishLine> {
+  tx.all<DishLine>("""
     select line.*
-    from (
-      select distinct dish,
-        (select max(version.starts_at) from {access.dish_lines()} version
-          where version.dish = asked.dish and version.starts_at <= asked.at) as starts_at
-      from unnest({asked.map(one => one.0)}::text[], {asked.map(one => one.1)}::timestamptz[])
-        asked (dish, at)) used
-    join {access.dish_lines()} line on line.dish = used.dish and line.starts_at = used.starts_at
+    from (select distinct dish, recipe_from from {starts} start) used
+    join {access.dish_lines()} line on line.dish = used.dish and line.starts_at = used.recipe_from
     order by line.dish, line.starts_at, line.item
-    """))
+    """)
+}
+
+// Has every dish, but only the recipes that start at these times, so it mustn't be asked about any
+// other. All of the recipes together may be far too many to hold.
+pub fn load_starting(edit tx: Tx, starts: Set<(Text, Moment)>) -> Menu {
+  (dishes, times) = (starts.map(one => one.0), starts.map(one => one.1))
+  rows: sql.Rows<RecipeStart> =
+    "select * from unnest({dishes}::text[], {times}::timestamptz[]) given (dish, recipe_from)"
+  menu_of(load_names(edit tx), load_lines(edit tx, rows))
+}
+
+// The same, for the recipes that these dishes had at these times.
+pub fn load_in_force(edit tx: Tx, wanted: Set<(Text, Moment)>) -> Menu {
+  all = load_names(edit tx)
+  known = Set.of(all)
+  asked = wanted.keys().filter(((dish, _)) => known.has(dish))
+  (dishes, times) = (asked.map(one => one.0), asked.map(one => one.1))
+  rows: sql.Rows<DishAt> =
+    "select * from unnest({dishes}::text[], {times}::timestamptz[]) given (dish, at)"
+  menu_of(all, load_lines(edit tx, with_recipes(rows)))
 }
 
 // Replaces the dish's recipe that starts at the very same time, if it has one, and returns how many

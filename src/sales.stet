@@ -10,7 +10,7 @@ import server/verbs { Verbs }
 import ./access { Manager }
 import ./amounts { Name }
 import ./coverage { Stretch }
-import ./dishes
+import ./dishes { SaleWithRecipe }
 import ./menu { Dish, Menu, Served }
 import ./names
 import ./refusals
@@ -147,7 +147,7 @@ fn save_upload(manager: Manager, edit tx: Tx, upload: Name, body: Upload) {
     if sale.without.is_empty() { none } else { (Text(sale.dish), sale.at) }
   })
 
-  known = dishes.load_at(edit tx, Set.of(omitting))
+  known = dishes.load_in_force(edit tx, Set.of(omitting))
   rows = body.sales.flat_map(sale => sale.served(known, now)).map(served => {
     SaleRow {
       upload,
@@ -207,14 +207,6 @@ fn remove_upload(manager: Manager, edit tx: Tx, upload: Name) {
   tx.must_change("delete from {access.uploads(manager)} where name = {upload}")
 }
 
-data SaleTotal is Row {
-  at: Moment,
-  dish: Text,
-  servings: Size,
-  omitted: json.AsText<List<Text>>,
-  recipe_from: Moment?,
-}
-
 // Loads the sales between the counts at these times, which are in order, and the recipes that they
 // use. Like sales are added up if no count or change of recipe comes between them, and take the
 // time of the first.
@@ -222,11 +214,9 @@ pub fn load(manager: Manager, edit tx: Tx, count_times: [Moment]) -> (List<Serve
   (from, to) = (count_times[0], count_times[count_times.size - 1])
 
   // A bucket includes its start, and a period its end, hence the microsecond.
-  totals = tx.all<SaleTotal>("""
-    select min(at) as at, dish, sum(servings) as servings, omitted,
-      (select max(line.starts_at) from {access.dish_lines()} line
-        where line.dish = sale.dish and line.starts_at <= sale.at) as recipe_from
-    from {access.sales(manager)}
+  totals = tx.all<SaleWithRecipe>("""
+    select min(at) as at, dish, sum(servings) as servings, omitted, recipe_from
+    from {dishes.sales_with_recipes(access.sales(manager).read_only())} sale
     where at > {from} and at <= {to}
     group by dish, omitted,
       width_bucket(at - interval '1 microsecond', {count_times}::timestamptz[]), recipe_from
@@ -246,5 +236,5 @@ pub fn load(manager: Manager, edit tx: Tx, count_times: [Moment]) -> (List<Serve
     without: total.omitted.value,
   })
 
-  (sales, dishes.load_at(edit tx, used))
+  (sales, dishes.load_starting(edit tx, used))
 }

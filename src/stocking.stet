@@ -4,6 +4,7 @@ import sql
 import server/db { Tx }
 import ./access { Manager }
 import ./catalog { Catalog, Sighting }
+import ./dishes
 import ./items
 import ./refusals
 
@@ -33,12 +34,10 @@ fn in_sales(edit tx: Tx, sales: sql.Rows<access.Sales>) -> List<Sighting> {
   tx.all<Sighting>("""
     select line.item, min(sold.first) as first, max(sold.last) as last
     from (
-      select dish, omitted, min(at) as first, max(at) as last,
-        (select max(version.starts_at) from {access.dish_lines()} version
-          where version.dish = sale.dish and version.starts_at <= sale.at) as starts_at
-      from {sales}
-      group by dish, omitted, starts_at) sold
-    join {access.dish_lines()} line on line.dish = sold.dish and line.starts_at = sold.starts_at
+      select dish, omitted, recipe_from, min(at) as first, max(at) as last
+      from {dishes.sales_with_recipes(sales)} sale
+      group by dish, omitted, recipe_from) sold
+    join {access.dish_lines()} line on line.dish = sold.dish and line.starts_at = sold.recipe_from
     where not sold.omitted @> to_jsonb(line.item)
     group by line.item order by line.item
     """)
