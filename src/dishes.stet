@@ -9,7 +9,7 @@ import server/verbs { Verbs }
 import ./access { Cook, Manager }
 import ./amounts { Line, NewName }
 import ./items
-import ./menu { Dish, Menu, Version }
+import ./menu { UsedRecipes, Version }
 import ./names
 import ./stocking
 
@@ -28,10 +28,10 @@ const max_page_lines = 100_000
 data DishLine is Row { dish: Text, starts_at: Moment, line: Line }
 
 // The lines are in order of dish and then of time.
-fn menu_of(dishes: [Text], lines: [DishLine]) -> Menu {
-  var found: Menu = Map.of(dishes, name => (name, Dish { name, recipes: [] }))
+fn by_dish(lines: [DishLine]) -> Map<Text, List<Version>> {
+  var found = Map<Text, List<Version>>()
   for saved in lines {
-    edit versions = found[saved.dish].recipes
+    edit versions = found.get_or_insert(saved.dish, [])
     if versions.last()?.from != saved.starts_at {
       versions.push(Version { from: saved.starts_at, lines: [] })
     }
@@ -42,9 +42,11 @@ fn menu_of(dishes: [Text], lines: [DishLine]) -> Menu {
   found
 }
 
-fn load_names(edit tx: Tx) -> List<Text> {
+pub fn load_names(edit tx: Tx) -> List<Text> {
   tx.all<Text>("select name from {access.dishes()} order by name")
 }
+
+// ## The recipes that sales use
 
 // This is the one statement that finds a dish's recipe at a time. It takes rows that have a `dish`
 // and an `at`, and adds that recipe's start to their columns, as `recipe_from`.
@@ -72,50 +74,38 @@ pub fn sales_with_recipes(sales: sql.Rows<access.Sales>) -> sql.Rows<SaleWithRec
 data DishAt is Row { dish: Text, at: Moment }
 data RecipeStart is Row { dish: Text, recipe_from: Moment? }
 
-fn load_lines(edit tx: Tx, starts: sql.Rows<RecipeStart>) -> List<DishLine> {
-  tx.all<DishLine>("""
+fn load_used(edit tx: Tx, starts: sql.Rows<RecipeStart>) -> UsedRecipes {
+  lines = tx.all<DishLine>("""
     select line.*
     from (select distinct dish, recipe_from from {starts} start) used
     join {access.dish_lines()} line on line.dish = used.dish and line.starts_at = used.recipe_from
     order by line.dish, line.starts_at, line.item
     """)
+  UsedRecipes { by_dish: by_dish(lines) }
 }
 
-// Has every dish, but only the recipes that start at these times, so it mustn't be asked about any
-// other. All of the recipes together may be far too many to hold.
-pub fn load_starting(edit tx: Tx, starts: Set<(Text, Moment)>) -> Menu {
+// The recipes of these dishes that start at these very times.
+pub fn load_starting(edit tx: Tx, starts: Set<(Text, Moment)>) -> UsedRecipes {
   (dishes, times) = (starts.map(one => one.0), starts.map(one => one.1))
-  rows: sql.Rows<RecipeStart> =
-    "select * from unnest({dishes}::text[], {times}::timestamptz[]) given (dish, recipe_from)"
-  menu_of(load_names(edit tx), load_lines(edit tx, rows))
+  load_used(
+    edit tx,
+    "select * from unnest({dishes}::text[], {times}::timestamptz[]) given (dish, recipe_from)",
+  )
 }
 
-// The same, for the recipes that these dishes had at these times.
-pub fn load_in_force(edit tx: Tx, wanted: Set<(Text, Moment)>) -> Menu {
-  all = load_names(edit tx)
-  known = Set.of(all)
-  asked = wanted.keys().filter(((dish, _)) => known.has(dish))
-  (dishes, times) = (asked.map(one => one.0), asked.map(one => one.1))
+// The recipes that these dishes had at these times.
+pub fn load_in_force(edit tx: Tx, sold: Set<(Text, Moment)>) -> UsedRecipes {
+  (dishes, times) = (sold.map(one => one.0), sold.map(one => one.1))
   rows: sql.Rows<DishAt> =
     "select * from unnest({dishes}::text[], {times}::timestamptz[]) given (dish, at)"
-  menu_of(all, load_lines(edit tx, with_recipes(rows)))
+  load_used(edit tx, with_recipes(rows))
 }
 
-// Replaces the dish's recipe that starts at the very same time, if it has one, and returns how many
-// lines that had.
-fn save_version(manager: Manager, edit tx: Tx, dish: Str, version: Version) -> Int {
-  items.check_recipe_lines(items.load(edit tx), version.lines)
-  lines = access.editable_dish_lines(manager)
-  replaced =
-    tx.execute_and_count("delete from {lines} where dish = {dish} and starts_at = {version.from}")
-  _ = tx.insert_all(lines, version.lines.map(line => DishLine {
-    dish,
-    starts_at: version.from,
-    line,
-  }))
+// ## Listing the menu
 
-  replaced
-}
+// It has all of its recipes, in order of time. The first dates from 1970, so every sale has one.
+pub data Dish { name: Text, recipes: List<Version> }
+pub Dish is Json
 
 pub data DishPage is Json { dishes: List<Dish>, next: Text? }
 
@@ -132,17 +122,38 @@ pub fn load_page(edit tx: Tx, after: Text?, max_lines: Int) -> DishPage {
   fitting = rest.find_where(dish => dish.name == cut_short) else rest.size
 
   page = tx.page<DishName>(rows, "name", PageRequest { after, limit: max(fitting, 1) })
-  dishes = page.items.map(dish => dish.name)
+  wanted = page.items.map(dish => dish.name)
   found = tx.all<DishLine>(
-    "select * from {lines} where dish = any({dishes}) order by dish, starts_at, item"
+    "select * from {lines} where dish = any({wanted}) order by dish, starts_at, item"
   )
-  DishPage { dishes: menu_of(dishes, found).values(), next: page.next }
+
+  var dishes = List<Dish>()
+  for name, recipes in take by_dish(found) { dishes.push(Dish { name, recipes }) }
+  DishPage { dishes, next: page.next }
 }
 
 data Paging is http.Query { after: Text? = none }
 
 fn list_dishes(_: Cook, edit tx: Tx, paging: Paging) -> DishPage {
   load_page(edit tx, paging.after, max_page_lines)
+}
+
+// ## Changing it
+
+// Replaces the dish's recipe that starts at the very same time, if it has one, and returns how many
+// lines that had.
+fn save_version(manager: Manager, edit tx: Tx, dish: Str, version: Version) -> Int {
+  items.check_recipe_lines(items.load(edit tx), version.lines)
+  lines = access.editable_dish_lines(manager)
+  replaced =
+    tx.execute_and_count("delete from {lines} where dish = {dish} and starts_at = {version.from}")
+  _ = tx.insert_all(lines, version.lines.map(line => DishLine {
+    dish,
+    starts_at: version.from,
+    line,
+  }))
+
+  replaced
 }
 
 data NewDish is Json { name: NewName, lines: List<Line> }

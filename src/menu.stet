@@ -6,36 +6,30 @@ import ./amounts { Line }
 pub data Version { from: Moment, lines: List<Line> }
 pub Version is Json
 
-// The recipes are in order of time. The first that's saved dates from before any time that's
-// accepted, but a request loads only those that it needs.
-pub data Dish { name: Text, recipes: List<Version> }
-pub Dish is Json
+// Servings of one dish, all with the same lines of its recipe left out.
+pub data Served { at: Moment, dish: Text, servings: Size, without: List<Text> = [] }
 
-pub type Menu = Map<Text, Dish>
+// The recipes that some sales use, since the whole menu's may be far too many to hold. Ask only
+// about those sales: for another dish or time, the right recipe may not be here. The dishes are in
+// order of name, and each one's recipes in order of time.
+pub data UsedRecipes { by_dish: Map<Text, List<Version>> = Map() }
 
-pub spec fn Dish.recipe_at(self, at: Moment) -> [Line] {
-  current = @recipes.find_last_where(version => version.from <= at) else return []
-  @recipes[current].lines
+pub spec fn UsedRecipes.recipe_at(self, dish: Text, at: Moment) -> [Line] {
+  versions = @by_dish.get(dish) else return []
+  current = versions.find_last_where(version => version.from <= at) else return []
+  versions[current].lines
 }
 
-pub fn Dish.lines_at(self, at: Moment) -> [Line] {
-  claim result == @recipe_at(at)
+pub fn UsedRecipes.version_at(self, dish: Text, at: Moment) -> read Version {
+  claim result.lines == @recipe_at(dish, at)
 
   // A recipe applies from its very start, and a later one never reaches back.
-  claim every i, version in @recipes {
-    if version.from <= at and (every j in i + 1..@recipes.size { at < @recipes[j].from }) {
-      result == version.lines
+  claim @by_dish.get(dish) is some(all) and every i, version in all {
+    if version.from <= at and (every j in i + 1..all.size { at < all[j].from }) {
+      result.lines == version.lines
     }
   }
 
-  @version_at(at).lines
+  versions = @by_dish.get(dish) else panic("a sale comes with its dish")
+  versions.last_where(version => version.from <= at) else panic("a sale comes with its recipe")
 }
-
-pub fn Dish.version_at(self, at: Moment) -> read Version {
-  current =
-    @recipes.find_last_where(version => version.from <= at) else panic("a sale's recipe was loaded")
-  @recipes[current]
-}
-
-// Servings of one dish, all with the same lines of its recipe left out.
-pub data Served { at: Moment, dish: Text, servings: Size, without: List<Text> = [] }

@@ -2,7 +2,7 @@
 import ./amounts { Amount, Line }
 import ./coverage { Coverage }
 import ./journal { Batch, Count, Delivery, Purchase, Waste }
-import ./menu { Menu, Served }
+import ./menu { Served, UsedRecipes }
 import ./usage { Flows, Tally, TooLarge, Total, units_of }
 
 // The counts and the deliveries are in order of time.
@@ -12,6 +12,7 @@ pub data History {
   batches: List<Batch> = [],
   waste: List<Waste> = [],
   sales: List<Served> = [],
+  recipes: UsedRecipes = UsedRecipes {},  // has the one that each of those sales used
   coverage: Coverage = Coverage {},
 }
 
@@ -25,12 +26,11 @@ spec fn in_purchases(lines: [Purchase], item: Text) -> Int {
   lines.sum(line => if line.item == item { line.quantity.units } else { 0 })
 }
 
-spec fn in_servings(served: Served, dishes: Menu, item: Text) -> Int {
-  dish = dishes.get(served.dish) else return 0
+spec fn in_servings(served: Served, recipes: UsedRecipes, item: Text) -> Int {
   if served.without.has(item) {
     0
   } else {
-    served.servings * in_lines(dish.recipe_at(served.at), item)
+    served.servings * in_lines(recipes.recipe_at(served.dish, served.at), item)
   }
 }
 
@@ -44,12 +44,12 @@ pub spec fn wasted(waste: [Waste], item: Text, from: Moment, to: Moment) -> Int 
 
 pub spec fn used_by_sales(
   sales: [Served],
-  dishes: Menu,
+  recipes: UsedRecipes,
   item: Text,
   from: Moment,
   to: Moment,
 ) -> Int {
-  sales.sum(one => if from < one.at <= to { in_servings(one, dishes, item) } else { 0 })
+  sales.sum(one => if from < one.at <= to { in_servings(one, recipes, item) } else { 0 })
 }
 
 spec fn put_in(batches: [Batch], item: Text, from: Moment, to: Moment) -> Int {
@@ -72,7 +72,7 @@ spec fn has_totals_of(
   batches: [Batch],
   waste: [Waste],
   sales: [Served],
-  dishes: Menu,
+  recipes: UsedRecipes,
   from: Moment,
   to: Moment,
 ) -> Bool {
@@ -81,30 +81,23 @@ spec fn has_totals_of(
       and units_of(flows.batch_inputs, name) == put_in(batches, name, from, to)
       and units_of(flows.batch_yields, name) == yielded(batches, name, from, to)
       and units_of(flows.wasted, name) == wasted(waste, name, from, to)
-      and units_of(flows.sold, name) == used_by_sales(sales, dishes, name, from, to)
+      and units_of(flows.sold, name) == used_by_sales(sales, recipes, name, from, to)
   }
 }
 
 // The period takes each record and sale after `from`, up to and including `to`, exactly once.
-pub spec fn History.flows_are(self, flows: Flows, dishes: Menu, from: Moment, to: Moment) -> Bool {
+pub spec fn History.flows_are(self, flows: Flows, from: Moment, to: Moment) -> Bool {
   flows.lacks_sales == @coverage.lacks_any(from, to) and every item: Text {
     units_of(flows.delivered, item) == delivered(@deliveries, item, from, to)
       and units_of(flows.batch_inputs, item) == put_in(@batches, item, from, to)
       and units_of(flows.batch_yields, item) == yielded(@batches, item, from, to)
       and units_of(flows.wasted, item) == wasted(@waste, item, from, to)
-      and units_of(flows.sold, item) == used_by_sales(@sales, dishes, item, from, to)
+      and units_of(flows.sold, item) == used_by_sales(@sales, @recipes, item, from, to)
   }
 }
 
 // Counting the shelves once more, at any time, neither loses anything nor takes it twice.
-pub proof fn periods_meet(
-  history: History,
-  dishes: Menu,
-  item: Text,
-  from: Moment,
-  between: Moment,
-  to: Moment,
-) {
+pub proof fn periods_meet(history: History, item: Text, from: Moment, between: Moment, to: Moment) {
   require from <= between <= to
 
   claim delivered(history.deliveries, item, from, to)
@@ -112,9 +105,9 @@ pub proof fn periods_meet(
       + delivered(history.deliveries, item, between, to)
   claim wasted(history.waste, item, from, to)
     == wasted(history.waste, item, from, between) + wasted(history.waste, item, between, to)
-  claim used_by_sales(history.sales, dishes, item, from, to)
-    == used_by_sales(history.sales, dishes, item, from, between)
-      + used_by_sales(history.sales, dishes, item, between, to)
+  claim used_by_sales(history.sales, history.recipes, item, from, to)
+    == used_by_sales(history.sales, history.recipes, item, from, between)
+      + used_by_sales(history.sales, history.recipes, item, between, to)
 }
 
 // ## Adding them up
@@ -173,15 +166,14 @@ fn add_purchases(edit tally: Tally, lines: [Purchase]) {
   for line in lines { add(edit tally, line.item, line.quantity) }
 }
 
-fn add_served(edit tally: Tally, dishes: Menu, served: Served) {
+fn add_served(edit tally: Tally, recipes: UsedRecipes, served: Served) {
   claim if succeeds {
     every name: Text {
-      units_of(tally, name) == units_of(old tally, name) + in_servings(served, dishes, name)
+      units_of(tally, name) == units_of(old tally, name) + in_servings(served, recipes, name)
     }
   }
 
-  dish = dishes.get(served.dish) else panic("a dish that has been sold can't be removed")
-  lines = dish.lines_at(served.at)
+  lines = recipes.version_at(served.dish, served.at).lines
   for at, line in lines {
     invariant every name: Text {
       units_of(tally, name)
@@ -197,14 +189,12 @@ fn add_served(edit tally: Tally, dishes: Menu, served: Served) {
 
 // Returns the flows of a period for each two times in a row. What's outside all of them is left
 // out.
-pub fn History.split(self, dishes: Menu, count_times: [Moment]) -> List<Flows> {
+pub fn History.split(self, count_times: [Moment]) -> List<Flows> {
   require not count_times.is_empty() and count_times.is_sorted()
 
   claim if succeeds { result.size == count_times.size - 1 }
   claim if succeeds {
-    every i, flows in result {
-      @flows_are(flows, dishes, count_times[i], count_times[i + 1])
-    }
+    every i, flows in result { @flows_are(flows, count_times[i], count_times[i + 1]) }
   }
 
   var found = List.filled(count_times.size - 1, Flows {})
@@ -217,7 +207,7 @@ pub fn History.split(self, dishes: Menu, count_times: [Moment]) -> List<Flows> {
         [],
         [],
         [],
-        dishes,
+        @recipes,
         count_times[i],
         count_times[i + 1],
       )
@@ -236,7 +226,7 @@ pub fn History.split(self, dishes: Menu, count_times: [Moment]) -> List<Flows> {
         @batches[..at],
         [],
         [],
-        dishes,
+        @recipes,
         count_times[i],
         count_times[i + 1],
       )
@@ -258,7 +248,7 @@ pub fn History.split(self, dishes: Menu, count_times: [Moment]) -> List<Flows> {
         @batches,
         @waste[..at],
         [],
-        dishes,
+        @recipes,
         count_times[i],
         count_times[i + 1],
       )
@@ -277,14 +267,14 @@ pub fn History.split(self, dishes: Menu, count_times: [Moment]) -> List<Flows> {
         @batches,
         @waste,
         @sales[..at],
-        dishes,
+        @recipes,
         count_times[i],
         count_times[i + 1],
       )
     }
 
     edit flows = found[period_of(count_times, served.at) else continue]
-    add_served(edit flows.sold, dishes, served)
+    add_served(edit flows.sold, @recipes, served)
   }
 
   missing = @coverage.missing(count_times[0], count_times[count_times.size - 1])
@@ -297,7 +287,7 @@ pub fn History.split(self, dishes: Menu, count_times: [Moment]) -> List<Flows> {
         @batches,
         @waste,
         @sales,
-        dishes,
+        @recipes,
         count_times[i],
         count_times[i + 1],
       )

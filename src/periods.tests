@@ -1,5 +1,5 @@
 import ./amounts { Quantity }
-import ./menu { Dish, Version }
+import ./menu { Version }
 
 fn hour(n: Int) -> Moment { Moment.epoch() + 1h * n }
 
@@ -10,9 +10,9 @@ fn pizza(from: Int, cheese: Quantity) -> Version {
   }
 }
 
-fn sold(recipes: List<Version>, sales: List<Served>) -> Tally {
-  dishes: Menu = Map.of_pairs([("pizza", Dish { name: "pizza", recipes })])
-  History { sales }.split(dishes, [hour(0), hour(9)])[0].sold
+fn sold(versions: List<Version>, sales: List<Served>) -> Tally {
+  recipes = UsedRecipes { by_dish: Map.of_pairs([("pizza", versions)]) }
+  History { sales, recipes }.split([hour(0), hour(9)])[0].sold
 }
 
 test "what happens at the time of a count belongs to the period that it ends" {

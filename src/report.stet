@@ -4,7 +4,6 @@ import ./amounts { Amount, Line, Money }
 import ./catalog { Catalog, Stocked }
 import ./coverage { Stretch }
 import ./journal { Batch, Count }
-import ./menu { Menu }
 import ./periods { History }
 import ./prices { Paid, UnitCost }
 import ./recipes { Holder, Recipe }
@@ -95,13 +94,7 @@ data Basis {
   paid: Map<Text, Paid>,
 }
 
-fn Basis.new(
-  known: Catalog,
-  dishes: Menu,
-  history: History,
-  opening: Count,
-  closing: Count,
-) -> Basis {
+fn Basis.new(known: Catalog, history: History, opening: Count, closing: Count) -> Basis {
   require opening.at < closing.at
 
   claim if succeeds {
@@ -114,9 +107,7 @@ fn Basis.new(
     result.first == known.on_shelves(opening) and result.last == known.on_shelves(closing)
   }
 
-  claim if succeeds {
-    history.flows_are(result.flows, dishes, opening.at, closing.at)
-  }
+  claim if succeeds { history.flows_are(result.flows, opening.at, closing.at) }
 
   claim if succeeds {
     result.paid == prices.between(history.deliveries, opening.at, closing.at)
@@ -132,7 +123,7 @@ fn Basis.new(
   Basis {
     holders: known.holders() catch _ { panic("a recipe with a flaw is never saved") },
     first: known.on_shelves(opening),
-    flows: history.split(dishes, [opening.at, closing.at])[0],
+    flows: history.split([opening.at, closing.at])[0],
     last: known.on_shelves(closing),
     paid: prices.between(history.deliveries, opening.at, closing.at),
   }
@@ -234,13 +225,7 @@ spec fn is_complete(known: Catalog, count: Count) -> Bool {
 
 // `history` has to cover the time between the counts, and each ingredient's last price before it.
 // The trends are over all of its counts.
-pub fn build(
-  known: Catalog,
-  dishes: Menu,
-  history: History,
-  opening: Count,
-  closing: Count,
-) -> Report {
+pub fn build(known: Catalog, history: History, opening: Count, closing: Count) -> Report {
   require opening.at < closing.at
 
   claim if succeeds { result.from == opening.at and result.to == closing.at }
@@ -254,7 +239,7 @@ pub fn build(
   }
 
   claim if succeeds {
-    Basis(known, dishes, history, opening, closing) returns basis
+    Basis(known, history, opening, closing) returns basis
       and (every entry in result.gaps { basis.backs(entry) and entry.amounts.gap is not none })
       and (every entry in result.unknown { basis.backs(entry) and entry.amounts.gap is none })
   }
@@ -315,8 +300,8 @@ pub fn build(
 
   claim if succeeds { result.totals.waste_cost is not none }
 
-  basis = Basis(known, dishes, history, opening, closing)
-  timeline = Timeline(history, dishes, history.counts.map(count => known.on_shelves(count)))
+  basis = Basis(known, history, opening, closing)
+  timeline = Timeline(history, history.counts.map(count => known.on_shelves(count)))
 
   var gaps = List<Entry>(), unknown = List<Entry>()
   for name, item in known.items {

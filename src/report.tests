@@ -4,7 +4,7 @@ import ./amounts { Line, Yield }
 import ./catalog { Item, Stocked }
 import ./coverage { Source }
 import ./journal { Batch, Delivery, Purchase, Waste }
-import ./menu { Dish, Served, Version }
+import ./menu { Served, Version }
 import ./recipes { Recipe }
 
 type Food = tomato | beef | passata | ragu
@@ -127,14 +127,9 @@ fn Kitchen.report(self, opening: Count, closing: Count) -> Report {
     Item { name: "tomato", unit: "kg" },
   ]
   version = Version { from: Moment.epoch(), lines: [line(:ragu, plate.0), line(:tomato, plate.1)] }
-  dishes: Menu = Map.of_pairs([("plate", Dish { name: "plate", recipes: [version] })])
-  build(
-    Catalog { items: Map.of(items, item => (item.name, item)) },
-    dishes,
-    @history,
-    opening,
-    closing,
-  )
+  var history = copy @history
+  history.recipes.by_dish["plate"] = [version]
+  build(Catalog { items: Map.of(items, item => (item.name, item)) }, history, opening, closing)
 }
 
 test "the report finds exactly what went missing, and nothing else" (
@@ -255,12 +250,12 @@ fn tomato_trend(days: [Day], numbers: [Int], tomato: Stocked, passata: Stocked) 
     Item { name: "tomato", unit: "kg", stocked: tomato },
     Item { name: "passata", unit: "kg", recipe, stocked: passata },
   ]
-  dishes: Menu = Map.of([("plate", Food.tomato), ("drink", Food.beef)], ((name, food)) => {
-    (Text(name), Dish { name, recipes: [Version { from: Moment.epoch(), lines: [line(food, 1)] }] })
-  })
+  for (name, food) in [("plate", Food.tomato), ("drink", Food.beef)] {
+    history.recipes.by_dish[name] = [Version { from: Moment.epoch(), lines: [line(food, 1)] }]
+  }
 
   known = Catalog { items: Map.of(items, item => (item.name, item)) }
-  found = build(known, dishes, history, history.counts[0], history.counts[1])
+  found = build(known, history, history.counts[0], history.counts[1])
   (found.gaps + found.unknown)[0].trend
 }
 

@@ -6,7 +6,6 @@ import server/verbs { Verbs }
 import ./access { Manager }
 import ./catalog { Catalog }
 import ./items
-import ./menu { Menu }
 import ./periods { History }
 import ./records
 import ./report { Report }
@@ -28,7 +27,7 @@ const max_trend_counts = 200
 data Wanted is http.Query { opening: Int? = none, closing: Int? = none }
 
 // The history's last count is the closing one.
-data Facts { known: Catalog, dishes: Menu, history: History, from: Moment }
+data Facts { known: Catalog, history: History, from: Moment }
 
 fn choose_count(edit tx: Tx, id: Int?, before: Moment?) -> Moment {
   if id is some(given) { return records.time_of_count(edit tx, given) }
@@ -46,10 +45,11 @@ fn gather(manager: Manager, edit tx: Tx, wanted: Wanted) -> Facts {
   times.sort()
 
   var history = records.load(edit tx, times)
-  (sold, dishes) = sales.load(manager, edit tx, times)
+  (sold, recipes) = sales.load(manager, edit tx, times)
   history.sales = sold
+  history.recipes = recipes
   history.coverage = sources.load_coverage(manager, edit tx, times[0], to)
-  Facts { known: items.load(edit tx), dishes, history, from }
+  Facts { known: items.load(edit tx), history, from }
 }
 
 fn Facts.report(self) -> Report {
@@ -57,14 +57,14 @@ fn Facts.report(self) -> Report {
     any first in @history.counts {
       first.at == @from
         and @history.counts.last() is some(last)
-        and report.build(@known, @dishes, @history, first, last) returns built
+        and report.build(@known, @history, first, last) returns built
         and identical(result, built)
     }
   }
 
   counts = @history.counts
   opening = counts.first_where(count => count.at == @from) else panic("both counts were loaded")
-  report.build(@known, @dishes, @history, opening, counts[counts.size - 1]) catch TooLarge(_) {
+  report.build(@known, @history, opening, counts[counts.size - 1]) catch TooLarge(_) {
     fail error.new(
       422,
       "a total is too large to show, so look for a mistyped record or recipe",

@@ -11,7 +11,7 @@ import ./access { Manager }
 import ./amounts { Name }
 import ./coverage { Stretch }
 import ./dishes { SaleWithRecipe }
-import ./menu { Dish, Menu, Served }
+import ./menu { Served, UsedRecipes }
 import ./names
 import ./refusals
 import ./sources
@@ -57,12 +57,24 @@ fn Upload.covers(self, now: Moment) -> Stretch? {
 
 const max_extras = 20
 
-fn named(known: Menu, name: Str) -> read Dish {
-  known.get(name) else fail refusals.about(name, "there's no such dish", "unknown_dish")
+fn check_dish(on_menu: Set<Text>, name: Str) {
+  if not on_menu.has(name) {
+    fail refusals.about(name, "there's no such dish", "unknown_dish")
+  }
 }
 
-// Returns the dish, and each of its extras as a dish of its own. Only an omission needs a recipe.
-fn Sale.served(self, known: Menu, now: Moment) -> List<Served> {
+// Only an omission needs a recipe. An unknown dish's name may be one that the database can't take.
+fn load_omitted_from(edit tx: Tx, sales: [Sale], on_menu: Set<Text>) -> UsedRecipes {
+  var omitting = Set<(Text, Moment)>()
+  for sale in sales {
+    if not sale.without.is_empty() and on_menu.has(sale.dish) { omitting.add((sale.dish, sale.at)) }
+  }
+
+  dishes.load_in_force(edit tx, omitting)
+}
+
+// Returns the dish, and each of its extras as a dish of its own.
+fn Sale.served(self, on_menu: Set<Text>, omitted_from: UsedRecipes, now: Moment) -> List<Served> {
   claim if succeeds {
     result.size == 1 + @extras.size
       and every served in result { served.at == @at and served.servings == @servings }
@@ -85,9 +97,9 @@ fn Sale.served(self, known: Menu, now: Moment) -> List<Served> {
 
   without = @without.map(item => Text(item)).sorted()
   refusals.check_listed_once(without)
-  dish = named(known, @dish)
+  check_dish(on_menu, @dish)
   for item in without {
-    if not dish.lines_at(@at).any(line => line.item == item) {
+    if not omitted_from.version_at(@dish, @at).lines.any(line => line.item == item) {
       fail refusals.about(
         item,
         "only a line of the dish's own recipe can be left out",
@@ -98,7 +110,7 @@ fn Sale.served(self, known: Menu, now: Moment) -> List<Served> {
 
   var served: List<Served> = [Served { at: @at, dish: @dish, servings: @servings, without }]
   for extra in @extras {
-    _ = named(known, extra)
+    check_dish(on_menu, extra)
     served.push(Served { at: @at, dish: extra, servings: @servings })
   }
 
@@ -143,12 +155,9 @@ fn save_upload(manager: Manager, edit tx: Tx, upload: Name, body: Upload) {
     fail error.new(422, "an upload with no source needs at least one sale", code: "no_sales")
   }
 
-  omitting = body.sales.filter_map(sale => {
-    if sale.without.is_empty() { none } else { (Text(sale.dish), sale.at) }
-  })
-
-  known = dishes.load_in_force(edit tx, Set.of(omitting))
-  rows = body.sales.flat_map(sale => sale.served(known, now)).map(served => {
+  on_menu = Set.of(dishes.load_names(edit tx))
+  omitted_from = load_omitted_from(edit tx, body.sales, on_menu)
+  rows = body.sales.flat_map(sale => sale.served(on_menu, omitted_from, now)).map(served => {
     SaleRow {
       upload,
       at: served.at,
@@ -210,7 +219,7 @@ fn remove_upload(manager: Manager, edit tx: Tx, upload: Name) {
 // Loads the sales between the counts at these times, which are in order, and the recipes that they
 // use. Like sales are added up if no count or change of recipe comes between them, and take the
 // time of the first.
-pub fn load(manager: Manager, edit tx: Tx, count_times: [Moment]) -> (List<Served>, Menu) {
+pub fn load(manager: Manager, edit tx: Tx, count_times: [Moment]) -> (List<Served>, UsedRecipes) {
   (from, to) = (count_times[0], count_times[count_times.size - 1])
 
   // A bucket includes its start, and a period its end, hence the microsecond.

@@ -1,5 +1,5 @@
 // Sorts each dish's servings by whether they were meant to take some of an ingredient.
-import ./menu { Menu, Served }
+import ./menu { Served, UsedRecipes }
 import ./periods
 import ./recipes { Holder }
 
@@ -29,7 +29,7 @@ spec fn are_totals(totals: Map<Text, List<Int>>, sales: [Served], times: [Moment
 }
 
 // What's outside all of the periods is left out.
-pub fn DishSales.new(sales: [Served], on_menu: Menu, count_times: [Moment]) -> DishSales {
+pub fn DishSales.new(sales: [Served], used: UsedRecipes, count_times: [Moment]) -> DishSales {
   from sales
   require not count_times.is_empty() and count_times.is_sorted()
 
@@ -41,7 +41,7 @@ pub fn DishSales.new(sales: [Served], on_menu: Menu, count_times: [Moment]) -> D
   }
 
   var totals = Map<Text, List<Int>>()
-  for dish, _ in on_menu { totals[dish] = List.filled(count_times.size - 1, 0) }
+  for dish, _ in used.by_dish { totals[dish] = List.filled(count_times.size - 1, 0) }
 
   var by_recipe = List<RecipeSales>(), having = Map<Text, List<Int>>()
   var positions = Map<(Text, Moment), Int>()
@@ -51,7 +51,7 @@ pub fn DishSales.new(sales: [Served], on_menu: Menu, count_times: [Moment]) -> D
     period = periods.period_of(count_times, served.at) else continue
     totals[served.dish][period] += served.servings
 
-    version = on_menu[served.dish].version_at(served.at)
+    version = used.version_at(served.dish, served.at)
     position: Int = positions.get_or_insert((served.dish, version.from), by_recipe.size)
     if position == by_recipe.size {
       by_recipe.push(RecipeSales { dish: served.dish, sales: [] })
@@ -101,7 +101,7 @@ pub data Sort {
   sold: List<Int>,  // from each count to the next
 }
 
-// The dishes are in the menu's order.
+// The dishes are in order of name.
 pub fn DishSales.sorts(self, holders: [Holder]) -> List<Sort> {
   var taking = @taking(holders), found = List<Sort>()
   for dish, total in @totals {

@@ -2,7 +2,6 @@
 import json { Json }
 import ./amounts { Amount }
 import ./catalog { Stocked }
-import ./menu { Menu }
 import ./periods { History }
 import ./recipes { Holder }
 import ./servings { DishSales, Sort }
@@ -39,7 +38,7 @@ pub type Timeline {
   sales: DishSales,
 }
 
-pub fn Timeline.new(history: History, on_menu: Menu, take shelves: List<Tally>) -> Timeline {
+pub fn Timeline.new(history: History, take shelves: List<Tally>) -> Timeline {
   require shelves.size == history.counts.size and not shelves.is_empty()
 
   claim if succeeds {
@@ -50,13 +49,13 @@ pub fn Timeline.new(history: History, on_menu: Menu, take shelves: List<Tally>) 
 
   claim if succeeds {
     every i, moved in result.flows {
-      history.flows_are(moved, on_menu, history.counts[i].at, history.counts[i + 1].at)
+      history.flows_are(moved, history.counts[i].at, history.counts[i + 1].at)
     }
   }
 
   times = history.counts.map(count => count.at)
-  flows = history.split(on_menu, times)
-  sales = DishSales(history.sales, on_menu, times)
+  flows = history.split(times)
+  sales = DishSales(history.sales, history.recipes, times)
   Timeline { times, shelves, flows, sales }
 }
 

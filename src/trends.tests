@@ -1,7 +1,7 @@
 import ./amounts { Line }
 import ./coverage { Source, Stretch }
 import ./journal { Count }
-import ./menu { Dish, Served, Version }
+import ./menu { Served, Version }
 import ./recipes { whole }
 
 // From one count to the next. Pizza and toast take a unit of cheese each, and soup takes none.
@@ -15,11 +15,9 @@ data Interval {
   is_uploaded: Bool = true,
 }
 
-fn dish(name: Str, item: Str) -> (Text, Dish) {
-  (
-    name,
-    Dish { name, recipes: [Version { from: Moment.epoch(), lines: [Line { item, quantity: 1 }] }] },
-  )
+fn add_dish(edit history: History, name: Str, item: Str) {
+  lines: List<Line> = [Line { item, quantity: 1 }]
+  history.recipes.by_dish[name] = [Version { from: Moment.epoch(), lines }]
 }
 
 fn cheese_trend(intervals: [Interval]) -> Trend {
@@ -50,8 +48,11 @@ fn cheese_trend(intervals: [Interval]) -> Trend {
     history.counts.push(Count { at, lines: [] })
   }
 
-  on_menu = Map.of_pairs([dish("soup", "leek"), dish("toast", "cheese"), dish("pizza", "cheese")])
-  Timeline(history, on_menu, shelves).trend([Holder { item: "cheese", share: whole }], Stocked {})
+  for (name, item) in [("soup", "leek"), ("toast", "cheese"), ("pizza", "cheese")] {
+    add_dish(edit history, name, item)
+  }
+
+  Timeline(history, shelves).trend([Holder { item: "cheese", share: whole }], Stocked {})
 }
 
 fn names(trend: Trend) -> Text? {
@@ -218,19 +219,15 @@ data Week { days: [[Day; 2]; 2], careless: u8, is_counted: Bool }
 // Sells the same food either as two dishes, or as four whose servings are all alike: "pizza true"
 // has those that were meant to have cheese, and "pizza false" the rest.
 fn trend_of_orders(weeks: [Week], lost_with: u8, lost_without: u8, is_apart: Bool) -> Trend {
-  var on_menu = Menu(), recipes = [Cheesy { cheese: false, mornay: false }; 2]
-  for name in ["pizza", "toast"] {
-    for (full_name, first) in [
-      dish(name, "flour"),
-      dish("{name} true", "cheese"),
-      dish("{name} false", "flour"),
-    ] {
-      on_menu[full_name] = first
-    }
-  }
-
   var at = Moment.epoch(), cheese = 10_000_000
   var history = History { counts: [Count { at, lines: [] }] }
+  for name in ["pizza", "toast"] {
+    add_dish(edit history, name, "flour")
+    add_dish(edit history, "{name} true", "cheese")
+    add_dish(edit history, "{name} false", "flour")
+  }
+
+  var recipes = [Cheesy { cheese: false, mornay: false }; 2]
   var shelves: List<Tally> = [Map.of_pairs([("cheese", Amount(cheese)), ("mornay", Amount(0))])]
   for week in weeks {
     for days in week.days {
@@ -239,7 +236,7 @@ fn trend_of_orders(weeks: [Week], lost_with: u8, lost_without: u8, is_apart: Boo
         if days[which].new_recipe is some(recipe) {
           recipes[which] = recipe
           lines = (recipe.items() + ["flour"]).map(item => Line { item, quantity: 1 })
-          on_menu[name].recipes.push(Version { from: at, lines })
+          history.recipes.by_dish[name].push(Version { from: at, lines })
         }
 
         for (servings, left_out) in days[which].orders {
@@ -267,7 +264,7 @@ fn trend_of_orders(weeks: [Week], lost_with: u8, lost_without: u8, is_apart: Boo
   }
 
   holders = ["cheese", "mornay"].map(item => Holder { item, share: whole })
-  Timeline(history, on_menu, shelves).trend(holders, Stocked {})
+  Timeline(history, shelves).trend(holders, Stocked {})
 }
 
 test "a dish is judged as two would be: its servings that were meant to have some, and the rest" (

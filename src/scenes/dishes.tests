@@ -6,8 +6,7 @@ import server/db
 import server/scenarios { Reply }
 import server/test_db
 import /src/amounts { Quantity }
-import /src/dishes
-import /src/menu { Dish }
+import /src/dishes { Dish }
 import ./support/api { Lines }
 import ./support/harness { execute, owner, with_server }
 import ./support/model { Food, Meal, Model, Nudge, Order, When }

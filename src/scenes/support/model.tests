@@ -7,7 +7,7 @@ import /src/amounts { Line, Money, Price, Quantity, Yield }
 import /src/catalog { Catalog, Item, Stocked }
 import /src/coverage { Coverage, Source, Stretch }
 import /src/journal { Batch, Count, Delivery, Purchase, Waste }
-import /src/menu { Dish, Menu, Served, Version }
+import /src/menu { Served, UsedRecipes, Version }
 import /src/periods { History }
 import /src/recipes { Recipe }
 import /src/report
@@ -76,7 +76,7 @@ fn Record.at(self) -> Moment {
 
 pub type Model {
   known: Catalog = Catalog { items: Map() },
-  dishes: Menu = Map(),
+  dishes: Map<Text, List<Version>> = Map(),  // with all of their recipes
   records: Map<Int, Record> = Map(),
   uploads: Map<Text, List<Sale>> = Map(),
   sources: Map<Text, Source> = Map(),
@@ -113,14 +113,14 @@ pub fn Model.new() -> Model {
   ] {
     lines: List<Line> = [line(main_item, 2), line(other, 1)]
     created(api.add_dish(name, pairs(lines)))
-    model.dishes[name] = Dish { name, recipes: [Version { from: Moment.epoch(), lines }] }
+    model.dishes[name] = [Version { from: Moment.epoch(), lines }]
   }
 
   model
 }
 
 fn Model.recipe_at(self, dish: Str, at: Moment) -> List<Line> {
-  started = @dishes[dish].recipes.filter(version => version.from <= at)
+  started = @dishes[dish].filter(version => version.from <= at)
   (started.max_by(version => version.from) else panic("the first is from 1970")).lines
 }
 
@@ -324,7 +324,7 @@ pub fn Model.act(edit self, action: Action) {
       if other != food { version.lines.push(line(other.name, 1)) }
       reply = api.change_recipe(meal.name, version.from, pairs(version.lines), replace_later)
       @settle(reply, 204, model => {
-        edit versions = model.dishes[meal.name].recipes
+        edit versions = model.dishes[meal.name]
         earlier = versions.filter(saved => saved.from < version.from)
         later = versions.filter(saved => saved.from > version.from and not replace_later)
         versions = earlier + [version] + later
@@ -432,7 +432,7 @@ pub fn Model.spoil_recipes_but_for(self, orders: [Order], from: Moment, to: Mome
   execute("update dish_line set quantity = quantity % 2000000 + 2000000")
   for sale in orders.map(order => @sale(order)).filter(sale => from < sale.at <= to) {
     for dish in sale.extras + [sale.dish] {
-      start = @dishes[dish].recipes.map(version => version.from).filter(at => at <= sale.at).max()
+      start = @dishes[dish].map(version => version.from).filter(at => at <= sale.at).max()
       execute("""
         update dish_line set quantity = quantity % 2000000 where dish = {dish} and starts_at = {start}
         """)
@@ -463,6 +463,7 @@ fn Model.report(self, opening: Count, closing: Count) -> Text {
   })
 
   var history = History { counts: recent.last_items(200), sales: @served() }
+  history.recipes = UsedRecipes { by_dish: @dishes }
   history.coverage = Coverage { sources: @sources.values(), uploaded: @covered.values() }
   if opening.at < history.counts[0].at { history.counts.insert(0, opening) }
 
@@ -475,7 +476,7 @@ fn Model.report(self, opening: Count, closing: Count) -> Text {
     }
   }
 
-  json.encode(report.build(@known, @dishes, history, opening, closing))
+  json.encode(report.build(@known, history, opening, closing))
 }
 
 // Works the totals out from the entries as they're written, as the owner would with a calculator.
