@@ -111,20 +111,26 @@ pub data DishPage is Json { dishes: List<Dish>, next: Text? }
 
 data DishName is Row { name: Text }
 
+// How many of the dishes that come after this cursor fit whole in this many lines.
+fn count_fitting(edit tx: Tx, after: Text?, max_lines: Int) -> Int {
+  rest = tx.page<DishName>(access.dishes(), "name", PageRequest { after, limit: max_dishes }).items
+  first = rest.first() else return 0
+  cut_short = tx.one<Text>("""
+    select dish from {access.dish_lines()} where dish >= {first.name}
+    order by dish offset {max_lines} limit 1
+    """)
+  rest.find_where(dish => dish.name == cut_short) else rest.size
+}
+
 // Has as many whole dishes as fit in this many lines, or else one that doesn't fit by itself.
 pub fn load_page(edit tx: Tx, after: Text?, max_lines: Int) -> DishPage {
-  (rows, lines) = (access.dishes(), access.dish_lines())
-  rest = tx.page<DishName>(rows, "name", PageRequest { after, limit: max_dishes }).items
-  first = rest.first() else return DishPage { dishes: [], next: none }
-  cut_short = tx.one<Text>(
-    "select dish from {lines} where dish >= {first.name} order by dish offset {max_lines} limit 1"
-  )
-  fitting = rest.find_where(dish => dish.name == cut_short) else rest.size
-
-  page = tx.page<DishName>(rows, "name", PageRequest { after, limit: max(fitting, 1) })
+  // Only `tx.page` can read a cursor or make one, and it goes by a number of rows. So the names are
+  // paged once to find that number, and again to get the cursor that follows them.
+  limit = max(count_fitting(edit tx, after, max_lines), 1)
+  page = tx.page<DishName>(access.dishes(), "name", PageRequest { after, limit })
   wanted = page.items.map(dish => dish.name)
   found = tx.all<DishLine>(
-    "select * from {lines} where dish = any({wanted}) order by dish, starts_at, item"
+    "select * from {access.dish_lines()} where dish = any({wanted}) order by dish, starts_at, item"
   )
 
   var dishes = List<Dish>()
@@ -140,20 +146,9 @@ fn list_dishes(_: Cook, edit tx: Tx, paging: Paging) -> DishPage {
 
 // ## Changing it
 
-// Replaces the dish's recipe that starts at the very same time, if it has one, and returns how many
-// lines that had.
-fn save_version(manager: Manager, edit tx: Tx, dish: Str, version: Version) -> Int {
-  items.check_recipe_lines(items.load(edit tx), version.lines)
-  lines = access.editable_dish_lines(manager)
-  replaced =
-    tx.execute_and_count("delete from {lines} where dish = {dish} and starts_at = {version.from}")
-  _ = tx.insert_all(lines, version.lines.map(line => DishLine {
-    dish,
-    starts_at: version.from,
-    line,
-  }))
-
-  replaced
+fn insert_version(manager: Manager, edit tx: Tx, dish: Str, from: Moment, lines: [Line]) {
+  saved = lines.map(line => DishLine { dish, starts_at: from, line })
+  _ = tx.insert_all(access.editable_dish_lines(manager), saved)
 }
 
 data NewDish is Json { name: NewName, lines: List<Line> }
@@ -168,16 +163,27 @@ fn add_dish(manager: Manager, edit tx: Tx, new: NewDish) -> http.Response {
     fail error.conflict("there are 1,000 dishes already", code: "full")
   }
 
+  items.check_recipe_lines(items.load(edit tx), new.lines)
   tx.execute("insert into {access.editable_dishes(manager)} (name) values ({new.name})")
-  _ = save_version(manager, edit tx, new.name, Version { from: Moment.epoch(), lines: new.lines })
+  insert_version(manager, edit tx, new.name, Moment.epoch(), new.lines)
   http.empty(201)
 }
 
 // `replace_later` removes the recipes that start after this one, as to undo a mistyped date.
 data RecipeChange is Json { from: Moment, lines: List<Line>, replace_later: Bool = false }
 
-fn count_lines(edit tx: Tx, dish: Str) -> Int {
-  row.required(tx.one<Int>("select count(*) from {access.dish_lines()} where dish = {dish}"))
+fn count_lines(edit tx: Tx, lines: sql.Rows<access.DishLines>) -> Int {
+  row.required(tx.one<Int>("select count(*) from {lines}"))
+}
+
+// Only growth is refused, so a dish that an earlier build let past the limit can still be
+// corrected.
+fn check_room(edit tx: Tx, dish: Str, added: Int, replaced: sql.Rows<access.DishLines>) {
+  growth = added - count_lines(edit tx, replaced)
+  if growth <= 0 { return }
+  if count_lines(edit tx, access.dish_lines().where("dish = {dish}")) + growth > max_dish_lines {
+    fail error.conflict("a dish's recipes can have 100,000 lines in all", code: "full")
+  }
 }
 
 // Sales from before the change, or from the next recipe's start on, keep their recipes.
@@ -186,23 +192,15 @@ fn change_recipe(manager: Manager, edit tx: Tx, name: WithSlashes, change: Recip
     tx.one<Text>("select name from {access.editable_dishes(manager)} where name = {name.text}")
   )
   error.check(change.from >= Moment.epoch(), "a time can't be before 1970")
-  var removed = 0
-  if change.replace_later {
-    lines = access.editable_dish_lines(manager)
-    removed += tx.execute_and_count(
-      "delete from {lines} where dish = {dish} and starts_at > {change.from}"
-    )
-  }
+  items.check_recipe_lines(items.load(edit tx), change.lines)
 
-  removed += save_version(manager, edit tx, dish, Version {
-    from: change.from,
-    lines: change.lines,
-  })
+  var replaced =
+    access.editable_dish_lines(manager).where("dish = {dish} and starts_at >= {change.from}")
+  if not change.replace_later { replaced = replaced.where("starts_at = {change.from}") }
+  check_room(edit tx, dish, change.lines.size, replaced.read_only())
 
-  // A dish that an earlier build let past the limit can still be corrected.
-  if change.lines.size > removed and count_lines(edit tx, dish) > max_dish_lines {
-    fail error.conflict("a dish's recipes can have 100,000 lines in all", code: "full")
-  }
+  tx.execute("delete from {replaced}")
+  insert_version(manager, edit tx, dish, change.from, change.lines)
 
   sales = access.sales(manager).read_only()
   stocking.check_sales(edit tx, sales.where("dish = {dish} and at >= {change.from}"))
