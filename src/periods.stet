@@ -16,6 +16,9 @@ pub data History {
   coverage: Coverage = Coverage {},
 }
 
+// The times of some counts, which have a period between each two in a row.
+pub type CountTimes = List<Moment> where not it.is_empty() and it.is_sorted()
+
 // ## What a period's totals mean
 
 pub spec fn in_lines(lines: [Line], item: Text) -> Int {
@@ -64,25 +67,6 @@ spec fn yielded(batches: [Batch], item: Text, from: Moment, to: Moment) -> Int {
       0
     }
   })
-}
-
-spec fn has_totals_of(
-  flows: Flows,
-  deliveries: [Delivery],
-  batches: [Batch],
-  waste: [Waste],
-  sales: [Served],
-  recipes: UsedRecipes,
-  from: Moment,
-  to: Moment,
-) -> Bool {
-  every name: Text {
-    units_of(flows.delivered, name) == delivered(deliveries, name, from, to)
-      and units_of(flows.batch_inputs, name) == put_in(batches, name, from, to)
-      and units_of(flows.batch_yields, name) == yielded(batches, name, from, to)
-      and units_of(flows.wasted, name) == wasted(waste, name, from, to)
-      and units_of(flows.sold, name) == used_by_sales(sales, recipes, name, from, to)
-  }
 }
 
 // The period takes each record and sale after `from`, up to and including `to`, exactly once.
@@ -187,127 +171,132 @@ fn add_served(edit tally: Tally, recipes: UsedRecipes, served: Served) {
   }
 }
 
-// Returns the flows of a period for each two times in a row. What's outside all of them is left
-// out.
-pub fn History.split(self, count_times: [Moment]) -> List<Flows> {
-  require not count_times.is_empty() and count_times.is_sorted()
+// ## Each kind of record, period by period
 
-  claim if succeeds { result.size == count_times.size - 1 }
+// There's a tally for each two times in a row, with each item's total between them.
+spec fn are_totals(
+  tallies: [Tally],
+  times: [Moment],
+  total: fn(Text, Moment, Moment) -> Int,
+) -> Bool {
+  tallies.size == times.size - 1 and every i, tally in tallies {
+    every item: Text { units_of(tally, item) == total(item, times[i], times[i + 1]) }
+  }
+}
+
+fn split_deliveries(deliveries: [Delivery], times: CountTimes) -> List<Tally> {
   claim if succeeds {
-    every i, flows in result { @flows_are(flows, count_times[i], count_times[i + 1]) }
+    are_totals(result, times, (item, from, to) => delivered(deliveries, item, from, to))
   }
 
-  var found = List.filled(count_times.size - 1, Flows {})
-  for at, delivery in @deliveries {
-    invariant found.size == count_times.size - 1
-    invariant every i, flows in found {
-      has_totals_of(
-        flows,
-        @deliveries[..at],
-        [],
-        [],
-        [],
-        @recipes,
-        count_times[i],
-        count_times[i + 1],
-      )
-    }
-
-    edit flows = found[period_of(count_times, delivery.at) else continue]
-    add_purchases(edit flows.delivered, delivery.lines)
-  }
-
-  for at, batch in @batches {
-    invariant found.size == count_times.size - 1
-    invariant every i, flows in found {
-      has_totals_of(
-        flows,
-        @deliveries,
-        @batches[..at],
-        [],
-        [],
-        @recipes,
-        count_times[i],
-        count_times[i + 1],
-      )
-    }
-
-    // One that followed its recipe holds just what went into it.
-    if batch.used.is_empty() { continue }
-    edit flows = found[period_of(count_times, batch.at) else continue]
-    add_lines(edit flows.batch_inputs, batch.used)
-    add(edit flows.batch_yields, batch.item, batch.made)
-  }
-
-  for at, waste in @waste {
-    invariant found.size == count_times.size - 1
-    invariant every i, flows in found {
-      has_totals_of(
-        flows,
-        @deliveries,
-        @batches,
-        @waste[..at],
-        [],
-        @recipes,
-        count_times[i],
-        count_times[i + 1],
-      )
-    }
-
-    edit flows = found[period_of(count_times, waste.at) else continue]
-    add_lines(edit flows.wasted, waste.lines)
-  }
-
-  for at, served in @sales {
-    invariant found.size == count_times.size - 1
-    invariant every i, flows in found {
-      has_totals_of(
-        flows,
-        @deliveries,
-        @batches,
-        @waste,
-        @sales[..at],
-        @recipes,
-        count_times[i],
-        count_times[i + 1],
-      )
-    }
-
-    edit flows = found[period_of(count_times, served.at) else continue]
-    add_served(edit flows.sold, @recipes, served)
-  }
-
-  missing = @coverage.missing(count_times[0], count_times[count_times.size - 1])
-  for at in 0..found.size {
-    invariant found.size == count_times.size - 1
-    invariant every i, flows in found {
-      has_totals_of(
-        flows,
-        @deliveries,
-        @batches,
-        @waste,
-        @sales,
-        @recipes,
-        count_times[i],
-        count_times[i + 1],
-      )
-    }
-
-    invariant every i in 0..at {
-      found[i].lacks_sales == @coverage.lacks_any(count_times[i], count_times[i + 1])
-    }
-
-    (from, to) = (count_times[at], count_times[at + 1])
-    proof coverage.lacks_what_overlaps(
-      @coverage,
-      count_times[0],
-      count_times[count_times.size - 1],
-      missing,
-      from,
-      to,
+  var found = List.filled(times.size - 1, Tally())
+  for at, delivery in deliveries {
+    invariant are_totals(
+      found,
+      times,
+      (item, from, to) => delivered(deliveries[..at], item, from, to),
     )
-    found[at].lacks_sales = missing.any(stretch => stretch.overlaps(from, to))
+
+    add_purchases(edit found[period_of(times, delivery.at) else continue], delivery.lines)
   }
 
   found
+}
+
+// Returns what they used, and what they made.
+fn split_batches(batches: [Batch], times: CountTimes) -> (List<Tally>, List<Tally>) {
+  claim if succeeds {
+    are_totals(result.0, times, (item, from, to) => put_in(batches, item, from, to))
+      and are_totals(result.1, times, (item, from, to) => yielded(batches, item, from, to))
+  }
+
+  var inputs = List.filled(times.size - 1, Tally()), yields = List.filled(times.size - 1, Tally())
+  for at, batch in batches {
+    invariant are_totals(inputs, times, (item, from, to) => put_in(batches[..at], item, from, to))
+    invariant are_totals(yields, times, (item, from, to) => yielded(batches[..at], item, from, to))
+
+    // One that followed its recipe holds just what went into it.
+    if batch.used.is_empty() { continue }
+    period = period_of(times, batch.at) else continue
+    add_lines(edit inputs[period], batch.used)
+    add(edit yields[period], batch.item, batch.made)
+  }
+
+  (inputs, yields)
+}
+
+fn split_waste(waste: [Waste], times: CountTimes) -> List<Tally> {
+  claim if succeeds {
+    are_totals(result, times, (item, from, to) => wasted(waste, item, from, to))
+  }
+
+  var found = List.filled(times.size - 1, Tally())
+  for at, record in waste {
+    invariant are_totals(found, times, (item, from, to) => wasted(waste[..at], item, from, to))
+
+    add_lines(edit found[period_of(times, record.at) else continue], record.lines)
+  }
+
+  found
+}
+
+fn split_sales(sales: [Served], recipes: UsedRecipes, times: CountTimes) -> List<Tally> {
+  claim if succeeds {
+    are_totals(result, times, (item, from, to) => used_by_sales(sales, recipes, item, from, to))
+  }
+
+  var found = List.filled(times.size - 1, Tally())
+  for at, served in sales {
+    invariant are_totals(
+      found,
+      times,
+      (item, from, to) => used_by_sales(sales[..at], recipes, item, from, to),
+    )
+
+    add_served(edit found[period_of(times, served.at) else continue], recipes, served)
+  }
+
+  found
+}
+
+// Whether each period lacks any sales.
+fn split_coverage(covered: Coverage, times: CountTimes) -> List<Bool> {
+  claim result.size == times.size - 1
+    and every i, lacks in result { lacks == covered.lacks_any(times[i], times[i + 1]) }
+
+  (first, last) = (times[0], times[times.size - 1])
+  missing = covered.missing(first, last)
+  var found = List<Bool>()
+  for at in 0..times.size - 1 {
+    invariant found.size == at
+      and every i, lacks in found { lacks == covered.lacks_any(times[i], times[i + 1]) }
+
+    proof coverage.lacks_what_overlaps(covered, first, last, missing, times[at], times[at + 1])
+    found.push(missing.any(stretch => stretch.overlaps(times[at], times[at + 1])))
+  }
+
+  found
+}
+
+// There's a period for each two times in a row. What's outside all of them is left out.
+pub fn History.split(self, times: CountTimes) -> List<Flows> {
+  claim if succeeds { result.size == times.size - 1 }
+  claim if succeeds {
+    every i, flows in result { @flows_are(flows, times[i], times[i + 1]) }
+  }
+
+  var bought = split_deliveries(@deliveries, times), binned = split_waste(@waste, times)
+  var sold = split_sales(@sales, @recipes, times)
+  var (inputs, yields) = split_batches(@batches, times)
+  lacking = split_coverage(@coverage, times)
+
+  // The tallies are moved, since they may be too large to hold twice.
+  List.filled_by(lacking.size, at => Flows {
+    delivered: replace(edit bought[at], Tally()),
+    sold: replace(edit sold[at], Tally()),
+    wasted: replace(edit binned[at], Tally()),
+    lacks_sales: lacking[at],
+    batch_inputs: replace(edit inputs[at], Tally()),
+    batch_yields: replace(edit yields[at], Tally()),
+  })
 }

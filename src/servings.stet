@@ -1,6 +1,6 @@
 // Sorts each dish's servings by whether they were meant to take some of an ingredient.
 import ./menu { Served, UsedRecipes }
-import ./periods
+import ./periods { CountTimes }
 import ./recipes { Holder }
 
 type Sold { period: Size, servings: Size, without: [Text] }
@@ -29,26 +29,23 @@ spec fn are_totals(totals: Map<Text, List<Int>>, sales: [Served], times: [Moment
 }
 
 // What's outside all of the periods is left out.
-pub fn DishSales.new(sales: [Served], used: UsedRecipes, count_times: [Moment]) -> DishSales {
+pub fn DishSales.new(sales: [Served], used: UsedRecipes, times: CountTimes) -> DishSales {
   from sales
-  require not count_times.is_empty() and count_times.is_sorted()
 
-  claim are_totals(result.totals, sales, count_times)
+  claim are_totals(result.totals, sales, times)
   claim every served in sales {
-    if count_times[0] < served.at <= count_times[count_times.size - 1] {
-      result.totals.has(served.dish)
-    }
+    if times[0] < served.at <= times[times.size - 1] { result.totals.has(served.dish) }
   }
 
   var totals = Map<Text, List<Int>>()
-  for dish, _ in used.by_dish { totals[dish] = List.filled(count_times.size - 1, 0) }
+  for dish, _ in used.by_dish { totals[dish] = List.filled(times.size - 1, 0) }
 
   var by_recipe = List<RecipeSales>(), having = Map<Text, List<Int>>()
   var positions = Map<(Text, Moment), Int>()
   for at, served in sales {
-    invariant are_totals(totals, sales[..at], count_times)
+    invariant are_totals(totals, sales[..at], times)
 
-    period = periods.period_of(count_times, served.at) else continue
+    period = periods.period_of(times, served.at) else continue
     totals[served.dish][period] += served.servings
 
     version = used.version_at(served.dish, served.at)
