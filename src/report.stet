@@ -2,7 +2,7 @@
 import json { Json }
 import ./amounts { Amount, Line, Money }
 import ./catalog { Catalog, Stocked }
-import ./coverage { Stretch }
+import ./coverage { Coverage, Stretch }
 import ./journal { Batch, Count }
 import ./periods { History }
 import ./prices { Paid, UnitCost }
@@ -151,12 +151,8 @@ spec fn Basis.backs(self, entry: Entry) -> Bool {
 }
 
 fn Basis.entry(self, name: Text, unit: Text, stocked: Stocked, timeline: Timeline) -> Entry {
-  claim if succeeds {
-    result.ingredient == name and @backs(result) and is_costed(result)
-  }
-
-  claim if succeeds { result.amounts.gap is none or adds_up(result.amounts) }
-  claim if succeeds { result.amounts.used is none or adds_up(result.amounts) }
+  claim if succeeds { result.ingredient == name and @backs(result) }
+  claim if succeeds { adds_up(result.amounts) and is_costed(result) }
   claim if succeeds and @flows.lacks_sales { has_no_gap(result) }
   claim if succeeds {
     (result.amounts.gap is not none)
@@ -188,10 +184,11 @@ spec fn times_listed(entries: [Entry], name: Text) -> Int {
   entries.count(entry => entry.ingredient == name)
 }
 
+// Whoever adds up the figures gets the use that's shown, and there's no gap without one.
 spec fn adds_up(amounts: Balance) -> Bool {
+  used = amounts.used else return amounts.gap is none
   amounts.opening is some(opening)
     and amounts.closing is some(closing)
-    and amounts.used is some(used)
     and opening + amounts.delivered - closing == used
 }
 
@@ -230,7 +227,7 @@ pub fn build(known: Catalog, history: History, opening: Count, closing: Count) -
 
   claim if succeeds { result.from == opening.at and result.to == closing.at }
 
-  // Each raw ingredient is listed once, and nothing else is.
+  // Each raw ingredient is listed once, with its own figures, and nothing else is.
   claim if succeeds {
     every name: Text {
       times_listed(result.gaps, name) + times_listed(result.unknown, name)
@@ -244,14 +241,16 @@ pub fn build(known: Catalog, history: History, opening: Count, closing: Count) -
       and (every entry in result.unknown { basis.backs(entry) and entry.amounts.gap is none })
   }
 
+  // The gap that cost the most comes first.
   claim if succeeds { is_ranked(result.gaps) }
 
-  // Whoever adds up a gap's figures gets its use.
+  // The stock equation holds, whatever sales are missing.
   claim if succeeds {
-    every entry in result.gaps { adds_up(entry.amounts) }
+    every entry in result.gaps + result.unknown { adds_up(entry.amounts) }
   }
 
   // No gap is shown for an ingredient if a count missed it, or a sauce that has it at any depth.
+  // And counts that miss nothing leave nothing unknown, unless sales are missing.
   claim if succeeds {
     every entry in result.gaps {
       is_all_counted(known, entry.ingredient, opening)
@@ -259,7 +258,11 @@ pub fn build(known: Catalog, history: History, opening: Count, closing: Count) -
     }
   }
 
-  // Sales that are due and not uploaded are never taken as none.
+  claim if succeeds and is_complete(known, opening) and is_complete(known, closing) {
+    result.unknown.is_empty() or history.coverage.lacks_any(opening.at, closing.at)
+  }
+
+  // Sales that are due and not uploaded are listed, and never taken as none.
   claim if succeeds {
     result.missing_sales == history.coverage.missing(opening.at, closing.at)
       and result.missing_sales.is_empty() != history.coverage.lacks_any(opening.at, closing.at)
@@ -269,18 +272,10 @@ pub fn build(known: Catalog, history: History, opening: Count, closing: Count) -
     result.gaps.is_empty() and every entry in result.unknown { has_no_gap(entry) }
   }
 
-  // Use adds up whatever sales are missing.
+  // The totals agree with the entries, and no surplus hides a loss.
   claim if succeeds {
-    every entry in result.unknown { entry.amounts.used is none or adds_up(entry.amounts) }
+    result.totals.agrees_with(result.gaps + result.unknown) and result.totals.shows_every_loss()
   }
-
-  // Counts that miss nothing leave nothing unknown, unless sales are missing.
-  claim if succeeds and is_complete(known, opening) and is_complete(known, closing) {
-    result.unknown.is_empty() or history.coverage.lacks_any(opening.at, closing.at)
-  }
-
-  claim if succeeds { result.totals.agrees_with(result.gaps + result.unknown) }
-  claim if succeeds { result.totals.shows_every_loss() }
 
   // No sum takes an unknown use or gap as zero, unless that ingredient has no price.
   claim if succeeds {
@@ -295,10 +290,9 @@ pub fn build(known: Catalog, history: History, opening: Count, closing: Count) -
 
   // No sum is held back for any other reason.
   claim if succeeds {
-    every entry in result.gaps + result.unknown { is_costed(entry) }
+    result.totals.waste_cost is not none
+      and every entry in result.gaps + result.unknown { is_costed(entry) }
   }
-
-  claim if succeeds { result.totals.waste_cost is not none }
 
   basis = Basis(known, history, opening, closing)
   timeline = Timeline(history, history.counts.map(count => known.on_shelves(count)))
@@ -312,18 +306,15 @@ pub fn build(known: Catalog, history: History, opening: Count, closing: Count) -
 
     invariant every entry in gaps { basis.backs(entry) and entry.amounts.gap is not none }
     invariant every entry in unknown { basis.backs(entry) and entry.amounts.gap is none }
-
-    invariant if basis.flows.lacks_sales {
-      gaps.is_empty() and every entry in unknown { has_no_gap(entry) }
-    }
-
-    invariant every entry in unknown { entry.amounts.used is none or adds_up(entry.amounts) }
-    invariant every entry in gaps { adds_up(entry.amounts) }
-    invariant every entry in gaps { is_costed(entry) }
-    invariant every entry in unknown { is_costed(entry) }
+    invariant every entry in gaps { adds_up(entry.amounts) and is_costed(entry) }
+    invariant every entry in unknown { adds_up(entry.amounts) and is_costed(entry) }
     invariant every entry in gaps {
       is_all_counted(known, entry.ingredient, opening)
         and is_all_counted(known, entry.ingredient, closing)
+    }
+
+    invariant if basis.flows.lacks_sales {
+      gaps.is_empty() and every entry in unknown { has_no_gap(entry) }
     }
 
     if item.recipe is not none { continue }
@@ -337,6 +328,8 @@ pub fn build(known: Catalog, history: History, opening: Count, closing: Count) -
   }
 
   missing_sales = history.coverage.missing(opening.at, closing.at)
+  proof empty_just_if_nothing_is_lacking(history.coverage, opening.at, closing.at)
+
   ranked = rank(gaps)
   Report {
     from: opening.at,

@@ -216,16 +216,6 @@ pub proof fn tub_or_plate(
   gap_by_item(holders, first, b, last_b)
 }
 
-// There's no gap if all that's gone from some items, as raw tomato, has turned up in others, as
-// sauce.
-pub proof fn moved_is_not_lost(holders: [Holder], first: Tally, flows: Flows, last: Tally) {
-  require holders.sum(holder => holder.share * lost(holder.item, first, flows, last)) == 0
-
-  claim exact_gap(holders, first, flows, last) == 0
-
-  gap_by_item(holders, first, flows, last)
-}
-
 // How much of one item is gone, beyond what was sold or wasted.
 pub spec fn lost(item: Text, first: Tally, flows: Flows, last: Tally) -> Int {
   units_of(first, item)
