@@ -5,6 +5,8 @@ import ./amounts { Line, Name, Price, Quantity, Yield }
 // The cost is for the whole quantity, as on an invoice.
 pub data Purchase { item: Name, quantity: Yield, cost: Price }
 
+pub fn Purchase.line(self) -> Line { Line { item: @item, quantity: @quantity } }
+
 pub data Delivery { at: Moment, lines: List<Purchase> }
 pub Delivery is Json
 

@@ -42,7 +42,26 @@ data Heading {
 }
 
 // Only a delivery's lines have a cost.
-data SavedLine is Row { record_id: Int, item: Name, quantity: Quantity, cost: Price? = none }
+data RecordLine is Json, Row { item: Name, quantity: Quantity, cost: Price? = none }
+data SavedLine is Row { record_id: Int, line: RecordLine }
+
+fn RecordLine.line(self) -> Line { Line { item: @item, quantity: @quantity } }
+
+fn RecordLine.purchase(self) -> Purchase {
+  Purchase {
+    item: @item,
+    quantity: @quantity,
+    cost: @cost else panic("a delivery's line has a cost"),
+  }
+}
+
+fn without_costs(lines: [Line]) -> List<RecordLine> {
+  lines.map(line => RecordLine { item: line.item, quantity: line.quantity })
+}
+
+fn with_costs(lines: [Purchase]) -> List<RecordLine> {
+  lines.map(line => RecordLine { item: line.item, quantity: line.quantity, cost: line.cost })
+}
 
 data Added is Json { id: Int }
 
@@ -56,8 +75,8 @@ fn save_heading(cook: Cook, edit tx: Tx, heading: Heading) -> Int {
     """))
 }
 
-fn save_lines(cook: Cook, edit tx: Tx, record_id: Int, lines: [Line]) {
-  saved = lines.map(line => SavedLine { record_id, item: line.item, quantity: line.quantity })
+fn save_lines(cook: Cook, edit tx: Tx, record_id: Int, lines: [RecordLine]) {
+  saved = lines.map(line => SavedLine { record_id, line })
   _ = tx.insert_all(access.new_record_lines(cook), saved)
 }
 
@@ -70,11 +89,7 @@ fn check_lines(known: Catalog, at: Moment, lines: [Line]) {
 
 fn add_delivery(cook: Cook, edit tx: Tx, delivery: Delivery) -> Created<Added> {
   known = items.load(edit tx)
-  check_lines(known, delivery.at, delivery.lines.map(line => Line {
-    item: line.item,
-    quantity: line.quantity,
-  }))
-
+  check_lines(known, delivery.at, delivery.lines.map(purchase => purchase.line()))
   for line in delivery.lines {
     if items.named(known, line.item).recipe is not none {
       fail refusals.about(line.item, "only raw ingredients are delivered", "not_raw")
@@ -82,11 +97,7 @@ fn add_delivery(cook: Cook, edit tx: Tx, delivery: Delivery) -> Created<Added> {
   }
 
   id = save_heading(cook, edit tx, Heading { kind: :delivery, at: delivery.at })
-  saved = delivery.lines.map(line => {
-    SavedLine { record_id: id, item: line.item, quantity: line.quantity, cost: line.cost }
-  })
-
-  _ = tx.insert_all(access.new_record_lines(cook), saved)
+  save_lines(cook, edit tx, id, with_costs(delivery.lines))
   Created(Added { id })
 }
 
@@ -111,14 +122,14 @@ fn add_batch(cook: Cook, edit tx: Tx, batch: Batch) -> Created<Added> {
 
   heading = Heading { kind: :batch, at: batch.at, item: batch.item, made: batch.made }
   id = save_heading(cook, edit tx, heading)
-  save_lines(cook, edit tx, id, batch.used)
+  save_lines(cook, edit tx, id, without_costs(batch.used))
   Created(Added { id })
 }
 
 fn add_waste(cook: Cook, edit tx: Tx, waste: Waste) -> Created<Added> {
   check_lines(items.load(edit tx), waste.at, waste.lines)
   id = save_heading(cook, edit tx, Heading { kind: :waste, at: waste.at, reason: waste.reason })
-  save_lines(cook, edit tx, id, waste.lines)
+  save_lines(cook, edit tx, id, without_costs(waste.lines))
   Created(Added { id })
 }
 
@@ -129,10 +140,10 @@ Counted is row_ids.Searchable { skip missing }
 fn save_counted(cook: Cook, edit tx: Tx, id: Int, count: Count) -> Counted {
   known = items.load(edit tx)
   check_lines(known, count.at, count.lines)
-  earlier = lines_of(edit tx, id).map(line => Line { item: line.item, quantity: line.quantity })
+  earlier = lines_of(edit tx, id).map(saved => saved.line())
   lines = earlier + count.lines
   refusals.check_listed_once(lines.map(line => line.item))
-  save_lines(cook, edit tx, id, count.lines)
+  save_lines(cook, edit tx, id, without_costs(count.lines))
 
   shelves = known.on_shelves(Count { at: count.at, lines })
   Counted { id, missing: known.items.keys().filter(name => not shelves.has(name)) }
@@ -178,11 +189,10 @@ fn list_records(_: Cook, edit tx: Tx, filter: Filter, paging: owned.Wanted<100>)
   tx.page<Listed>(rows, "at desc, id desc", paging.page())
 }
 
-data ShownLine is Row { item: Text, quantity: Quantity, cost: Price? }
-data InFull is Json { record: Listed, lines: List<ShownLine> }
+data InFull is Json { record: Listed, lines: List<RecordLine> }
 
-fn lines_of(edit tx: Tx, id: Int) -> List<ShownLine> {
-  tx.all<ShownLine>("select * from {access.record_lines()} where record_id = {id} order by item")
+fn lines_of(edit tx: Tx, id: Int) -> List<RecordLine> {
+  tx.all<RecordLine>("select * from {access.record_lines()} where record_id = {id} order by item")
 }
 
 fn show_record(_: Cook, edit tx: Tx, id: Int) -> InFull {
@@ -209,18 +219,10 @@ pub fn latest_counts(edit tx: Tx, from: Moment, to: Moment, most: Int) -> List<M
     """)
 }
 
-fn SavedLine.purchase(self) -> Purchase {
-  Purchase {
-    item: @item,
-    quantity: @quantity,
-    cost: @cost else panic("a delivery's line has a cost"),
-  }
-}
-
-fn add_to(edit history: History, record: Listed, saved: [SavedLine]) {
-  (at, lines) = (record.at, saved.map(line => Line { item: line.item, quantity: line.quantity }))
+fn add_to(edit history: History, record: Listed, saved: [RecordLine]) {
+  (at, lines) = (record.at, saved.map(one => one.line()))
   match record.kind {
-    :delivery => history.deliveries.push(Delivery { at, lines: saved.map(line => line.purchase()) })
+    :delivery => history.deliveries.push(Delivery { at, lines: saved.map(one => one.purchase()) })
     :waste => history.waste.push(Waste { at, lines })
     :count => history.counts.push(Count { at, lines })
     :batch => {
@@ -253,7 +255,8 @@ pub fn load(edit tx: Tx, count_times: [Moment]) -> History {
     ids = chunk.map(record => record.id)
     lines = tx.all<SavedLine>("select * from {access.record_lines()} where record_id = any({ids})")
     for record in chunk {
-      add_to(edit history, record, lines.filter(line => line.record_id == record.id))
+      own = lines.filter_map(saved => if saved.record_id == record.id { saved.line } else { none })
+      add_to(edit history, record, own)
     }
   }
 
