@@ -11,6 +11,7 @@ import ./amounts { Line, NewName }
 import ./items
 import ./menu { UsedRecipes, Version }
 import ./names
+import ./refusals
 import ./stocking
 
 pub fn add_routes(edit router: http.Router<Text>) {
@@ -191,7 +192,7 @@ fn change_recipe(manager: Manager, edit tx: Tx, name: WithSlashes, change: Recip
   dish = error.found(
     tx.one<Text>("select name from {access.editable_dishes(manager)} where name = {name.text}")
   )
-  error.check(change.from >= Moment.epoch(), "a time can't be before 1970")
+  refusals.check_since_1970(change.from)
   items.check_recipe_lines(items.load(edit tx), change.lines)
 
   var replaced =

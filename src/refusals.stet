@@ -15,10 +15,18 @@ pub fn check_listed_once(names: [Text]) {
   }
 }
 
+// A dish's first recipe starts at the epoch, so a sale from before then would have none.
+fn is_since_1970(at: Moment) -> Bool { at >= Moment.epoch() }
+
+// For a time that may be in the future.
+pub fn check_since_1970(at: Moment) {
+  error.check(is_since_1970(at), "a time can't be before 1970")
+}
+
 // A day's grace allows for a wrong clock, and for a day's sales that are stamped with its end.
 pub fn check_has_happened(at: Moment, now: Moment) {
   error.check(
-    Moment.epoch() <= at <= now + 24h,
+    is_since_1970(at) and at <= now + 24h,
     "a time can't be before 1970, or over a day from now",
   )
 }

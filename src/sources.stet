@@ -30,7 +30,7 @@ fn list_sources(manager: Manager, edit tx: Tx) -> SourceList {
 }
 
 pub fn check_times(from: Moment, end: Moment?) {
-  error.check(from >= Moment.epoch(), "a time can't be before 1970")
+  refusals.check_since_1970(from)
   if end is some(last) { error.check(from < last, "it has to start before it ends") }
 }
 

@@ -25,6 +25,15 @@ test "a dish lists each of its items once" {
   })
 }
 
+test "a dish's recipe can't start before 1970, and may start in the future" {
+  with_server(() => {
+    pizzeria.add_pizza()
+    early = api.change_recipe("pizza", Moment.epoch() - 1us, [("cheese", 1)])
+    expect early.status() == 400 and early.text_at("error") == "a time can't be before 1970"
+    stored(api.change_recipe("pizza", june(1_000), [("cheese", 1)]))
+  })
+}
+
 test "a dish's new recipe keeps the earlier ones, and replaces the later ones if it's asked to" {
   with_server(() => {
     add_menu()
