@@ -11,7 +11,7 @@ import server/http
 import ./access { Role }
 import ./accounts
 import ./database
-import ./reports
+import ./report_route
 import ./sales
 import ./sources
 import ./records
@@ -26,7 +26,7 @@ fn add_routes(edit router: http.Router<Text>) {
   records.add_routes(edit router)
   sources.add_routes(edit router)
   sales.add_routes(edit router)
-  reports.add_routes(edit router)
+  report_route.add_routes(edit router)
   router.health("/healthz", () => true)
 }
 
