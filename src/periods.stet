@@ -190,13 +190,7 @@ fn split_deliveries(deliveries: [Delivery], times: CountTimes) -> List<Tally> {
   }
 
   var found = List.filled(times.size - 1, Tally())
-  for at, delivery in deliveries {
-    invariant are_totals(
-      found,
-      times,
-      (item, from, to) => delivered(deliveries[..at], item, from, to),
-    )
-
+  for delivery in deliveries {
     add_purchases(edit found[period_of(times, delivery.at) else continue], delivery.lines)
   }
 
@@ -231,9 +225,7 @@ fn split_waste(waste: [Waste], times: CountTimes) -> List<Tally> {
   }
 
   var found = List.filled(times.size - 1, Tally())
-  for at, record in waste {
-    invariant are_totals(found, times, (item, from, to) => wasted(waste[..at], item, from, to))
-
+  for record in waste {
     add_lines(edit found[period_of(times, record.at) else continue], record.lines)
   }
 

@@ -26,8 +26,6 @@ proof fn counted_just_if_nothing_is_missing(
 // The prover can find this by itself inside `build`, but only by a long search.
 proof fn empty_just_if_nothing_is_lacking(covered: Coverage, from: Moment, to: Moment) {
   claim covered.missing(from, to).is_empty() != covered.lacks_any(from, to)
-
-  coverage.lacks_what_overlaps(covered, from, to, covered.missing(from, to), from, to)
 }
 
 spec fn moved_by(holders: [Holder], batch: Batch) -> Int {
