@@ -1,7 +1,9 @@
 #!/usr/bin/env python3
 """Reports on half a year of a canteen that counts each night, and whose customers leave things out.
 
-It takes about a minute. Set PROGRAM, PORT, URL and the DATABASE_URL of an empty database.
+It takes about a minute. From the project's top, run:
+
+    slow/run slow/busy.py
 """
 import pathlib
 import random

@@ -1,7 +1,13 @@
 #!/usr/bin/env python3
 """Fills the catalog and the menu, sends each route its largest request, and reports on 200 counts.
 
-It takes about a quarter of an hour. Set PROGRAM, PORT, URL and the DATABASE_URL of an empty database.
+It takes about a quarter of an hour. From the project's top, run:
+
+    slow/run slow/largest.py
+
+Checking a stocked span against its million sales takes about 1.5 GB of Postgres's temporary files.
+So the database's temp_file_limit has to be 2GB or more, or off, as it is on the one that slow/run
+starts. On the one that `stet test` starts it's 256MB, and that request gets 503.
 """
 import pathlib
 import random

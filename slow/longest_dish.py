@@ -1,7 +1,9 @@
 #!/usr/bin/env python3
 """Gives a dish all the lines that it may have, under the longest names, and lists the menu.
 
-It takes about two minutes. Set PROGRAM, PORT, URL and the DATABASE_URL of an empty database.
+It takes about two minutes. From the project's top, run:
+
+    slow/run slow/longest_dish.py
 """
 import pathlib
 import sys
