@@ -1,5 +1,5 @@
 // One helper for each request that scenes build. Each is sent by the owner, and returns the reply.
-// A scene writes a body out only if it's malformed, or if someone else sends it.
+// To spoil a body, or to have someone else send it, a scene writes it out.
 import json
 import server/scenarios { Reply }
 import /src/amounts { Line, Price, Quantity, Yield }
